@@ -1,0 +1,123 @@
+// The tree of running processes, and which of them make up one job.
+import ./commands { Command }
+import ./descriptions { Description }
+
+pub type Pid = Int where it > 0
+
+pub data Process {
+  pid: Pid,
+  parent: Pid? = none,
+  words: List<Text>,
+  user: Int = 0,
+  started: Duration = 0s,   // since the machine booted
+  cpu_time: Duration = 0s,  // with that of the children it has waited for
+  is_suspended: Bool = false,
+  terminal: Text? = none,
+}
+
+pub fn Process.command(self) -> Command { commands.parse(@words) }
+
+pub fn Process.is_described(self, described: [Description]) -> Bool {
+  descriptions.find(described, @command().program) is not none
+}
+
+pub type Tree { pub readonly processes: Map<Pid, Process>, children: Map<Pid, List<Pid>> }
+
+pub fn Tree.new(processes: [Process]) -> Tree {
+  var children = Map<Pid, List<Pid>>()
+  for process in processes {
+    if process.parent is some(parent) { children.get_or_insert(parent, []).push(process.pid) }
+  }
+
+  Tree { processes: Map.of(processes, process => (process.pid, process)), children }
+}
+
+pub fn Tree.process(self, pid: Pid) -> read Process {
+  @processes.get(pid) else panic("the process is in the tree")
+}
+
+// Returns none if the process has no parent, or if the parent couldn't be seen.
+pub fn Tree.parent(self, pid: Pid) -> Pid? {
+  parent = try @processes.get(pid)?.parent
+  if @processes.has(parent) { parent } else { none }
+}
+
+// Returns the parent, then its parent, and so on.
+pub fn Tree.ancestors(self, pid: Pid) -> List<Pid> {
+  claim if @parent(pid) is some(parent) { parent == pid or result.has(parent) }
+
+  var ancestors = List<Pid>(), current = pid
+
+  // Processes are read one at a time, so an id that was reused meanwhile could make a cycle.
+  while @parent(current) is some(parent) and parent != pid and not ancestors.has(parent) {
+    ancestors.push(parent)
+    current = parent
+  }
+
+  ancestors
+}
+
+// Returns the process, and then all of its descendants.
+pub fn Tree.family(self, pid: Pid) -> List<Pid> {
+  var family: List<Pid> = [pid], at = 0
+  while at < family.size {
+    family.extend(@children_of(family[at]).filter(child => child != pid))
+    at += 1
+  }
+
+  family
+}
+
+fn Tree.children_of(self, pid: Pid) -> List<Pid> { @children.get(pid) else [] }
+
+// A forked copy still shows its parent's command line, which doesn't say what the copy is doing.
+pub fn Tree.is_forked_copy(self, pid: Pid) -> Bool {
+  @process(@parent(pid) else return false).words == @process(pid).words
+}
+
+// Returns a leader for each job that the given processes belong to. A job is its leader and all of
+// the leader's descendants, and it's the leader's command line that is compared.
+pub fn Tree.leaders(self, described: [Description], given: [Pid]) -> List<Pid> {
+  // No process is two jobs, and no job is another's child or later descendant.
+  claim result.all_distinct(pid => pid)
+  claim every pid in result {
+    every ancestor in @ancestors(pid) { not result.has(ancestor) }
+  }
+
+  var candidates = Set<Pid>()
+  for pid in given { candidates.extend(@workers_behind(described, pid)) }
+
+  candidates.keys().filter(pid => not @ancestors(pid).any(ancestor => candidates.has(ancestor)))
+}
+
+// Returns the processes whose command lines say what this one is really doing.
+fn Tree.workers_behind(self, described: [Description], pid: Pid) -> List<Pid> {
+  above = @ancestors(pid).last_where(ancestor => @process(ancestor).is_described(described))
+  if above is some(program) { return [program] }
+
+  // Whatever has started a described program counts as its wrapper.
+  below = @family(pid).filter(member => @process(member).is_described(described))
+  if not below.is_empty() { return below }
+
+  var workers = List<Pid>(), reached: List<Pid> = [pid]
+  while reached.pop() is some(next) {
+    if @is_wrapper(next) {
+      reached.extend(@children_of(next).filter(child => child != pid).reversed())
+    } else {
+      workers.push(next)
+    }
+  }
+
+  workers
+}
+
+// A script isn't taken for a wrapper just because it has a child. Two scripts with different work
+// may both be in `sleep 5`.
+fn Tree.is_wrapper(self, pid: Pid) -> Bool {
+  children = @children_of(pid)
+  if children.is_empty() { return false }
+  command = @process(pid).command()
+  command.is_plain_shell()
+    or @is_forked_copy(pid)
+    or children.any(child => command.spells_out(@process(child).command()))
+}
