@@ -1,0 +1,74 @@
+// Files as the kernel knows them, and which of a job's open files are part of its work.
+
+// The same under every name, link and mount that leads to the file.
+pub data FileId { device: Int, inode: Int }
+
+pub FileId is Ordered
+
+pub type Kind =
+  | regular
+  | folder
+  | pipe
+  | socket
+  | terminal
+  | device
+  | bookkeeping  // /dev/null, what's in /proc and /sys, and the kernel's timers and counters
+
+pub data File {
+  id: FileId,
+  kind: Kind = :regular,
+  name: Text? = none,
+  is_empty: Bool = false,
+  is_deleted: Bool = false,
+  changed: Moment = Moment.epoch(),
+}
+
+// One of the open files of one of a job's processes.
+pub data Descriptor {
+  number: Int,
+  file: File,
+  reads: Bool = false,
+  writes: Bool = false,
+  appends: Bool = false,
+  is_locked: Bool = false,
+  offset: Int = 0,
+}
+
+const standard_input = 0
+const standard_output = 1
+const standard_error = 2
+
+// `open` is all that the job has open. Whatever might feed the job counts, since a file that's
+// wrongly left out could make two different jobs look the same.
+pub fn Descriptor.is_input(self, open: [Descriptor]) -> Bool {
+  if not @reads or @number == standard_output or @number == standard_error { return false }
+  match @file.kind {
+    :regular => not @is_lock() and not @is_scratch()
+    :folder | :device => true
+    :pipe => not open.any(other => other.file.id == @file.id and not other.reads)
+    :socket => @number == standard_input
+    :terminal | :bookkeeping => false
+  }
+}
+
+// Standard error is taken for a log, wherever it goes.
+pub fn Descriptor.is_output(self, open: [Descriptor]) -> Bool {
+  if not @writes or @number == standard_input or @number == standard_error { return false }
+  match @file.kind {
+    :regular => not @is_lock() and not @is_scratch()
+    :device => true
+    :pipe => not open.any(other => other.file.id == @file.id and not other.writes)
+    :socket => @number == standard_output
+    :folder | :terminal | :bookkeeping => false
+  }
+}
+
+// In a job that names its outputs, this is how the file of its messages looks.
+pub fn Descriptor.may_be_a_log(self) -> Bool { @number == standard_output or @appends }
+
+// A wrapper such as flock hands its lock file down to the job.
+fn Descriptor.is_lock(self) -> Bool { @number > standard_error and @is_locked and @file.is_empty }
+
+fn Descriptor.is_scratch(self) -> Bool {
+  @number > standard_error and @reads and @writes and @file.is_deleted
+}
