@@ -1,0 +1,97 @@
+// A command line in standard form, with the paths that have to be looked up to compare it.
+import ./arguments { Form, Known }
+import ./commands { Command }
+import ./descriptions { Description }
+
+pub type Use =
+  | script
+  | input
+  | output
+  | folder
+  | mention  // It's part of an unknown word, and may not be a path at all.
+
+pub data Reference { use: Use, path: Text }
+
+pub data Invocation {
+  program: Text,
+  form: Form = Form {},  // Its paths are blank, since what counts is where they lead.
+  references: List<Reference> = [],
+  variables: List<Text> = [],
+  uses_working_folder: Bool = false,
+}
+
+pub fn Invocation.of(described: [Description], command: Command) -> Invocation {
+  description = descriptions.find(described, command.program) else return undescribed(command)
+  var form = arguments.standard_form(description, command.arguments)
+  references = references_of(command, form)
+  for edit argument in form.known {
+    if reference_in(argument) is not none { argument.value = "" }
+  }
+
+  Invocation {
+    program: description.names[0],
+    variables: description.variables,
+    uses_working_folder: description.uses_working_folder
+      or form.unknown.any(word => word.is_operand),
+    references,
+    form,
+  }
+}
+
+fn undescribed(command: Command) -> Invocation {
+  // Every argument is kept, as it was written and in its place.
+  claim result.form.unknown.map(word => word.text) == command.arguments
+
+  unknown = command.arguments.map(text => arguments.Unknown { section: 0, text, is_operand: false })
+  form = Form { unknown }
+  references = references_of(command, form)
+  Invocation { program: command.program, form, references, uses_working_folder: true }
+}
+
+fn references_of(command: Command, form: Form) -> List<Reference> {
+  var references = List<Reference>()
+  if command.script is some(path) { references.push(Reference { use: :script, path }) }
+  references.extend(form.known.filter_map(argument => reference_in(argument)))
+  for word in form.unknown {
+    for path in possible_paths(word.text) { references.push(Reference { use: :mention, path }) }
+  }
+
+  references
+}
+
+fn reference_in(argument: Known) -> Reference? {
+  is_dash = argument.value == "-"
+  match argument.role {
+    :input => Reference { use: :input, path: if is_dash { "/dev/stdin" } else { argument.value } }
+    :output => Reference {
+      use: :output,
+      path: if is_dash { "/dev/stdout" } else { argument.value },
+    }
+    :folder => Reference { use: :folder, path: argument.value }
+    :flag | :value | :ignored_flag | :ignored_value => none
+  }
+}
+
+const separators = ascii_set("=:,;@'\"[] ")
+
+// An unknown word may name a file that the job has read and closed, as in -gterms.tbx or
+// subtitles=ep1.srt:charenc=UTF-8. The same word then means other work in another folder.
+fn possible_paths(word: Str) -> List<Text> {
+  var paths: List<Text> = [word]
+  if word.cut('=').1 is some(value) { paths.push(value) }
+  if word.starts_with("-") and word.get(1) is some(letter) and letter.is_letter() {
+    paths.push(word[2..])
+  }
+
+  paths.extend(word.split_in(separators).map(part => copy part))
+  Set.of(paths).keys().filter(path => not path.is_empty())
+}
+
+// Tells later.srt and out/log from 2.5 and slow, for a mention of something that isn't there.
+pub fn Reference.looks_like_a_file(self) -> Bool {
+  extension = @path.cut_last('.').1 else ""
+  not @path.starts_with("-")
+    and not @path.bytes.any(byte => separators.has(byte))
+    and (@path.has('/') or extension != "")
+    and @path.bytes.any(byte => byte.is_letter())
+}

@@ -1,0 +1,49 @@
+const described = """
+  program export export.py
+    input -i
+    output -o
+    folder --fonts
+    value -l
+  """
+
+fn invocation(line: Str) -> Invocation {
+  Invocation.of(descriptions.parse(described), commands.parse(line.words().map(word => copy word)))
+}
+
+fn references(line: Str) -> Text {
+  invocation(line).references.map(reference => "{reference.use.name}:{reference.path}").join(" ")
+}
+
+test references {
+  "export -o b -l de -i a --fonts f" => "folder:f input:a output:b"
+  "export -i - -o -"                 => "input:/dev/stdin output:/dev/stdout"
+  "python3 bin/export.py -i a"       => "script:bin/export.py input:a"
+  "export -gterms"                   => "mention:-gterms mention:terms"
+  "export --terms=a,b"               => "mention:--terms=a,b mention:a,b mention:--terms mention:a mention:b"
+  "dub a"                            => "mention:a"
+}
+
+test "the spelling of a path is left out of the form, and that of a value isn't" {
+  expect invocation("export -i a").form == invocation("export -i ./a").form
+  expect invocation("export -l a").form != invocation("export -l ./a").form
+}
+
+test "a program goes by its first name" { expect invocation("export.py").program == "export" }
+
+test "the working folder counts wherever it isn't known which words are files" {
+  expect not invocation("export -i a --fast").uses_working_folder
+  expect invocation("export -i a extra").uses_working_folder
+  expect invocation("dub /a").uses_working_folder
+}
+
+fn looks_like_a_file(path: Str) -> Bool { Reference { use: :mention, path }.looks_like_a_file() }
+
+test looks_like_a_file {
+  "later.srt"          => true
+  "out/log"            => true
+  "slow"               => false
+  "2.5"                => false
+  "30000/1001"         => false
+  "--dump=/logs/a.txt" => false
+  "-d/logs/a.txt"      => false
+}
