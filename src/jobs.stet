@@ -1,0 +1,139 @@
+// Turns what was seen of a job into its work, which is the part that's compared.
+import ./arguments { Form }
+import ./files { Descriptor, File, FileId }
+import ./invocations { Invocation, Reference }
+import ./processes { Process }
+
+// Where a path leads. One that leads to nothing yet is the rest of a path below a folder.
+pub type Place = existing(FileId) | planned(folder: FileId, rest: Text)
+
+// What a reference leads to from the job's working folder. `place` is none if that can't be told.
+// `redirected` is when a link or a folder on the way was last put in place.
+pub data Lookup {
+  reference: Reference,
+  name: Text,
+  place: Place? = none,
+  file: File? = none,
+  redirected: Moment = Moment.epoch(),
+}
+
+pub data Sighting {
+  leader: Process,
+  helpers: List<Process> = [],
+  started: Moment,
+  is_forked_copy: Bool = false,
+  invocation: Invocation,
+  executable: FileId,
+  folder: File,
+  environment: List<Text?> = [],  // a value for each of the invocation's variables
+  lookups: List<Lookup> = [],
+  open: List<Descriptor> = [],
+}
+
+pub data Work {
+  program: Text,
+  executable: FileId,
+  form: Form,
+  places: List<Place?>,  // one for each reference
+  folder: FileId?,       // none if the working folder makes no difference
+  environment: List<Text?>,
+  reads: List<FileId>,
+  unnamed_outputs: List<FileId>,
+}
+
+// Why what a job looks like now may not be what it's doing. Each path is as the user knows it.
+pub type Doubt = forked_copy | missing(path: Text) | changed(path: Text) | stream(path: Text)
+
+pub data Job { seen: Sighting, work: Work, doubt: Doubt? }
+
+pub fn Job.new(take seen: Sighting) -> Job {
+  outputs = if seen.names_outputs() { [] } else { seen.open_outputs() }
+  work = Work {
+    program: seen.invocation.program,
+    executable: seen.executable,
+    form: seen.invocation.form,
+    places: seen.lookups.map(lookup => lookup.compared_place()),
+    folder: if seen.depends_on_folder() { seen.folder.id } else { none },
+    environment: seen.environment,
+    reads: id_set(seen.files_read()),
+    unnamed_outputs: id_set(outputs.map(descriptor => descriptor.file)),
+  }
+
+  doubt = seen.doubt()
+  Job { seen, work, doubt }
+}
+
+pub fn are_duplicates(a: Job, b: Job) -> Bool {
+  a.doubt is none and b.doubt is none and a.work == b.work
+}
+
+fn id_set(files: [File]) -> List<FileId> {
+  var ids = files.map(file => file.id).sorted()
+  ids.dedup()
+  ids
+}
+
+fn Lookup.compared_place(self) -> Place? {
+  is_only_a_word =
+    @reference.use is :mention and @file is none and not @reference.looks_like_a_file()
+
+  // Each window has a terminal of its own.
+  is_shown = @reference.use is :output and @file?.kind == :terminal
+  if is_only_a_word or is_shown { none } else { @place }
+}
+
+fn Sighting.names_outputs(self) -> Bool { @lookups.any(lookup => lookup.reference.use is :output) }
+
+fn Sighting.is_named_output(self, id: FileId) -> Bool {
+  @lookups.any(lookup => lookup.reference.use is :output and lookup.file?.id == id)
+}
+
+fn Sighting.open_outputs(self) -> List<Descriptor> {
+  @open.filter(descriptor => descriptor.is_output(@open))
+}
+
+// A job that is given no input has to find one, and is taken to look in its working folder.
+fn Sighting.depends_on_folder(self) -> Bool {
+  has_input = @lookups.any(lookup => lookup.reference.use is :input)
+    or @open.any(descriptor => descriptor.number == 0 and descriptor.file.kind is :regular)
+  @invocation.uses_working_folder or not has_input
+}
+
+// The named files count whether they're open or not, so copies at different stages still match.
+pub fn Sighting.files_read(self) -> List<File> {
+  named = @lookups.filter(lookup => lookup.reference.use is :script | :input | :mention)
+  opened = @open.filter(descriptor => {
+    descriptor.is_input(@open) and not @is_named_output(descriptor.file.id)
+  })
+
+  named.filter_map(lookup => lookup.file) + opened.map(descriptor => descriptor.file)
+}
+
+fn Sighting.doubt(self) -> Doubt? {
+  if @is_forked_copy { return :forked_copy }
+  for lookup in @lookups {
+    if lookup.doubt(@started) is some(doubt) { return doubt }
+  }
+
+  // Relaunching an export after editing its input is new work, though the file is the same one.
+  edited = try @files_read().first_where(file => {
+    file.kind is :regular
+      and file.changed > @started
+      and not @open.any(descriptor => descriptor.writes and descriptor.file.id == file.id)
+  })
+
+  :changed(edited.name else "a deleted file")
+}
+
+fn Lookup.doubt(self, started: Moment) -> Doubt? {
+  if @redirected > started { return :changed(@reference.path) }
+  match @reference.use {
+    :script | :input => match @file?.kind {
+      none => :missing(@name)
+      some(:pipe | :socket | :terminal) => :stream(@reference.path)
+      some(:regular | :folder | :device | :bookkeeping) => none
+    }
+    :output | :folder => if @place is none { :missing(@name) } else { none }
+    :mention => none
+  }
+}

@@ -1,0 +1,67 @@
+import ./samples { at_second, file, job, reading, sighting, writing }
+
+fn match_in_two_folders(a: Str, b: Str) -> Bool {
+  are_duplicates(job(1, a), job(2, b, folder: 800))
+}
+
+test match_in_two_folders {
+  "export -i 1 -o 2", "export -o ./2 -i ./1"             => true
+  "export -i 1 -o 2", "export -i 3 -o 2"                 => false
+  "export -i 1 -o 2", "export -i 1 -o 3"                 => false
+  "export -i 1 -i 3", "export -i 3 -i 1"                 => false
+  "export -i 1 -o new", "export -i 1 -o new"             => false
+  "export -i 1 --x slow --y", "export --x slow --y -i 1" => true
+  "export -i 1 --x --y", "export -i 1 --y --x"           => false
+  "export -i 1 --x 3", "export -i 1 --x ./3"             => false
+  "export -i 1 --x new.srt", "export -i 1 --x new.srt"   => false
+  "export -o 2", "export -o 2"                           => false
+  "dub 1", "dub 1"                                       => false
+}
+
+test "the same command with different files open isn't the same work" {
+  line = each("export -i 1 -o 2", "dub 1 2")
+  expect are_duplicates(job(1, line, [reading(5)]), job(2, line, [reading(5), reading(5)]))
+  expect not are_duplicates(job(1, line, [reading(5)]), job(2, line, [reading(6)]))
+  expect not are_duplicates(job(1, line, [reading(5)]), job(2, line))
+}
+
+test "copies at different stages match" {
+  line = "export -i 1 -o 2"
+  expect are_duplicates(job(1, line, [reading(1)]), job(2, line, [reading(2), writing(2)]))
+}
+
+test "a job's own files for writing count only if it names no output" {
+  expect are_duplicates(job(1, "export -i 1 -o 2", [writing(5)]), job(2, "export -i 1 -o 2"))
+  expect are_duplicates(job(1, "export -i 1", [writing(5)]), job(2, "export -i 1", [writing(5)]))
+  expect not are_duplicates(
+    job(1, "export -i 1", [writing(5)]),
+    job(2, "export -i 1", [writing(6)]),
+  )
+}
+
+test "another executable or another value of a variable is other work" {
+  seen = sighting(1, "export -i 1")
+  expect not are_duplicates(Job.new(seen), Job.new(Sighting { ..seen, executable: file(7).id }))
+  expect not are_duplicates(Job.new(seen), Job.new(Sighting { ..seen, environment: [some("de")] }))
+}
+
+test "an input that has changed since the start is in doubt, unless the job itself writes it" {
+  var seen = sighting(5, "export -i 1")
+  seen.lookups[0].file = File { ..file(1), changed: at_second(5) }
+  expect Job.new(seen).doubt is none
+  seen.lookups[0].file = File { ..file(1), changed: at_second(6) }
+  expect Job.new(seen).doubt == :changed("/1")
+  expect not are_duplicates(Job.new(seen), Job.new(seen))
+  seen.open.push(writing(1))
+  expect Job.new(seen).doubt is none
+}
+
+test "the other doubts" {
+  expect job(1, "export -i gone").doubt == :missing("/900/gone")
+  var seen = sighting(5, "export -i 1")
+  expect Job.new(Sighting { ..seen, is_forked_copy: true }).doubt == :forked_copy
+  seen.lookups[0].file = File { ..file(1), kind: :pipe }
+  expect Job.new(seen).doubt == :stream("1")
+  seen.lookups[0].redirected = at_second(6)
+  expect Job.new(seen).doubt == :changed("1")
+}

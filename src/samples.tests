@@ -1,0 +1,54 @@
+// Made-up jobs, on a disk where a file's inode is the number in its name.
+import ./commands
+import ./descriptions
+import ./files { Descriptor, File, FileId }
+import ./invocations { Invocation }
+import ./jobs { Job, Lookup, Sighting }
+import ./processes { Pid, Process }
+
+const described = """
+  program export
+    input -i
+    output -o
+    value -l
+  """
+
+pub fn at_second(second: Int) -> Moment { Moment.from_seconds(second) }
+
+pub fn file(inode: Int) -> File { File { id: FileId { device: 1, inode }, name: "/{inode}" } }
+
+pub fn reading(inode: Int, offset: Int = 0) -> Descriptor {
+  Descriptor { number: 3, file: file(inode), reads: true, offset }
+}
+
+pub fn writing(inode: Int, offset: Int = 0) -> Descriptor {
+  Descriptor { number: 4, file: file(inode), writes: true, offset }
+}
+
+// A job starts at the second that its id gives. A path that doesn't end in a number is missing.
+pub fn sighting(pid: Pid, line: Str, open: List<Descriptor> = [], folder: Int = 900) -> Sighting {
+  words = line.words().map(word => copy word)
+  invocation = Invocation.of(descriptions.parse(described), commands.parse(words))
+  lookups = invocation.references.map(reference => {
+    path = reference.path
+    if path.trim_prefix("./").to_int() is some(inode) {
+      Lookup { reference, name: "/{inode}", place: :existing(file(inode).id), file: file(inode) }
+    } else {
+      Lookup { reference, name: "/{folder}/{path}", place: :planned(file(folder).id, path) }
+    }
+  })
+
+  Sighting {
+    leader: Process { pid, words, started: Duration.from_seconds(pid) },
+    started: at_second(pid),
+    invocation,
+    executable: file(901).id,
+    folder: file(folder),
+    lookups,
+    open,
+  }
+}
+
+pub fn job(pid: Pid, line: Str, open: List<Descriptor> = [], folder: Int = 900) -> Job {
+  Job.new(sighting(pid, line, open, folder))
+}
