@@ -47,6 +47,12 @@ pub type Doubt = forked_copy | missing(path: Text) | changed(path: Text) | strea
 pub data Job { seen: Sighting, work: Work, doubt: Doubt? }
 
 pub fn Job.new(take seen: Sighting) -> Job {
+  claim every id: FileId {
+    if surely_reads(old seen, id) { result.work.reads.has(id) }
+  }
+
+  claim every id in result.work.reads { touches(old seen, id) }
+
   outputs = if seen.names_outputs() { [] } else { seen.open_outputs() }
   work = Work {
     program: seen.invocation.program,
@@ -67,7 +73,53 @@ pub fn are_duplicates(a: Job, b: Job) -> Bool {
   a.doubt is none and b.doubt is none and a.work == b.work
 }
 
+// Duplicates have the same unknown words, in the same order.
+pub proof fn unknown_words_match(a: Sighting, b: Sighting) {
+  claim if are_duplicates(Job.new(a), Job.new(b)) {
+    a.invocation.form.unknown == b.invocation.form.unknown
+  }
+}
+
+// If one job reads a file that the other neither names nor has open, they aren't duplicates.
+pub proof fn different_files_differ(a: Sighting, b: Sighting, id: FileId) {
+  require surely_reads(a, id), not touches(b, id)
+
+  claim not are_duplicates(Job.new(a), Job.new(b))
+  claim not are_duplicates(Job.new(b), Job.new(a))
+}
+
+// It names the file as an input, or has it open just to read, as neither an output nor a lock.
+spec fn surely_reads(seen: Sighting, id: FileId) -> Bool {
+  is_input = any lookup in seen.lookups { lookup.reference.use is :input and leads_to(lookup, id) }
+  is_output = any lookup in seen.lookups {
+    lookup.reference.use is :output and leads_to(lookup, id)
+  }
+
+  is_open = any descriptor in seen.open {
+    descriptor.file.id == id
+      and descriptor.file.kind is :regular
+      and descriptor.reads
+      and not descriptor.writes
+      and descriptor.number is not 1 | 2
+      and not (descriptor.is_locked and descriptor.file.is_empty)
+  }
+
+  is_input or (is_open and not is_output)
+}
+
+spec fn touches(seen: Sighting, id: FileId) -> Bool {
+  (any lookup in seen.lookups { leads_to(lookup, id) })
+    or (any descriptor in seen.open { descriptor.file.id == id })
+}
+
+spec fn leads_to(lookup: Lookup, id: FileId) -> Bool { lookup.file is some(file) and file.id == id }
+
 fn id_set(files: [File]) -> List<FileId> {
+  claim every file in files { result.has(file.id) }
+  claim every id in result {
+    any file in files { file.id == id }
+  }
+
   var ids = files.map(file => file.id).sorted()
   ids.dedup()
   ids
@@ -100,7 +152,15 @@ fn Sighting.depends_on_folder(self) -> Bool {
 }
 
 // The named files count whether they're open or not, so copies at different stages still match.
-pub fn Sighting.files_read(self) -> List<File> {
+fn Sighting.files_read(self) -> List<File> {
+  claim every id: FileId {
+    if surely_reads(self, id) {
+      any file in result { file.id == id }
+    }
+  }
+
+  claim every file in result { touches(self, file.id) }
+
   named = @lookups.filter(lookup => lookup.reference.use is :script | :input | :mention)
   opened = @open.filter(descriptor => {
     descriptor.is_input(@open) and not @is_named_output(descriptor.file.id)
