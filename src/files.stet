@@ -63,6 +63,10 @@ pub fn Descriptor.is_output(self, open: [Descriptor]) -> Bool {
   }
 }
 
+pub fn Descriptor.is_of_a_lasting_file(self) -> Bool {
+  @file.kind is :regular and not @file.is_deleted
+}
+
 // In a job that names its outputs, this is how the file of its messages looks.
 pub fn Descriptor.may_be_a_log(self) -> Bool { @number == standard_output or @appends }
 

@@ -2,7 +2,7 @@
 import ./arguments { Form }
 import ./files { Descriptor, File, FileId }
 import ./invocations { Invocation, Reference }
-import ./processes { Process }
+import ./processes { Pid, Process }
 
 // Where a path leads. One that leads to nothing yet is the rest of a path below a folder.
 pub type Place = existing(FileId) | planned(folder: FileId, rest: Text)
@@ -44,7 +44,12 @@ pub data Work {
 // Why what a job looks like now may not be what it's doing. Each path is as the user knows it.
 pub type Doubt = forked_copy | missing(path: Text) | changed(path: Text) | stream(path: Text)
 
-pub data Job { seen: Sighting, work: Work, doubt: Doubt? }
+pub data Job {
+  seen: Sighting,
+  work: Work,
+  doubt: Doubt?,
+  writing: List<Descriptor>,  // the outputs that it has open, if they're files that still exist
+}
 
 pub fn Job.new(take seen: Sighting) -> Job {
   claim every id: FileId {
@@ -66,7 +71,33 @@ pub fn Job.new(take seen: Sighting) -> Job {
   }
 
   doubt = seen.doubt()
-  Job { seen, work, doubt }
+  writing = seen.results().filter(descriptor => descriptor.is_of_a_lasting_file())
+  Job { seen, work, doubt, writing }
+}
+
+pub fn Job.pid(self) -> Pid { @seen.leader.pid }
+
+pub fn Job.processes(self) -> List<Process> { [@seen.leader] + @seen.helpers }
+
+pub fn Job.cpu_time(self) -> Duration {
+  var total = @seen.leader.cpu_time
+  for helper in @seen.helpers { total += helper.cpu_time }
+  total
+}
+
+// Returns how far it has got in its open files, with each file counted once.
+pub fn Job.bytes_done(self) -> i128 {
+  inputs = @seen.open.filter(descriptor => {
+    descriptor.file.kind is :regular and descriptor.is_input(@seen.open)
+  })
+
+  var offsets = Map<FileId, Int>()
+  for descriptor in inputs + @writing {
+    edit furthest = offsets.get_or_insert(descriptor.file.id, 0)
+    furthest = max(furthest, descriptor.offset)
+  }
+
+  offsets.values().sum(offset => i128(offset))
 }
 
 pub fn are_duplicates(a: Job, b: Job) -> Bool {
@@ -142,6 +173,11 @@ fn Sighting.is_named_output(self, id: FileId) -> Bool {
 
 fn Sighting.open_outputs(self) -> List<Descriptor> {
   @open.filter(descriptor => descriptor.is_output(@open))
+}
+
+// Returns the open outputs that the job was started for, without its logs and working files.
+fn Sighting.results(self) -> List<Descriptor> {
+  @open_outputs().filter(descriptor => not @names_outputs() or @is_named_output(descriptor.file.id))
 }
 
 // A job that is given no input has to find one, and is taken to look in its working folder.

@@ -1,0 +1,139 @@
+// Groups the jobs that do the same work, and picks the copy to keep.
+import ./jobs { Job, are_duplicates }
+
+// What sets the kept copy above the next best, in order of weight.
+pub type Reason = reopened_output | has_output | is_running | is_ahead | started_first
+
+pub data Group { keep: Job, stop: List<Job>, reason: Reason }
+
+pub spec fn is_in(job: Job, group: Group) -> Bool {
+  group.keep.pid() == job.pid() or any other in group.stop { other.pid() == job.pid() }
+}
+
+pub fn find(jobs: [Job]) -> List<Group> {
+  require Set.of(jobs.map(job => job.pid())).size == jobs.size
+
+  // Whatever is to be stopped has a true duplicate that is kept, and which no group stops.
+  claim every group in result {
+    jobs.has(group.keep)
+      and not group.stop.is_empty()
+      and every job in group.stop { jobs.has(job) and are_duplicates(job, group.keep) }
+  }
+
+  claim every group in result {
+    every other in result {
+      every job in other.stop { job.pid() != group.keep.pid() }
+    }
+  }
+
+  // No duplicate is missed.
+  claim every a in jobs {
+    every b in jobs {
+      if a.pid() != b.pid() and are_duplicates(a, b) {
+        any group in result { is_in(a, group) and is_in(b, group) }
+      }
+    }
+  }
+
+  sets_of_copies(jobs).filter_map(copies => group_of(copies))
+}
+
+// Sorts the jobs that aren't in doubt by their work.
+fn sets_of_copies(jobs: [Job]) -> List<List<Job>> {
+  claim every copies in result {
+    every job in copies { jobs.has(job) and job.doubt is none }
+  }
+
+  claim every copies in result {
+    every a in copies {
+      every b in copies { a.work == b.work }
+    }
+  }
+
+  claim every i, copies in result {
+    every j, others in result {
+      every a in copies {
+        every b in others {
+          if a.work == b.work { i == j }
+        }
+      }
+    }
+  }
+
+  claim every job in jobs {
+    if job.doubt is none {
+      any copies in result { copies.has(job) }
+    }
+  }
+
+  jobs.filter(job => job.doubt is none).group_by(job => job.work).values()
+}
+
+// Returns none unless there's a copy to stop.
+fn group_of(copies: [Job]) -> Group? {
+  claim if result is some(group) {
+    copies.has(group.keep)
+      and not group.stop.is_empty()
+      and (every job in group.stop { copies.has(job) and job.pid() != group.keep.pid() })
+      and (every job in copies { is_in(job, group) })
+  }
+
+  claim if result is none {
+    every a in copies {
+      every b in copies { a.pid() == b.pid() }
+    }
+  }
+
+  ranks = copies.map(job => rank(job, copies))
+  best = try ranks.find_max_by(rank => rank)
+  keep = copies[best]
+  stop = copies.filter(job => job.pid() != keep.pid())
+  next_best = try stop.map(job => rank(job, copies)).max()
+  Group { keep, stop, reason: reason_between(ranks[best], next_best) }
+}
+
+// The greater rank is the better copy, and an earlier field outweighs the later ones.
+data Rank {
+  is_intact: Bool,
+  has_output: Bool,
+  is_running: Bool,
+  progress: (Int, i128),
+  seniority: (Duration, Int),
+}
+
+Rank is Ordered
+
+fn rank(job: Job, copies: [Job]) -> Rank {
+  Rank {
+    is_intact: not copies.any(other => has_spoiled(other, job)),
+    has_output: not job.writing.is_empty(),
+    is_running: not job.seen.leader.is_suspended,
+    // CPU time compares copies at any stage. Less than a second of it may be only start-up.
+    progress: (job.cpu_time().seconds(), job.bytes_done()),
+    seniority: seniority(job),
+  }
+}
+
+fn seniority(job: Job) -> (Duration, Int) { (-job.seen.leader.started, -job.pid()) }
+
+// A relaunch usually empties or replaces the output. The earlier copy carries on from where it
+// was, so if it were kept, its file would have a hole in it or would be gone.
+fn has_spoiled(later: Job, earlier: Job) -> Bool {
+  seniority(later) < seniority(earlier) and later.writing.any(reopened => {
+    own = earlier.writing.first_where(output => output.file.id == reopened.file.id) else return true
+    not reopened.appends and own.offset > reopened.offset
+  })
+}
+
+fn reason_between(best: Rank, next: Rank) -> Reason {
+  if best.is_intact != next.is_intact { return :reopened_output }
+  if best.has_output != next.has_output { return :has_output }
+  if best.is_running != next.is_running { return :is_running }
+  if best.progress != next.progress { :is_ahead } else { :started_first }
+}
+
+// Returns true if a copy that's to be stopped has an output of the kept one open too.
+pub fn Group.shares_an_output(self) -> Bool {
+  others = @stop.flat_map(job => job.writing)
+  @keep.writing.any(output => others.any(other => other.file.id == output.file.id))
+}

@@ -1,0 +1,84 @@
+import ./files { Descriptor }
+import ./samples { job, reading, writing }
+
+const line = "export -i 1 -o 2"
+
+fn choice(copies: [Job]) -> (Int, Reason) {
+  [group] = find(copies) else panic("expected one group")
+  expect find(copies.reversed())[0].keep == group.keep
+  (group.keep.pid(), group.reason)
+}
+
+test "with nothing else to go by, the oldest is kept" {
+  expect choice([job(5, line), job(4, line), job(6, line)]) == (4, :started_first)
+}
+
+test "of two that started together, the lower id is kept" {
+  var twin = job(5, line)
+  twin.seen.leader.started = 4s
+  expect choice([twin, job(4, line)]) == (4, :started_first)
+}
+
+test "progress comes before age" {
+  expect choice([job(4, line, [reading(1, 10)]), job(5, line, [reading(1, 11)])]) == (5, :is_ahead)
+
+  // This one has read all of its input and closed it.
+  var busy = job(6, line)
+  busy.seen.helpers.push(job(7, "xz").seen.leader)
+  busy.seen.helpers[0].cpu_time = 3s
+  expect choice([job(4, line, [reading(1, 10)]), busy]) == (6, :is_ahead)
+}
+
+test "the largest offsets add up" {
+  far = [reading(1, Int.max_value()), writing(2, Int.max_value())]
+  expect choice([job(4, line), job(5, line, copy far)]).0 == 5
+}
+
+test "a running copy comes before a suspended one" {
+  var paused = job(4, line, [reading(1, 99)])
+  paused.seen.leader.is_suspended = true
+  expect choice([paused, job(5, line)]) == (5, :is_running)
+}
+
+test "a copy that waits to be told to overwrite the output isn't kept" {
+  expect choice([job(4, line, [writing(2)]), job(5, line, [reading(1, 9)])]) == (4, :has_output)
+}
+
+test "a copy whose output was emptied or replaced isn't kept, however far it got" {
+  relaunch = job(5, line, [writing(2, 10)])
+  emptied = job(4, line, [writing(2, 900)])
+  replaced = job(4, line, [writing(3, 900)])
+  expect choice([emptied, relaunch]) == (5, :reopened_output)
+  expect choice([replaced, relaunch]) == (5, :reopened_output)
+  expect find([emptied, relaunch])[0].shares_an_output()
+  expect not find([replaced, relaunch])[0].shares_an_output()
+}
+
+test "a relaunch spoils nothing if it appends, or if nothing had been written" {
+  appending = job(5, line, [Descriptor { ..writing(2, 10), appends: true }])
+  expect choice([job(4, line, [writing(2, 900)]), appending]) == (4, :is_ahead)
+  unwritten = job(4, line, [reading(1, 50), writing(2)])
+  expect choice([unwritten, job(5, line, [writing(2)])]) == (4, :is_ahead)
+}
+
+table Task     | line: Str             | kind: Int? {
+  plain        | "export -i 1 -o 2"    | 1
+  respelled    | "export -o ./2 -i1"   | 1
+  other_input  | "export -i 3 -o 2"    | 2
+  other_output | "export -i 1 -o 4"    | 3
+  in_doubt     | "export -i gone -o 2" | none
+}
+
+test "the groups are the kinds of task that were launched more than once" (tasks: List<Task>) {
+  jobs = range(tasks.size).map(at => job(at + 1, tasks[at].line))
+  var expected = List<List<Int>>()
+  for kind in 1..=3 {
+    pids = range(tasks.size).filter(at => tasks[at].kind == kind).map(at => at + 1)
+    if pids.size > 1 { expected.push(pids) }
+  }
+
+  found = find(jobs).map(group => ([group.keep] + group.stop).map(member => Int(member.pid())))
+  expect found.sorted() == expected.sorted()
+}
+
+fn range(size: Size) -> List<Int> { List.filled_by(size, at => at) }
