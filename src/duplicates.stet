@@ -66,7 +66,15 @@ fn sets_of_copies(jobs: [Job]) -> List<List<Job>> {
     }
   }
 
-  jobs.filter(job => job.doubt is none).group_by(job => job.work).values()
+  sure = jobs.filter(job => job.doubt is none)
+  by_work = sure.group_by(job => job.work)
+
+  // This names the set that each job is in, without which the last claim takes a long search.
+  prove every job in sure {
+    by_work.get(job.work) is some(copies) and copies.has(job) and by_work.values().has(copies)
+  }
+
+  by_work.values()
 }
 
 // Returns none unless there's a copy to stop.

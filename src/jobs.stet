@@ -49,7 +49,11 @@ pub data Job {
   work: Work,
   doubt: Doubt?,
   writing: List<Descriptor>,  // the outputs that it has open, if they're files that still exist
+  targets: List<Target>,
 }
+
+// A file or folder that a job writes or is going to, so that no other job should.
+pub data Target { place: Place, name: Text }
 
 pub fn Job.new(take seen: Sighting) -> Job {
   claim every id: FileId {
@@ -72,7 +76,8 @@ pub fn Job.new(take seen: Sighting) -> Job {
 
   doubt = seen.doubt()
   writing = seen.results().filter(descriptor => descriptor.is_of_a_lasting_file())
-  Job { seen, work, doubt, writing }
+  targets = seen.targets()
+  Job { seen, work, doubt, writing, targets }
 }
 
 pub fn Job.pid(self) -> Pid { @seen.leader.pid }
@@ -178,6 +183,23 @@ fn Sighting.open_outputs(self) -> List<Descriptor> {
 // Returns the open outputs that the job was started for, without its logs and working files.
 fn Sighting.results(self) -> List<Descriptor> {
   @open_outputs().filter(descriptor => not @names_outputs() or @is_named_output(descriptor.file.id))
+}
+
+// Jobs can safely share a log, a terminal or /dev/null, so those aren't targets.
+fn Sighting.targets(self) -> List<Target> {
+  named = @lookups.filter_map(lookup => {
+    if lookup.reference.use is not :output { return none }
+    if lookup.file is some(file) and file.kind is not :regular | :folder { return none }
+    Target { place: try lookup.place, name: lookup.name }
+  })
+
+  opened = @open_outputs().filter_map(descriptor => {
+    if not descriptor.is_of_a_lasting_file() { return none }
+    if @names_outputs() and descriptor.may_be_a_log() { return none }
+    Target { place: :existing(descriptor.file.id), name: descriptor.file.name else "an open file" }
+  })
+
+  named + opened
 }
 
 // A job that is given no input has to find one, and is taken to look in its working folder.

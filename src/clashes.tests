@@ -1,0 +1,46 @@
+import ./files { Descriptor, File }
+import ./samples { file, job, reading, writing }
+
+fn summary(jobs: [Job]) -> Text {
+  find(jobs)
+    .map(clash => {
+      "{clash.target.name} {clash.jobs.map(member => member.pid())} {clash.difference.name}"
+    })
+    .join("; ")
+}
+
+fn clash_of(a: Str, b: Str) -> Text { summary([job(1, a), job(2, b)]) }
+
+test clash_of {
+  "export -i 1 -o 2", "export -i 1 -o ./2"         => ""
+  "export -i 1 -o 2", "export -i 3 -o 4"           => ""
+  "export -i 1 -o 2", "export -i 2 -o 4"           => ""
+  "export -i 1 -o 2", "export -i 3 -o ./2"         => "/2 [1, 2] inputs"
+  "export -i 1 -o new", "export -i 1 -o new -l de" => "/900/new [1, 2] arguments"
+  "export -i gone -o 2", "export -i gone -o 2"     => "/2 [1, 2] doubt"
+  "export -i 1 -o 2 -o 4", "export -i 1 -o 4 -o 2" => "/2 [1, 2] arguments; /4 [1, 2] arguments"
+}
+
+test "a job doesn't clash with itself, even if it's in doubt" {
+  expect summary([job(1, "export -i gone -o 2 -o 2", [writing(2)])]) == ""
+}
+
+test "duplicates are all listed when a third job aims at their output" {
+  line = "export -i 1 -o 2"
+  expect summary([job(1, line), job(2, line), job(3, line, [reading(5)])]) == "/2 [1, 2, 3] inputs"
+}
+
+test "a file that's open for writing is an output, though no argument names it" {
+  redirected = Descriptor { ..writing(2), number: 1 }
+  expect summary([job(1, "export -i 1 -o 2"), job(2, "dub", [redirected])]) == "/2 [1, 2] program"
+}
+
+test "jobs may share a log or /dev/null" {
+  shared = each(
+    Descriptor { ..writing(7), number: 1 },
+    Descriptor { ..writing(7), number: 2 },
+    Descriptor { ..writing(7), appends: true },
+    Descriptor { ..writing(7), file: File { ..file(7), kind: :bookkeeping } },
+  )
+  expect summary([job(1, "export -i 1 -o 2", [shared]), job(2, "export -i 3 -o 4", [shared])]) == ""
+}
