@@ -1,0 +1,122 @@
+// Follows a path as the job would, from its own working folder and its own root.
+import file_details
+import io
+import system
+import unix { Metadata }
+import ./files { File, FileId, Kind }
+import ./invocations { Reference }
+import ./jobs { Lookup }
+import ./processes { Pid }
+import ./procfs { path }
+
+const max_links = 40  // Linux gives up here too.
+
+// Returns none if nothing is there.
+pub fn file_at(location: Str) -> File? {
+  metadata = try file_details.metadata(path(location), true)
+  name = name_of(location, metadata)
+  File {
+    id: FileId { device: metadata.device, inode: metadata.inode },
+    kind: kind_of(metadata, name else ""),
+    is_empty: metadata.size == 0,
+    is_deleted: metadata.links == 0,
+    changed: metadata.changed.moment(),
+    name,
+  }
+}
+
+// A pipe or a deleted file has no name, and one in a sandbox may have none that works out here.
+fn name_of(location: Str, metadata: Metadata) -> Text? {
+  {
+    name = io.real_path(path(location))
+    named = try file_details.metadata(path(name), true)
+    if named.is_same_file(metadata) { name } else { none }
+  } catch io.Error { reason: :missing | :denied | :invalid | :not_folder, .. } {
+    none
+  }
+}
+
+fn kind_of(metadata: Metadata, name: Str) -> Kind {
+  if name.starts_with("/proc/") or name.starts_with("/sys/") { return :bookkeeping }
+  match metadata.kind {
+    :file => :regular
+    :folder => :folder
+    :pipe => :pipe
+    :socket => :socket
+    :block_device => :device
+    :char_device => match (metadata.major, metadata.minor) {
+      (1, 3) => :bookkeeping
+      (4 | 5 | 136..=143, _) => :terminal
+      else => :device
+    }
+    :link | :unknown => :bookkeeping
+  }
+}
+
+// An unknown word needn't be a path at all, so a path that can't be followed isn't an error. It
+// leads to no place.
+pub fn look_up(pid: Pid, reference: Reference) -> Lookup {
+  var lookup = Lookup { reference, name: reference.path }
+  if reference.path.is_empty() { return lookup }
+  walk(pid, edit lookup) catch io.Error { reason: :denied | :invalid, .. } {}
+  lookup
+}
+
+// Links are followed by hand. The kernel would take /dev/stdin to mean this tool's own, and it
+// wouldn't say when a link was made, or where a dangling one leads.
+fn walk(pid: Pid, edit lookup: Lookup) {
+  root = "/proc/{pid}/root"
+  var reached = if lookup.reference.path.starts_with("/") { root } else { "/proc/{pid}/cwd" }
+  var ahead = names_in(lookup.reference.path), links = 0
+  while ahead.pop() is some(name) {
+    if reached == root and name == "proc" {
+      if ahead.last() == "self" { ahead[ahead.size - 1] = "{pid}" }
+      return arrive(edit lookup, "/proc/{ahead.reversed().join("/")}")
+    }
+
+    next = "{reached}/{name}"
+    metadata = file_details.metadata(path(next), false)
+      else return plan(edit lookup, reached, ([name] + ahead.reversed()).join("/"))
+
+    if was_put_in_place(metadata) {
+      lookup.redirected = max(lookup.redirected, metadata.changed.moment())
+    }
+
+    if metadata.kind is :link {
+      links += 1
+      if links > max_links { return }
+      target = system.decode_file_name(file_details.link_target(path(next)))
+      if target.starts_with("/") { reached = root }
+      ahead.extend(names_in(target))
+    } else {
+      reached = next
+    }
+  }
+
+  arrive(edit lookup, reached)
+}
+
+// The names are in reverse, so that the next one can be popped.
+fn names_in(text: Str) -> List<Text> {
+  text.split('/').filter(name => name != "" and name != ".").map(name => copy name).reversed()
+}
+
+// A new entry moves both of a folder's times, but renaming the folder moves only `changed`. The
+// margin is for disks that round one of them.
+fn was_put_in_place(metadata: Metadata) -> Bool {
+  metadata.kind is :link
+    or (metadata.kind is :folder and metadata.changed.moment() > metadata.modified.moment() + 2s)
+}
+
+fn arrive(edit lookup: Lookup, location: Str) {
+  file = file_at(location) else return
+  if file.name is some(name) { lookup.name = name }
+  lookup.place = :existing(file.id)
+  lookup.file = file
+}
+
+fn plan(edit lookup: Lookup, folder_location: Str, rest: Str) {
+  folder = file_at(folder_location) else return
+  if folder.name is some(name) { lookup.name = "{name.trim_suffix("/")}/{rest}" }
+  lookup.place = :planned(folder.id, rest)
+}

@@ -1,0 +1,69 @@
+import system { FakeDisk }
+import unix { FileControl, FileInfo }
+
+with Fs, Disk, FileInfo, FileControl = FakeDisk.new()
+
+fn link(at: Str, target: Str) { file_details.make_symlink(path(target), path(at)) }
+
+// Process 7 works in /studio/ep1, with ep1/in.srt as its standard input.
+fn set_up() {
+  for folder in ["/proc/7/fd", "/studio/ep1", "/studio/ep2"] { io.make_folders(path(folder)) }
+  for name in ["/studio/ep1/in.srt", "/studio/ep2/in.srt"] { io.save(path(name), "text") }
+  link("/proc/7/root", "/")
+  link("/proc/7/cwd", "/studio/ep1")
+  link("/proc/7/fd/0", "/studio/ep1/in.srt")
+  link("/studio/stdin", "/proc/self/fd/0")
+  link("/studio/ep1/next", "../ep2")
+  link("/studio/ep1/dangling", "/studio/ep2/out.mp4")
+  link("/studio/ep1/loop", "loop")
+  io.make_folders("/studio/ep2/deep")
+  link("/studio/ep1/deep", "../ep2/deep")
+}
+
+fn found(text: Str) -> Lookup { look_up(7, Reference { use: :input, path: text }) }
+
+test "every spelling of a file leads to one place" {
+  set_up()
+  lookup = found(
+    each("./in.srt", "../ep1//in.srt", "/studio/ep1/in.srt", "next/../ep1/in.srt", "../stdin")
+  )
+  expect lookup.place is some(:existing(_)) and lookup.place == found("in.srt").place
+  expect lookup.name == "/studio/ep1/in.srt"
+}
+
+test "a hard link is the same file, and an equal copy isn't" {
+  set_up()
+  file_details.make_hard_link("/studio/ep1/in.srt", "/studio/hard.srt")
+  expect found("../hard.srt").place == found("in.srt").place
+  expect found("../ep2/in.srt").place != found("in.srt").place
+}
+
+test ".. after a link goes up from where the link leads" {
+  set_up()
+  expect found("deep/../in.srt").name == "/studio/ep2/in.srt"
+}
+
+test "every spelling of a file that isn't there yet leads to one place" {
+  set_up()
+  lookup = found(each("next/out.mp4", "dangling", "/studio/ep2/./out.mp4"))
+  expect lookup.place is some(:planned(_, _)) and lookup.place == found("../ep2/out.mp4").place
+  expect lookup.name == "/studio/ep2/out.mp4" and lookup.place != found("out.mp4").place
+}
+
+test "what can't be followed leads nowhere" {
+  set_up()
+  expect found(each("", "loop", "/proc/self/fd/9")).place is none
+  expect found("x".repeat(300)).place is none
+}
+
+test "the time at which a link or a folder on the way was put in place is found" {
+  set_up()
+  before = found("/studio/ep2/in.srt").redirected
+  Fs.time += 60_000_000_000
+  link("/studio/new", "ep2")
+  link("/studio/ep1/out", "../ep2")
+  expect found("/studio/ep2/in.srt").redirected == before
+  expect found("/studio/new/in.srt").redirected > found("next/in.srt").redirected
+  io.rename("/studio/ep2", "/studio/ep3")
+  expect found("/studio/ep3/in.srt").redirected > before
+}
