@@ -2,7 +2,13 @@
 import ./jobs { Job, are_duplicates }
 
 // What sets the kept copy above the next best, in order of weight.
-pub type Reason = reopened_output | has_output | is_running | is_ahead | started_first
+pub table Reason  | sentence: Str {
+  reopened_output | "It reopened the output, which may have wiped out an earlier copy's work."
+  has_output      | "It has the output open."
+  is_running      | "It isn't suspended."
+  is_ahead        | "It's furthest along."
+  started_first   | "It started first."
+}
 
 pub data Group { keep: Job, stop: List<Job>, reason: Reason }
 

@@ -20,6 +20,7 @@ pub data Lookup {
 pub data Sighting {
   leader: Process,
   helpers: List<Process> = [],
+  wrappers: List<Process> = [],
   started: Moment,
   is_forked_copy: Bool = false,
   invocation: Invocation,
@@ -103,6 +104,10 @@ pub fn Job.bytes_done(self) -> i128 {
   }
 
   offsets.values().sum(offset => i128(offset))
+}
+
+pub fn Job.has_lost_an_output(self) -> Bool {
+  @seen.results().any(descriptor => descriptor.file.is_deleted)
 }
 
 pub fn are_duplicates(a: Job, b: Job) -> Bool {
@@ -210,7 +215,7 @@ fn Sighting.depends_on_folder(self) -> Bool {
 }
 
 // The named files count whether they're open or not, so copies at different stages still match.
-fn Sighting.files_read(self) -> List<File> {
+pub fn Sighting.files_read(self) -> List<File> {
   claim every id: FileId {
     if surely_reads(self, id) {
       any file in result { file.id == id }

@@ -1,0 +1,119 @@
+// Words the findings for the person who launched the jobs.
+import printf
+import shlex
+import ./clashes { Clash }
+import ./duplicates { Group }
+import ./files
+import ./jobs { Doubt, Job }
+
+pub data Findings { jobs: List<Job>, groups: List<Group>, clashes: List<Clash> }
+
+pub fn Findings.of(take jobs: List<Job>) -> Findings {
+  Findings { groups: duplicates.find(jobs), clashes: clashes.find(jobs), jobs }
+}
+
+pub fn Findings.text(self, now: Moment) -> Text {
+  var sections = @groups.map(group => group_lines(group, now))
+  sections.extend(@clashes.map(clash => clash_lines(clash, now)))
+  warnings = @jobs.flat_map(job => warning_lines(job, now))
+  if not warnings.is_empty() { sections.push(["Worth a look"] + warnings) }
+  sections.push([@summary()])
+
+  // Commands and file names are other programs' text, and mustn't fake a line of advice.
+  sections
+    .map(lines => lines.map(line => printf.replace_control_chars(line) + "\n").join(""))
+    .join("\n")
+}
+
+fn Findings.summary(self) -> Text {
+  checked = @jobs.size.with_noun("job", "jobs")
+  spare = @groups.sum(group => group.stop.size).with_noun("copy", "copies")
+  contested = @clashes.size.with_noun("contested output", "contested outputs")
+  "Checked {checked}: {spare} to stop, {contested}."
+}
+
+fn group_lines(group: Group, now: Moment) -> List<Text> {
+  var lines: List<Text> = ["Duplicates: {group.stop.size + 1} copies of {group.keep.work.program}"]
+  lines.extend(job_lines("keep", group.keep, now))
+  for job in group.stop { lines.extend(job_lines("stop", job, now)) }
+  lines.push("  Keep {group.keep.pid()}. {group.reason.sentence}")
+  if group.shares_an_output() {
+    lines.push("  More than one copy has the output open, so check it when the job is done.")
+  }
+
+  lines.push("  To stop the rest: {stop_command(group.stop)}")
+  lines
+}
+
+// The wrappers are left to end by themselves, since one may have other work to do.
+fn stop_command(jobs: [Job]) -> Text {
+  processes = jobs.flat_map(job => job.processes())
+  command = "kill {processes.map(process => "{process.pid}").join(" ")}"
+
+  // A suspended process doesn't act on the signal until it's resumed.
+  suspended = processes.filter(process => process.is_suspended).map(process => "{process.pid}")
+  if suspended.is_empty() { command } else { "{command}; kill -CONT {suspended.join(" ")}" }
+}
+
+fn clash_lines(clash: Clash, now: Moment) -> List<Text> {
+  var readers = Map<files.FileId, Int>()
+  for job in clash.jobs {
+    for id in job.work.reads { readers.increment(id) }
+  }
+
+  var lines: List<Text> = ["Different jobs aiming at one output: {clash.target.name}"]
+  for job in clash.jobs {
+    lines.extend(job_lines("job", job, now))
+    own = job.seen.files_read().filter(file => readers.get(file.id) != clash.jobs.size)
+    for name in Set.of(own.map(file => file.name else "a pipe or a deleted file")) {
+      lines.push("{indent}reads {name}")
+    }
+  }
+
+  lines.push("  {clash.difference.sentence}")
+  lines
+}
+
+fn warning_lines(job: Job, now: Moment) -> List<Text> {
+  var warnings = List<Text>()
+  if job.doubt is some(doubt) {
+    warnings.push("{indent}can't be compared: {doubt_text(doubt)}")
+  }
+
+  if job.has_lost_an_output() {
+    warnings.push("{indent}is writing to a file that has been deleted")
+  }
+
+  if warnings.is_empty() { [] } else { job_lines("job", job, now) + warnings }
+}
+
+fn doubt_text(doubt: Doubt) -> Text {
+  match doubt {
+    :forked_copy => "it shows the command of its parent, so give that process instead"
+    :missing(path) => "{path} can't be found"
+    :changed(path) => "{path} has changed since the job started"
+    :stream(path) => "{path} is a stream, which no two jobs read alike"
+  }
+}
+
+const indent = "       "
+
+fn job_lines(label: Str, job: Job, now: Moment) -> List<Text> {
+  leader = job.seen.leader
+  var details: List<Text> = ["in {job.seen.folder.name else "a folder that can't be found"}"]
+  if leader.terminal is some(terminal) { details.push("on {terminal}") }
+  details.push("started {age_text(now - job.seen.started)} ago")
+  if leader.is_suspended { details.push("suspended") }
+  for wrapper in job.seen.wrappers {
+    details.push("under {wrapper.command().program} {wrapper.pid}")
+  }
+
+  command = leader.words.map(word => shlex.quote(word)).join(" ")
+  ["  {label.pad_end(4)} {leader.pid}  {command}", "{indent}{details.join(", ")}"]
+}
+
+fn age_text(age: Duration) -> Text {
+  seconds = age.seconds()
+  if age < 1m { return "{seconds}s" }
+  if age < 1h { "{seconds / 60}m" } else { "{seconds / 3600}h {seconds / 60 % 60}m" }
+}

@@ -1,0 +1,75 @@
+import ./files { Descriptor, File }
+import ./processes { Process }
+import ./samples { at_second, file, job, writing }
+
+fn report(jobs: List<Job>) -> Text { Findings.of(jobs).text(at_second(130)) }
+
+test "nothing to report" {
+  expect report([]) == "Checked 0 jobs: 0 copies to stop, 0 contested outputs.\n"
+}
+
+test "a group says what to keep, and how to stop the rest with their children" {
+  var first = job(4, "export -i 1 -o 2", [writing(2, 90)])
+  first.seen.leader.terminal = "pts/3"
+  first.seen.leader.is_suspended = true
+  first.seen.helpers = [Process { pid: 6, words: ["xz"] }]
+  first.seen.wrappers = [Process { pid: 3, words: ["/bin/timeout", "60"] }]
+  expect report([first, job(100, "export -o 2 -i ./1", [writing(2, 5)])]) == """
+    Duplicates: 2 copies of export
+      keep 100  export -o 2 -i ./1
+           in /900, started 30s ago
+      stop 4  export -i 1 -o 2
+           in /900, on pts/3, started 2m ago, suspended, under timeout 3
+      Keep 100. It reopened the output, which may have wiped out an earlier copy's work.
+      More than one copy has the output open, so check it when the job is done.
+      To stop the rest: kill 4 6; kill -CONT 4
+
+    Checked 2 jobs: 1 copy to stop, 0 contested outputs.
+
+    """
+}
+
+test "a clash names the files that not all of its jobs read" {
+  expect report([job(4, "export -i 1 -i 5 -o 2"), job(5, "export -i 3 -i 5 -o 2")]) == """
+    Different jobs aiming at one output: /2
+      job  4  export -i 1 -i 5 -o 2
+           in /900, started 2m ago
+           reads /1
+      job  5  export -i 3 -i 5 -o 2
+           in /900, started 2m ago
+           reads /3
+      They read different files.
+
+    Checked 2 jobs: 0 copies to stop, 1 contested output.
+
+    """
+}
+
+test "a doubt and a lost output are pointed out" {
+  lost = Descriptor { ..writing(2), file: File { ..file(2), is_deleted: true } }
+  expect report([job(4, "export -i gone", [lost]), job(5, "export -i 1")]) == """
+    Worth a look
+      job  4  export -i gone
+           in /900, started 2m ago
+           can't be compared: /900/gone can't be found
+           is writing to a file that has been deleted
+
+    Checked 2 jobs: 0 copies to stop, 0 contested outputs.
+
+    """
+}
+
+test "a command can't add a line or move the cursor" {
+  var sly = job(4, "export -i gone")
+  sly.seen.leader.words.push("\n  To stop the rest: kill 1\u{1b}[2J")
+  expect report([sly]).lines().size == 6 and not report([sly]).has(0x1b)
+}
+
+test age_text {
+  0s       => "0s"
+  59s      => "59s"
+  60s      => "1m"
+  3599s    => "59m"
+  1h       => "1h 0m"
+  26h + 5m => "26h 5m"
+}
