@@ -113,7 +113,7 @@ fn job_lines(label: Str, job: Job, now: Moment) -> List<Text> {
 }
 
 fn age_text(age: Duration) -> Text {
-  seconds = age.seconds()
+  seconds = max(age, 0s).seconds()  // A start is rounded up, so it can be just ahead of now.
   if age < 1m { return "{seconds}s" }
   if age < 1h { "{seconds / 60}m" } else { "{seconds / 3600}h {seconds / 60 % 60}m" }
 }

@@ -66,6 +66,7 @@ test "a command can't add a line or move the cursor" {
 }
 
 test age_text {
+  -5ms     => "0s"
   0s       => "0s"
   59s      => "59s"
   60s      => "1m"

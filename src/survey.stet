@@ -1,0 +1,112 @@
+// Looks at the running jobs.
+import io
+import unix
+import ./descriptions { Description }
+import ./files { Descriptor, File }
+import ./invocations { Invocation }
+import ./jobs { Job, Sighting }
+import ./lookups
+import ./processes { Pid, Process, Tree }
+import ./procfs
+
+// `problems` has a message for each job that had to be left out.
+pub data Survey { jobs: List<Job> = [], problems: List<Text> = [] }
+
+// With no process given, this looks at all of the user's that run a described program.
+pub fn take_survey(described: [Description], given: [Pid]) -> Survey {
+  own_pid = unix.Process.pid()
+  tree = Tree.new(procfs.all_processes().filter(process => process.pid != own_pid))
+  var survey = Survey {}, chosen = Set<Pid>()
+  for pid in Set.of(given) {
+    if tree.processes.has(pid) {
+      chosen.add(pid)
+    } else {
+      survey.problems.push("process {pid} isn't running")
+    }
+  }
+
+  if given.is_empty() {
+    user = unix.Process.user()
+    for pid, process in tree.processes {
+      if process.user == user and process.is_described(described) { chosen.add(pid) }
+    }
+  }
+
+  booted = Clock.now() - unix.Process.read_clock(:since_boot) / 1000 * 1us
+  for pid in tree.leaders(described, chosen.keys()).sorted() {
+    var failure: Text? = none
+    seen = sight(tree, described, chosen, pid, booted) catch e {
+      failure = "{e}"
+      none
+    }
+
+    // A job that is ending looks as if it had no files, and it mustn't be the copy that's kept.
+    if not procfs.is_still_running(tree.process(pid)) {
+      if not given.is_empty() { survey.problems.push("process {pid} isn't running any more") }
+    } else if seen is some(sighting) {
+      survey.jobs.push(Job.new(sighting))
+    } else {
+      survey.problems.push("can't inspect process {pid}: {failure else "its entries have gone"}")
+    }
+  }
+
+  survey
+}
+
+fn sight(
+  tree: Tree,
+  described: [Description],
+  chosen: Set<Pid>,
+  pid: Pid,
+  booted: Moment,
+) -> Sighting? {
+  leader = tree.process(pid)
+  command = leader.command()
+  invocation = Invocation.of(described, command)
+  folder = try lookups.file_at("/proc/{pid}/cwd")
+  executable = try lookups.file_at("/proc/{pid}/exe")
+  var open = descriptors(pid), helpers = List<Process>()
+  for member in tree.family(pid)[1..] {
+    helper = tree.process(member)
+    held = descriptors(member) catch e {
+      if procfs.is_still_running(helper) { fail e }
+      continue
+    }
+
+    // A helper's sockets either came from the leader or are the job's own plumbing.
+    open.extend(held.filter(descriptor => descriptor.file.kind is not :socket))
+    helpers.push(helper)
+  }
+
+  above = tree.ancestors(pid).map(ancestor => copy tree.process(ancestor))
+  Sighting {
+    leader,
+    helpers,
+    wrappers: above.filter(each => chosen.has(each.pid) or each.command().spells_out(command)),
+    // Linux rounds the start down, which would make an input saved just before it look newer.
+    started: booted + leader.started + procfs.tick,
+    is_forked_copy: tree.is_forked_copy(pid),
+    executable: executable.id,
+    folder,
+    environment: procfs.variables(pid, invocation.variables),
+    lookups: invocation.references.map(reference => lookups.look_up(pid, reference)),
+    open,
+    invocation,
+  }
+}
+
+fn descriptors(pid: Pid) -> List<Descriptor> {
+  io.list_names("/proc/{pid}/fd").filter_map(name => {
+    number = name.to_int() else fail procfs.Malformed { name: "/proc/{pid}/fd/{name}" }
+    access = try procfs.access(pid, number)
+    Descriptor {
+      number,
+      file: try lookups.file_at("/proc/{pid}/fd/{number}"),
+      reads: access.reads,
+      writes: access.writes,
+      appends: access.appends,
+      is_locked: access.is_locked,
+      offset: access.offset,
+    }
+  })
+}
