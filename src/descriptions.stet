@@ -41,6 +41,12 @@ pub fn find(descriptions: [Description], program: Str) -> read Description? {
   descriptions.last_where(description => description.names.has(program))
 }
 
+const built_in_text: [u8] = embed "programs.txt"
+
+pub fn built_in() -> List<Description> {
+  parse(built_in_text.utf8_lossy()) catch _ { panic("programs.txt is well formed") }
+}
+
 pub fn parse(text: Str) -> List<Description> {
   var descriptions = List<Description>()
   for index, line in text.trim_prefix("\u{feff}").lines() {

@@ -47,3 +47,22 @@ test looks_like_a_file {
   "--dump=/logs/a.txt" => false
   "-d/logs/a.txt"      => false
 }
+
+fn built_in_match(a: Str, b: Str) -> Bool {
+  [x, y] = [a, b].map(
+    line => Invocation.of(
+      descriptions.built_in(),
+      commands.parse(line.words().map(word => copy word)),
+    )
+  ) else panic("there are two")
+  x == y
+}
+
+test built_in_match {
+  "ffmpeg -i a -c:v h264 -crf 20 b", "ffmpeg -y -v error -i a -crf 20 -vcodec h264 b" => true
+  "ffmpeg -ss 5 -i a b", "ffmpeg -i a -ss 5 b" => false
+  "ffmpeg -i a -c copy -c:v h264 b", "ffmpeg -i a -c:v h264 -c copy b" => false
+  "pandoc -s a.md -t docx -o b", "pandoc --output=b --to docx --standalone a.md" => true
+  "xz -9 -kc a", "xz -T2 --stdout --keep -9 a" => true
+  "xz -1 -9 a", "xz -9 -1 a"                   => false
+}

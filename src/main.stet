@@ -8,7 +8,7 @@ import ./survey
 
 // Finds running jobs that do the same work or aim at one output, and says which copy to keep.
 data Options {
-  programs: cli.File?,  // a file that describes programs' options
+  programs: cli.File?,  // a file that describes more programs than ffmpeg, pandoc and xz
   pids: List<Pid>,      // the jobs to compare (default: all of yours that run a described program)
 }
 
@@ -40,7 +40,7 @@ fn run(described: [Description], pids: [Pid]) -> u8 {
 
 fn main() -> u8 {
   options = cli.read<Options>("elsewhere") catch e { return cli.report(e) }
-  var described = List<Description>()
+  var described = descriptions.built_in()
   if options.programs is some(file) {
     text = io.read_text(file.path()) catch e { return complain("{e}") }
     own = descriptions.parse(text) catch e {
