@@ -1,0 +1,115 @@
+#!/usr/bin/env python3
+"""Tries the built program on real processes, for what a made-up /proc can't show."""
+import os
+import signal
+import subprocess
+import sys
+import time
+
+sys.dont_write_bytecode = True
+from studio import READ_AND_CLOSE, studio
+
+LINE = "EXPORT -i in.srt -o out.mp4"
+
+
+def writes(size):
+    return f"held = open(target, 'wb', 0); held.write(b'x' * {size})"
+
+
+def after_a_tick():
+    """Linux keeps a process's start only to a hundredth of a second."""
+    time.sleep(0.05)
+
+
+# Wrappers, spellings and folders
+with studio() as s:
+    os.link(s.top / "ep1/in.srt", s.top / "hard.srt")
+    os.symlink("ep1", s.top / "current")
+    (s.top / "retry.sh").write_text('"$@"\nexit $?\n')
+    first = s.launch(LINE + " -l de --fast > first.log")
+    s.launch("timeout --foreground 90 nice EXPORT --fast -vlde --output=./out.mp4 -i ../hard.srt")
+    s.launch("flock ../lock sh ../retry.sh EXPORT -l de --fast -i ../current/in.srt "
+             "-o ../current/out.mp4; true", folder="ep2")
+    s.expect(3, 2, 0, f"keep {first} ", "under timeout", "under retry.sh")
+
+# A job's forked workers are part of it, and following the advice leaves just the kept job.
+with studio() as s:
+    fork = "if os.fork() == 0: time.sleep(100)"
+    kept, spare = s.launch(LINE, act=fork), s.launch(LINE, act=fork)
+    os.kill(spare, signal.SIGSTOP)
+    os.waitpid(spare, os.WUNTRACED)
+    advice = s.expect(2, 1, 0, "isn't suspended").split("To stop the rest: ")[1].splitlines()[0]
+    assert len(advice.split(";")[0].split()) == 3, advice
+    subprocess.run(["bash", "-c", advice], check=True)
+    s.launched[1].wait(timeout=30)
+    assert s.launched[0].poll() is None
+    assert s.run(kept, spare).stderr == f"elsewhere: process {spare} isn't running\n"
+
+# One command, but different files
+for line, act in [
+    ("EXPORT -i in.srt -o ../out.mp4", READ_AND_CLOSE),
+    ("EXPORT -i ../ep1/in.srt -o ../out.mp4", "held = open('terms.tbx')"),
+    ("EXPORT -i ../ep1/in.srt -o ../out.mp4", "held = open('terms.tbx', 'r+')"),
+    ("EXPORT -i ../ep1/in.srt -o ../out.mp4 --filter terms=terms.tbx:all", READ_AND_CLOSE),
+    ("EXPORT -i - -o ../out.mp4 < in.srt", "pass"),
+    ("cat in.srt | EXPORT -i /dev/stdin -o ../out.mp4", "pass"),
+    ("EXPORT -i <(cat in.srt) -o ../out.mp4", "pass"),
+]:
+    with studio() as s:
+        pids = [s.launch(line, folder, act) for folder in ["ep1", "ep2"]]
+        report = s.run(*pids).stdout
+        assert report.endswith("2 jobs: 0 copies to stop, 1 contested output.\n"), line + report
+        assert "They read different files." in report, report
+
+# An input that was edited, replaced or linked elsewhere before the relaunch
+for change in [
+    "echo more >> in.srt",
+    "cp -p in.srt new && mv new in.srt",
+    "ln -sf ../ep2/in.srt in.srt",
+]:
+    with studio() as s:
+        s.launch(LINE, act=READ_AND_CLOSE)
+        after_a_tick()
+        subprocess.run(change, shell=True, cwd=s.top / "ep1", check=True)
+        s.launch(LINE, act=READ_AND_CLOSE)
+        s.expect(2, 0, 1, "in.srt has changed since the job started")
+
+# Names that aren't UTF-8 and differ in one byte
+with studio() as s:
+    for name in [b"\xe8", b"\xe9"]:
+        open(bytes(s.top / "ep1") + b"/" + name, "w").close()
+    for name in ["xe8", "xe9", "xe9"]:
+        s.launch(f"EXPORT -i $'\\{name}' -o out.mp4", act=READ_AND_CLOSE)
+    s.expect(3, 1, 1)
+
+# Terminals, timers, sockets and scratch files differ between any two runs.
+with studio() as s:
+    act = ("import pty, select, socket, tempfile; window = pty.openpty()[1]\n"
+           "for number in range(3): os.dup2(window, number)\n"
+           "held = [select.epoll(), socket.socket(), tempfile.TemporaryFile(), os.pipe(),"
+           " open('/proc/self/stat')]")
+    for _ in range(2):
+        s.launch("EXPORT -i in.srt", act=act)
+    s.expect(2, 1, 0)
+
+# The best copy
+with studio() as s:
+    s.launch(LINE, act="held = open(source, 'rb', 0); held.read(10)")
+    ahead = s.launch(LINE, act="held = open(source, 'rb', 0); held.read(900)")
+    s.expect(2, 1, 0, f"Keep {ahead}. It's furthest along.")
+
+for relaunch in [writes(10), "os.remove(target); " + writes(10)]:
+    with studio() as s:
+        s.launch(LINE, act=writes(900))
+        later = s.launch(LINE, act=relaunch)
+        s.expect(2, 1, 0, f"Keep {later}. It reopened the output")
+
+# Outputs that only the shell names
+with studio() as s:
+    s.launch("EXPORT -i in.srt > out.txt")
+    s.launch("EXPORT -i in.srt > other.txt")
+    s.expect(2, 0, 0)
+    s.launch("EXPORT -i in.srt > ../ep1/out.txt", folder="ep2")
+    s.expect(3, 0, 1, f"one output: {s.top}/ep1/out.txt\n")
+    os.remove(s.top / "ep1/other.txt")
+    s.expect(3, 0, 1, "is writing to a file that has been deleted")

@@ -1,0 +1,86 @@
+"""What the scripts share: a stand-in for a slow export, and a way to launch it for real."""
+import contextlib
+import os
+import pathlib
+import signal
+import subprocess
+import sys
+import tempfile
+
+PROGRAM = os.path.abspath(os.environ["PROGRAM"])
+
+PROGRAMS = """
+program export.py
+  input -i --input
+  output -o --output
+  value -l --lang
+  ignored-flag -v
+"""
+
+# It runs the Python in $ACT, with `source` and `target` from its options, says who it is, and waits.
+EXPORTER = """
+import argparse, os, time
+parser = argparse.ArgumentParser(allow_abbrev=False)
+parser.add_argument("-i", "--input")
+parser.add_argument("-o", "--output")
+options, _ = parser.parse_known_args()
+source, target = options.input, options.output
+exec(os.environ["ACT"])
+with open(os.environ["READY"], "w") as ready:
+    ready.write(str(os.getpid()))
+time.sleep(100)
+"""
+
+HOLD = "held = open(source, 'rb', 0)"
+READ_AND_CLOSE = "open(source, 'rb').read()"
+
+
+class Studio:
+    def __init__(self, top):
+        self.top = pathlib.Path(top)
+        self.launched = []
+        for episode in ["ep1", "ep2"]:
+            (self.top / episode).mkdir()
+            (self.top / episode / "in.srt").write_text("the same words\n" * 100)
+            (self.top / episode / "terms.tbx").write_text(episode)
+        (self.top / "programs").write_text(PROGRAMS)
+        (self.top / "export.py").write_text(EXPORTER)
+        os.mkfifo(self.top / "ready")
+
+    def launch(self, line, folder="ep1", act=HOLD):
+        """Runs a shell line in which EXPORT is the exporter, and returns the exporter's id."""
+        line = line.replace("EXPORT", f"{sys.executable} {self.top}/export.py")
+        self.launched.append(subprocess.Popen(
+            ["bash", "-c", line], cwd=self.top / folder, start_new_session=True,
+            env=dict(os.environ, ACT=act, READY=self.top / "ready"),
+            stdin=subprocess.DEVNULL, stdout=subprocess.DEVNULL, stderr=subprocess.DEVNULL))
+        return int((self.top / "ready").read_text())
+
+    def run(self, *pids):
+        """Compares these processes, or else the outermost one of each launch."""
+        pids = pids or [process.pid for process in self.launched]
+        return subprocess.run(
+            [PROGRAM, "-p", self.top / "programs", *map(str, pids)], capture_output=True, text=True)
+
+    def expect(self, jobs, stop, contested, *texts):
+        result = self.run()
+        numbers = [int(word) for word in result.stdout.splitlines()[-1].split() if word.isdigit()]
+        assert numbers == [jobs, stop, contested], result.stdout + result.stderr
+        assert (result.returncode, result.stderr) == (int(stop + contested > 0), ""), result
+        for text in texts:
+            assert text in result.stdout, f"expected {text!r} in:\n{result.stdout}"
+        return result.stdout
+
+
+@contextlib.contextmanager
+def studio():
+    signal.alarm(90)  # A launch that fails would otherwise be waited for forever.
+    with tempfile.TemporaryDirectory(dir=".") as top:
+        made = Studio(os.path.realpath(top))
+        try:
+            yield made
+        finally:
+            for process in made.launched:
+                with contextlib.suppress(ProcessLookupError):
+                    os.killpg(process.pid, signal.SIGKILL)
+                process.wait()
