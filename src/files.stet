@@ -55,7 +55,7 @@ pub fn Descriptor.is_input(self, open: [Descriptor]) -> Bool {
 pub fn Descriptor.is_output(self, open: [Descriptor]) -> Bool {
   if not @writes or @number == standard_input or @number == standard_error { return false }
   match @file.kind {
-    :regular => not @is_lock() and not @is_scratch()
+    :regular => not @is_lock() and not @is_scratch() and not @is_message_log(open)
     :device => true
     :pipe => not open.any(other => other.file.id == @file.id and not other.writes)
     :socket => @number == standard_output
@@ -69,6 +69,13 @@ pub fn Descriptor.is_of_a_lasting_file(self) -> Bool {
 
 // In a job that names its outputs, this is how the file of its messages looks.
 pub fn Descriptor.may_be_a_log(self) -> Bool { @number == standard_output or @appends }
+
+// nohup appends both streams to a file, in place of the terminal.
+fn Descriptor.is_message_log(self, open: [Descriptor]) -> Bool {
+  @number == standard_output
+    and @appends
+    and open.any(other => other.number == standard_error and other.file.id == @file.id)
+}
 
 // A wrapper such as flock hands its lock file down to the job.
 fn Descriptor.is_lock(self) -> Bool { @number > standard_error and @is_locked and @file.is_empty }

@@ -51,3 +51,11 @@ test "a pipe with both of its ends in the job is the job's own business" {
   ends = [opened(0, "read", :pipe), opened(1, "write", :pipe)]
   expect not ends[0].is_input(ends) and not ends[1].is_output(ends)
 }
+
+test "a file that both streams are appended to is a log" {
+  replaced = opened(1, "write", :regular)
+  appended = Descriptor { ..replaced, appends: true }
+  errors = Descriptor { ..appended, number: 2 }
+  expect not appended.is_output([appended, errors])
+  expect appended.is_output([appended]) and replaced.is_output([replaced, errors])
+}

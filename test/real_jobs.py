@@ -113,3 +113,10 @@ with studio() as s:
     s.expect(3, 0, 1, f"one output: {s.top}/ep1/out.txt\n")
     os.remove(s.top / "ep1/other.txt")
     s.expect(3, 0, 1, "is writing to a file that has been deleted")
+
+# The log that nohup makes neither sets a copy apart nor is contested.
+with studio() as s:
+    s.launch("EXPORT -i in.srt")
+    s.launch("EXPORT -i in.srt >> nohup.out 2>&1")
+    s.launch("EXPORT -i terms.tbx >> nohup.out 2>&1")
+    s.expect(3, 1, 0)
