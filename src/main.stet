@@ -39,6 +39,10 @@ fn run(described: [Description], pids: [Pid]) -> u8 {
 }
 
 fn main() -> u8 {
+  // It only looks: it changes no file, and neither starts nor signals a process.
+  claim never uses files except [files.read]
+  claim never uses programs
+
   options = cli.read<Options>("elsewhere") catch e { return cli.report(e) }
   var described = descriptions.built_in()
   if options.programs is some(file) {
