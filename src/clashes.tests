@@ -1,5 +1,6 @@
 import ./files { Descriptor, File }
-import ./samples { file, job, reading, writing }
+import ./jobs { Sighting }
+import ./samples { file, job, reading, sighting, writing }
 
 fn summary(jobs: [Job]) -> Text {
   find(jobs)
@@ -43,4 +44,20 @@ test "jobs may share a log or /dev/null" {
     Descriptor { ..writing(7), file: File { ..file(7), kind: :bookkeeping } },
   )
   expect summary([job(1, "export -i 1 -o 2", [shared]), job(2, "export -i 3 -o 4", [shared])]) == ""
+}
+
+test "an output that's named as /dev/null isn't contested" {
+  var seen = sighting(1, "export -i 1 -o 2")
+  seen.lookups[1].file = File { ..file(2), kind: :bookkeeping }
+  expect Job.new(seen).targets.is_empty()
+}
+
+test "the other differences are named" {
+  seen = sighting(2, "export -o 2")
+  first = job(1, "export -o 2")
+  expect summary([first, Job.new(Sighting { ..seen, environment: [none] })])
+    == "/2 [1, 2] environment"
+  expect summary([first, job(2, "export -o 2", folder: 800)]) == "/2 [1, 2] folder"
+  expect summary([job(1, "dub", [writing(2)]), job(2, "dub", [writing(2), writing(3)])])
+    == "/2 [1, 2] outputs"
 }

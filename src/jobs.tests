@@ -65,3 +65,14 @@ test "the other doubts" {
   seen.lookups[0].redirected = at_second(6)
   expect Job.new(seen).doubt == :changed("1")
 }
+
+test "a job that's fed a file doesn't depend on its working folder" {
+  fed = Descriptor { ..reading(1), number: 0 }
+  expect are_duplicates(job(1, "export -o 2", [fed]), job(2, "export -o 2", [fed], folder: 800))
+}
+
+test "an output that can't be looked up is in doubt" {
+  var seen = sighting(5, "export -i 1 -o hidden")
+  seen.lookups[1].place = none
+  expect Job.new(seen).doubt == :missing("/900/hidden")
+}
