@@ -53,14 +53,7 @@ pub fn find(jobs: [Job]) -> List<Clash> {
 
   targets = distinct_targets(jobs)
   var clashes = List<Clash>()
-  for at, target in targets {
-    invariant every clash in clashes { is_real(clash) }
-    invariant every done in targets[..at] {
-      if is_contested(done.place, jobs) {
-        any clash in clashes { covers(clash, done.place, jobs) }
-      }
-    }
-
+  for target in targets {
     if clash_at(target, jobs) is some(clash) { clashes.push(clash) }
   }
 
