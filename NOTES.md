@@ -10,5 +10,22 @@
 2. A wrapper and its own child count as one job.
 3. Unknown options are compared literally and in order.
 4. Every group of duplicates keeps one member, so following all of the advice loses no work.
-5. No duplicate goes unlisted, and nor do different jobs that aim at one output.
+5. Jobs that are seen to do the same work are always listed, and so are different jobs that aim at one output.
 6. The tool only looks. It never stops a job or changes a file.
+
+## Other rules
+- When it can't be told whether two jobs do the same work, they aren't duplicates.
+- A job is the topmost described program above or below a given process, with all of its descendants. So a shell that has started two exports has two jobs.
+- Above an undescribed program, a wrapper is a shell with no script, a forked copy of its parent, or a command that ends with its child's. Any other script is a job of its own.
+- A process that shows its parent's command line, and is given without that parent, is nobody's duplicate.
+- The advised `kill` names a job's descendants but not its wrappers, which may have other work.
+- A script is recognized after python, perl, ruby, node, php, `java -jar` and the common shells, with no options but harmless ones such as `-u`.
+- The word after an unknown option is compared literally as its value, unless the command needs it as an operand. If the operands' roles would take a guess, they're all compared literally, and so is the working folder.
+- An unknown word, and each part of it between `=`, `:`, `,` and the like, also has to lead to the same file from both jobs' folders, if it names a file or looks like a file's name.
+- A job that names no input, and has no file as its standard input, only matches jobs in the same working folder.
+- A file that's open for both reading and writing counts as read, unless it's a named output or a deleted scratch file. So copies with differently named temporary files of that kind aren't duplicates.
+- Terminals, /dev/null, /proc, /sys, empty lock files, a job's own pipes, and sockets other than its standard input and output aren't compared.
+- Standard error is a log, and so is a file that both streams are appended to. In a job that names an output, so are standard output and any other file that's appended to. In any other job, whatever is open for writing is its output.
+- An input has changed if its status-change time is after the job's start, so `chmod` and a new hard link count too. So does a new link on the way to it, or a renamed folder in which nothing has been created since. A file that the job itself has open for writing is exempt.
+- Progress is whole seconds of CPU time, and then the offsets in the open files. The last tie goes to the lower process id.
+- A process that has ended, or ends while it's inspected, is left out. That's an error only if ids were given.
