@@ -1,9 +1,7 @@
 # Notes
 
 ## Open questions
-- SPEC.md doesn't say how jobs are given. They're given as process ids. With none, the tool looks at all of the user's jobs that run a described program, since the forgotten copy's id is just what the user doesn't know.
-- Are two exports of one input to different outputs duplicates? Here they aren't, since stopping one would lose a file.
-- SPEC.md doesn't say which copy is best. Here a sound output comes before progress, so a later copy that has reopened the output is kept over an earlier one that got further.
+None.
 
 ## Rules that must always hold
 1. Jobs that read different files are never called duplicates, however alike their commands look.
@@ -15,6 +13,7 @@
 
 ## Other rules
 - When it can't be told whether two jobs do the same work, they aren't duplicates.
+- Two exports of one input to different outputs aren't duplicates, since stopping one would lose a file.
 - A job is the topmost described program above or below a given process, with all of its descendants. So a shell that has started two exports has two jobs.
 - Above an undescribed program, a wrapper is a shell with no script, a forked copy of its parent, or a command that ends with its child's. Any other script is a job of its own.
 - A process that shows its parent's command line, and is given without that parent, is nobody's duplicate.
