@@ -30,10 +30,11 @@ fn with_studio(scene: fn()) {
 fn link(at: Str, target: Str) { file_details.make_symlink(path(target), path(at)) }
 
 // Starts a job in a folder of /studio, and lets just over a minute pass.
+// A ~ in the line is a space inside a word.
 fn launch(pid: Int, folder: Str, line: Str, parent: Int = 1, environment: Str = "") {
   ticks = unix.Process.read_clock(:since_boot) / 10_000_000
   write_file("/proc/{pid}/stat", "{pid} (x) S {parent} {"0 ".repeat(17)}{ticks} 0\n")
-  write_file("/proc/{pid}/cmdline", line.replace(" ", "\0") + "\0")
+  write_file("/proc/{pid}/cmdline", line.replace(" ", "\0").replace("~", " ") + "\0")
   write_file("/proc/{pid}/environ", environment)
   io.make_folders("/proc/{pid}/fd")
   link("/proc/{pid}/root", "/")
@@ -126,4 +127,37 @@ test "mistakes in the command line and the descriptions" with scenarios {
     for pid in ["0", "x", "99999999999999999999"] { expect run_command(pid).exit_code == 2 }
     expect run_command("--help").stdout.contains("usage")
   })
+}
+
+const one_to_stop = "Checked 2 jobs: 1 copy to stop, 0 contested outputs."
+const one_contested = "Checked 2 jobs: 0 copies to stop, 1 contested output."
+
+// Two launches of the command are duplicates, until the file is edited between them.
+fn expect_an_edit_to_count(name: Str, option: Str) {
+  with_studio(() => {
+    line = "ffmpeg -y -i in.srt {option} out.mp4"
+    write_file("/studio/ep1/{name}", "a line\n")
+    launch(10, "ep1", line)
+    launch(20, "ep1", line)
+    expect summary("10 20") == one_to_stop
+
+    write_file("/studio/ep1/{name}", "a line\nand another\n")
+    launch(30, "ep1", line)
+    result = run_command("10 30")
+    expect result.exit_code == 1
+    expect result.stdout.ends_with(
+      "/studio/ep1/{name} has changed since the job started\n\n{one_contested}\n"
+    )
+    expect result.stdout.contains("Worth a look\n  job  10 ")
+  })
+}
+
+test "corrected subtitles are new work, though their name has spaces" with scenarios {
+  (name, filter) = each(
+    ("Episode 1.srt", "subtitles='Episode~1.srt'"),
+    ("Episode 1.srt", "subtitles=Episode~1.srt:charenc=UTF-8"),
+    ("Episode 1.srt", `subtitles=Episode\~1.srt`),
+    ("Episode 1 [de].srt", "scale=1280:-2,subtitles=filename='Episode~1~[de].srt'"),
+  )
+  expect_an_edit_to_count(name, "-vf {filter}")
 }
