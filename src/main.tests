@@ -161,3 +161,51 @@ test "corrected subtitles are new work, though their name has spaces" with scena
   )
   expect_an_edit_to_count(name, "-vf {filter}")
 }
+
+table Phrase | text: Str   | needs_quotes: Bool {
+  word       | "Episode"   | false
+  number     | "1.5"       | false
+  accented   | "Grüße"     | false
+  aside      | "(final)"   | false
+  language   | "[de]"      | true
+  listed     | "one, two"  | true
+  subtitle   | "Part: a=b" | true
+}
+
+type Phrases = List<Phrase> where it.size <= 3
+type Spelling = bare | quoted | escaped
+
+table Context | before: Str                       | after: Str {
+  alone       | "subtitles="                      | ""
+  settings    | "subtitles=si=0:filename="        | ":charenc=UTF-8"
+  chain       | "scale=1280:-2, subtitles="       | " , hflip"
+  graph       | "[0:v]hflip[a];[a]subtitles="     | "[b];[b]null"
+  quotes      | "drawtext=text='a, b',subtitles=" | ":force_style='Bold=1,Outline=2'"
+  escapes     | `drawtext=text=It\'s,subtitles=`  | `,select=gt(n\,1)`
+  apostrophes | "title=Bob's,terms="              | ",by=Ann"
+  at_sign     | "@"                               | ""
+}
+
+fn spell(phrases: Phrases, spelling: Spelling) -> (Text, Text) {
+  usable = phrases.filter(phrase => spelling is not :bare or not phrase.needs_quotes)
+  name = "{usable.map(phrase => "{phrase.text} ").join("")}x.srt"
+  written = match spelling {
+    :bare => name
+    :quoted => "'{name}'"
+    :escaped =>
+      name.char_list().map(c => if " [],:=".contains("{c}") { "\\{c}" } else { "{c}" }).join("")
+  }
+
+  (name, written)
+}
+
+test "an edit counts, however the file is named in a value" (
+  phrases: Phrases,
+  spelling: Spelling,
+  context: Context,
+  is_filter: Bool,
+) with scenarios {
+  (name, written) = spell(phrases, spelling)
+  value = "{context.before}{written}{context.after}".replace(" ", "~")
+  expect_an_edit_to_count(name, if is_filter { "-vf {value}" } else { "--unknown={value}" })
+}
