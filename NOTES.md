@@ -10,6 +10,7 @@ None.
 4. Every group of duplicates keeps one member, so following all of the advice loses no work.
 5. Jobs that are seen to do the same work are always listed, and so are different jobs that aim at one output.
 6. The tool only looks. It never stops a job or changes a file.
+7. A job is never called a duplicate if an input that it names, in a way that README.md lists, was edited after it started.
 
 ## Other rules
 - When it can't be told whether two jobs do the same work, they aren't duplicates.
@@ -20,7 +21,8 @@ None.
 - The advised `kill` names a job's descendants but not its wrappers, which may have other work.
 - A script is recognized after python, perl, ruby, node, php, `java -jar` and the common shells, with no options but harmless ones such as `-u`.
 - The word after an unknown option is compared literally as its value, unless the command needs it as an operand. If the operands' roles would take a guess, they're all compared literally, and so is the working folder.
-- An unknown word, and each part of it between `=`, `:`, `,` and the like, also has to lead to the same file from both jobs' folders, if it names a file or looks like a file's name.
+- A name inside a value that looks like a file's, but isn't there, has to lead to the same place from both jobs' folders.
+- A piece of a longer name, such as the `1.srt` in `Episode 1.srt`, counts as an input too if there is such a file. If there isn't, and the longer name is found, the piece is ignored.
 - A job that names no input, and has no file as its standard input, only matches jobs in the same working folder.
 - A file that's open for both reading and writing counts as read, unless it's a named output or a deleted scratch file. So copies with differently named temporary files of that kind aren't duplicates.
 - Terminals, /dev/null, /proc, /sys, empty lock files, a job's own pipes, and sockets other than its standard input and output aren't compared.

@@ -38,6 +38,21 @@ Two jobs are duplicates if they run the same executable and script with the same
 
 The copy to keep is chosen by these tests, in order: no later copy has reopened or replaced its output, it has the output open, it isn't suspended, it's furthest along, and it started first.
 
+## Files named inside a value
+
+A job may have read a file and closed it, as ffmpeg does with `-vf subtitles=de.srt`. So the tool looks for names in each word that no description explains. A file that it finds counts as an input: it has to be the same file for both jobs, and unchanged since each started.
+
+A name can be the whole word, all that follows its first `=`, or all that follows a one-letter option, as in `-gterms.tbx`. Among other settings and filters, with any of `= : , ; @ [ ]` between them, it can be:
+
+| Written | As in | The name may have |
+|-|-|-|
+| bare | `subtitles=Episode 1.srt:charenc=UTF-8` | spaces, but no backslash and none of those separators |
+| in single quotes | `scale=1280:-2,subtitles='Episode 1 [de].srt'` | anything but a single quote |
+| with backslashes | `subtitles=Episode\ 1\ \[de\].srt` | any character, if separators and backslashes are escaped |
+| in ffmpeg's two levels of quoting | `subtitles='filename=Episode 1, de.srt:si=0'` | whatever ffmpeg allows |
+
+These are the words as the job received them, after the shell has removed its own quotes. A name with no spaces or separators is also found between spaces or double quotes. Other ways aren't recognized, such as a bare name with brackets that's followed by another setting, a pattern, or a name inside another file.
+
 ## Describing a program
 
 ffmpeg, pandoc and xz are described in src/programs.txt. A description of your own replaces the built-in one of that name.
@@ -77,6 +92,6 @@ These are proved, of the jobs as they were seen:
 
 The compiler checks that the tool changes no file, and neither starts nor signals a process.
 
-That real copies are recognized as duplicates is only tested. Reading /proc, following paths, the standard form, noticing a changed input, choosing the best copy and the report's text, with its `kill` line, are only tested too, on a simulated machine and on real processes. The descriptions of ffmpeg and pandoc haven't been tried against those programs.
+That real copies are recognized as duplicates is only tested. Reading /proc, following paths, finding names inside a value, the standard form, noticing a changed input, choosing the best copy and the report's text, with its `kill` line, are only tested too, on a simulated machine and on real processes. The descriptions of ffmpeg and pandoc haven't been tried against those programs.
 
 The tool can't see a file that a job has closed and no argument names, such as one inside an input folder, or what a job reads from the network. It doesn't compare two builds of a program, or two files with equal contents: those count as different.

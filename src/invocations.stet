@@ -10,7 +10,8 @@ pub type Use =
   | folder
   | mention  // It's part of an unknown word, and may not be a path at all.
 
-pub data Reference { use: Use, path: Text }
+// A fragment is a mention that may be just a piece of a name, as 1.srt is of 'Episode 1.srt'.
+pub data Reference { use: Use, path: Text, is_fragment: Bool = false }
 
 pub data Invocation {
   program: Text,
@@ -52,10 +53,7 @@ fn references_of(command: Command, form: Form) -> List<Reference> {
   var references = List<Reference>()
   if command.script is some(path) { references.push(Reference { use: :script, path }) }
   references.extend(form.known.filter_map(argument => reference_in(argument)))
-  for word in form.unknown {
-    for path in possible_paths(word.text) { references.push(Reference { use: :mention, path }) }
-  }
-
+  references.extend(form.unknown.flat_map(word => mentions_in(word.text)))
   references
 }
 
@@ -76,15 +74,51 @@ const separators = ascii_set("=:,;@'\"[] ")
 
 // An unknown word may name a file that the job has read and closed, as in -gterms.tbx or
 // subtitles=ep1.srt:charenc=UTF-8. The same word then means other work in another folder.
-fn possible_paths(word: Str) -> List<Text> {
-  var paths: List<Text> = [word]
-  if word.cut('=').1 is some(value) { paths.push(value) }
+fn mentions_in(word: Str) -> List<Reference> {
+  var names: List<Text> = [word]
+  if word.cut('=').1 is some(value) { names.push(value) }
   if word.starts_with("-") and word.get(1) is some(letter) and letter.is_letter() {
-    paths.push(word[2..])
+    names.push(word[2..])
   }
 
-  paths.extend(word.split_in(separators).map(part => copy part))
-  Set.of(paths).keys().filter(path => not path.is_empty())
+  names.extend(names_among_settings(word))
+  whole = Set.of(names)
+  paths = Set.of(names + fragments_of(word)).keys().filter(path => not path.is_empty())
+  paths.map(path => Reference { use: :mention, path, is_fragment: not whole.has(path) })
+}
+
+pub fn fragments_of(text: Str) -> List<Text> { text.split_in(separators).map(part => copy part) }
+
+// Programs differ in what an apostrophe means, so the word is read in three ways. The last is
+// ffmpeg's, which unquotes each filter and then each of its settings.
+fn names_among_settings(word: Str) -> List<Text> {
+  bare_or_escaped = split_and_unescape(word, "=:,;@[]", has_quotes: false)
+  quoted = word.split('\'').map(part => copy part)
+  in_filters = split_and_unescape(word, ",;[]", has_quotes: true)
+    .flat_map(filter => split_and_unescape(filter, "=:", has_quotes: true))
+  names = bare_or_escaped + quoted + in_filters
+  names + names.map(name => copy name.trim())
+}
+
+// Splits at each of the delimiters that isn't escaped or quoted, and drops the escapes and quotes.
+fn split_and_unescape(text: Str, delimiters: Str, has_quotes: Bool) -> List<Text> {
+  var parts = List<Text>(), part = "", is_escaped = false, is_quoted = false
+  for char in text.chars {
+    if is_escaped {
+      part.push_char(char)
+      is_escaped = false
+    } else if has_quotes and char == '\'' {
+      is_quoted = not is_quoted
+    } else if not is_quoted and char == '\\' {
+      is_escaped = true
+    } else if not is_quoted and delimiters.bytes.any(byte => Char(byte) == char) {
+      parts.push(replace(edit part, ""))
+    } else {
+      part.push_char(char)
+    }
+  }
+
+  parts + [part]
 }
 
 // Tells later.srt and out/log from 2.5 and slow, for a mention of something that isn't there.

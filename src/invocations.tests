@@ -23,6 +23,20 @@ test references {
   "dub a"                            => "mention:a"
 }
 
+fn mentions(word: Str, name: Str) -> Bool { mentions_in(word).any(found => found.path == name) }
+
+test mentions {
+  "subtitles=My shows/'Ep 1'.srt", "My shows/Ep 1.srt"         => true
+  "subtitles='filename=Ep 1, [de].srt:si=0'", "Ep 1, [de].srt" => true
+  `subtitles='Ep\ 1.srt'`, "Ep 1.srt"                          => true
+  `subtitles=Ep\\ 1\\:a.srt,hflip`, "Ep 1:a.srt"               => true
+  `subtitles=Bob\\\'s 1.srt,hflip`, "Bob's 1.srt"              => true
+  "subtitles=Bob's 1.srt,hflip", "Bob's 1.srt"                 => true
+  "movie=logo 1@2x.png[logo]", "logo 1@2x.png"                 => true
+  "--files=a.srt b.srt", "a.srt"                               => true
+  "subtitles=Ep 1 [de].srt:si=0", "Ep 1 [de].srt"              => false
+}
+
 test "the spelling of a path is left out of the form, and that of a value isn't" {
   expect invocation("export -i a").form == invocation("export -i ./a").form
   expect invocation("export -l a").form != invocation("export -l ./a").form

@@ -68,7 +68,7 @@ pub fn Job.new(take seen: Sighting) -> Job {
     program: seen.invocation.program,
     executable: seen.executable,
     form: seen.invocation.form,
-    places: seen.lookups.map(lookup => lookup.compared_place()),
+    places: seen.compared_places(),
     folder: if seen.depends_on_folder() { seen.folder.id } else { none },
     environment: seen.environment,
     reads: id_set(seen.files_read()),
@@ -166,9 +166,18 @@ fn id_set(files: [File]) -> List<FileId> {
   ids
 }
 
-fn Lookup.compared_place(self) -> Place? {
-  is_only_a_word =
-    @reference.use is :mention and @file is none and not @reference.looks_like_a_file()
+fn Sighting.compared_places(self) -> List<Place?> {
+  found = @lookups.filter(lookup => lookup.reference.use is :mention and lookup.file is not none)
+  explained = Set.of(found.flat_map(lookup => invocations.fragments_of(lookup.reference.path)))
+  @lookups.map(lookup => lookup.compared_place(explained))
+}
+
+// `explained` has the fragments of the names that were found, which aren't missing files.
+fn Lookup.compared_place(self, explained: Set<Text>) -> Place? {
+  is_explained = @reference.is_fragment and explained.has(@reference.path.trim_chars("\\"))
+  is_only_a_word = @reference.use is :mention
+    and @file is none
+    and (is_explained or not @reference.looks_like_a_file())
 
   // Each window has a terminal of its own.
   is_shown = @reference.use is :output and @file?.kind == :terminal

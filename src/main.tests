@@ -162,6 +162,29 @@ test "corrected subtitles are new work, though their name has spaces" with scena
   expect_an_edit_to_count(name, "-vf {filter}")
 }
 
+fn summary_from_two_folders(filter: Str) -> Text {
+  for (pid, folder) in [(10, "ep1"), (20, "ep2")] {
+    launch(pid, folder, "ffmpeg -i ../ep1/in.srt -vf {filter} ../out.mp4")
+  }
+
+  summary("")
+}
+
+test "a name with spaces is one file, from whichever folder it's named" with scenarios {
+  with_studio(() => {
+    for folder in ["", "/ep1", "/ep2"] { write_file("/studio{folder}/Ep v1.5 [de].srt", "a") }
+    _ = tasks.sleep(1s)
+    (filter, expected) = each(
+      ("subtitles='../Ep~v1.5~[de].srt'", one_to_stop),
+      (`subtitles=/studio/Ep\~v1.5\~\[de\].srt`, one_to_stop),
+      ("subtitles='Ep~v1.5~[de].srt'", one_contested),
+      ("subtitles='Ep~gone.srt'", one_contested),
+      ("subtitles='../Ep~v1.5~[de].srt',subtitles=v1.5", one_contested),
+    )
+    expect summary_from_two_folders(filter) == expected
+  })
+}
+
 table Phrase | text: Str   | needs_quotes: Bool {
   word       | "Episode"   | false
   number     | "1.5"       | false
