@@ -3,7 +3,11 @@
 import os
 import shutil
 import subprocess
+import sys
 import time
+
+sys.dont_write_bytecode = True
+from studio import take_turn
 
 PROGRAM = os.environ["PROGRAM"]
 QUIET = dict(stdin=subprocess.DEVNULL, stdout=subprocess.DEVNULL, stderr=subprocess.DEVNULL)
@@ -28,6 +32,7 @@ NAME = f"export{os.getpid()}"
 with open("programs", "w") as programs:
     programs.write(f"program {NAME}\noperands value\n")
 
+take_turn()
 try:
     # Half are copies of one job, and the others all differ. All of them write one file.
     with open("out", "w") as out:

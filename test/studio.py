@@ -1,5 +1,6 @@
 """What the scripts share: a stand-in for a slow export, and a way to launch it for real."""
 import contextlib
+import fcntl
 import os
 import pathlib
 import signal
@@ -35,6 +36,11 @@ HOLD = "held = open(source, 'rb', 0)"
 READ_AND_CLOSE = "open(source, 'rb').read()"
 
 
+def take_turn():
+    """Scripts run side by side, and one that looks at all jobs mustn't meet another's xz."""
+    fcntl.flock(os.open(os.path.dirname(__file__), os.O_RDONLY), fcntl.LOCK_EX)
+
+
 class Studio:
     def __init__(self, top):
         self.top = pathlib.Path(top)
@@ -47,13 +53,17 @@ class Studio:
         (self.top / "export.py").write_text(EXPORTER)
         os.mkfifo(self.top / "ready")
 
-    def launch(self, line, folder="ep1", act=HOLD):
-        """Runs a shell line in which EXPORT is the exporter, and returns the exporter's id."""
-        line = line.replace("EXPORT", f"{sys.executable} {self.top}/export.py")
+    def start(self, line, folder="ep1", act=HOLD):
+        """Runs a shell line, and returns the shell."""
         self.launched.append(subprocess.Popen(
             ["bash", "-c", line], cwd=self.top / folder, start_new_session=True,
             env=dict(os.environ, ACT=act, READY=self.top / "ready"),
             stdin=subprocess.DEVNULL, stdout=subprocess.DEVNULL, stderr=subprocess.DEVNULL))
+        return self.launched[-1]
+
+    def launch(self, line, folder="ep1", act=HOLD):
+        """Runs a shell line in which EXPORT is the exporter, and returns the exporter's id."""
+        self.start(line.replace("EXPORT", f"{sys.executable} {self.top}/export.py"), folder, act)
         return int((self.top / "ready").read_text())
 
     def run(self, *pids):
