@@ -11,6 +11,7 @@ None.
 5. Jobs that are seen to do the same work are always listed, and so are different jobs that aim at one output.
 6. The tool only looks. It never stops a job or changes a file.
 7. A job is never called a duplicate if an input that it names, in a way that README.md lists, was edited after it started.
+8. Following all of the advice never stops the only job whose result is going to a file that still exists.
 
 ## Other rules
 - When it can't be told whether two jobs do the same work, they aren't duplicates.
@@ -25,6 +26,7 @@ None.
 - A piece of a longer name, such as the `1.srt` in `Episode 1.srt`, counts as an input too if there is such a file. If there isn't, and the longer name is found, the piece is ignored.
 - A job that names no input, and has no file as its standard input, only matches jobs in the same working folder.
 - A file that's open for both reading and writing counts as read, unless it's a named output or a deleted scratch file. So copies with differently named temporary files of that kind aren't duplicates.
+- An unnamed output can only have replaced a deleted file that was opened the same way. If that's for both reading and writing, it has to have changed since its job started, or it may be just a different input.
 - Terminals, /dev/null, /proc, /sys, empty lock files, a job's own pipes, and sockets other than its standard input and output aren't compared.
 - Standard error is a log, and so is a file that both streams are appended to. In a job that names an output, so are standard output and any other file that's appended to. In any other job, whatever is open for writing is its output.
 - An input has changed if its status-change time is after the job's start, so `chmod` and a new hard link count too. So does a new link on the way to it, or a renamed folder in which nothing has been created since. A file that the job itself has open for writing is exempt.

@@ -36,6 +36,8 @@ prints something like this:
 
 Two jobs are duplicates if they run the same executable and script with the same arguments in standard form, read the same files and aim at the same outputs. Paths are followed from each job's working folder, and files are compared by device and inode, along with those that the job and its children have open. A job whose input has changed since it started, is missing or is a stream is nobody's duplicate, and the report says why.
 
+A relaunch may replace an output that no argument names, as `xz -kf reel` does. The earlier job is left writing to a deleted file, whose name can't be seen. It's taken for a copy of the newest job that started after it, is otherwise the same, and writes an existing file in place of the deleted one. Any other outputs have to be the same for both. With no such job, the report just says that it's writing to a deleted file.
+
 The copy to keep is chosen by these tests, in order: no later copy has reopened or replaced its output, it has the output open, it isn't suspended, it's furthest along, and it started first.
 
 ## Files named inside a value
@@ -87,6 +89,7 @@ These are proved, of the jobs as they were seen:
 - Two jobs aren't duplicates if one reads a file that the other neither names nor has open. Reading means naming it as an input, or having a regular file open read-only that isn't its named output, its standard output or error, or an empty lock file.
 - No process leads two jobs, and no job's leader is the child of another's. Seeing through wrappers, and deeper trees, are only tested.
 - Duplicates have the same unknown words in the same order. For a described program, picking those words out is only tested.
+- Matching a lost output to a relaunch leaves a job's arguments and inputs as they were, and it still has to share every output that exists. Finding that relaunch is only tested.
 - Every job that is to be stopped has a duplicate that's kept, and no group stops a job that any group keeps.
 - Any two duplicates are in one group, and any two different jobs with a common output are listed together. An output is contested only if different jobs aim at it. Finding a job's outputs is only tested.
 

@@ -88,7 +88,7 @@ fn difference_between(a: Job, b: Job) -> Difference {
   (x, y) = (a.work, b.work)
   if x.program != y.program or x.executable != y.executable { return :program }
   if x.form != y.form { return :arguments }
-  if x.reads != y.reads { return :inputs }
+  if x.all_read() != y.all_read() { return :inputs }
   if x.places != y.places { return :arguments }
   if x.environment != y.environment { return :environment }
   if x.folder != y.folder { return :folder }

@@ -124,16 +124,14 @@ fn rank(job: Job, copies: [Job]) -> Rank {
     is_running: not job.seen.leader.is_suspended,
     // CPU time compares copies at any stage. Less than a second of it may be only start-up.
     progress: (job.cpu_time().seconds(), job.bytes_done()),
-    seniority: seniority(job),
+    seniority: job.seniority(),
   }
 }
-
-fn seniority(job: Job) -> (Duration, Int) { (-job.seen.leader.started, -job.pid()) }
 
 // A relaunch usually empties or replaces the output. The earlier copy carries on from where it
 // was, so if it were kept, its file would have a hole in it or would be gone.
 fn has_spoiled(later: Job, earlier: Job) -> Bool {
-  seniority(later) < seniority(earlier) and later.writing.any(reopened => {
+  later.seniority() < earlier.seniority() and later.writing.any(reopened => {
     own = earlier.writing.first_where(output => output.file.id == reopened.file.id) else return true
     not reopened.appends and own.offset > reopened.offset
   })

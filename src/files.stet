@@ -67,6 +67,10 @@ pub fn Descriptor.is_of_a_lasting_file(self) -> Bool {
   @file.kind is :regular and not @file.is_deleted
 }
 
+pub fn Descriptor.is_of_a_lost_file(self) -> Bool {
+  @file.kind is :regular and @file.is_deleted and @writes
+}
+
 // In a job that names its outputs, this is how the file of its messages looks.
 pub fn Descriptor.may_be_a_log(self) -> Bool { @number == standard_output or @appends }
 
@@ -80,6 +84,6 @@ fn Descriptor.is_message_log(self, open: [Descriptor]) -> Bool {
 // A wrapper such as flock hands its lock file down to the job.
 fn Descriptor.is_lock(self) -> Bool { @number > standard_error and @is_locked and @file.is_empty }
 
-fn Descriptor.is_scratch(self) -> Bool {
+pub fn Descriptor.is_scratch(self) -> Bool {
   @number > standard_error and @reads and @writes and @file.is_deleted
 }

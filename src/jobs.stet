@@ -40,6 +40,7 @@ pub data Work {
   environment: List<Text?>,
   reads: List<FileId>,
   unnamed_outputs: List<FileId>,
+  read_back: List<FileId>,  // the unnamed outputs that are open for reading too
 }
 
 // Why what a job looks like now may not be what it's doing. Each path is as the user knows it.
@@ -63,7 +64,6 @@ pub fn Job.new(take seen: Sighting) -> Job {
 
   claim every id in result.work.reads { touches(old seen, id) }
 
-  outputs = if seen.names_outputs() { [] } else { seen.open_outputs() }
   work = Work {
     program: seen.invocation.program,
     executable: seen.executable,
@@ -71,8 +71,9 @@ pub fn Job.new(take seen: Sighting) -> Job {
     places: seen.compared_places(),
     folder: if seen.depends_on_folder() { seen.folder.id } else { none },
     environment: seen.environment,
-    reads: id_set(seen.files_read()),
-    unnamed_outputs: id_set(outputs.map(descriptor => descriptor.file)),
+    reads: id_set(seen.inputs()),
+    unnamed_outputs: id_set(seen.unnamed_outputs().map(descriptor => descriptor.file)),
+    read_back: id_set(seen.read_back()),
   }
 
   doubt = seen.doubt()
@@ -84,6 +85,9 @@ pub fn Job.new(take seen: Sighting) -> Job {
 pub fn Job.pid(self) -> Pid { @seen.leader.pid }
 
 pub fn Job.processes(self) -> List<Process> { [@seen.leader] + @seen.helpers }
+
+// It's greater for the job that started first.
+pub fn Job.seniority(self) -> (Duration, Int) { (-@seen.leader.started, -@pid()) }
 
 pub fn Job.cpu_time(self) -> Duration {
   var total = @seen.leader.cpu_time
@@ -109,6 +113,8 @@ pub fn Job.bytes_done(self) -> i128 {
 pub fn Job.has_lost_an_output(self) -> Bool {
   @seen.results().any(descriptor => descriptor.file.is_deleted)
 }
+
+pub fn Work.all_read(self) -> Set<FileId> { Set.of(@reads + @read_back) }
 
 pub fn are_duplicates(a: Job, b: Job) -> Bool {
   a.doubt is none and b.doubt is none and a.work == b.work
@@ -194,6 +200,10 @@ fn Sighting.open_outputs(self) -> List<Descriptor> {
   @open.filter(descriptor => descriptor.is_output(@open))
 }
 
+pub fn Sighting.unnamed_outputs(self) -> List<Descriptor> {
+  if @names_outputs() { [] } else { @open_outputs() }
+}
+
 // Returns the open outputs that the job was started for, without its logs and working files.
 fn Sighting.results(self) -> List<Descriptor> {
   @open_outputs().filter(descriptor => not @names_outputs() or @is_named_output(descriptor.file.id))
@@ -223,8 +233,14 @@ fn Sighting.depends_on_folder(self) -> Bool {
   @invocation.uses_working_folder or not has_input
 }
 
+pub fn Sighting.files_read(self) -> List<File> { @inputs() + @read_back() }
+
+fn Sighting.read_back(self) -> List<File> {
+  @unnamed_outputs().filter(output => output.is_input(@open)).map(output => output.file)
+}
+
 // The named files count whether they're open or not, so copies at different stages still match.
-pub fn Sighting.files_read(self) -> List<File> {
+fn Sighting.inputs(self) -> List<File> {
   claim every id: FileId {
     if surely_reads(self, id) {
       any file in result { file.id == id }
@@ -235,7 +251,8 @@ pub fn Sighting.files_read(self) -> List<File> {
 
   named = @lookups.filter(lookup => lookup.reference.use is :script | :input | :mention)
   opened = @open.filter(descriptor => {
-    descriptor.is_input(@open) and not @is_named_output(descriptor.file.id)
+    is_read_back = descriptor.is_output(@open) and not @names_outputs()
+    descriptor.is_input(@open) and not @is_named_output(descriptor.file.id) and not is_read_back
   })
 
   named.filter_map(lookup => lookup.file) + opened.map(descriptor => descriptor.file)

@@ -5,10 +5,12 @@ import ./clashes { Clash }
 import ./duplicates { Group }
 import ./files
 import ./jobs { Doubt, Job }
+import ./replacements
 
 pub data Findings { jobs: List<Job>, groups: List<Group>, clashes: List<Clash> }
 
-pub fn Findings.of(take jobs: List<Job>) -> Findings {
+pub fn Findings.of(seen: [Job]) -> Findings {
+  jobs = replacements.settle(seen)
   Findings { groups: duplicates.find(jobs), clashes: clashes.find(jobs), jobs }
 }
 
@@ -58,7 +60,7 @@ fn stop_command(jobs: [Job]) -> Text {
 fn clash_lines(clash: Clash, now: Moment) -> List<Text> {
   var readers = Map<files.FileId, Int>()
   for job in clash.jobs {
-    for id in job.work.reads { readers.increment(id) }
+    for id in job.work.all_read() { readers.increment(id) }
   }
 
   var lines: List<Text> = ["Different jobs aiming at one output: {clash.target.name}"]

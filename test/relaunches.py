@@ -22,6 +22,11 @@ def outputs_of(pid):
     return [name for name in names if name.endswith(".xz")]
 
 
+def wait_for_output(process):
+    while os.readlink(f"/proc/{process.pid}/exe").endswith("bash") or not outputs_of(process.pid):
+        time.sleep(0.01)
+
+
 def xz(s, arguments, folder="ep1"):
     """Suspends xz once it has its output open, so that it can't finish early on a fast machine."""
     reel = s.top / folder / "reel"
@@ -29,8 +34,7 @@ def xz(s, arguments, folder="ep1"):
         reel.write_bytes(REEL)
         time.sleep(0.05)
     process = s.start(f"exec xz -T1 {arguments}", folder)
-    while not outputs_of(process.pid) or os.readlink(f"/proc/{process.pid}/exe").endswith("bash"):
-        time.sleep(0.01)
+    wait_for_output(process)
     process.send_signal(signal.SIGSTOP)
     os.waitpid(process.pid, os.WUNTRACED)
     return process
@@ -47,6 +51,22 @@ with studio() as s:
     subprocess.run(["bash", "-c", f"{advice}; kill -CONT {last.pid}"], check=True)
     assert first.wait() != 0 and second.wait() != 0 and last.wait() == 0
     assert lzma.decompress((s.top / "ep1/reel.xz").read_bytes()) == REEL
+
+# Any program, whether it opens its output one way or both, and with a log that the copies share
+for mode in ["wb", "w+b"]:
+    with studio() as s:
+        act = ("import pathlib; pathlib.Path('made').unlink(missing_ok=True)\n"
+               f"held = open('made', '{mode}', 0); held.write(b'x')")
+        pids = [s.launch("EXPORT -i in.srt > log 2>&1", act=act) for _ in range(3)]
+        s.expect(3, 2, 0, f"Keep {pids[-1]}. ")
+
+# A program that opens its output as soon as it starts, and has yet to write anything
+with studio() as s:
+    for _ in range(2):
+        last = s.start("rm -f made.xz; exec sleep 100 3<> made.xz")
+        wait_for_output(last)
+        time.sleep(0.1)  # The command line shows only once the program has been loaded.
+    s.expect(2, 1, 0, f"Keep {last.pid}. ")
 
 # Two outputs that both exist
 with studio() as s:

@@ -1,0 +1,89 @@
+// A relaunch may replace an output that no argument names. The earlier job is left with a deleted
+// file, which has no name to compare, so this decides whose output it was.
+import ./files { Descriptor }
+import ./jobs { Job, Work }
+
+// Gives each job that has lost an output the outputs of the job that replaced it.
+pub fn settle(jobs: [Job]) -> List<Job> {
+  claim result.size == jobs.size
+  claim every at, job in result { loses_nothing(jobs[at], job) }
+
+  writers = jobs.filter(job => job.doubt is none and not job.work.unnamed_outputs.is_empty())
+
+  // The newest comes first, since no other can have replaced its outputs in turn.
+  alike = writers.sorted_by(job => job.seniority()).group_by(job => without_outputs(job.work))
+  jobs.map(job => {
+    others = alike.get(without_outputs(job.work)) else return job
+    settle_one(job, others)
+  })
+}
+
+// What's compared changes only in the unnamed outputs, and only deleted files drop out of those.
+spec fn loses_nothing(before: Job, after: Job) -> Bool {
+  after.seen == before.seen
+    and after.doubt == before.doubt
+    and after.writing == before.writing
+    and after.targets == before.targets
+    and after.work == Work {
+      ..before.work,
+      unnamed_outputs: after.work.unnamed_outputs,
+      read_back: after.work.read_back,
+    }
+    and every id in before.work.unnamed_outputs {
+      after.work.unnamed_outputs.has(id)
+        or any held in before.seen.open { held.file.id == id and held.file.is_deleted }
+    }
+}
+
+fn without_outputs(work: Work) -> Work { Work { ..work, unnamed_outputs: [], read_back: [] } }
+
+fn settle_one(job: Job, alike: [Job]) -> Job {
+  claim loses_nothing(job, result)
+
+  lost = job.seen.open.filter(held => held.is_of_a_lost_file()).map(held => held.file.id)
+  if lost.is_empty() { return job }
+  intact = job.work.unnamed_outputs.filter(id => not lost.has(id))
+  later = alike.first_where(other => {
+    intact.all(id => other.work.unnamed_outputs.has(id)) and has_replaced(other, job)
+  }) else return job
+
+  work = Work {
+    ..job.work,
+    unnamed_outputs: later.work.unnamed_outputs,
+    read_back: later.work.read_back,
+  }
+
+  Job { ..job, work }
+}
+
+// A job's start is rounded up and a file's time is rounded down, each by as much as 10 ms.
+const rounding = 20ms
+
+// Returns true if the later job has outputs of its own, and the earlier one has a deleted file in
+// place of each.
+fn has_replaced(later: Job, earlier: Job) -> Bool {
+  if later.seniority() >= earlier.seniority() { return false }
+  own = later.seen.unnamed_outputs()
+    .filter(output => { not earlier.work.unnamed_outputs.has(output.file.id) })
+
+  own.any(output => output.is_of_a_lasting_file()) and own.all(output => {
+    // Until it has been written, a file that's open both ways may be just a different input.
+    may_be_an_input = later.work.read_back.has(output.file.id)
+      and output.file.changed < later.seen.started - rounding
+    output.file.kind is :regular
+      and not may_be_an_input
+      and count_like(output, earlier) >= count_like(output, later)
+  })
+}
+
+// Counts the files that a job writes in the same mode. One that's open both ways looks like a
+// scratch file once it's deleted, so those count too.
+fn count_like(output: Descriptor, job: Job) -> Int {
+  written = job.seen.open.filter(held => {
+    held.file.kind is :regular
+      and held.reads == output.reads
+      and (held.is_output(job.seen.open) or held.is_scratch())
+  })
+
+  Set.of(written.map(held => held.file.id)).size
+}
