@@ -1,5 +1,5 @@
-import ./files { Descriptor }
-import ./samples { job, reading, writing }
+import ./files { Descriptor, File }
+import ./samples { file, job, reading, writing }
 
 const line = "export -i 1 -o 2"
 
@@ -59,6 +59,14 @@ test "a relaunch spoils nothing if it appends, or if nothing had been written" {
   expect choice([job(4, line, [writing(2, 900)]), appending]) == (4, :is_ahead)
   unwritten = job(4, line, [reading(1, 50), writing(2)])
   expect choice([unwritten, job(5, line, [writing(2)])]) == (4, :is_ahead)
+}
+
+fn lost(inode: Int) -> Descriptor {
+  Descriptor { ..writing(inode, 900), file: File { ..file(inode), is_deleted: true } }
+}
+
+test "a copy that has lost the output isn't kept over one that has yet to open it" {
+  expect choice([job(4, line, [reading(1, 99), lost(3)]), job(5, line)]).0 == 5
 }
 
 table Task     | line: Str             | kind: Int? {
