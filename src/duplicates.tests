@@ -69,6 +69,26 @@ test "a copy that has lost the output isn't kept over one that has yet to open i
   expect choice([job(4, line, [reading(1, 99), lost(3)]), job(5, line)]).0 == 5
 }
 
+// These go from the worst copy to keep to the best.
+type Output = deleted | unopened | open
+data Attempt { output: Output, progress: u8, is_suspended: Bool }
+type Copies = List<Attempt> where 2 <= it.size <= 5
+
+test "no copy that's stopped has a sounder output than the one that's kept" (copies: Copies) {
+  jobs = range(copies.size).map(at => {
+    Attempt { output, progress, is_suspended } = copies[at]
+    var open: List<Descriptor> = [reading(1, progress)]
+    if output is :deleted { open.push(lost(100 + at)) }
+    if output is :open { open.push(writing(2, progress)) }
+    var made = job(at + 1, line, open)
+    made.seen.leader.is_suspended = is_suspended
+    made
+  })
+
+  kept = copies[choice(jobs).0 - 1]
+  expect copies.all(other => Int(other.output) <= Int(kept.output))
+}
+
 table Task     | line: Str             | kind: Int? {
   plain        | "export -i 1 -o 2"    | 1
   respelled    | "export -o ./2 -i1"   | 1
