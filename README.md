@@ -38,7 +38,7 @@ Two jobs are duplicates if they run the same executable and script with the same
 
 A relaunch may replace an output that no argument names, as `xz -kf reel` does. The earlier job is left writing to a deleted file, whose name can't be seen. It's taken for a copy of the newest job that started after it, is otherwise the same, and writes an existing file in place of the deleted one. Any other outputs have to be the same for both. With no such job, the report just says that it's writing to a deleted file.
 
-The copy to keep is chosen by these tests, in order: no later copy has reopened or replaced its output, it has the output open, it isn't suspended, it's furthest along, and it started first.
+The copy to keep is chosen by these tests, in order: no later copy has reopened or replaced its output, it has the output open, it isn't writing to a deleted file other than a log, it isn't suspended, it's furthest along, and it started first.
 
 ## Files named inside a value
 

@@ -66,7 +66,12 @@ fn lost(inode: Int) -> Descriptor {
 }
 
 test "a copy that has lost the output isn't kept over one that has yet to open it" {
-  expect choice([job(4, line, [reading(1, 99), lost(3)]), job(5, line)]).0 == 5
+  expect choice([job(4, line, [reading(1, 99), lost(3)]), job(5, line)]) == (5, :lost_nothing)
+}
+
+test "a deleted log doesn't count against a copy" {
+  log = each(Descriptor { ..lost(3), number: 1 }, Descriptor { ..lost(3), appends: true })
+  expect choice([job(4, line, [reading(1, 99), log]), job(5, line)]) == (4, :is_ahead)
 }
 
 // These go from the worst copy to keep to the best.

@@ -114,6 +114,11 @@ pub fn Job.has_lost_an_output(self) -> Bool {
   @seen.results().any(descriptor => descriptor.file.is_deleted)
 }
 
+// A named output that has been deleted no longer has that name, so any but a log may be one.
+pub fn Job.may_have_lost_an_output(self) -> Bool {
+  @seen.open_outputs().any(output => output.is_of_a_lost_file() and not output.may_be_a_log())
+}
+
 pub fn Work.all_read(self) -> Set<FileId> { Set.of(@reads + @read_back) }
 
 pub fn are_duplicates(a: Job, b: Job) -> Bool {
