@@ -232,3 +232,53 @@ test "an edit counts, however the file is named in a value" (
   value = "{context.before}{written}{context.after}".replace(" ", "~")
   expect_an_edit_to_count(name, if is_filter { "-vf {value}" } else { "--unknown={value}" })
 }
+
+fn report_on(first: Str, second: Str, second_folder: Str = "ep1") -> Text {
+  for name in ["in.mp4", "ep1/in.mp4", "ep1/de.srt", "ep2/de.srt"] {
+    write_file("/studio/{name}", "a")
+  }
+
+  _ = tasks.sleep(1s)
+  launch(10, "ep1", "ffmpeg {first}")
+  launch(20, second_folder, "ffmpeg {second}")
+  result = run_command("")
+  expect result.exit_code == 1
+  result.stdout
+}
+
+test "a filter may stand anywhere among the options for its file" with scenarios {
+  (first, second, expected) = each(
+    (
+      "-y -i in.mp4 -vf subtitles=de.srt -c:v libx264 -crf 20 out.mp4",
+      "-i in.mp4 -vcodec libx264 -crf 20 -vf subtitles=de.srt -y out.mp4",
+      one_to_stop,
+    ),
+    (
+      "-i in.mp4 -af loudnorm -b:a 192k -movflags +faststart out.mp4",
+      "-i in.mp4 -movflags +faststart -b:a 192k -af loudnorm out.mp4",
+      one_to_stop,
+    ),
+    (
+      "-i in.mp4 -vf hflip -crf 20 a.mp4 b.mp4",
+      "-i in.mp4 -crf 20 a.mp4 -vf hflip b.mp4",
+      "Checked 2 jobs: 0 copies to stop, 2 contested outputs.",
+    ),
+    (
+      "-i in.mp4 -c copy -c:v libx264 out.mp4",
+      "-i in.mp4 -c:v libx264 -c copy out.mp4",
+      one_contested,
+    ),
+  )
+  with_studio(() => { expect report_on(first, second).ends_with("{expected}\n") })
+}
+
+test "a filter that has been moved still names its own folder's file" with scenarios {
+  with_studio(() => {
+    report = report_on(
+      "-i ../in.mp4 -vf subtitles=de.srt -crf 20 ../out.mp4",
+      "-i ../in.mp4 -crf 20 -vf subtitles=de.srt ../out.mp4",
+      second_folder: "ep2",
+    )
+    expect report.ends_with("  They read different files.\n\n{one_contested}\n")
+  })
+}
