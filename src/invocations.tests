@@ -80,3 +80,41 @@ test built_in_match {
   "xz -9 -kc a", "xz -T2 --stdout --keep -9 a" => true
   "xz -1 -9 a", "xz -9 -1 a"                   => false
 }
+
+table Setting | text: Str {
+  video       | "-vf subtitles=de.srt"
+  audio       | "-af arnndn=voice.rnnn"
+  graph       | "-filter_complex movie=logo.png[a];[0][a]overlay"
+  flags       | "-movflags +faststart"
+  codec       | "-c:v libx264"
+  quality     | "-crf 20"
+  silent      | "-an"
+}
+
+type Side = input | first_output | second_output
+data Position { side: Side, order: u8 }
+
+fn command_with(placed: [(Setting, Position)]) -> Text {
+  var line = "ffmpeg"
+  for (side, file) in [(Side.input, "-i in"), (:first_output, "a"), (:second_output, "b")] {
+    for (setting, position) in placed.sorted_by(((_, position)) => position.order) {
+      if position.side == side { line.add(" {setting.text}") }
+    }
+
+    line.add(" {file}")
+  }
+
+  line
+}
+
+test "an ffmpeg option's file matters, and its place among that file's doesn't" (
+  drawn: Map<Setting, (Position, u8, Side?)>,
+) {
+  before = drawn.map((setting, (position, _, _)) => (setting, position))
+  after = drawn.map((setting, (position, order, side)) => {
+    (setting, Position { side: side else position.side, order })
+  })
+
+  has_same_files = drawn.all((_, (position, _, side)) => side is none or side == position.side)
+  expect built_in_match(command_with(before), command_with(after)) == has_same_files
+}
