@@ -22,10 +22,11 @@ None.
 - The advised `kill` names a job's descendants but not its wrappers, which may have other work.
 - A script is recognized after python, perl, ruby, node, php, `java -jar` and the common shells, with no options but harmless ones such as `-u`.
 - The word after an unknown option is compared literally as its value, unless the command needs it as an operand. If the operands' roles would take a guess, they're all compared literally, and so is the working folder.
+- With per-file options, the word after an unknown option may be a file. So moving `-vf` or `-crf` past `-tune film` makes a different job.
 - A name inside a value that looks like a file's, but isn't there, has to lead to the same place from both jobs' folders.
 - A piece of a longer name, such as the `1.srt` in `Episode 1.srt`, counts as an input too if there is such a file. If there isn't, and the longer name is found, the piece is ignored.
 - A job that names no input, and has no file as its standard input, only matches jobs in the same working folder.
-- A file that's open for both reading and writing counts as read, unless it's a named output or a deleted scratch file. So copies with differently named temporary files of that kind aren't duplicates.
+- A file that's open for both reading and writing counts as read, unless it's a named output, a deleted scratch file or has replaced a lost output. So copies with differently named temporary files of that kind aren't duplicates.
 - An unnamed output can only have replaced a deleted file that was opened the same way. If that's for both reading and writing, it has to have changed since its job started, or it may be just a different input.
 - Terminals, /dev/null, /proc, /sys, empty lock files, a job's own pipes, and sockets other than its standard input and output aren't compared.
 - Standard error is a log, and so is a file that both streams are appended to. In a job that names an output, so are standard output and any other file that's appended to. In any other job, whatever is open for writing is its output.

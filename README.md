@@ -42,7 +42,7 @@ The copy to keep is chosen by these tests, in order: no later copy has reopened 
 
 ## Files named inside a value
 
-A job may have read a file and closed it, as ffmpeg does with `-vf subtitles=de.srt`. So the tool looks for names in each word that no description explains. A file that it finds counts as an input: it has to be the same file for both jobs, and unchanged since each started.
+A job may have read a file and closed it, as ffmpeg does with `-vf subtitles=de.srt`. So the tool looks for names in each word that no description explains, and in each `mixed-value`. A file that it finds counts as an input: it has to be the same file for both jobs, and unchanged since each started.
 
 A name can be the whole word, all that follows its first `=`, or all that follows a one-letter option, as in `-gterms.tbx`. Among other settings and filters, with any of `= : , ; @ [ ]` between them, it can be:
 
@@ -57,7 +57,7 @@ These are the words as the job received them, after the shell has removed its ow
 
 ## Describing a program
 
-ffmpeg, pandoc and xz are described in src/programs.txt. A description of your own replaces the built-in one of that name.
+ffmpeg, pandoc and xz are described in src/programs.txt. ffmpeg's `-vf`, `-af`, `-filter_complex` and `-movflags` may stand anywhere among the described options for the same file. A description of your own replaces the built-in one of that name.
 
     program subexport subexport.py    # the names of the program or its script
       input          -i --input       # an option's spellings
@@ -73,6 +73,7 @@ ffmpeg, pandoc and xz are described in src/programs.txt. A description of your o
 | Line | Meaning |
 |-|-|
 | `flag`, `value` | An option without a value, or with one that isn't a file |
+| `mixed-value` | An option whose value is compared as written, and may name files inside it, as ffmpeg's `-vf` does |
 | `input`, `output` | An option that names a file to read or to write. `-` is the standard stream |
 | `folder` | An option that names a folder which jobs can safely share |
 | `ignored-flag`, `ignored-value` | An option that doesn't change the result |

@@ -4,6 +4,7 @@
 pub table Role  | keyword: Str    | takes_value: Bool {
   flag          | "flag"          | false
   value         | "value"         | true
+  mixed_value   | "mixed-value"   | true
   input         | "input"         | true
   output        | "output"        | true
   folder        | "folder"        | true

@@ -8,7 +8,7 @@ pub type Use =
   | input
   | output
   | folder
-  | mention  // It's part of an unknown word, and may not be a path at all.
+  | mention  // It's part of an unknown word or a mixed value, and may not be a path at all.
 
 // A fragment is a mention that may be just a piece of a name, as 1.srt is of 'Episode 1.srt'.
 pub data Reference { use: Use, path: Text, is_fragment: Bool = false }
@@ -53,6 +53,8 @@ fn references_of(command: Command, form: Form) -> List<Reference> {
   var references = List<Reference>()
   if command.script is some(path) { references.push(Reference { use: :script, path }) }
   references.extend(form.known.filter_map(argument => reference_in(argument)))
+  mixed = form.known.filter(argument => argument.role is :mixed_value)
+  references.extend(mixed.flat_map(argument => mentions_in(argument.value)))
   references.extend(form.unknown.flat_map(word => mentions_in(word.text)))
   references
 }
@@ -66,13 +68,13 @@ fn reference_in(argument: Known) -> Reference? {
       path: if is_dash { "/dev/stdout" } else { argument.value },
     }
     :folder => Reference { use: :folder, path: argument.value }
-    :flag | :value | :ignored_flag | :ignored_value => none
+    :flag | :value | :mixed_value | :ignored_flag | :ignored_value => none
   }
 }
 
 const separators = ascii_set("=:,;@'\"[] ")
 
-// An unknown word may name a file that the job has read and closed, as in -gterms.tbx or
+// A word may name a file that the job has read and closed, as in -gterms.tbx or
 // subtitles=ep1.srt:charenc=UTF-8. The same word then means other work in another folder.
 fn mentions_in(word: Str) -> List<Reference> {
   var names: List<Text> = [word]

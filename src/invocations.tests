@@ -4,6 +4,7 @@ const described = """
     output -o
     folder --fonts
     value -l
+    mixed-value -f
   """
 
 fn invocation(line: Str) -> Invocation {
@@ -20,6 +21,7 @@ test references {
   "python3 bin/export.py -i a"       => "script:bin/export.py input:a"
   "export -gterms"                   => "mention:-gterms mention:terms"
   "export --terms=a,b"               => "mention:--terms=a,b mention:a,b mention:--terms mention:a mention:b"
+  "export -f s=a -l b"               => "mention:s=a mention:a mention:s"
   "dub a"                            => "mention:a"
 }
 
@@ -74,11 +76,15 @@ fn built_in_match(a: Str, b: Str) -> Bool {
 
 test built_in_match {
   "ffmpeg -i a -c:v h264 -crf 20 b", "ffmpeg -y -v error -i a -crf 20 -vcodec h264 b" => true
-  "ffmpeg -ss 5 -i a b", "ffmpeg -i a -ss 5 b" => false
+  "ffmpeg -ss 5 -i a b", "ffmpeg -i a -ss 5 b"                     => false
   "ffmpeg -i a -c copy -c:v h264 b", "ffmpeg -i a -c:v h264 -c copy b" => false
+  "ffmpeg -i a -vf x -filter:v y b", "ffmpeg -i a -filter:v y -vf x b" => false
+  "ffmpeg -i a -vf x -vf y b", "ffmpeg -i a -vf y -vf x b"         => false
+  "ffmpeg -i a -vf x -af y b", "ffmpeg -i a -vf y -af x b"         => false
+  "ffmpeg -i a -vf hflip,vflip b", "ffmpeg -i a -vf vflip,hflip b" => false
   "pandoc -s a.md -t docx -o b", "pandoc --output=b --to docx --standalone a.md" => true
-  "xz -9 -kc a", "xz -T2 --stdout --keep -9 a" => true
-  "xz -1 -9 a", "xz -9 -1 a"                   => false
+  "xz -9 -kc a", "xz -T2 --stdout --keep -9 a"                     => true
+  "xz -1 -9 a", "xz -9 -1 a"                                       => false
 }
 
 table Setting | text: Str {

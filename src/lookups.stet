@@ -53,7 +53,7 @@ fn kind_of(metadata: Metadata, name: Str) -> Kind {
   }
 }
 
-// An unknown word needn't be a path at all, so a path that can't be followed isn't an error. It
+// A mention needn't be a path at all, so a path that can't be followed isn't an error. It
 // leads to no place.
 pub fn look_up(pid: Pid, reference: Reference) -> Lookup {
   var lookup = Lookup { reference, name: reference.path }

@@ -159,7 +159,7 @@ test "corrected subtitles are new work, though their name has spaces" with scena
     ("Episode 1.srt", `subtitles=Episode\~1.srt`),
     ("Episode 1 [de].srt", "scale=1280:-2,subtitles=filename='Episode~1~[de].srt'"),
   )
-  expect_an_edit_to_count(name, "-vf {filter}")
+  expect_an_edit_to_count(name, "{each("-vf", "-af", "-filter_complex", "-filter:v")} {filter}")
 }
 
 fn summary_from_two_folders(filter: Str) -> Text {

@@ -1,6 +1,6 @@
 # The programs that are described without --programs. README.md gives the format.
 
-# -c, -vf and the like are left out on purpose: their order matters, and a filter may name files.
+# -c, -filter:v and the like are left out on purpose, since they override -c:v and -vf.
 program ffmpeg
   per-file-options
   input          -i
@@ -21,6 +21,10 @@ program ffmpeg
   value          -t
   value          -to
   value          -map
+  mixed-value    -vf
+  mixed-value    -af
+  mixed-value    -filter_complex
+  mixed-value    -movflags
   flag           -an
   flag           -vn
   flag           -sn
