@@ -238,7 +238,17 @@ fn Sighting.depends_on_folder(self) -> Bool {
   @invocation.uses_working_folder or not has_input
 }
 
-pub fn Sighting.files_read(self) -> List<File> { @inputs() + @read_back() }
+pub fn Sighting.files_read(self) -> List<File> {
+  claim every id: FileId {
+    if surely_reads(self, id) {
+      any file in result { file.id == id }
+    }
+  }
+
+  claim every file in result { touches(self, file.id) }
+
+  @inputs() + @read_back()
+}
 
 fn Sighting.read_back(self) -> List<File> {
   @unnamed_outputs().filter(output => output.is_input(@open)).map(output => output.file)
