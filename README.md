@@ -51,7 +51,7 @@ A name can be the whole word, all that follows its first `=`, or all that follow
 | bare | `subtitles=Episode 1.srt:charenc=UTF-8` | spaces, but no backslash and none of those separators |
 | in single quotes | `scale=1280:-2,subtitles='Episode 1 [de].srt'` | anything but a single quote |
 | with backslashes | `subtitles=Episode\ 1\ \[de\].srt` | any character, if separators and backslashes are escaped |
-| in ffmpeg's two levels of quoting | `subtitles='filename=Episode 1, de.srt:si=0'` | whatever ffmpeg allows |
+| in ffmpeg's two levels of quoting | `subtitles='filename=Episode 1, de.srt:si=0'` | any character, if it's protected as ffmpeg asks and `=` is protected like `:` |
 
 These are the words as the job received them, after the shell has removed its own quotes. A name with no spaces or separators is also found between spaces or double quotes. Other ways aren't recognized, such as a bare name with brackets that's followed by another setting, a pattern, or a name inside another file.
 
@@ -90,7 +90,7 @@ These are proved, of the jobs as they were seen:
 - Two jobs aren't duplicates if one reads a file that the other neither names nor has open. Reading means naming it as an input, or having a regular file open read-only that isn't its named output, its standard output or error, or an empty lock file.
 - No process leads two jobs, and no job's leader is the child of another's. Seeing through wrappers, and deeper trees, are only tested.
 - Duplicates have the same unknown words in the same order. For a described program, picking those words out is only tested.
-- Matching a lost output to a relaunch leaves a job's arguments and inputs as they were, and it still has to share every output that exists. Finding that relaunch is only tested.
+- Taking a relaunch for the one that replaced a job's output waives no difference in their arguments or in what they read, in the sense above. The job's outputs that still exist have to be the relaunch's too. Finding that relaunch is only tested.
 - Every job that is to be stopped has a duplicate that's kept, and no group stops a job that any group keeps.
 - Any two duplicates are in one group, and any two different jobs with a common output are listed together. An output is contested only if different jobs aim at it. Finding a job's outputs is only tested.
 

@@ -42,6 +42,7 @@ fn settle_one(job: Job, alike: [Job]) -> Job {
 
   lost = job.seen.open.filter(held => held.is_of_a_lost_file()).map(held => held.file.id)
   if lost.is_empty() { return job }
+
   intact = job.work.unnamed_outputs.filter(id => not lost.has(id))
   later = alike.first_where(other => {
     intact.all(id => other.work.unnamed_outputs.has(id)) and has_replaced(other, job)
@@ -64,7 +65,7 @@ const rounding = 20ms
 fn has_replaced(later: Job, earlier: Job) -> Bool {
   if later.seniority() >= earlier.seniority() { return false }
   own = later.seen.unnamed_outputs()
-    .filter(output => { not earlier.work.unnamed_outputs.has(output.file.id) })
+    .filter(output => not earlier.work.unnamed_outputs.has(output.file.id))
 
   own.any(output => output.is_of_a_lasting_file()) and own.all(output => {
     // Until it has been written, a file that's open both ways may be just a different input.
