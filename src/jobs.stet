@@ -281,12 +281,22 @@ fn Sighting.doubt(self) -> Doubt? {
 
   // Relaunching an export after editing its input is new work, though the file is the same one.
   edited = try @files_read().first_where(file => {
-    file.kind is :regular
-      and file.changed > @started
-      and not @open.any(descriptor => descriptor.writes and descriptor.file.id == file.id)
+    file.kind is :regular and file.changed > @started and not @may_be_an_output(file.id)
   })
 
   :changed(edited.name else "a deleted file")
+}
+
+// Only a description can tell an input that's open for writing from an output.
+fn Sighting.may_be_an_output(self, id: FileId) -> Bool {
+  @is_writing_to(id)
+    and not @lookups.any(
+      lookup => lookup.reference.use is :script | :input and lookup.file?.id == id
+    )
+}
+
+pub fn Sighting.is_writing_to(self, id: FileId) -> Bool {
+  @open.any(descriptor => descriptor.writes and descriptor.file.id == id)
 }
 
 fn Lookup.doubt(self, started: Moment) -> Doubt? {

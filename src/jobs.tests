@@ -45,14 +45,22 @@ test "another executable or another value of a variable is other work" {
   expect not are_duplicates(Job.new(seen), Job.new(Sighting { ..seen, environment: [some("de")] }))
 }
 
-test "an input that has changed since the start is in doubt, unless the job itself writes it" {
+test "an input that has changed since the start is in doubt, even if the job could write it" {
   var seen = sighting(5, "export -i 1")
   seen.lookups[0].file = File { ..file(1), changed: at_second(5) }
   expect Job.new(seen).doubt is none
   seen.lookups[0].file = File { ..file(1), changed: at_second(6) }
   expect Job.new(seen).doubt == :changed("/1")
   expect not are_duplicates(Job.new(seen), Job.new(seen))
-  seen.open.push(writing(1))
+  seen.open.push(Descriptor { ..writing(1), reads: each(false, true) })
+  expect Job.new(seen).doubt == :changed("/1")
+}
+
+test "a changed file that no description explains is in doubt, unless the job itself writes it" {
+  var seen = sighting(5, "dub 1")
+  seen.lookups[0].file = File { ..file(1), changed: at_second(6) }
+  expect Job.new(seen).doubt == :changed("/1")
+  seen.open.push(Descriptor { ..writing(1), reads: each(false, true) })
   expect Job.new(seen).doubt is none
 }
 

@@ -74,6 +74,14 @@ for change in [
         s.launch(LINE, act=READ_AND_CLOSE)
         s.expect(2, 0, 1, "in.srt has changed since the job started")
 
+# An edit counts even if the job has its input open for writing too.
+with studio() as s:
+    s.launch(LINE, act="held = open(source, 'r+b', 0)")
+    after_a_tick()
+    subprocess.run("echo more >> in.srt", shell=True, cwd=s.top / "ep1", check=True)
+    s.launch(LINE, act="held = open(source, 'r+b', 0)")
+    s.expect(2, 0, 2, "in.srt has changed since the job started")
+
 # Names that aren't UTF-8 and differ in one byte
 with studio() as s:
     for name in [b"\xe8", b"\xe9"]:
