@@ -279,12 +279,24 @@ fn Sighting.doubt(self) -> Doubt? {
     if lookup.doubt(@started) is some(doubt) { return doubt }
   }
 
-  // Relaunching an export after editing its input is new work, though the file is the same one.
-  edited = try @files_read().first_where(file => {
-    file.kind is :regular and file.changed > @started and not @may_be_an_output(file.id)
-  })
+  for file in @files_read() {
+    if @doubt_about(file) is some(doubt) and not @may_be_an_output(file.id) { return doubt }
+  }
 
-  :changed(edited.name else "a deleted file")
+  none
+}
+
+fn Sighting.doubt_about(self, file: File) -> Doubt? {
+  // Relaunching an export after editing its input is new work, though the file is the same one.
+  if file.kind is :regular and file.changed > @started {
+    return :changed(file.name else "a deleted file")
+  }
+
+  // Two readers of a pipe each get a part of it. But one that neither the disk nor an argument
+  // names may be just inherited, and never read.
+  if file.kind is not :pipe { return none }
+  naming = @lookups.first_where(lookup => lookup.file?.id == file.id)
+  :stream(try (file.name else naming?.reference.path))
 }
 
 // Only a description can tell an input that's open for writing from an output.

@@ -84,3 +84,21 @@ test "an output that can't be looked up is in doubt" {
   seen.lookups[1].place = none
   expect Job.new(seen).doubt == :missing("/900/hidden")
 }
+
+test "a pipe that an unknown word names is a stream, unless the job itself writes it" {
+  var seen = sighting(5, "export -i 1 --terms=3")
+  for edit lookup in seen.lookups {
+    if lookup.reference.path == "3" { lookup.file = File { ..file(3), kind: :pipe, name: none } }
+  }
+
+  expect Job.new(seen).doubt == :stream("3")
+  seen.open.push(Descriptor { ..writing(3), file: File { ..file(3), kind: :pipe } })
+  expect Job.new(seen).doubt is none
+}
+
+test "an open pipe is a stream if it has a name, and may be just inherited if it has none" {
+  var fed = Descriptor { ..reading(3), number: 0, file: File { ..file(3), kind: :pipe } }
+  expect job(1, "export -o 2", [fed]).doubt == :stream("/3")
+  fed.file.name = none
+  expect are_duplicates(job(1, "export -o 2", [fed]), job(2, "export -o 2", [fed]))
+}

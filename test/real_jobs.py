@@ -61,6 +61,15 @@ for line, act in [
         assert report.endswith("2 jobs: 0 copies to stop, 1 contested output.\n"), line + report
         assert "They read different files." in report, report
 
+# Two readers of one named pipe each get a part of it.
+for line in ["EXPORT -i queue", "EXPORT -i in.srt --terms=queue", "EXPORT < queue"]:
+    with studio() as s:
+        os.mkfifo(s.top / "ep1/queue")
+        with open(s.top / "ep1/queue", "r+b", 0):
+            for _ in range(2):
+                s.launch(line + " -o out.mp4", act="pass")
+            s.expect(2, 0, 1, "queue is a stream")
+
 # An input that was edited, replaced or linked elsewhere before the relaunch
 for change in [
     "echo more >> in.srt",
