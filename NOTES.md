@@ -28,6 +28,7 @@ None.
 - A job that names no input, and has no file as its standard input, only matches jobs in the same working folder.
 - A file that's open for both reading and writing counts as read, unless it's a named output, a deleted scratch file or has replaced a lost output. So copies with differently named temporary files of that kind aren't duplicates.
 - An unnamed output can only have replaced a deleted file that was opened the same way. If that's for both reading and writing, it has to have changed since its job started, or it may be just a different input.
+- If the best copy is writing to a deleted file of any kind, and lacks an output that another copy has open, it's nobody's duplicate. The rest are compared without it.
 - Terminals, /dev/null, /proc, /sys, empty lock files, a job's own pipes, and sockets other than its standard input and output aren't compared.
 - Standard error is a log, and so is a file that both streams are appended to. In a job that names an output, so are standard output and any other file that's appended to. In any other job, whatever is open for writing is its output.
 - An input has changed if its status-change time is after the job's start, so `chmod` and a new hard link count too. So does a new link on the way to it, or a renamed folder in which nothing has been created since. A file that the job itself has open for writing is exempt, unless it's the script or is described as an input.

@@ -44,7 +44,12 @@ pub data Work {
 }
 
 // Why what a job looks like now may not be what it's doing. Each path is as the user knows it.
-pub type Doubt = forked_copy | missing(path: Text) | changed(path: Text) | stream(path: Text)
+pub type Doubt =
+  | forked_copy
+  | missing(path: Text)
+  | changed(path: Text)
+  | stream(path: Text)
+  | lost_output
 
 pub data Job {
   seen: Sighting,

@@ -2,8 +2,9 @@ import cli
 import io
 import system
 import ./descriptions { Description }
+import ./findings { Findings }
 import ./processes { Pid }
-import ./report { Findings }
+import ./report
 import ./survey
 
 // Finds running jobs that do the same work or aim at one output, and says which copy to keep.
@@ -24,18 +25,14 @@ fn complain(message: Str) -> u8 {
 
 fn run(described: [Description], pids: [Pid]) -> u8 {
   seen = survey.take_survey(described, pids) catch e { return complain("{e}") }
-  findings = Findings.of(seen.jobs)
+  found = Findings.of(seen.jobs)
   for problem in seen.problems { _ = complain(problem) }
-  io.with_stdout(add => add(findings.text(Clock.now()))) catch e {
+  io.with_stdout(add => add(report.text(found, Clock.now()))) catch e {
     return complain("the report is incomplete: {e}")
   }
 
   if not seen.problems.is_empty() { return trouble }
-  if findings.groups.is_empty() and findings.clashes.is_empty() {
-    nothing_found
-  } else {
-    something_found
-  }
+  if found.groups.is_empty() and found.clashes.is_empty() { nothing_found } else { something_found }
 }
 
 fn main() -> u8 {

@@ -4,22 +4,15 @@ import shlex
 import ./clashes { Clash }
 import ./duplicates { Group }
 import ./files
+import ./findings { Findings }
 import ./jobs { Doubt, Job }
-import ./replacements
 
-pub data Findings { jobs: List<Job>, groups: List<Group>, clashes: List<Clash> }
-
-pub fn Findings.of(seen: [Job]) -> Findings {
-  jobs = replacements.settle(seen)
-  Findings { groups: duplicates.find(jobs), clashes: clashes.find(jobs), jobs }
-}
-
-pub fn Findings.text(self, now: Moment) -> Text {
-  var sections = @groups.map(group => group_lines(group, now))
-  sections.extend(@clashes.map(clash => clash_lines(clash, now)))
-  warnings = @jobs.flat_map(job => warning_lines(job, now))
+pub fn text(found: Findings, now: Moment) -> Text {
+  var sections = found.groups.map(group => group_lines(group, now))
+  sections.extend(found.clashes.map(clash => clash_lines(clash, now)))
+  warnings = found.jobs.flat_map(job => warning_lines(job, now))
   if not warnings.is_empty() { sections.push(["Worth a look"] + warnings) }
-  sections.push([@summary()])
+  sections.push([summary(found)])
 
   // Commands and file names are other programs' text, and mustn't fake a line of advice.
   sections
@@ -27,10 +20,10 @@ pub fn Findings.text(self, now: Moment) -> Text {
     .join("\n")
 }
 
-fn Findings.summary(self) -> Text {
-  checked = @jobs.size.with_noun("job", "jobs")
-  spare = @groups.sum(group => group.stop.size).with_noun("copy", "copies")
-  contested = @clashes.size.with_noun("contested output", "contested outputs")
+fn summary(found: Findings) -> Text {
+  checked = found.jobs.size.with_noun("job", "jobs")
+  spare = found.groups.sum(group => group.stop.size).with_noun("copy", "copies")
+  contested = found.clashes.size.with_noun("contested output", "contested outputs")
   "Checked {checked}: {spare} to stop, {contested}."
 }
 
@@ -95,6 +88,7 @@ fn doubt_text(doubt: Doubt) -> Text {
     :missing(path) => "{path} can't be found"
     :changed(path) => "{path} has changed since the job started"
     :stream(path) => "{path} is a stream, which no two jobs read alike"
+    :lost_output => "it may have lost an output that another copy is still writing"
   }
 }
 

@@ -2,7 +2,7 @@ import ./files { Descriptor, File }
 import ./processes { Pid, Process }
 import ./samples { at_second, file, job, writing }
 
-fn report(jobs: List<Job>) -> Text { Findings.of(jobs).text(at_second(130)) }
+fn report(jobs: List<Job>) -> Text { text(Findings.of(jobs), at_second(130)) }
 
 test "nothing to report" {
   expect report([]) == "Checked 0 jobs: 0 copies to stop, 0 contested outputs.\n"

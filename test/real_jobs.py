@@ -121,6 +121,14 @@ for relaunch in [writes(10), "os.remove(target); " + writes(10)]:
         later = s.launch(LINE, act=relaunch)
         s.expect(2, 1, 0, f"Keep {later}. It reopened the output")
 
+# A relaunch has reopened one output, and the other that it opened isn't the file that exists.
+with studio() as s:
+    s.launch(LINE + " -o extra", act="held = [open(name, 'wb') for name in ['out.mp4', 'extra']]\n"
+                                     "os.write(held[0].fileno(), b'x')")
+    s.launch(LINE + " -o extra", act="held = [open(name, 'wb') for name in ['out.mp4', 'gone']]\n"
+                                     "os.remove('gone')")
+    s.expect(2, 0, 2, "it may have lost an output that another copy is still writing")
+
 # Outputs that only the shell names
 with studio() as s:
     s.launch("EXPORT -i in.srt > out.txt")

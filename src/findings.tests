@@ -1,0 +1,63 @@
+import ./files { Descriptor, File }
+import ./samples { file, job, writing }
+
+const line = "export -i 1 -o 2 -o 3"
+
+fn lost(inode: Int) -> Descriptor {
+  Descriptor { ..writing(inode), file: File { ..file(inode), is_deleted: true } }
+}
+
+fn stopped(found: Findings) -> List<Int> {
+  found.groups.flat_map(group => group.stop.map(job => Int(job.pid())))
+}
+
+test "the only writer of one output isn't stopped for a relaunch that has lost it" {
+  first = job(4, line, [writing(2, 900), writing(3, 900)])
+  relaunch = job(5, line, [writing(2, 10), Descriptor { ..lost(7), reads: each(false, true) }])
+  found = Findings.of([first, relaunch])
+  expect found.groups.is_empty() and found.clashes.size == 2
+  expect found.jobs.map(job => job.doubt) == [none, some(:lost_output)]
+
+  // A copy that has yet to start writing is still spare, and a third that has both outputs is kept.
+  expect stopped(Findings.of([first, relaunch, job(6, line)])) == [6]
+  expect stopped(Findings.of([first, relaunch, job(6, line, [writing(2), writing(3)])])) == [4, 5]
+}
+
+test "a relaunch that has yet to open its second output is kept" {
+  first = job(4, line, [writing(2, 900), writing(3, 900)])
+  expect stopped(Findings.of([first, job(5, line, [writing(2, 10)])])) == [4]
+}
+
+type Output = deleted | unopened | open
+data Attempt { outputs: [Output; 2], progress: u8, reads_outputs: Bool, is_suspended: Bool }
+type Attempts = List<Attempt> where 2 <= it.size <= 5
+
+fn job_of(at: Int, attempt: Attempt) -> Job {
+  var open = List<Descriptor>()
+  for index, output in attempt.outputs {
+    if output is :open { open.push(writing(2 + index, attempt.progress)) }
+    if output is :deleted { open.push(lost(100 + 2 * at + index)) }
+  }
+
+  for edit held in open { held.reads = attempt.reads_outputs }
+  var seen = samples.sighting(at + 1, line, open)
+  seen.leader.is_suspended = attempt.is_suspended
+  Job.new(seen)
+}
+
+test "each of two named outputs keeps a copy that will finish it" (attempts: Attempts) {
+  spare = stopped(Findings.of(List.filled_by(attempts.size, at => job_of(at, attempts[at]))))
+  var left = List<Attempt>()
+  for at, attempt in attempts {
+    if not spare.has(at + 1) { left.push(attempt) }
+  }
+
+  for index in 0..2 {
+    if attempts.any(attempt => attempt.outputs[index] is :open) {
+      expect left.any(attempt => attempt.outputs[index] is not :deleted)
+    }
+  }
+
+  // Only a copy that has lost an output gets left out of the comparison.
+  expect left.count(attempt => not attempt.outputs.has(:deleted)) <= 1
+}
