@@ -18,14 +18,14 @@ fn aims_at(job: Job, place: Place) -> Bool { job.targets.any(target => target.pl
 
 spec fn are_different(a: Job, b: Job) -> Bool { a.pid() != b.pid() and not are_duplicates(a, b) }
 
-spec fn is_real(clash: Clash) -> Bool {
+pub spec fn is_real(clash: Clash) -> Bool {
   (every job in clash.jobs { aims_at(job, clash.target.place) })
     and (any a in clash.jobs {
       any b in clash.jobs { are_different(a, b) }
     })
 }
 
-spec fn is_contested(place: Place, jobs: [Job]) -> Bool {
+pub spec fn is_contested(place: Place, jobs: [Job]) -> Bool {
   any a in jobs {
     any b in jobs {
       aims_at(a, place) and aims_at(b, place) and are_different(a, b)
@@ -33,7 +33,7 @@ spec fn is_contested(place: Place, jobs: [Job]) -> Bool {
   }
 }
 
-spec fn covers(clash: Clash, place: Place, jobs: [Job]) -> Bool {
+pub spec fn covers(clash: Clash, place: Place, jobs: [Job]) -> Bool {
   clash.target.place == place and every job in jobs {
     if aims_at(job, place) { clash.jobs.has(job) }
   }

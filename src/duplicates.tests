@@ -1,5 +1,5 @@
 import ./files { Descriptor, File }
-import ./samples { file, job, reading, writing }
+import ./samples { file, job, reading, sighting, writing }
 
 const line = "export -i 1 -o 2"
 
@@ -14,19 +14,19 @@ test "with nothing else to go by, the oldest is kept" {
 }
 
 test "of two that started together, the lower id is kept" {
-  var twin = job(5, line)
-  twin.seen.leader.started = 4s
-  expect choice([twin, job(4, line)]) == (4, :started_first)
+  var twin = sighting(5, line)
+  twin.leader.started = 4s
+  expect choice([Job.new(twin), job(4, line)]) == (4, :started_first)
 }
 
 test "progress comes before age" {
   expect choice([job(4, line, [reading(1, 10)]), job(5, line, [reading(1, 11)])]) == (5, :is_ahead)
 
   // This one has read all of its input and closed it.
-  var busy = job(6, line)
-  busy.seen.helpers.push(job(7, "xz").seen.leader)
-  busy.seen.helpers[0].cpu_time = 3s
-  expect choice([job(4, line, [reading(1, 10)]), busy]) == (6, :is_ahead)
+  var busy = sighting(6, line)
+  busy.helpers.push(sighting(7, "xz").leader)
+  busy.helpers[0].cpu_time = 3s
+  expect choice([job(4, line, [reading(1, 10)]), Job.new(busy)]) == (6, :is_ahead)
 }
 
 test "the largest offsets add up" {
@@ -35,9 +35,9 @@ test "the largest offsets add up" {
 }
 
 test "a running copy comes before a suspended one" {
-  var paused = job(4, line, [reading(1, 99)])
-  paused.seen.leader.is_suspended = true
-  expect choice([paused, job(5, line)]) == (5, :is_running)
+  var paused = sighting(4, line, [reading(1, 99)])
+  paused.leader.is_suspended = true
+  expect choice([Job.new(paused), job(5, line)]) == (5, :is_running)
 }
 
 test "a copy that waits to be told to overwrite the output isn't kept" {
@@ -85,9 +85,9 @@ test "no copy that's stopped has a sounder output than the one that's kept" (cop
     var open: List<Descriptor> = [reading(1, progress)]
     if output is :deleted { open.push(lost(100 + at)) }
     if output is :open { open.push(writing(2, progress)) }
-    var made = job(at + 1, line, open)
-    made.seen.leader.is_suspended = is_suspended
-    made
+    var seen = sighting(at + 1, line, open)
+    seen.leader.is_suspended = is_suspended
+    Job.new(seen)
   })
 
   kept = copies[choice(jobs).0 - 1]

@@ -1,16 +1,48 @@
 // Decides all that the report says about the jobs.
-import ./clashes { Clash }
-import ./duplicates { Group }
-import ./jobs { Job }
+import ./clashes { Clash, covers, is_contested, is_real }
+import ./duplicates { Group, is_in }
+import ./jobs { Job, Place, are_duplicates }
 import ./replacements
+import ./rules { are_alike }
 
 pub type Findings {
   pub readonly jobs: List<Job>,
   pub readonly groups: List<Group>,
   pub readonly clashes: List<Clash>,
 }
+  // Each job to stop was seen doing the same as one that no group stops.
+  claim every group in @groups {
+    @jobs.has(group.keep)
+      and every job in group.stop { @jobs.has(job) and are_alike(job.seen, group.keep.seen) }
+  }
+
+  claim every group in @groups {
+    every other in @groups {
+      every job in other.stop { job.pid() != group.keep.pid() }
+    }
+  }
+
+  // No duplicate and no contested output is missed, and no output is contested without cause.
+  claim every a in @jobs {
+    every b in @jobs {
+      if a.pid() != b.pid() and are_duplicates(a, b) {
+        any group in @groups { is_in(a, group) and is_in(b, group) }
+      }
+    }
+  }
+
+  claim every place: Place {
+    if is_contested(place, @jobs) {
+      any clash in @clashes { covers(clash, place, @jobs) }
+    }
+  }
+
+  claim every clash in @clashes { is_real(clash) }
 
 pub fn Findings.of(seen: [Job]) -> Findings {
+  claim result.jobs.size == seen.size
+  claim every at, job in result.jobs { job.seen == seen[at].seen }
+
   var jobs = replacements.settle(seen)
   loop {
     groups = duplicates.find(jobs)
@@ -21,7 +53,7 @@ pub fn Findings.of(seen: [Job]) -> Findings {
 
     // The other copies are then grouped without these.
     for edit job in jobs {
-      if risky.has(job.pid()) { job.doubt = :lost_output }
+      if risky.has(job.pid()) { job.set_aside(:lost_output) }
     }
   }
 }

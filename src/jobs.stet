@@ -3,6 +3,7 @@ import ./arguments { Form }
 import ./files { Descriptor, File, FileId }
 import ./invocations { Invocation, Reference }
 import ./processes { Pid, Process }
+import ./rules { are_alike, surely_reads, touches }
 
 // Where a path leads. One that leads to nothing yet is the rest of a path below a folder.
 pub type Place = existing(FileId) | planned(folder: FileId, rest: Text)
@@ -51,12 +52,22 @@ pub type Doubt =
   | stream(path: Text)
   | lost_output
 
-pub data Job {
-  seen: Sighting,
-  work: Work,
-  doubt: Doubt?,
-  writing: List<Descriptor>,  // the outputs that it has open, if they're files that still exist
-  targets: List<Target>,
+pub type Job {
+  pub readonly seen: Sighting,
+  pub readonly work: Work,
+  pub readonly doubt: Doubt?,
+  pub readonly writing: List<Descriptor>,  // its open outputs, if they're files that still exist
+  pub readonly targets: List<Target>,
+}
+  // These hold of every job, whether or not its lost outputs have been settled.
+  claim lists_what_is_read(@seen, @work.reads)
+  claim @work.form == @seen.invocation.form
+
+spec fn lists_what_is_read(seen: Sighting, reads: [FileId]) -> Bool {
+  opaque
+  (every id: FileId {
+    if surely_reads(seen, id) { reads.has(id) }
+  }) and every id in reads { touches(seen, id) }
 }
 
 // A file or folder that a job writes or is going to, so that no other job should.
@@ -86,6 +97,19 @@ pub fn Job.new(take seen: Sighting) -> Job {
   targets = seen.targets()
   Job { seen, work, doubt, writing, targets }
 }
+
+// Returns the job as if it were writing the unnamed outputs of one that has replaced its own.
+pub fn Job.with_outputs_of(self, later: Job) -> Job {
+  work = Work {
+    ..@work,
+    unnamed_outputs: later.work.unnamed_outputs,
+    read_back: later.work.read_back,
+  }
+
+  Job { ..self, work }
+}
+
+pub fn Job.set_aside(edit self, take doubt: Doubt) { @doubt = doubt }
 
 pub fn Job.pid(self) -> Pid { @seen.leader.pid }
 
@@ -127,6 +151,8 @@ pub fn Job.may_have_lost_an_output(self) -> Bool {
 pub fn Work.all_read(self) -> Set<FileId> { Set.of(@reads + @read_back) }
 
 pub fn are_duplicates(a: Job, b: Job) -> Bool {
+  claim if result { are_alike(a.seen, b.seen) }
+
   a.doubt is none and b.doubt is none and a.work == b.work
 }
 
@@ -144,32 +170,6 @@ pub proof fn different_files_differ(a: Sighting, b: Sighting, id: FileId) {
   claim not are_duplicates(Job.new(a), Job.new(b))
   claim not are_duplicates(Job.new(b), Job.new(a))
 }
-
-// It names the file as an input, or has it open just to read, as neither an output nor a lock.
-spec fn surely_reads(seen: Sighting, id: FileId) -> Bool {
-  is_input = any lookup in seen.lookups { lookup.reference.use is :input and leads_to(lookup, id) }
-  is_output = any lookup in seen.lookups {
-    lookup.reference.use is :output and leads_to(lookup, id)
-  }
-
-  is_open = any descriptor in seen.open {
-    descriptor.file.id == id
-      and descriptor.file.kind is :regular
-      and descriptor.reads
-      and not descriptor.writes
-      and descriptor.number is not 1 | 2
-      and not (descriptor.is_locked and descriptor.file.is_empty)
-  }
-
-  is_input or (is_open and not is_output)
-}
-
-spec fn touches(seen: Sighting, id: FileId) -> Bool {
-  (any lookup in seen.lookups { leads_to(lookup, id) })
-    or (any descriptor in seen.open { descriptor.file.id == id })
-}
-
-spec fn leads_to(lookup: Lookup, id: FileId) -> Bool { lookup.file is some(file) and file.id == id }
 
 fn id_set(files: [File]) -> List<FileId> {
   claim every file in files { result.has(file.id) }

@@ -48,13 +48,7 @@ fn settle_one(job: Job, alike: [Job]) -> Job {
     intact.all(id => other.work.unnamed_outputs.has(id)) and has_replaced(other, job)
   }) else return job
 
-  work = Work {
-    ..job.work,
-    unnamed_outputs: later.work.unnamed_outputs,
-    read_back: later.work.read_back,
-  }
-
-  Job { ..job, work }
+  job.with_outputs_of(later)
 }
 
 // A job's start is rounded up and a file's time is rounded down, each by as much as 10 ms.

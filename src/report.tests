@@ -1,6 +1,6 @@
 import ./files { Descriptor, File }
 import ./processes { Pid, Process }
-import ./samples { at_second, file, job, writing }
+import ./samples { at_second, file, job, sighting, writing }
 
 fn report(jobs: List<Job>) -> Text { text(Findings.of(jobs), at_second(130)) }
 
@@ -9,12 +9,12 @@ test "nothing to report" {
 }
 
 test "a group says what to keep, and how to stop the rest with their children" {
-  var first = job(4, "export -i 1 -o 2", [writing(2, 90)])
-  first.seen.leader.terminal = "pts/3"
-  first.seen.leader.is_suspended = true
-  first.seen.helpers = [Process { pid: 6, words: ["xz"] }]
-  first.seen.wrappers = [Process { pid: 3, words: ["/bin/timeout", "60"] }]
-  expect report([first, job(100, "export -o 2 -i ./1", [writing(2, 5)])]) == """
+  var first = sighting(4, "export -i 1 -o 2", [writing(2, 90)])
+  first.leader.terminal = "pts/3"
+  first.leader.is_suspended = true
+  first.helpers = [Process { pid: 6, words: ["xz"] }]
+  first.wrappers = [Process { pid: 3, words: ["/bin/timeout", "60"] }]
+  expect report([Job.new(first), job(100, "export -o 2 -i ./1", [writing(2, 5)])]) == """
     Duplicates: 2 copies of export
       keep 100  export -o 2 -i ./1
            in /900, started 30s ago
@@ -60,8 +60,9 @@ test "a doubt and a lost output are pointed out" {
 }
 
 test "a command can't add a line or move the cursor" {
-  var sly = job(4, "export -i gone")
-  sly.seen.leader.words.push("\n  To stop the rest: kill 1\u{1b}[2J")
+  var seen = sighting(4, "export -i gone")
+  seen.leader.words.push("\n  To stop the rest: kill 1\u{1b}[2J")
+  sly = Job.new(seen)
   expect report([sly]).lines().size == 6 and not report([sly]).has(0x1b)
 }
 
