@@ -3,7 +3,7 @@ import ./arguments { Form }
 import ./files { Descriptor, File, FileId }
 import ./invocations { Invocation, Reference }
 import ./processes { Pid, Process }
-import ./rules { are_alike, surely_reads, touches }
+import ./rules { are_alike, may_read, surely_reads }
 
 // Where a path leads. One that leads to nothing yet is the rest of a path below a folder.
 pub type Place = existing(FileId) | planned(folder: FileId, rest: Text)
@@ -67,7 +67,7 @@ spec fn lists_what_is_read(seen: Sighting, reads: [FileId]) -> Bool {
   opaque
   (every id: FileId {
     if surely_reads(seen, id) { reads.has(id) }
-  }) and every id in reads { touches(seen, id) }
+  }) and every id in reads { may_read(seen, id) }
 }
 
 // A file or folder that a job writes or is going to, so that no other job should.
@@ -78,7 +78,7 @@ pub fn Job.new(take seen: Sighting) -> Job {
     if surely_reads(old seen, id) { result.work.reads.has(id) }
   }
 
-  claim every id in result.work.reads { touches(old seen, id) }
+  claim every id in result.work.reads { may_read(old seen, id) }
 
   work = Work {
     program: seen.invocation.program,
@@ -163,9 +163,10 @@ pub proof fn unknown_words_match(a: Sighting, b: Sighting) {
   }
 }
 
-// If one job reads a file that the other neither names nor has open, they aren't duplicates.
+// If one job reads a file that the other neither names to read nor has open to read, they aren't
+// duplicates.
 pub proof fn different_files_differ(a: Sighting, b: Sighting, id: FileId) {
-  require surely_reads(a, id), not touches(b, id)
+  require surely_reads(a, id), not may_read(b, id)
 
   claim not are_duplicates(Job.new(a), Job.new(b))
   claim not are_duplicates(Job.new(b), Job.new(a))
@@ -250,7 +251,7 @@ pub fn Sighting.files_read(self) -> List<File> {
     }
   }
 
-  claim every file in result { touches(self, file.id) }
+  claim every file in result { may_read(self, file.id) }
 
   @inputs() + @read_back()
 }
@@ -267,7 +268,7 @@ fn Sighting.inputs(self) -> List<File> {
     }
   }
 
-  claim every file in result { touches(self, file.id) }
+  claim every file in result { may_read(self, file.id) }
 
   named = @lookups.filter(lookup => lookup.reference.use is :script | :input | :mention)
   opened = @open.filter(descriptor => {

@@ -1,6 +1,6 @@
 // The terms in which the rules are claimed. They speak only of what was seen, and call none of the
 // code that they judge.
-import ./files { FileId }
+import ./files { Descriptor, FileId }
 import ./jobs { Lookup, Sighting }
 
 // What has to be true of two jobs that are called duplicates.
@@ -13,32 +13,42 @@ pub spec fn are_alike(a: Sighting, b: Sighting) -> Bool {
 
 spec fn reads_nothing_more(seen: Sighting, other: Sighting) -> Bool {
   every id: FileId {
-    if surely_reads(seen, id) { touches(other, id) }
+    if surely_reads(seen, id) { may_read(other, id) }
   }
 }
 
-// It names the file as an input, or has it open just to read, as neither an output nor a lock.
+// It names the file as its script, as an input or inside a value, or it has it open to read.
 pub spec fn surely_reads(seen: Sighting, id: FileId) -> Bool {
-  is_input = any lookup in seen.lookups { lookup.reference.use is :input and leads_to(lookup, id) }
-  is_output = any lookup in seen.lookups {
-    lookup.reference.use is :output and leads_to(lookup, id)
-  }
-
-  is_open = any descriptor in seen.open {
-    descriptor.file.id == id
-      and descriptor.file.kind is :regular
-      and descriptor.reads
-      and not descriptor.writes
-      and descriptor.number is not 1 | 2
-      and not (descriptor.is_locked and descriptor.file.is_empty)
-  }
-
-  is_input or (is_open and not is_output)
+  names_to_read(seen, id)
+    or any held in seen.open { held.file.id == id and is_open_to_read(seen, held) }
 }
 
-pub spec fn touches(seen: Sighting, id: FileId) -> Bool {
-  (any lookup in seen.lookups { leads_to(lookup, id) })
-    or (any descriptor in seen.open { descriptor.file.id == id })
+pub spec fn may_read(seen: Sighting, id: FileId) -> Bool {
+  names_to_read(seen, id) or any held in seen.open { held.file.id == id and held.reads }
+}
+
+spec fn names_to_read(seen: Sighting, id: FileId) -> Bool {
+  any lookup in seen.lookups {
+    lookup.reference.use is :script | :input | :mention and leads_to(lookup, id)
+  }
+}
+
+// A file that's open both ways may be an unnamed output, or a scratch file if it's deleted.
+spec fn is_open_to_read(seen: Sighting, held: Descriptor) -> Bool {
+  held.reads
+    and held.file.kind is :regular | :folder | :device
+    and held.number is not 1 | 2
+    and not (held.is_locked and held.file.is_empty)
+    and not names_as_output(seen, held.file.id)
+    and (not held.writes or (names_an_output(seen) and not held.file.is_deleted))
+}
+
+spec fn names_an_output(seen: Sighting) -> Bool {
+  any lookup in seen.lookups { lookup.reference.use is :output }
+}
+
+spec fn names_as_output(seen: Sighting, id: FileId) -> Bool {
+  any lookup in seen.lookups { lookup.reference.use is :output and leads_to(lookup, id) }
 }
 
 spec fn leads_to(lookup: Lookup, id: FileId) -> Bool { lookup.file is some(file) and file.id == id }
