@@ -3,7 +3,10 @@ import ./arguments { Form }
 import ./files { Descriptor, File, FileId }
 import ./invocations { Invocation, Reference }
 import ./processes { Pid, Process }
-import ./rules { are_alike, may_read, surely_reads }
+import ./rules {
+  are_alike, is_beyond_doubt, is_fed_by_a_pipe, is_open_to_read, is_unreliable, may_read,
+  surely_reads,
+}
 
 // Where a path leads. One that leads to nothing yet is the rest of a path below a folder.
 pub type Place = existing(FileId) | planned(folder: FileId, rest: Text)
@@ -61,6 +64,7 @@ pub type Job {
 }
   // These hold of every job, whether or not its lost outputs have been settled.
   claim lists_what_is_read(@seen, @work.reads)
+  claim @doubt is not none or not is_unreliable(@seen)
   claim @work.form == @seen.invocation.form
 
 spec fn lists_what_is_read(seen: Sighting, reads: [FileId]) -> Bool {
@@ -79,6 +83,7 @@ pub fn Job.new(take seen: Sighting) -> Job {
   }
 
   claim every id in result.work.reads { may_read(old seen, id) }
+  claim if is_beyond_doubt(old seen) { result.doubt is none }
 
   work = Work {
     program: seen.invocation.program,
@@ -244,6 +249,23 @@ fn Sighting.depends_on_folder(self) -> Bool {
   @invocation.uses_working_folder or not has_input
 }
 
+// A file may have changed between two looks at it, so each look counts, and not just each file.
+spec fn has_each_look(seen: Sighting, files: [File]) -> Bool {
+  (every lookup in seen.lookups {
+    if lookup.reference.use is :script | :input | :mention and lookup.file is some(file) {
+      files.has(file)
+    }
+  })
+    and (every held in seen.open {
+      if is_open_to_read(seen, held) or is_fed_by_a_pipe(seen, held) { files.has(held.file) }
+    })
+    and every file in files {
+      (any lookup in seen.lookups {
+        lookup.reference.use is :script | :input | :mention and lookup.file == file
+      }) or any held in seen.open { held.reads and held.file == file }
+    }
+}
+
 pub fn Sighting.files_read(self) -> List<File> {
   claim every id: FileId {
     if surely_reads(self, id) {
@@ -252,6 +274,7 @@ pub fn Sighting.files_read(self) -> List<File> {
   }
 
   claim every file in result { may_read(self, file.id) }
+  claim has_each_look(self, result)
 
   @inputs() + @read_back()
 }
@@ -269,6 +292,7 @@ fn Sighting.inputs(self) -> List<File> {
   }
 
   claim every file in result { may_read(self, file.id) }
+  claim has_each_look(self, result)
 
   named = @lookups.filter(lookup => lookup.reference.use is :script | :input | :mention)
   opened = @open.filter(descriptor => {
@@ -280,15 +304,25 @@ fn Sighting.inputs(self) -> List<File> {
 }
 
 fn Sighting.doubt(self) -> Doubt? {
+  claim if is_unreliable(self) { result is not none }
+  claim if is_beyond_doubt(self) { result is none }
+
   if @is_forked_copy { return :forked_copy }
   for lookup in @lookups {
     if lookup.doubt(@started) is some(doubt) { return doubt }
   }
 
-  for file in @files_read() {
+  prove every lookup in @lookups { lookup.doubt(@started) is none }
+  files = @files_read()
+  for at, file in files {
+    invariant every done in files[..at] { @doubt_about(done) is none or @may_be_an_output(done.id) }
+
     if @doubt_about(file) is some(doubt) and not @may_be_an_output(file.id) { return doubt }
   }
 
+  prove every file in files { @doubt_about(file) is none or @may_be_an_output(file.id) }
+  prove every lookup in @lookups { not rules.is_unreliable_name(self, lookup) }
+  prove every held in @open { not rules.is_unreliable_descriptor(self, held) }
   none
 }
 

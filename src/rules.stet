@@ -1,14 +1,75 @@
 // The terms in which the rules are claimed. They speak only of what was seen, and call none of the
 // code that they judge.
-import ./files { Descriptor, FileId }
+import ./files { Descriptor, File, FileId }
 import ./jobs { Lookup, Sighting }
 
 // What has to be true of two jobs that are called duplicates.
 pub spec fn are_alike(a: Sighting, b: Sighting) -> Bool {
   opaque
-  reads_nothing_more(a, b)
+  not is_unreliable(a)
+    and not is_unreliable(b)
+    and reads_nothing_more(a, b)
     and reads_nothing_more(b, a)
     and a.invocation.form.unknown == b.invocation.form.unknown
+}
+
+// One of its inputs has changed since it started, is missing or is a stream, or it's a forked copy.
+pub spec fn is_unreliable(seen: Sighting) -> Bool {
+  seen.is_forked_copy
+    or (any lookup in seen.lookups { is_unreliable_name(seen, lookup) })
+    or (any held in seen.open { is_unreliable_descriptor(seen, held) })
+}
+
+// A file that no description explains may be an output, so it's let off if the job writes it.
+pub spec fn is_unreliable_name(seen: Sighting, lookup: Lookup) -> Bool {
+  lookup.redirected > seen.started or match (lookup.reference.use, lookup.file) {
+    (:script | :input, none) => true
+    (:script | :input, some(file)) =>
+      was_edited(seen, file) or file.kind is :pipe | :socket | :terminal
+    (:mention, some(file)) =>
+      (was_edited(seen, file) or file.kind is :pipe) and not writes(seen, file.id)
+    (:mention, none) => false
+    (:output | :folder, _) => lookup.place is none
+  }
+}
+
+pub spec fn is_unreliable_descriptor(seen: Sighting, held: Descriptor) -> Bool {
+  is_named_pipe = is_fed_by_a_pipe(seen, held) and held.file.name is not none
+  is_edited = is_open_to_read(seen, held) and was_edited(seen, held.file)
+  (is_named_pipe or is_edited) and not writes(seen, held.file.id)
+}
+
+// The job has only the pipe's reading end.
+pub spec fn is_fed_by_a_pipe(seen: Sighting, held: Descriptor) -> Bool {
+  held.file.kind is :pipe
+    and held.number is not 1 | 2
+    and not names_as_output(seen, held.file.id)
+    and every other in seen.open {
+      if other.file.id == held.file.id { other.reads and not other.writes }
+    }
+}
+
+// Nothing that it names or reads has been edited or is a pipe, and all that it needs is there.
+pub spec fn is_beyond_doubt(seen: Sighting) -> Bool {
+  not is_unreliable(seen)
+    and (every lookup in seen.lookups {
+      if lookup.reference.use is :mention and lookup.file is some(file) { is_steady(seen, file) }
+    })
+    and every held in seen.open {
+      if held.reads { is_steady(seen, held.file) }
+    }
+}
+
+spec fn is_steady(seen: Sighting, file: File) -> Bool {
+  not was_edited(seen, file) and file.kind is not :pipe
+}
+
+spec fn was_edited(seen: Sighting, file: File) -> Bool {
+  file.kind is :regular and file.changed > seen.started
+}
+
+spec fn writes(seen: Sighting, id: FileId) -> Bool {
+  any held in seen.open { held.file.id == id and held.writes }
 }
 
 spec fn reads_nothing_more(seen: Sighting, other: Sighting) -> Bool {
@@ -34,7 +95,7 @@ spec fn names_to_read(seen: Sighting, id: FileId) -> Bool {
 }
 
 // A file that's open both ways may be an unnamed output, or a scratch file if it's deleted.
-spec fn is_open_to_read(seen: Sighting, held: Descriptor) -> Bool {
+pub spec fn is_open_to_read(seen: Sighting, held: Descriptor) -> Bool {
   held.reads
     and held.file.kind is :regular | :folder | :device
     and held.number is not 1 | 2
