@@ -1,11 +1,11 @@
 // Turns what was seen of a job into its work, which is the part that's compared.
 import ./arguments { Form }
 import ./files { Descriptor, File, FileId }
-import ./invocations { Invocation, Reference }
+import ./invocations { Invocation, Reference, Use }
 import ./processes { Pid, Process }
 import ./rules {
-  are_alike, is_beyond_doubt, is_fed_by_a_pipe, is_open_to_read, is_unreliable, may_read,
-  surely_reads,
+  place_matters, are_alike, is_beyond_doubt, is_fed_by_a_pipe, is_open_to_read, is_unreliable,
+  may_read, surely_reads,
 }
 
 // Where a path leads. One that leads to nothing yet is the rest of a path below a folder.
@@ -20,6 +20,11 @@ pub data Lookup {
   file: File? = none,
   redirected: Moment = Moment.epoch(),
 }
+  where if file is some(found) {
+    place == :existing(found.id)
+  } else {
+    place is not some(:existing(_))
+  }
 
 pub data Sighting {
   leader: Process,
@@ -39,7 +44,8 @@ pub data Work {
   program: Text,
   executable: FileId,
   form: Form,
-  places: List<Place?>,  // one for each reference
+  uses: List<Use>,       // one for each reference
+  places: List<Place?>,  // likewise
   folder: FileId?,       // none if the working folder makes no difference
   environment: List<Text?>,
   reads: List<FileId>,
@@ -65,7 +71,27 @@ pub type Job {
   // These hold of every job, whether or not its lost outputs have been settled.
   claim lists_what_is_read(@seen, @work.reads)
   claim @doubt is not none or not is_unreliable(@seen)
-  claim @work.form == @seen.invocation.form
+  claim holds_the_command(@seen, @work)
+  claim lists_the_places(@seen, @work.uses, @work.places)
+
+spec fn holds_the_command(seen: Sighting, work: Work) -> Bool {
+  work.program == seen.invocation.program
+    and work.executable == seen.executable
+    and work.form == seen.invocation.form
+    and work.environment == seen.environment
+    and (work.folder == seen.folder.id
+      or (work.folder is none and not seen.invocation.uses_working_folder))
+}
+
+spec fn lists_the_places(seen: Sighting, uses: [Use], places: [Place?]) -> Bool {
+  opaque
+  uses.size == seen.lookups.size
+    and places.size == seen.lookups.size
+    and every at, lookup in seen.lookups {
+      uses[at] == lookup.reference.use
+        and (places[at] == lookup.place or (places[at] is none and not place_matters(lookup)))
+    }
+}
 
 spec fn lists_what_is_read(seen: Sighting, reads: [FileId]) -> Bool {
   opaque
@@ -89,6 +115,7 @@ pub fn Job.new(take seen: Sighting) -> Job {
     program: seen.invocation.program,
     executable: seen.executable,
     form: seen.invocation.form,
+    uses: seen.lookups.map(lookup => lookup.reference.use),
     places: seen.compared_places(),
     folder: if seen.depends_on_folder() { seen.folder.id } else { none },
     environment: seen.environment,

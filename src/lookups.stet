@@ -110,9 +110,7 @@ fn was_put_in_place(metadata: Metadata) -> Bool {
 
 fn arrive(edit lookup: Lookup, location: Str) {
   file = file_at(location) else return
-  if file.name is some(name) { lookup.name = name }
-  lookup.place = :existing(file.id)
-  lookup.file = file
+  lookup = Lookup { ..lookup, name: file.name else lookup.name, place: :existing(file.id), file }
 }
 
 fn plan(edit lookup: Lookup, folder_location: Str, rest: Str) {

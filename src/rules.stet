@@ -10,7 +10,37 @@ pub spec fn are_alike(a: Sighting, b: Sighting) -> Bool {
     and not is_unreliable(b)
     and reads_nothing_more(a, b)
     and reads_nothing_more(b, a)
+    and run_the_same_command(a, b)
+    and name_the_same_files(a, b)
+}
+
+// The form has the described options and operands, and the unknown words in their order.
+spec fn run_the_same_command(a: Sighting, b: Sighting) -> Bool {
+  needs_one_folder = a.invocation.uses_working_folder or b.invocation.uses_working_folder
+  a.executable == b.executable
+    and a.invocation.program == b.invocation.program
+    and a.invocation.form.known == b.invocation.form.known
     and a.invocation.form.unknown == b.invocation.form.unknown
+    and a.environment == b.environment
+    and (a.folder.id == b.folder.id or not needs_one_folder)
+}
+
+// Their scripts, inputs, outputs and folders lead to the same places, in the same order.
+pub spec fn name_the_same_files(a: Sighting, b: Sighting) -> Bool {
+  a.lookups.size == b.lookups.size and every at, one in a.lookups {
+    other = b.lookups[at]
+    one.reference.use == other.reference.use
+      and (one.place == other.place or not (place_matters(one) or place_matters(other)))
+  }
+}
+
+// It doesn't for an output that's shown on a terminal, or a word that may not be a path at all.
+pub spec fn place_matters(lookup: Lookup) -> Bool {
+  match lookup.reference.use {
+    :script | :input | :folder => true
+    :output => lookup.file?.kind != :terminal
+    :mention => lookup.file is not none
+  }
 }
 
 // One of its inputs has changed since it started, is missing or is a stream, or it's a forked copy.
