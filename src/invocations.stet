@@ -22,6 +22,14 @@ pub data Invocation {
 }
 
 pub fn Invocation.of(described: [Description], command: Command) -> Invocation {
+  claim if command.script is some(path) { result.references.has(Reference { use: :script, path }) }
+  claim if descriptions.find(described, command.program) is some(description) {
+    result.variables == description.variables
+      and keeps_all_of(arguments.standard_form(description, command.arguments), result)
+  } else {
+    result.form.unknown.map(word => word.text) == command.arguments and result.uses_working_folder
+  }
+
   description = descriptions.find(described, command.program) else return undescribed(command)
   var form = arguments.standard_form(description, command.arguments)
   references = references_of(command, form)
@@ -36,6 +44,31 @@ pub fn Invocation.of(described: [Description], command: Command) -> Invocation {
       or form.unknown.any(word => word.is_operand),
     references,
     form,
+  }
+}
+
+// Only a path loses its spelling, and it's then looked up.
+spec fn keeps_all_of(form: Form, invocation: Invocation) -> Bool {
+  invocation.form.unknown == form.unknown
+    and invocation.form.known.size == form.known.size
+    and every at, argument in form.known {
+      if argument.role is :input | :output | :folder {
+        invocation.form.known[at] == Known { ..argument, value: "" }
+          and any reference in invocation.references { stands_for(reference, argument) }
+      } else {
+        invocation.form.known[at] == argument
+      }
+    }
+}
+
+spec fn stands_for(reference: Reference, argument: Known) -> Bool {
+  match (argument.role, reference.use) {
+    (:input, :input) => reference.path
+      == if argument.value == "-" { "/dev/stdin" } else { argument.value }
+    (:output, :output) => reference.path
+      == if argument.value == "-" { "/dev/stdout" } else { argument.value }
+    (:folder, :folder) => reference.path == argument.value
+    else => false
   }
 }
 
