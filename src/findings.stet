@@ -3,7 +3,7 @@ import ./clashes { Clash, covers, is_contested, is_real }
 import ./duplicates { Group, is_in }
 import ./jobs { Job, Place, are_duplicates }
 import ./replacements
-import ./rules { are_alike }
+import ./rules { are_alike, takes_over, writes_a_deleted_file }
 
 pub type Findings {
   pub readonly jobs: List<Job>,
@@ -20,6 +20,11 @@ pub type Findings {
     every other in @groups {
       every job in other.stop { job.pid() != group.keep.pid() }
     }
+  }
+
+  // Stopping them leaves a writer for each file that their results are going to.
+  claim every group in @groups {
+    every job in group.stop { takes_over(group.keep.seen, job.seen) }
   }
 
   // No duplicate and no contested output is missed, and no output is contested without cause.
@@ -61,6 +66,11 @@ pub fn Findings.of(seen: [Job]) -> Findings {
 // A copy that hasn't got one of its outputs open may have yet to open it. But if it's writing to a
 // deleted file, that may be the output, which only another copy can then finish.
 fn may_strand_an_output(group: Group) -> Bool {
+  claim if result { writes_a_deleted_file(group.keep.seen) }
+  claim result or every job in group.stop {
+    if are_duplicates(job, group.keep) { takes_over(group.keep.seen, job.seen) }
+  }
+
   kept = group.keep.seen
   kept.open.any(held => held.is_of_a_lost_file())
     and group.stop.any(job => job.writing.any(output => not kept.is_writing_to(output.file.id)))

@@ -3,10 +3,7 @@ import ./arguments { Form }
 import ./files { Descriptor, File, FileId }
 import ./invocations { Invocation, Reference, Use }
 import ./processes { Pid, Process }
-import ./rules {
-  place_matters, are_alike, is_beyond_doubt, is_fed_by_a_pipe, is_open_to_read, is_unreliable,
-  may_read, surely_reads,
-}
+import ./rules
 
 // Where a path leads. One that leads to nothing yet is the rest of a path below a folder.
 pub type Place = existing(FileId) | planned(folder: FileId, rest: Text)
@@ -70,9 +67,11 @@ pub type Job {
 }
   // These hold of every job, whether or not its lost outputs have been settled.
   claim lists_what_is_read(@seen, @work.reads)
-  claim @doubt is not none or not is_unreliable(@seen)
+  claim @doubt is not none or not rules.is_unreliable(@seen)
   claim holds_the_command(@seen, @work)
   claim lists_the_places(@seen, @work.uses, @work.places)
+  claim lists_the_results(@seen, @writing)
+  claim lists_the_unnamed_outputs(@seen, @work.unnamed_outputs)
 
 spec fn holds_the_command(seen: Sighting, work: Work) -> Bool {
   work.program == seen.invocation.program
@@ -89,15 +88,37 @@ spec fn lists_the_places(seen: Sighting, uses: [Use], places: [Place?]) -> Bool 
     and places.size == seen.lookups.size
     and every at, lookup in seen.lookups {
       uses[at] == lookup.reference.use
-        and (places[at] == lookup.place or (places[at] is none and not place_matters(lookup)))
+        and (places[at] == lookup.place or (places[at] is none and not rules.place_matters(lookup)))
     }
+}
+
+spec fn lists_the_results(seen: Sighting, writing: [Descriptor]) -> Bool {
+  opaque
+  (every held in seen.open {
+    if rules.is_result(seen, held) { writing.has(held) }
+  })
+    and every held in writing {
+      seen.open.has(held)
+        and held.writes
+        and held.file.kind is :regular
+        and not held.file.is_deleted
+        and (rules.names_as_output(seen, held.file.id) or not rules.names_an_output(seen))
+    }
+}
+
+// Only a job that writes a deleted file can have been given another's outputs.
+spec fn lists_the_unnamed_outputs(seen: Sighting, outputs: [FileId]) -> Bool {
+  opaque
+  (rules.names_an_output(seen) or every held in seen.open {
+    if rules.is_result(seen, held) { outputs.has(held.file.id) }
+  }) and (rules.writes_a_deleted_file(seen) or every id in outputs { rules.writes(seen, id) })
 }
 
 spec fn lists_what_is_read(seen: Sighting, reads: [FileId]) -> Bool {
   opaque
   (every id: FileId {
-    if surely_reads(seen, id) { reads.has(id) }
-  }) and every id in reads { may_read(seen, id) }
+    if rules.surely_reads(seen, id) { reads.has(id) }
+  }) and every id in reads { rules.may_read(seen, id) }
 }
 
 // A file or folder that a job writes or is going to, so that no other job should.
@@ -105,11 +126,11 @@ pub data Target { place: Place, name: Text }
 
 pub fn Job.new(take seen: Sighting) -> Job {
   claim every id: FileId {
-    if surely_reads(old seen, id) { result.work.reads.has(id) }
+    if rules.surely_reads(old seen, id) { result.work.reads.has(id) }
   }
 
-  claim every id in result.work.reads { may_read(old seen, id) }
-  claim if is_beyond_doubt(old seen) { result.doubt is none }
+  claim every id in result.work.reads { rules.may_read(old seen, id) }
+  claim if rules.is_beyond_doubt(old seen) { result.doubt is none }
 
   work = Work {
     program: seen.invocation.program,
@@ -132,6 +153,11 @@ pub fn Job.new(take seen: Sighting) -> Job {
 
 // Returns the job as if it were writing the unnamed outputs of one that has replaced its own.
 pub fn Job.with_outputs_of(self, later: Job) -> Job {
+  proved require rules.writes_a_deleted_file(@seen)
+  proved require every id in @work.unnamed_outputs {
+    later.work.unnamed_outputs.has(id) or rules.was_seen_deleted(@seen, id)
+  }
+
   work = Work {
     ..@work,
     unnamed_outputs: later.work.unnamed_outputs,
@@ -183,7 +209,8 @@ pub fn Job.may_have_lost_an_output(self) -> Bool {
 pub fn Work.all_read(self) -> Set<FileId> { Set.of(@reads + @read_back) }
 
 pub fn are_duplicates(a: Job, b: Job) -> Bool {
-  claim if result { are_alike(a.seen, b.seen) }
+  claim if result { rules.are_alike(a.seen, b.seen) }
+  claim if result and not rules.writes_a_deleted_file(b.seen) { rules.takes_over(b.seen, a.seen) }
 
   a.doubt is none and b.doubt is none and a.work == b.work
 }
@@ -198,7 +225,7 @@ pub proof fn unknown_words_match(a: Sighting, b: Sighting) {
 // If one job reads a file that the other neither names to read nor has open to read, they aren't
 // duplicates.
 pub proof fn different_files_differ(a: Sighting, b: Sighting, id: FileId) {
-  require surely_reads(a, id), not may_read(b, id)
+  require rules.surely_reads(a, id), not rules.may_read(b, id)
 
   claim not are_duplicates(Job.new(a), Job.new(b))
   claim not are_duplicates(Job.new(b), Job.new(a))
@@ -284,7 +311,9 @@ spec fn has_each_look(seen: Sighting, files: [File]) -> Bool {
     }
   })
     and (every held in seen.open {
-      if is_open_to_read(seen, held) or is_fed_by_a_pipe(seen, held) { files.has(held.file) }
+      if rules.is_open_to_read(seen, held) or rules.is_fed_by_a_pipe(seen, held) {
+        files.has(held.file)
+      }
     })
     and every file in files {
       (any lookup in seen.lookups {
@@ -295,12 +324,12 @@ spec fn has_each_look(seen: Sighting, files: [File]) -> Bool {
 
 pub fn Sighting.files_read(self) -> List<File> {
   claim every id: FileId {
-    if surely_reads(self, id) {
+    if rules.surely_reads(self, id) {
       any file in result { file.id == id }
     }
   }
 
-  claim every file in result { may_read(self, file.id) }
+  claim every file in result { rules.may_read(self, file.id) }
   claim has_each_look(self, result)
 
   @inputs() + @read_back()
@@ -313,12 +342,12 @@ fn Sighting.read_back(self) -> List<File> {
 // The named files count whether they're open or not, so copies at different stages still match.
 fn Sighting.inputs(self) -> List<File> {
   claim every id: FileId {
-    if surely_reads(self, id) {
+    if rules.surely_reads(self, id) {
       any file in result { file.id == id }
     }
   }
 
-  claim every file in result { may_read(self, file.id) }
+  claim every file in result { rules.may_read(self, file.id) }
   claim has_each_look(self, result)
 
   named = @lookups.filter(lookup => lookup.reference.use is :script | :input | :mention)
@@ -331,8 +360,8 @@ fn Sighting.inputs(self) -> List<File> {
 }
 
 fn Sighting.doubt(self) -> Doubt? {
-  claim if is_unreliable(self) { result is not none }
-  claim if is_beyond_doubt(self) { result is none }
+  claim if rules.is_unreliable(self) { result is not none }
+  claim if rules.is_beyond_doubt(self) { result is none }
 
   if @is_forked_copy { return :forked_copy }
   for lookup in @lookups {

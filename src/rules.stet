@@ -98,7 +98,7 @@ spec fn was_edited(seen: Sighting, file: File) -> Bool {
   file.kind is :regular and file.changed > seen.started
 }
 
-spec fn writes(seen: Sighting, id: FileId) -> Bool {
+pub spec fn writes(seen: Sighting, id: FileId) -> Bool {
   any held in seen.open { held.file.id == id and held.writes }
 }
 
@@ -134,12 +134,57 @@ pub spec fn is_open_to_read(seen: Sighting, held: Descriptor) -> Bool {
     and (not held.writes or (names_an_output(seen) and not held.file.is_deleted))
 }
 
-spec fn names_an_output(seen: Sighting) -> Bool {
+pub spec fn names_an_output(seen: Sighting) -> Bool {
   any lookup in seen.lookups { lookup.reference.use is :output }
 }
 
-spec fn names_as_output(seen: Sighting, id: FileId) -> Bool {
+pub spec fn names_as_output(seen: Sighting, id: FileId) -> Bool {
   any lookup in seen.lookups { lookup.reference.use is :output and leads_to(lookup, id) }
+}
+
+// Each file that one job's result is going to is left with the other job to write it.
+pub spec fn takes_over(kept: Sighting, stopped: Sighting) -> Bool {
+  opaque
+  every held in stopped.open {
+    if is_result(stopped, held) { will_write(kept, held.file.id) }
+  }
+}
+
+// A job that names the file may have yet to open it, unless it has opened it and lost it.
+spec fn will_write(seen: Sighting, id: FileId) -> Bool {
+  writes(seen, id) or (names_as_output(seen, id) and not writes_a_deleted_file(seen))
+}
+
+// The job's result is going to this file, which still exists. A job that names its outputs has no
+// other results. Any other job's are all that it writes, but for its messages and its locks.
+pub spec fn is_result(seen: Sighting, held: Descriptor) -> Bool {
+  has_messages = held.number == 1
+    and held.appends
+    and any other in seen.open { other.number == 2 and other.file.id == held.file.id }
+
+  is_named = any lookup in seen.lookups {
+    lookup.reference.use is :output
+      and leads_to(lookup, held.file.id)
+      and lookup.file?.kind == :regular
+  }
+
+  held.writes
+    and held.file.kind is :regular
+    and not was_seen_deleted(seen, held.file.id)
+    and held.number is not 0 | 2
+    and not (held.number > 2 and held.is_locked and held.file.is_empty)
+    and not has_messages
+    and (is_named or not names_an_output(seen))
+}
+
+pub spec fn was_seen_deleted(seen: Sighting, id: FileId) -> Bool {
+  any held in seen.open { held.file.id == id and held.file.is_deleted }
+}
+
+pub spec fn writes_a_deleted_file(seen: Sighting) -> Bool {
+  any held in seen.open {
+    held.writes and held.file.kind is :regular and held.file.is_deleted
+  }
 }
 
 spec fn leads_to(lookup: Lookup, id: FileId) -> Bool { lookup.file is some(file) and file.id == id }
