@@ -17,6 +17,11 @@ pub spec fn is_in(job: Job, group: Group) -> Bool {
   group.keep.pid() == job.pid() or any other in group.stop { other.pid() == job.pid() }
 }
 
+// A copy that has yet to open its output may be waiting to be told to overwrite it.
+pub spec fn keeps_a_writer(group: Group) -> Bool {
+  not group.keep.writing.is_empty() or every job in group.stop { job.writing.is_empty() }
+}
+
 pub fn find(jobs: [Job]) -> List<Group> {
   require Set.of(jobs.map(job => job.pid())).size == jobs.size
 
@@ -32,6 +37,8 @@ pub fn find(jobs: [Job]) -> List<Group> {
       every job in other.stop { job.pid() != group.keep.pid() }
     }
   }
+
+  claim every group in result { keeps_a_writer(group) }
 
   // No duplicate is missed.
   claim every a in jobs {
@@ -93,6 +100,7 @@ fn group_of(copies: [Job]) -> Group? {
       and (every job in copies { is_in(job, group) })
   }
 
+  claim if result is some(group) { keeps_a_writer(group) }
   claim if result is none {
     every a in copies {
       every b in copies { a.pid() == b.pid() }
@@ -102,9 +110,38 @@ fn group_of(copies: [Job]) -> Group? {
   ranks = copies.map(job => rank(job, copies))
   best = try ranks.find_max_by(rank => rank)
   keep = copies[best]
+
+  // Nothing can have spoiled the newest copy that has an output open, so it outranks any with none.
+  prove every at, job in copies {
+    ranks[at].has_output == not job.writing.is_empty()
+      and (ranks[at].is_intact or not is_newest_writer(job, copies))
+  }
+
+  prove every other in ranks {
+    not (other.is_intact and other.has_output) or ranks[best].has_output
+  }
+
+  proof some_writer_is_newest(copies)
+
   stop = copies.filter(job => job.pid() != keep.pid())
   next_best = try stop.map(job => rank(job, copies)).max()
   Group { keep, stop, reason: reason_between(ranks[best], next_best) }
+}
+
+spec fn is_newest_writer(job: Job, copies: [Job]) -> Bool {
+  not job.writing.is_empty() and every other in copies {
+    other.writing.is_empty() or not (other.seniority() < job.seniority())
+  }
+}
+
+proof fn some_writer_is_newest(copies: [Job]) {
+  claim (every job in copies { job.writing.is_empty() })
+    or any job in copies { is_newest_writer(job, copies) }
+
+  writers = copies.filter(job => not job.writing.is_empty())
+  if writers.min_by(job => job.seniority()) is some(newest) {
+    prove copies.has(newest) and is_newest_writer(newest, copies)
+  }
 }
 
 // The greater rank is the better copy, and an earlier field outweighs the later ones.
@@ -120,6 +157,9 @@ data Rank {
 Rank is Ordered
 
 fn rank(job: Job, copies: [Job]) -> Rank {
+  claim result.has_output == not job.writing.is_empty()
+  claim if is_newest_writer(job, copies) { result.is_intact }
+
   Rank {
     is_intact: not copies.any(other => has_spoiled(other, job)),
     has_output: not job.writing.is_empty(),

@@ -1,6 +1,6 @@
 // Decides all that the report says about the jobs.
 import ./clashes { Clash, covers, is_contested, is_real }
-import ./duplicates { Group, is_in }
+import ./duplicates { Group, is_in, keeps_a_writer }
 import ./jobs { Job, Place, are_duplicates }
 import ./replacements
 import ./rules { are_alike, takes_over, writes_a_deleted_file }
@@ -26,6 +26,8 @@ pub type Findings {
   claim every group in @groups {
     every job in group.stop { takes_over(group.keep.seen, job.seen) }
   }
+
+  claim every group in @groups { keeps_a_writer(group) }
 
   // No duplicate and no contested output is missed, and no output is contested without cause.
   claim every a in @jobs {
