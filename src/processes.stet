@@ -1,4 +1,6 @@
 // The tree of running processes, and which of them make up one job.
+part descent
+
 import ./commands { Command }
 import ./descriptions { Description }
 
@@ -22,14 +24,50 @@ pub fn Process.is_described(self, described: [Description]) -> Bool {
 }
 
 pub type Tree { pub readonly processes: Map<Pid, Process>, children: Map<Pid, List<Pid>> }
-
-pub fn Tree.new(processes: [Process]) -> Tree {
-  var children = Map<Pid, List<Pid>>()
-  for process in processes {
-    if process.parent is some(parent) { children.get_or_insert(parent, []).push(process.pid) }
+  claim every pid, process in @processes { process.pid == pid }
+  claim every parent: Pid {
+    every child: Pid {
+      (@children.get(parent) is some(pids) and pids.has(child))
+        == (@processes.get(child)?.parent == parent)
+    }
   }
 
-  Tree { processes: Map.of(processes, process => (process.pid, process)), children }
+spec data Steps { count: Int }
+
+// The process is the top one, or its child, or a later descendant at any depth.
+pub spec fn descends_from(tree: Tree, pid: Pid, top: Pid) -> Bool {
+  opaque
+  any steps: Steps { is_below(tree, pid, top, steps.count) }
+}
+
+spec fn is_below(tree: Tree, pid: Pid, top: Pid, count: Int) -> Bool {
+  if count <= 0 { return pid == top }
+  parent = tree.processes.get(pid)?.parent else return false
+  tree.processes.has(parent) and is_below(tree, parent, top, count - 1)
+}
+
+spec fn is_child(tree: Tree, child: Pid, parent: Pid) -> Bool {
+  tree.processes.has(parent) and tree.processes.get(child)?.parent == parent
+}
+
+pub fn Tree.new(seen: [Process]) -> Tree {
+  claim every process in seen { result.processes.has(process.pid) }
+  claim every _, process in result.processes { seen.has(process) }
+
+  processes = Map.of(seen, process => (process.pid, process))
+  var children = Map<Pid, List<Pid>>()
+  for pid, process in processes {
+    invariant every parent: Pid {
+      every child: Pid {
+        (children.get(parent) is some(pids) and pids.has(child))
+          == (processes.get(child)?.parent == parent and not _rest.has(child))
+      }
+    }
+
+    if process.parent is some(parent) { children.get_or_insert(parent, []).push(pid) }
+  }
+
+  Tree { processes, children }
 }
 
 pub fn Tree.process(self, pid: Pid) -> read Process {
@@ -59,12 +97,36 @@ pub fn Tree.ancestors(self, pid: Pid) -> List<Pid> {
 
 // Returns the process, and then all of its descendants.
 pub fn Tree.family(self, pid: Pid) -> List<Pid> {
+  claim result.first() == pid
+  claim if @processes.has(pid) {
+    every member: Pid { result.has(member) == descends_from(self, member, pid) }
+  }
+
+  proof descends_from_itself(self, pid)
   var family: List<Pid> = [pid], at = 0
   while at < family.size {
+    invariant family.first() == pid and 0 <= at <= family.size
+    invariant if @processes.has(pid) {
+      every member in family { @processes.has(member) and descends_from(self, member, pid) }
+    }
+
+    invariant every done in 0..at {
+      every child: Pid {
+        if is_child(self, child, family[done]) { family.has(child) }
+      }
+    }
+
+    prove every child in @children_of(family[at]) {
+      if @processes.has(pid) { descends_from(self, child, pid) }
+    } by {
+      child_descends_too(self, child, family[at], pid)
+    }
+
     family.extend(@children_of(family[at]).filter(child => child != pid))
     at += 1
   }
 
+  proof has_all_descendants(self, family, pid)
   family
 }
 
