@@ -40,6 +40,16 @@ pub spec fn descends_from(tree: Tree, pid: Pid, top: Pid) -> Bool {
   any steps: Steps { is_below(tree, pid, top, steps.count) }
 }
 
+pub spec fn are_apart(tree: Tree, leaders: [Pid]) -> Bool {
+  every a in leaders {
+    every b in leaders {
+      every pid: Pid {
+        if descends_from(tree, pid, a) and descends_from(tree, pid, b) { a == b }
+      }
+    }
+  }
+}
+
 spec fn is_below(tree: Tree, pid: Pid, top: Pid, count: Int) -> Bool {
   if count <= 0 { return pid == top }
   parent = tree.processes.get(pid)?.parent else return false
@@ -83,15 +93,23 @@ pub fn Tree.parent(self, pid: Pid) -> Pid? {
 // Returns the parent, then its parent, and so on.
 pub fn Tree.ancestors(self, pid: Pid) -> List<Pid> {
   claim if @parent(pid) is some(parent) { parent == pid or result.has(parent) }
+  claim every top: Pid {
+    if descends_from(self, pid, top) { top == pid or result.has(top) }
+  }
 
   var ancestors = List<Pid>(), current = pid
 
   // Processes are read one at a time, so an id that was reused meanwhile could make a cycle.
   while @parent(current) is some(parent) and parent != pid and not ancestors.has(parent) {
+    invariant every child in [pid] + ancestors {
+      child == current or (@parent(child) is some(above) and ancestors.has(above))
+    }
+
     ancestors.push(parent)
     current = parent
   }
 
+  proof has_all_ancestors(self, [pid] + ancestors, pid)
   ancestors
 }
 
@@ -146,10 +164,22 @@ pub fn Tree.leaders(self, described: [Description], given: [Pid]) -> List<Pid> {
     every ancestor in @ancestors(pid) { not result.has(ancestor) }
   }
 
+  // No process belongs to two jobs, however far below their leaders it is.
+  claim are_apart(self, result)
+
   var candidates = Set<Pid>()
   for pid in given { candidates.extend(@workers_behind(described, pid)) }
 
-  candidates.keys().filter(pid => not @ancestors(pid).any(ancestor => candidates.has(ancestor)))
+  leaders =
+    candidates.keys().filter(pid => not @ancestors(pid).any(ancestor => candidates.has(ancestor)))
+  prove every a in leaders {
+    every b in leaders {
+      if descends_from(self, a, b) { a == b }
+    }
+  }
+
+  proof unrelated_are_apart(self, leaders)
+  leaders
 }
 
 // Returns the processes whose command lines say what this one is really doing.
