@@ -56,6 +56,8 @@ fn kind_of(metadata: Metadata, name: Str) -> Kind {
 // A mention needn't be a path at all, so a path that can't be followed isn't an error. It leads
 // to no place.
 pub fn look_up(pid: Pid, reference: Reference) -> Lookup {
+  claim if succeeds { result.reference == reference }
+
   var lookup = Lookup { reference, name: reference.path }
   if reference.path.is_empty() { return lookup }
   walk(pid, edit lookup) catch io.Error { reason: :denied | :invalid, .. } {}

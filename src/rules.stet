@@ -1,7 +1,8 @@
 // The terms in which the rules are claimed. They speak only of what was seen, and call none of the
 // code that they judge.
 import ./files { Descriptor, File, FileId }
-import ./jobs { Lookup, Sighting }
+import ./jobs { Job, Lookup, Sighting }
+import ./processes { Pid }
 
 // What has to be true of two jobs that are called duplicates.
 pub spec fn are_alike(a: Sighting, b: Sighting) -> Bool {
@@ -188,3 +189,17 @@ pub spec fn writes_a_deleted_file(seen: Sighting) -> Bool {
 }
 
 spec fn leads_to(lookup: Lookup, id: FileId) -> Bool { lookup.file is some(file) and file.id == id }
+
+pub spec fn has_process(seen: Sighting, pid: Pid) -> Bool {
+  seen.leader.pid == pid or any helper in seen.helpers { helper.pid == pid }
+}
+
+pub spec fn share_no_process(jobs: [Job]) -> Bool {
+  every i, a in jobs {
+    every j, b in jobs {
+      every pid: Pid {
+        if has_process(a.seen, pid) and has_process(b.seen, pid) { i == j }
+      }
+    }
+  }
+}

@@ -6,14 +6,17 @@ import ./files { Descriptor, File }
 import ./invocations { Invocation }
 import ./jobs { Job, Sighting }
 import ./lookups
-import ./processes { Pid, Process, Tree }
+import ./processes { Pid, Process, Tree, are_apart, descends_from }
 import ./procfs
+import ./rules { has_process, share_no_process }
 
 // `problems` has a message for each job that had to be left out.
 pub data Survey { jobs: List<Job> = [], problems: List<Text> = [] }
 
 // With no process given, this looks at all of the user's that run a described program.
 pub fn take_survey(described: [Description], given: [Pid]) -> Survey {
+  claim if succeeds { share_no_process(result.jobs) }
+
   own_pid = unix.Process.pid()
   tree = Tree.new(procfs.all_processes().filter(process => process.pid != own_pid))
   var survey = Survey {}, chosen = Set<Pid>()
@@ -33,7 +36,16 @@ pub fn take_survey(described: [Description], given: [Pid]) -> Survey {
   }
 
   booted = Clock.now() - unix.Process.read_clock(:since_boot) / 1000 * 1us
-  for pid in tree.leaders(described, chosen.keys()).sorted() {
+  leaders = tree.leaders(described, chosen.keys()).sorted()
+  prove are_apart(tree, leaders)
+  for at, pid in leaders {
+    invariant share_no_process(survey.jobs)
+    invariant every job in survey.jobs {
+      leaders[..at].has(job.pid()) and every member: Pid {
+        if has_process(job.seen, member) { descends_from(tree, member, job.pid()) }
+      }
+    }
+
     var failure: Text? = none
     seen = sight(tree, described, chosen, pid, booted) catch e {
       failure = "{e}"
@@ -60,13 +72,43 @@ fn sight(
   pid: Pid,
   booted: Moment,
 ) -> Sighting? {
+  // The job's processes are its leader and all of its descendants, but for any that have ended.
+  claim if succeeds and result is some(seen) {
+    seen.leader.pid == pid and every member: Pid {
+      if has_process(seen, member) { descends_from(tree, member, pid) }
+    }
+  }
+
+  claim if succeeds and result is some(seen) {
+    every member: Pid {
+      if descends_from(tree, member, pid) {
+        has_process(seen, member)
+          or any procfs.is_still_running(ended) returned false { ended.pid == member }
+      }
+    }
+  }
+
+  // Each path and each variable of its command is looked up.
+  claim if succeeds and result is some(seen) {
+    seen.invocation == Invocation.of(described, seen.leader.command())
+      and seen.lookups.map(lookup => lookup.reference) == seen.invocation.references
+      and seen.environment.size == seen.invocation.variables.size
+  }
+
   leader = tree.process(pid)
   command = leader.command()
   invocation = Invocation.of(described, command)
   folder = try lookups.file_at("/proc/{pid}/cwd")
   executable = try lookups.file_at("/proc/{pid}/exe")
   var open = descriptors(pid), helpers = List<Process>()
-  for member in tree.family(pid)[1..] {
+  below = tree.family(pid)[1..]
+  for at, member in below {
+    invariant every helper in helpers { below.has(helper.pid) }
+    invariant every done in below[..at] {
+      (any helper in helpers { helper.pid == done })
+        or any procfs.is_still_running(ended) returned false { ended.pid == done }
+    }
+
     helper = tree.process(member)
     held = descriptors(member) catch e {
       if procfs.is_still_running(helper) { fail e }
