@@ -3,13 +3,15 @@ import ./clashes { Clash, covers, is_contested, is_real }
 import ./duplicates { Group, is_in, keeps_a_writer }
 import ./jobs { Job, Place, are_duplicates }
 import ./replacements
-import ./rules { are_alike, takes_over, writes_a_deleted_file }
+import ./rules { are_alike, share_no_process, takes_over, writes_a_deleted_file }
 
 pub type Findings {
   pub readonly jobs: List<Job>,
   pub readonly groups: List<Group>,
   pub readonly clashes: List<Clash>,
 }
+  claim share_no_process(@jobs)
+
   // Each job to stop was seen doing the same as one that no group stops.
   claim every group in @groups {
     @jobs.has(group.keep)
@@ -47,6 +49,8 @@ pub type Findings {
   claim every clash in @clashes { is_real(clash) }
 
 pub fn Findings.of(seen: [Job]) -> Findings {
+  proved require share_no_process(seen)
+
   claim result.jobs.size == seen.size
   claim every at, job in result.jobs { job.seen == seen[at].seen }
 

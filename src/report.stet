@@ -1,6 +1,7 @@
 // Words the findings for the person who launched the jobs.
 import printf
 import shlex
+import ./advice { stop_command }
 import ./clashes { Clash }
 import ./duplicates { Group }
 import ./files
@@ -28,6 +29,8 @@ fn summary(found: Findings) -> Text {
 }
 
 fn group_lines(group: Group, now: Moment) -> List<Text> {
+  claim result.last() == "  To stop the rest: {stop_command(group.stop)}"
+
   var lines: List<Text> = ["Duplicates: {group.stop.size + 1} copies of {group.keep.work.program}"]
   lines.extend(job_lines("keep", group.keep, now))
   for job in group.stop { lines.extend(job_lines("stop", job, now)) }
@@ -38,16 +41,6 @@ fn group_lines(group: Group, now: Moment) -> List<Text> {
 
   lines.push("  To stop the rest: {stop_command(group.stop)}")
   lines
-}
-
-// The wrappers are left to end by themselves, since one may have other work to do.
-fn stop_command(jobs: [Job]) -> Text {
-  processes = jobs.flat_map(job => job.processes())
-  command = "kill {processes.map(process => "{process.pid}").join(" ")}"
-
-  // A suspended process doesn't act on the signal until it's resumed.
-  suspended = processes.filter(process => process.is_suspended).map(process => "{process.pid}")
-  if suspended.is_empty() { command } else { "{command}; kill -CONT {suspended.join(" ")}" }
 }
 
 fn clash_lines(clash: Clash, now: Moment) -> List<Text> {

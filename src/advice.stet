@@ -1,0 +1,80 @@
+// The command that the user is told to run.
+import ./duplicates { Group }
+import ./findings { Findings }
+import ./jobs { Job }
+import ./processes { Pid, Process }
+import ./rules { has_process }
+
+// The line starts with a plain `kill`, of which the process's id is a word.
+pub spec fn stops(line: [u8], pid: Pid) -> Bool {
+  words = line.cut(';').0.parts(' ')
+  words.first() == "kill".bytes and words.has(signed_decimal(pid))
+}
+
+// The process's id is a word of any of the line's commands.
+pub spec fn signals(line: [u8], pid: Pid) -> Bool {
+  any command in line.parts(';') { command.parts(' ').has(signed_decimal(pid)) }
+}
+
+// A group's line stops every process of its spare copies, and touches none of any other job.
+pub proof fn only_the_spare_copies_are_stopped(found: Findings, group: Group, job: Job, pid: Pid) {
+  require found.groups.has(group), found.jobs.has(job), has_process(job.seen, pid)
+
+  claim if group.stop.has(job) {
+    stops(stop_command(group.stop), pid)
+  } else {
+    not signals(stop_command(group.stop), pid)
+  }
+
+  claim every other in found.groups {
+    if other.keep == job { not signals(stop_command(group.stop), pid) }
+  }
+}
+
+// The wrappers are left to end by themselves, since one may have other work to do.
+pub fn stop_command(jobs: [Job]) -> Text {
+  claim every pid: Pid {
+    if any job in jobs { has_process(job.seen, pid) } {
+      stops(result, pid)
+    } else {
+      not signals(result, pid)
+    }
+  }
+
+  processes = jobs.flat_map(job => job.processes())
+  prove every pid: Pid {
+    (any job in jobs { has_process(job.seen, pid) })
+      == any process in processes { process.pid == pid }
+  }
+
+  stop = with_ids("kill", processes)
+
+  // A suspended process doesn't act on the signal until it's resumed.
+  suspended = processes.filter(process => process.is_suspended)
+  if suspended.is_empty() { return stop }
+  resume = with_ids(" kill -CONT", suspended)
+  proof parts_join(stop.bytes, ';', resume.bytes)
+  "{stop};{resume}"
+}
+
+fn with_ids(start: Str, processes: [Process]) -> Text {
+  claim result.bytes.has(';') == start.bytes.has(';')
+  claim result.bytes.parts(' ').first() == start.bytes.parts(' ').first()
+  claim every pid: Pid {
+    result.bytes.parts(' ').has(signed_decimal(pid))
+      == (start.bytes.parts(' ').has(signed_decimal(pid))
+        or any process in processes { process.pid == pid })
+  }
+
+  var command = copy start
+  for at, process in processes {
+    invariant command.bytes.has(';') == start.bytes.has(';')
+    invariant command.bytes.parts(' ')
+      == start.bytes.parts(' ') + processes[..at].map(each => signed_decimal(each.pid))
+
+    proof parts_join(command.bytes, ' ', signed_decimal(process.pid))
+    command.add(" {process.pid}")
+  }
+
+  command
+}
