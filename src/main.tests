@@ -282,3 +282,49 @@ test "a filter that has been moved still names its own folder's file" with scena
     expect report.ends_with("  They read different files.\n\n{one_contested}\n")
   })
 }
+
+// Each process is a child of an earlier one, or of none. Copies of one export read the same file.
+table Role  | line: Str                 | episode: Int? {
+  first     | "export -i in.srt"        | 1
+  respelled | "export --input=in.srt"   | 1
+  second    | "export -i ../ep2/in.srt" | 2
+  shell     | "bash"                    | none
+  helper    | "sleep 5"                 | none
+}
+
+type Forest = List<(u8, Role)> where 4 <= it.size <= 10
+
+fn ids_to_kill(report: Str) -> List<Int> {
+  lines = report.lines().filter_map(line => line.strip_prefix("  To stop the rest: kill "))
+  lines.flat_map(line => line.words().map(word => word.to_int() else panic("it's an id")))
+}
+
+test "the advice stops whole copies, and leaves one of each export" (forest: Forest)
+    with scenarios {
+  with_studio(() => {
+    // A process belongs to the topmost export at or above it, if there is one.
+    var leader_of = List<Int?>()
+    for at, (drawn, role) in forest {
+      parent = if at == 0 or drawn % 3 == 0 { none } else { some(at - 1 - Int(drawn) / 3 % at) }
+      launch(10 + at, "ep1", role.line, parent: parent.map(index => 10 + index) else 1)
+      inherited = if parent is some(index) { leader_of[index] } else { none }
+      leader_of.push(inherited else if role.episode is none { none } else { some(at) })
+    }
+
+    // No copy is ahead, so the oldest is kept.
+    var expected = List<Int>()
+    for at, leader in leader_of {
+      if leader is some(own) {
+        has_older = leader_of.any(other => {
+          other is some(index) and index < own and forest[index].1.episode == forest[own].1.episode
+        })
+
+        if has_older { expected.push(10 + at) }
+      }
+    }
+
+    result = run_command("-p programs")
+    expect ids_to_kill(result.stdout).sorted() == expected
+    expect result.exit_code == if expected.is_empty() { 0 } else { 1 }
+  })
+}

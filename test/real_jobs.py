@@ -1,5 +1,6 @@
 #!/usr/bin/env python3
 """Tries the built program on real processes, for what a made-up /proc can't show."""
+import contextlib
 import os
 import signal
 import subprocess
@@ -19,6 +20,17 @@ def writes(size):
 def after_a_tick():
     """Linux keeps a process's start only to a hundredth of a second."""
     time.sleep(0.05)
+
+
+def running_in(session):
+    pids = set()
+    for name in filter(str.isdigit, os.listdir("/proc")):
+        with contextlib.suppress(FileNotFoundError, ProcessLookupError):
+            with open(f"/proc/{name}/stat", "rb") as stat:
+                state, _, _, own_session = stat.read().rpartition(b")")[2].split()[:4]
+            if state != b"Z" and int(own_session) == session:
+                pids.add(int(name))
+    return pids
 
 
 # Wrappers, spellings and folders
@@ -44,6 +56,23 @@ with studio() as s:
     s.launched[1].wait(timeout=30)
     assert s.launched[0].poll() is None
     assert s.run(kept, spare).stderr == f"elsewhere: process {spare} isn't running\n"
+
+# Following the advice ends a copy's children at every depth, and leaves every other process.
+with studio() as s:
+    chain = ("for _ in range(5):\n"
+             "    if os.fork(): time.sleep(100); os._exit(0)")
+    for line in [LINE, "timeout --foreground 90 " + LINE, "EXPORT -i terms.tbx -o other.mp4"]:
+        s.launch(line, act=chain)
+    kept, spare, other = [running_in(process.pid) for process in s.launched]
+    advice = s.expect(3, 1, 0).split("To stop the rest: ")[1].splitlines()[0]
+    wrapper = s.launched[1]
+    assert {int(word) for word in advice.split()[1:]} == spare - {wrapper.pid}, advice
+    assert len(kept) == len(spare) - 1 == len(other) == 6
+    subprocess.run(["bash", "-c", advice], check=True)
+    wrapper.wait(timeout=30)
+    while running_in(wrapper.pid):
+        after_a_tick()
+    assert running_in(s.launched[0].pid) == kept and running_in(s.launched[2].pid) == other
 
 # One command, but different files
 for line, act in [
