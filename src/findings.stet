@@ -3,7 +3,7 @@ import ./clashes { Clash, covers, is_contested, is_real }
 import ./duplicates { Group, is_in, keeps_a_writer }
 import ./jobs { Job, Place, are_duplicates }
 import ./replacements
-import ./rules { are_alike, share_no_process, takes_over, writes_a_deleted_file }
+import ./rules { are_alike, share_no_process, surely_aims_at, takes_over, writes_a_deleted_file }
 
 pub type Findings {
   pub readonly jobs: List<Job>,
@@ -46,6 +46,16 @@ pub type Findings {
     }
   }
 
+  claim every place: Place {
+    every a in @jobs {
+      every b in @jobs {
+        if surely_aims_at(a.seen, place) and surely_aims_at(b.seen, place) and a.pid() != b.pid() {
+          are_duplicates(a, b) or is_contested(place, @jobs)
+        }
+      }
+    }
+  }
+
   claim every clash in @clashes { is_real(clash) }
 
 pub fn Findings.of(seen: [Job]) -> Findings {
@@ -53,9 +63,14 @@ pub fn Findings.of(seen: [Job]) -> Findings {
 
   claim result.jobs.size == seen.size
   claim every at, job in result.jobs { job.seen == seen[at].seen }
+  claim every at, job in result.jobs { job == seen[at] or writes_a_deleted_file(job.seen) }
 
   var jobs = replacements.settle(seen)
   loop {
+    invariant jobs.size == seen.size and every at, job in jobs {
+      job.seen == seen[at].seen and (job == seen[at] or writes_a_deleted_file(job.seen))
+    }
+
     groups = duplicates.find(jobs)
     risky = groups.filter(group => may_strand_an_output(group)).map(group => group.keep.pid())
     if risky.is_empty() {

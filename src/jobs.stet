@@ -72,6 +72,7 @@ pub type Job {
   claim lists_the_places(@seen, @work.uses, @work.places)
   claim lists_the_results(@seen, @writing)
   claim lists_the_unnamed_outputs(@seen, @work.unnamed_outputs)
+  claim lists_the_targets(@seen, @targets)
 
 spec fn holds_the_command(seen: Sighting, work: Work) -> Bool {
   work.program == seen.invocation.program
@@ -112,6 +113,15 @@ spec fn lists_the_unnamed_outputs(seen: Sighting, outputs: [FileId]) -> Bool {
   (rules.names_an_output(seen) or every held in seen.open {
     if rules.is_result(seen, held) { outputs.has(held.file.id) }
   }) and (rules.writes_a_deleted_file(seen) or every id in outputs { rules.writes(seen, id) })
+}
+
+spec fn lists_the_targets(seen: Sighting, targets: [Target]) -> Bool {
+  opaque
+  every place: Place {
+    if rules.surely_aims_at(seen, place) {
+      any target in targets { target.place == place }
+    }
+  }
 }
 
 spec fn lists_what_is_read(seen: Sighting, reads: [FileId]) -> Bool {
@@ -215,6 +225,21 @@ pub fn are_duplicates(a: Job, b: Job) -> Bool {
   a.doubt is none and b.doubt is none and a.work == b.work
 }
 
+// Two launches that differ only in their processes and their start are duplicates.
+pub proof fn same_launches_match(a: Sighting, b: Sighting) {
+  require b == Sighting {
+    ..a,
+    leader: b.leader,
+    helpers: b.helpers,
+    wrappers: b.wrappers,
+    started: b.started,
+  }
+
+  require rules.is_beyond_doubt(a), rules.is_beyond_doubt(b)
+
+  claim are_duplicates(Job.new(a), Job.new(b))
+}
+
 // Duplicates have the same unknown words, in the same order.
 pub proof fn unknown_words_match(a: Sighting, b: Sighting) {
   claim if are_duplicates(Job.new(a), Job.new(b)) {
@@ -281,6 +306,8 @@ fn Sighting.results(self) -> List<Descriptor> {
 
 // Jobs can safely share a log, a terminal or /dev/null, so those aren't targets.
 fn Sighting.targets(self) -> List<Target> {
+  claim lists_the_targets(self, result)
+
   named = @lookups.filter_map(lookup => {
     if lookup.reference.use is not :output { return none }
     if lookup.file is some(file) and file.kind is not :regular | :folder { return none }

@@ -2,11 +2,13 @@
 // file, which has no name to compare, so this decides whose output it was.
 import ./files { Descriptor }
 import ./jobs { Job, Work }
+import ./rules { writes_a_deleted_file }
 
 // Gives each job that has lost an output the outputs of the job that replaced it.
 pub fn settle(jobs: [Job]) -> List<Job> {
   claim result.size == jobs.size
   claim every at, job in result { loses_nothing(jobs[at], job) }
+  claim every at, job in result { job == jobs[at] or writes_a_deleted_file(job.seen) }
 
   writers = jobs.filter(job => job.doubt is none and not job.work.unnamed_outputs.is_empty())
 
@@ -39,6 +41,7 @@ fn without_outputs(work: Work) -> Work { Work { ..work, unnamed_outputs: [], rea
 
 fn settle_one(job: Job, alike: [Job]) -> Job {
   claim loses_nothing(job, result)
+  claim result == job or writes_a_deleted_file(job.seen)
 
   lost = job.seen.open.filter(held => held.is_of_a_lost_file()).map(held => held.file.id)
   if lost.is_empty() { return job }

@@ -1,7 +1,7 @@
 // The terms in which the rules are claimed. They speak only of what was seen, and call none of the
 // code that they judge.
 import ./files { Descriptor, File, FileId }
-import ./jobs { Job, Lookup, Sighting }
+import ./jobs { Job, Lookup, Place, Sighting }
 import ./processes { Pid }
 
 // What has to be true of two jobs that are called duplicates.
@@ -176,6 +176,16 @@ pub spec fn is_result(seen: Sighting, held: Descriptor) -> Bool {
     and not (held.number > 2 and held.is_locked and held.file.is_empty)
     and not has_messages
     and (is_named or not names_an_output(seen))
+}
+
+// It names the place as an output, which is a file, a folder or nothing yet, or its result is going
+// to the file that's there.
+pub spec fn surely_aims_at(seen: Sighting, place: Place) -> Bool {
+  (any lookup in seen.lookups {
+    lookup.reference.use is :output
+      and lookup.place == place
+      and lookup.file?.kind is none | some(:regular | :folder)
+  }) or any held in seen.open { is_result(seen, held) and place == :existing(held.file.id) }
 }
 
 pub spec fn was_seen_deleted(seen: Sighting, id: FileId) -> Bool {
