@@ -40,6 +40,8 @@ test counts_as {
   0, "read", :pipe                  => "input"
   1, "write", :pipe                 => "output"
   0, "read write", :socket          => "input"
+  1, "read write", :socket          => "output"
+  1, "write", :device               => "output"
   3, "read write", :socket          => "neither"
   0, "read", :device                => "input"
   0, "read write", :terminal        => "neither"

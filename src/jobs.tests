@@ -102,3 +102,13 @@ test "an open pipe is a stream if it has a name, and may be just inherited if it
   fed.file.name = none
   expect are_duplicates(job(1, "export -o 2", [fed]), job(2, "export -o 2", [fed]))
 }
+
+test "copies that each show their output in their own window match" {
+  [a, b] = [7, 8].map(terminal => {
+    var seen = sighting(terminal, "export -i 1 -o {terminal}")
+    seen.lookups[1].file = File { ..file(terminal), kind: :terminal }
+    Job.new(seen)
+  }) else panic("there are two")
+
+  expect are_duplicates(a, b)
+}

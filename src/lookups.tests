@@ -67,3 +67,37 @@ test "the time at which a link or a folder on the way was put in place is found"
   io.rename("/studio/ep2", "/studio/ep3")
   expect found("/studio/ep3/in.srt").redirected > before
 }
+
+test "a file is known by its disk too, and is empty only if it has no bytes" {
+  set_up()
+  io.save("/tmp/lock", "")
+  (some(lock), some(subtitles)) =
+    (file_at("/tmp/lock"), file_at("/studio/ep1/in.srt")) else panic("both are there")
+  expect lock.id.device != subtitles.id.device
+  expect lock.is_empty and not subtitles.is_empty
+}
+
+fn kind_with(kind: system.FileKind, major: Int, minor: Int, name: Str) -> Kind {
+  root = file_details.metadata("/", true) else panic("there's a root")
+  kind_of(Metadata { ..root, kind, major, minor }, name)
+}
+
+test kind_with {
+  :file, 0, 0, "/studio/in.srt"          => :regular
+  :file, 0, 0, "/studio/proc/sys/in.srt" => :regular
+  :file, 0, 0, "/processed/in.srt"       => :regular
+  :file, 0, 0, "/system.srt"             => :regular
+  :file, 0, 0, "/proc/7/stat"            => :bookkeeping
+  :file, 0, 0, "/sys/kernel/profiling"   => :bookkeeping
+  :folder, 0, 0, "/studio"               => :folder
+  :pipe, 0, 0, ""                        => :pipe
+  :socket, 0, 0, ""                      => :socket
+  :block_device, 11, 0, "/dev/sr0"       => :device
+  :char_device, 81, 0, "/dev/video0"     => :device
+  :char_device, 1, 5, "/dev/zero"        => :device
+  :char_device, 1, 3, "/dev/null"        => :bookkeeping
+  :char_device, 4, 1, "/dev/tty1"        => :terminal
+  :char_device, 5, 0, "/dev/tty"         => :terminal
+  :char_device, 136, 3, "/dev/pts/3"     => :terminal
+  :unknown, 0, 0, ""                     => :bookkeeping
+}

@@ -45,6 +45,12 @@ test "a clash names the files that not all of its jobs read" {
     """
 }
 
+test "every contested output is listed" {
+  text = report([job(4, "export -i 1 -o 2 -o 6"), job(5, "export -i 3 -o 2 -o 6")])
+  expect text.lines().filter_map(line => line.strip_prefix("Different jobs aiming at one output: "))
+    == ["/2", "/6"]
+}
+
 test "a doubt and a lost output are pointed out" {
   lost = Descriptor { ..writing(2), file: File { ..file(2), is_deleted: true } }
   expect report([job(4, "export -i gone", [lost]), job(5, "export -i 1")]) == """

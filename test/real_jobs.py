@@ -138,6 +138,14 @@ with studio() as s:
         s.launch("EXPORT -i in.srt", act=act)
     s.expect(2, 1, 0)
 
+# A socket that feeds a job sets it apart, and one that only feeds its child doesn't.
+for child, spare in [("", 0), ("if os.fork(): time.sleep(100)\n", 1)]:
+    with studio() as s:
+        act = child + "import socket; held = socket.socket(); os.dup2(held.fileno(), 0)"
+        for _ in range(2):
+            s.launch(LINE, act=act)
+        s.expect(2, spare, 1 - spare)
+
 # The best copy
 with studio() as s:
     s.launch(LINE, act="held = open(source, 'rb', 0); held.read(10)")
