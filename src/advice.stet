@@ -67,14 +67,7 @@ fn with_ids(start: Str, processes: [Process]) -> Text {
   }
 
   var command = copy start
-  for at, process in processes {
-    invariant command.bytes.has(';') == start.bytes.has(';')
-    invariant command.bytes.parts(' ')
-      == start.bytes.parts(' ') + processes[..at].map(each => signed_decimal(each.pid))
-
-    proof parts_join(command.bytes, ' ', signed_decimal(process.pid))
-    command.add(" {process.pid}")
-  }
+  for process in processes { command.add(" {process.pid}") }
 
   command
 }

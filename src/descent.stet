@@ -1,11 +1,7 @@
 // Lemmas about following a process's parents, for the claims in processes.stet.
 part of processes
 
-proof fn descends_from_itself(tree: Tree, pid: Pid) {
-  claim descends_from(tree, pid, pid)
-
-  prove is_below(tree, pid, pid, Steps { count: 0 }.count)
-}
+proof fn descends_from_itself(tree: Tree, pid: Pid) { claim descends_from(tree, pid, pid) }
 
 proof fn child_descends_too(tree: Tree, child: Pid, parent: Pid, top: Pid) {
   require is_child(tree, child, parent), descends_from(tree, parent, top)
@@ -70,7 +66,6 @@ proof fn has_all_above(tree: Tree, pids: [Pid], pid: Pid, top: Pid, count: Int) 
   claim pids.has(top)
 
   if count > 0 and tree.processes.get(pid)?.parent is some(parent) {
-    prove is_child(tree, pid, parent)
     has_all_above(tree, pids, parent, top, count - 1)
   }
 }

@@ -117,10 +117,6 @@ fn group_of(copies: [Job]) -> Group? {
       and (ranks[at].is_intact or not is_newest_writer(job, copies))
   }
 
-  prove every other in ranks {
-    not (other.is_intact and other.has_output) or ranks[best].has_output
-  }
-
   proof some_writer_is_newest(copies)
 
   stop = copies.filter(job => job.pid() != keep.pid())

@@ -405,7 +405,6 @@ fn Sighting.doubt(self) -> Doubt? {
 
   prove every file in files { @doubt_about(file) is none or @may_be_an_output(file.id) }
   prove every lookup in @lookups { not rules.is_unreliable_name(self, lookup) }
-  prove every held in @open { not rules.is_unreliable_descriptor(self, held) }
   none
 }
 

@@ -64,7 +64,7 @@ pub spec fn is_unreliable_name(seen: Sighting, lookup: Lookup) -> Bool {
   }
 }
 
-pub spec fn is_unreliable_descriptor(seen: Sighting, held: Descriptor) -> Bool {
+spec fn is_unreliable_descriptor(seen: Sighting, held: Descriptor) -> Bool {
   is_named_pipe = is_fed_by_a_pipe(seen, held) and held.file.name is not none
   is_edited = is_open_to_read(seen, held) and was_edited(seen, held.file)
   (is_named_pipe or is_edited) and not writes(seen, held.file.id)
