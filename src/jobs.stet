@@ -1,4 +1,6 @@
 // Turns what was seen of a job into its work, which is the part that's compared.
+part job_terms
+
 import ./arguments { Form }
 import ./files { Descriptor, File, FileId }
 import ./invocations { Invocation, Reference, Use }
@@ -73,63 +75,6 @@ pub type Job {
   claim lists_the_results(@seen, @writing)
   claim lists_the_unnamed_outputs(@seen, @work.unnamed_outputs)
   claim lists_the_targets(@seen, @targets)
-
-spec fn holds_the_command(seen: Sighting, work: Work) -> Bool {
-  work.program == seen.invocation.program
-    and work.executable == seen.executable
-    and work.form == seen.invocation.form
-    and work.environment == seen.environment
-    and (work.folder == seen.folder.id
-      or (work.folder is none and not seen.invocation.uses_working_folder))
-}
-
-spec fn lists_the_places(seen: Sighting, uses: [Use], places: [Place?]) -> Bool {
-  opaque
-  uses.size == seen.lookups.size
-    and places.size == seen.lookups.size
-    and every at, lookup in seen.lookups {
-      uses[at] == lookup.reference.use
-        and (places[at] == lookup.place or (places[at] is none and not rules.place_matters(lookup)))
-    }
-}
-
-spec fn lists_the_results(seen: Sighting, writing: [Descriptor]) -> Bool {
-  opaque
-  (every held in seen.open {
-    if rules.is_result(seen, held) { writing.has(held) }
-  })
-    and every held in writing {
-      seen.open.has(held)
-        and held.writes
-        and held.file.kind is :regular
-        and not held.file.is_deleted
-        and (rules.names_as_output(seen, held.file.id) or not rules.names_an_output(seen))
-    }
-}
-
-// Only a job that writes a deleted file can have been given another's outputs.
-spec fn lists_the_unnamed_outputs(seen: Sighting, outputs: [FileId]) -> Bool {
-  opaque
-  (rules.names_an_output(seen) or every held in seen.open {
-    if rules.is_result(seen, held) { outputs.has(held.file.id) }
-  }) and (rules.writes_a_deleted_file(seen) or every id in outputs { rules.writes(seen, id) })
-}
-
-spec fn lists_the_targets(seen: Sighting, targets: [Target]) -> Bool {
-  opaque
-  every place: Place {
-    if rules.surely_aims_at(seen, place) {
-      any target in targets { target.place == place }
-    }
-  }
-}
-
-spec fn lists_what_is_read(seen: Sighting, reads: [FileId]) -> Bool {
-  opaque
-  (every id: FileId {
-    if rules.surely_reads(seen, id) { reads.has(id) }
-  }) and every id in reads { rules.may_read(seen, id) }
-}
 
 // A file or folder that a job writes or is going to, so that no other job should.
 pub data Target { place: Place, name: Text }
@@ -328,25 +273,6 @@ fn Sighting.depends_on_folder(self) -> Bool {
   has_input = @lookups.any(lookup => lookup.reference.use is :input)
     or @open.any(descriptor => descriptor.number == 0 and descriptor.file.kind is :regular)
   @invocation.uses_working_folder or not has_input
-}
-
-// A file may have changed between two looks at it, so each look counts, and not just each file.
-spec fn has_each_look(seen: Sighting, files: [File]) -> Bool {
-  (every lookup in seen.lookups {
-    if lookup.reference.use is :script | :input | :mention and lookup.file is some(file) {
-      files.has(file)
-    }
-  })
-    and (every held in seen.open {
-      if rules.is_open_to_read(seen, held) or rules.is_fed_by_a_pipe(seen, held) {
-        files.has(held.file)
-      }
-    })
-    and every file in files {
-      (any lookup in seen.lookups {
-        lookup.reference.use is :script | :input | :mention and lookup.file == file
-      }) or any held in seen.open { held.reads and held.file == file }
-    }
 }
 
 pub fn Sighting.files_read(self) -> List<File> {
