@@ -80,6 +80,7 @@ pub type Job {
 pub data Target { place: Place, name: Text }
 
 pub fn Job.new(take seen: Sighting) -> Job {
+  claim result.seen == old seen
   claim every id: FileId {
     if rules.surely_reads(old seen, id) { result.work.reads.has(id) }
   }

@@ -16,6 +16,11 @@ pub data Survey { jobs: List<Job> = [], problems: List<Text> = [] }
 // With no process given, this looks at all of the user's that run a described program.
 pub fn take_survey(described: [Description], given: [Pid]) -> Survey {
   claim if succeeds { share_no_process(result.jobs) }
+  claim if succeeds {
+    every job in result.jobs {
+      any sight returned some(seen) { job.seen == seen }
+    }
+  }
 
   own_pid = unix.Process.pid()
   tree = Tree.new(procfs.all_processes().filter(process => process.pid != own_pid))
@@ -40,6 +45,10 @@ pub fn take_survey(described: [Description], given: [Pid]) -> Survey {
   prove are_apart(tree, leaders)
   for at, pid in leaders {
     invariant share_no_process(survey.jobs)
+    invariant every job in survey.jobs {
+      any sight returned some(seen) { job.seen == seen }
+    }
+
     invariant every job in survey.jobs {
       leaders[..at].has(job.pid()) and every member: Pid {
         if has_process(job.seen, member) { descends_from(tree, member, job.pid()) }
