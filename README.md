@@ -38,7 +38,7 @@ Two jobs are duplicates if they run the same executable and script with the same
 
 A relaunch may replace an output that no argument names, as `xz -kf reel` does. The earlier job is left writing to a deleted file, whose name can't be seen. It's taken for a copy of the newest job that started after it, is otherwise the same, and writes an existing file in place of the deleted one. Any other outputs have to be the same for both. With no such job, the report just says that it's writing to a deleted file.
 
-The copy to keep is chosen by these tests, in order: no later copy has reopened or replaced its output, it has the output open, it isn't writing to a deleted file other than a log, it isn't suspended, it's furthest along, and it started first.
+The copy to keep is chosen by these tests, in order: no later copy has reopened or replaced its output, it has the output open, it isn't writing to a deleted file other than a log, it isn't suspended, it's furthest along, and it started first. If that copy is writing to a deleted file, and lacks an output that another copy has open, it's set aside with a warning and the rest are compared without it.
 
 ## Files named inside a value
 
@@ -86,16 +86,37 @@ ffmpeg, pandoc and xz are described in src/programs.txt. ffmpeg's `-vf`, `-af`, 
 
 ## What's proved and what's tested
 
-These are proved, of the jobs as they were seen:
-- Two jobs aren't duplicates if one reads a file that the other neither names nor has open. Reading means naming it as an input, or having a regular file open read-only that isn't its named output, its standard output or error, or an empty lock file.
-- No process leads two jobs, and no job's leader is the child of another's. Seeing through wrappers, and deeper trees, are only tested.
-- Duplicates have the same unknown words in the same order. For a described program, picking those words out is only tested.
-- Taking a relaunch for the one that replaced a job's output waives no difference in their arguments or in what they read, in the sense above. The job's outputs that still exist have to be the relaunch's too. Finding that relaunch is only tested.
-- Every job that is to be stopped has a duplicate that's kept, and no group stops a job that any group keeps.
-- Any two duplicates are in one group, and any two different jobs with a common output are listed together. An output is contested only if different jobs aim at it. Finding a job's outputs is only tested.
+The claims are about the jobs as they were seen, and hold of the findings that the report is printed from, after lost outputs are settled. src/rules.stet defines their terms. These are proved.
+
+**A job that's to be stopped is a true copy of one that's kept.**
+- No group stops a job that any group keeps.
+- The two have the same executable, described options and operands, described variables, and unknown words in the same order. Their scripts, inputs, outputs and folders lead to the same places, in the same order, and so do the names inside a value that were found. Outputs that are terminals may differ.
+- Neither reads a file that the other doesn't name to read or have open to read. Reading means naming it as the script, as an input or inside a value, or having a file, folder or device open to read that isn't a named output, standard output or error, or an empty lock file. One that's open both ways counts only if it still exists and the job names its outputs.
+- Neither has a script or described input that's missing, is a stream, or is a regular file that was edited after the job started. Nor has any other regular file that it reads been edited, and no other name leads to a pipe, unless the job itself has that open for writing.
+- Taking a relaunch for the one that replaced a job's output waives none of this.
+
+**The advice leaves a writer for every result that still exists.** A result is a regular file that a job has open for writing, and either names as an output or, if it names none, isn't using as a log or a lock.
+- For each result of a job that's to be stopped, the kept copy has that file open for writing, or names it as an output and may have yet to open it. If the kept copy is writing to a deleted file, it has to have them all open. That's checked on every run, and a copy that fails is set aside with a warning.
+- If any copy has a result open, the kept one has an output open too.
+
+**The `kill` line names every process of the copies to stop, and no other.**
+- A job's processes are its leader and all of the leader's descendants, at any depth, but for those that ended or started another program while they were inspected.
+- No process belongs to two jobs, so a wrapper and its child are never two, and the line touches no kept job or other job.
+
+**Nothing that was recognized is left out.**
+- Two launches that look the same but for their processes and their start are duplicates, unless something that they name or read is missing, edited or a stream, or one is a forked copy. Only a job that's writing to a deleted file can have its outputs settled or be set aside.
+- Any two duplicates are in one group. Any two different jobs that name one file or folder as an output, or have it as a result, are listed together. An output is contested only if different jobs aim at it.
 
 The compiler checks that the tool changes no file, and neither starts nor signals a process.
 
-That real copies are recognized as duplicates is only tested. Reading /proc, following paths, finding names inside a value, the standard form, noticing a changed input, choosing the best copy and the report's text, with its `kill` line, are only tested too, on a simulated machine and on real processes. The descriptions of ffmpeg and pandoc haven't been tried against those programs.
+The rest is only tested, on a simulated machine and on real processes:
+- Reading /proc, following paths, and reading the times of files and processes.
+- Recognizing a script, putting a described program's arguments in standard form, which picks out its unknown words, and finding names inside a value. From there on, it's proved that the script and every argument in that form are compared.
+- Choosing a job's leader, and so seeing through wrappers.
+- That copies with different spellings, or at different stages, are recognized, and finding the relaunch that replaced an output.
+- Choosing the best copy, beyond the above.
+- The report's text, and that it prints each group's `kill` line and resumes the suspended processes.
 
-The tool can't see a file that a job has closed and no argument names, such as one inside an input folder, or what a job reads from the network. It doesn't compare two builds of a program, or two files with equal contents: those count as different.
+The descriptions of ffmpeg and pandoc haven't been tried against those programs.
+
+The tool can't see a file that a job has closed and no argument names, such as one inside an input folder, or what a job reads from the network. It can't see a child that starts after it has looked. It doesn't compare two builds of a program, or two files with equal contents: those count as different.
