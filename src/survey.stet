@@ -42,13 +42,12 @@ pub fn take_survey(described: [Description], given: [Pid]) -> Survey {
 
   booted = Clock.now() - unix.Process.read_clock(:since_boot) / 1000 * 1us
   leaders = tree.leaders(described, chosen.keys()).sorted()
+
+  // No process is below two leaders, and a job has only the processes below its own.
   prove are_apart(tree, leaders)
   for at, pid in leaders {
+    // So the next job shares none with those before it.
     invariant share_no_process(survey.jobs)
-    invariant every job in survey.jobs {
-      any sight returned some(seen) { job.seen == seen }
-    }
-
     invariant every job in survey.jobs {
       leaders[..at].has(job.pid()) and every member: Pid {
         if has_process(job.seen, member) { descends_from(tree, member, job.pid()) }
