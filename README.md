@@ -112,7 +112,7 @@ The compiler checks that the tool changes no file, and neither starts nor signal
 The rest is only tested, on a simulated machine and on real processes:
 - Reading /proc, following paths, and reading the times of files and processes.
 - Recognizing a script, putting a described program's arguments in standard form, which picks out its unknown words, and finding names inside a value. From there on, it's proved that the script and every argument in that form are compared.
-- Choosing a job's leader, and so seeing through wrappers.
+- That every running job is found, and choosing its leader, which is how wrappers are seen through.
 - That copies with different spellings, or at different stages, are recognized, and finding the relaunch that replaced an output.
 - Choosing the best copy, beyond the above.
 - The report's text, and that it prints each group's `kill` line and resumes the suspended processes.
