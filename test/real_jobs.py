@@ -166,6 +166,31 @@ with studio() as s:
                                      "os.remove('gone')")
     s.expect(2, 0, 2, "it may have lost an output that another copy is still writing")
 
+# The output is renamed, so that the relaunch won't overwrite it.
+through_a_child = "import subprocess; subprocess.Popen(['sleep', '99'], stdout=open(target, 'w'))"
+for act in [writes(900), through_a_child]:
+    with studio() as s:
+        s.launch(LINE, act=act)
+        os.rename(s.top / "ep1/out.mp4", s.top / "ep1/first.mp4")
+        s.launch(LINE, act=act)
+        after_a_tick()
+        s.expect(2, 0, 1, f"it's writing {s.top}/ep1/first.mp4")
+
+# The relaunch has emptied a file that the first copy had finished, and only it can fill that again.
+with studio() as s:
+    os.mkdir(s.top / "ep1/reels")
+    for names in ["12", "1"]:
+        s.launch("EXPORT -i in.srt -o reels",
+                 act=f"for name in '{names}': target = f'reels/{{name}}.mp4'; {writes(10)}")
+    s.expect(2, 0, 1, f"it's writing {s.top}/ep1/reels/1.mp4")
+
+# A copy's own temporary file or log is no reason to keep it.
+for name in ["out.mp4.{}.tmp", "export-{}.log"]:
+    with studio() as s:
+        for _ in range(2):
+            s.launch(LINE, act=f"held = open('{name}'.format(os.getpid()), 'w')")
+        s.expect(2, 1, 0)
+
 # Outputs that only the shell names
 with studio() as s:
     s.launch("EXPORT -i in.srt > out.txt")
