@@ -14,10 +14,24 @@ pub type Kind =
   | device
   | bookkeeping  // /dev/null, what's in /proc and /sys, and the kernel's timers and counters
 
+// What a file's name says that it's for.
+pub type Purpose = unknown | temporary | log
+
+pub fn purpose_of(path: Str) -> Purpose {
+  name = path.cut_last('/').1 else path
+  match name.cut_last('.').1 else "" {
+    "log" => :log
+    "temp" | "part" | "partial" => :temporary
+    _ if name.starts_with(".") or name.starts_with("tmp") or name.contains(".tmp") => :temporary
+    else => :unknown
+  }
+}
+
 pub data File {
   id: FileId,
   kind: Kind = :regular,
   name: Text? = none,
+  purpose: Purpose = :unknown,
   is_empty: Bool = false,
   is_deleted: Bool = false,
   changed: Moment = Moment.epoch(),
@@ -32,6 +46,7 @@ pub data Descriptor {
   appends: Bool = false,
   is_locked: Bool = false,
   offset: Int = 0,
+  is_in_a_helper: Bool = false,
 }
 
 const standard_input = 0

@@ -61,3 +61,20 @@ test "a file that both streams are appended to is a log" {
   expect not appended.is_output([appended, errors])
   expect appended.is_output([appended]) and replaced.is_output([replaced, errors])
 }
+
+test purpose_of {
+  "/studio/out.mp4"                => :unknown
+  "/tmp/out.mp4"                   => :unknown
+  "/studio/.exports/out"           => :unknown
+  "/studio/temp mix.wav"           => :unknown
+  "/studio/reel.part1"             => :unknown
+  "/studio/ep1.log.mov"            => :unknown
+  ""                               => :unknown
+  "/studio/out.mp4.part"           => :temporary
+  "/studio/out.partial"            => :temporary
+  "/studio/out.tmp4711.mp4"        => :temporary
+  "/studio/.out.mp4.Xa3f"          => :temporary
+  "/tmp/tmpx8k2"                   => :temporary
+  "/studio/ffmpeg2pass-0.log.temp" => :temporary
+  "/studio/export-4711.log"        => :log
+}

@@ -3,7 +3,10 @@ import ./clashes { Clash, covers, is_contested, is_real }
 import ./duplicates { Group, is_in, keeps_a_writer }
 import ./jobs { Job, Place, are_duplicates }
 import ./replacements
-import ./rules { are_alike, share_no_process, surely_aims_at, takes_over, writes_a_deleted_file }
+import ./rules {
+  are_alike, finishes_the_files_of, share_no_process, surely_aims_at, takes_over,
+  writes_a_deleted_file,
+}
 
 pub type Findings {
   pub readonly jobs: List<Job>,
@@ -26,7 +29,9 @@ pub type Findings {
 
   // Stopping them leaves a writer for each file that their results are going to.
   claim every group in @groups {
-    every job in group.stop { takes_over(group.keep.seen, job.seen) }
+    every job in group.stop {
+      takes_over(group.keep.seen, job.seen) and finishes_the_files_of(group.keep.seen, job.seen)
+    }
   }
 
   claim every group in @groups { keeps_a_writer(group) }

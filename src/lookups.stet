@@ -18,6 +18,7 @@ pub fn file_at(location: Str) -> File? {
   File {
     id: FileId { device: metadata.device, inode: metadata.inode },
     kind: kind_of(metadata, name else ""),
+    purpose: files.purpose_of(name else ""),
     is_empty: metadata.size == 0,
     is_deleted: metadata.links == 0,
     changed: metadata.changed.moment(),

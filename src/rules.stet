@@ -156,8 +156,35 @@ spec fn will_write(seen: Sighting, id: FileId) -> Bool {
   writes(seen, id) or (names_as_output(seen, id) and not writes_a_deleted_file(seen))
 }
 
-// The job's result is going to this file, which still exists. A job that names its outputs has no
-// other results. Any other job's are all that it writes, but for its messages and its locks.
+// Each file that may be a further result of one job is being written by the other too.
+pub spec fn finishes_the_files_of(kept: Sighting, stopped: Sighting) -> Bool {
+  opaque
+  every held in stopped.open {
+    if may_be_a_result(stopped, held) { writes(kept, held.file.id) }
+  }
+}
+
+// An output may have been renamed, or be one of many that a folder or a pattern stands for. So any
+// other file that the job writes may be a result too, unless it's a log, a lock or temporary.
+pub spec fn may_be_a_result(seen: Sighting, held: Descriptor) -> Bool {
+  has_messages = any other in seen.open {
+    other.number == 1 and not other.is_in_a_helper and other.file.id == held.file.id
+  }
+
+  names_an_output(seen)
+    and not names_as_output(seen, held.file.id)
+    and held.writes
+    and held.file.kind is :regular
+    and held.file.purpose is :unknown
+    and not held.file.is_deleted
+    and held.number is not 0 | 2
+    and not (held.number > 2 and held.is_locked and held.file.is_empty)
+    and not held.appends
+    and not has_messages
+}
+
+// The job's result is surely going to this file, which still exists. If the job names its outputs,
+// it's one of those. Any other job's results are all that it writes, but for messages and locks.
 pub spec fn is_result(seen: Sighting, held: Descriptor) -> Bool {
   has_messages = held.number == 1
     and held.appends

@@ -124,7 +124,8 @@ fn sight(
     }
 
     // A helper's sockets either came from the leader or are the job's own plumbing.
-    open.extend(held.filter(descriptor => descriptor.file.kind is not :socket))
+    compared = held.filter(descriptor => descriptor.file.kind is not :socket)
+    open.extend(compared.map(descriptor => Descriptor { ..descriptor, is_in_a_helper: true }))
     helpers.push(helper)
   }
 
