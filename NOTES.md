@@ -4,7 +4,6 @@
 In each of these, the tool can't tell a harmful case from a common, harmless one. It takes it for the harmless one, since the other choice would miss everyday relaunches. Is that right?
 - Rule 7: a file that no description explains, and that the job has open for writing, may be an edited input or an output, as in `dub in.srt out.mp4`. Its changes are ignored. Describing it as an input makes them count.
 - Rule 7: a name inside a value that isn't there may be an input that was edited and then deleted, or an output that's yet to be made. It isn't taken for a missing input.
-- Rule 8: in a job that names its outputs, another file that it writes may be an output that was renamed, or a temporary file. It isn't taken for a result, so after `mv out.mp4 first.mp4` and a relaunch, the job that's writing first.mp4 is stopped.
 - Two jobs that inherit one unnamed pipe or socket may each read a part of it, or never read it. They can be duplicates, unless an argument leads to the pipe or a described input is the socket.
 
 ## Rules that must always hold
@@ -34,7 +33,7 @@ In each of these, the tool can't tell a harmful case from a common, harmless one
 - An unnamed output can only have replaced a deleted file that was opened the same way. If that's for both reading and writing, it has to have changed since its job started, or it may be just a different input.
 - Any deleted file that the best copy is writing, even a log or a scratch file, may be a lost output when it comes to setting that copy aside.
 - Terminals, /dev/null, /proc, /sys, empty lock files, a job's own pipes, and sockets other than its standard input and output aren't compared.
-- Standard error is a log, and so is a file that both streams are appended to. In a job that names an output, so are standard output and any other file that's appended to. In any other job, whatever is open for writing is its output.
+- Standard error is a log, and so is a file that both streams are appended to. In a job that names an output, so are its standard output, a `.log` file and any file that's appended to, but not a file that only a child has as its standard output. In any other job, whatever is open for writing is its output.
 - An input has changed if its status-change time is after the job's start, so `chmod` and a new hard link count too. So does a new link on the way to it, or a renamed folder in which nothing has been created since. A file that the job itself has open for writing is exempt, unless it's the script or is described as an input.
 - A stream is a pipe, socket or terminal that's the script or a described input. Any other pipe that a job names or reads is one too, unless the job itself writes it, or it has no name and no argument leads to it.
 - Progress is whole seconds of CPU time, and then the offsets in the open files. The last tie goes to the lower process id.

@@ -40,6 +40,8 @@ A relaunch may replace an output that no argument names, as `xz -kf reel` does. 
 
 The copy to keep is chosen by these tests, in order: no later copy has reopened or replaced its output, it has the output open, it isn't writing to a deleted file other than a log, it isn't suspended, it's furthest along, and it started first. If that copy is writing to a deleted file, and lacks an output that another copy has open, it's set aside with a warning and the rest are compared without it.
 
+A job that names its outputs may write other files too: an output that you have renamed, or one of many that a folder or a pattern stands for. A copy that's writing such a file isn't stopped unless the kept one is writing it too, and is set aside in the same way. Logs and temporary files don't count. A file is temporary if its name starts with `.` or `tmp`, contains `.tmp`, or ends with `.temp`, `.part` or `.partial`.
+
 ## Files named inside a value
 
 A job may have read a file and closed it, as ffmpeg does with `-vf subtitles=de.srt`. So the tool looks for names in each word that no description explains, and in each `mixed-value`. A file that it finds counts as an input: it has to be the same file for both jobs, and unchanged since each started.
@@ -95,8 +97,9 @@ The claims are about the jobs as they were seen, and hold of the findings that t
 - Neither has a script or described input that's missing, is a stream, or is a regular file that was edited after the job started. Nor has any other regular file that it reads been edited, and no name inside a value leads to a pipe, unless the job itself has that open for writing.
 - Taking a relaunch for the one that replaced a job's output waives none of this.
 
-**The advice leaves a writer for every result that still exists.** A result is a regular file that a job has open for writing, other than as its standard input or error, a lock, or a log that both streams are appended to. If the job names its outputs, only those count.
+**The advice leaves a writer for every result that still exists.** A result is a regular file that a job has open for writing, other than as its standard input or error, a lock, or a log that both streams are appended to. If the job names its outputs, those are its results, and the other files may be.
 - For each result of a job that's to be stopped, the kept copy has that file open for writing, or names it as an output and may have yet to open it. If the kept copy is writing to a deleted file, it has to have them all open. That's checked on every run, and a copy that fails is set aside with a warning.
+- The kept copy is also writing each of those other files, but for the job's standard output, a file that's appended to, and one that's named like a log or a temporary file. That too is checked on every run.
 - If any copy has a result open, the kept one has an output open too.
 
 **The `kill` line names every process of the copies to stop, and no other.**
@@ -104,13 +107,13 @@ The claims are about the jobs as they were seen, and hold of the findings that t
 - No process belongs to two jobs, so a wrapper and its child are never two, and the line touches no kept job or other job.
 
 **Nothing that was recognized is left out.**
-- Two launches that look the same but for their processes and their start are duplicates, unless something that they name or read is missing, has changed or is a stream, or one is a forked copy. Only a job that's writing to a deleted file can have its outputs settled or be set aside.
+- Two launches that look the same but for their processes and their start are duplicates, unless something that they name or read is missing, has changed or is a stream, or one is a forked copy. Only a job that's writing to a deleted file, or to one that may be a further result, can have its outputs settled or be set aside.
 - Any two duplicates are in one group. Any two different jobs that name one file or folder as an output, or have it as a result, are listed together. An output is contested only if different jobs aim at it.
 
 The compiler checks that the tool changes no file, and neither starts nor signals a process.
 
 The rest is only tested, on a simulated machine and on real processes:
-- Reading /proc, following paths, and reading the times of files and processes.
+- Reading /proc, following paths, reading the times of files and processes, and telling a log or a temporary file by its name.
 - Recognizing a script, putting a described program's arguments in standard form, which picks out its unknown words, and finding names inside a value. From there on, it's proved that the script and every argument in that form are compared.
 - That every running job is found, and choosing its leader, which is how wrappers are seen through.
 - That copies with different spellings, or at different stages, are recognized, and finding the relaunch that replaced an output.

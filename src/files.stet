@@ -87,7 +87,11 @@ pub fn Descriptor.is_of_a_lost_file(self) -> Bool {
 }
 
 // In a job that names its outputs, this is how the file of its messages looks.
-pub fn Descriptor.may_be_a_log(self) -> Bool { @number == standard_output or @appends }
+pub fn Descriptor.may_be_a_log(self, open: [Descriptor]) -> Bool {
+  @appends or @file.purpose is :log or open.any(other => {
+    other.number == standard_output and not other.is_in_a_helper and other.file.id == @file.id
+  })
+}
 
 // nohup appends both streams to a file, in place of the terminal.
 fn Descriptor.is_message_log(self, open: [Descriptor]) -> Bool {

@@ -1,11 +1,12 @@
 // Decides all that the report says about the jobs.
 import ./clashes { Clash, covers, is_contested, is_real }
 import ./duplicates { Group, is_in, keeps_a_writer }
-import ./jobs { Job, Place, are_duplicates }
+import ./files { File }
+import ./jobs { Doubt, Job, Place, Sighting, are_duplicates }
 import ./replacements
 import ./rules {
   are_alike, finishes_the_files_of, share_no_process, surely_aims_at, takes_over,
-  writes_a_deleted_file,
+  writes_a_deleted_file, writes_a_stray_file,
 }
 
 pub type Findings {
@@ -68,25 +69,68 @@ pub fn Findings.of(seen: [Job]) -> Findings {
 
   claim result.jobs.size == seen.size
   claim every at, job in result.jobs { job.seen == seen[at].seen }
-  claim every at, job in result.jobs { job == seen[at] or writes_a_deleted_file(job.seen) }
+  claim every at, job in result.jobs { job == seen[at] or writes_a_stray_file(job.seen) }
 
   var jobs = replacements.settle(seen)
   loop {
     invariant jobs.size == seen.size and every at, job in jobs {
-      job.seen == seen[at].seen and (job == seen[at] or writes_a_deleted_file(job.seen))
+      job.seen == seen[at].seen and (job == seen[at] or writes_a_stray_file(job.seen))
     }
 
     groups = duplicates.find(jobs)
-    risky = groups.filter(group => may_strand_an_output(group)).map(group => group.keep.pid())
-    if risky.is_empty() {
+    risks = groups.flat_map(group => risks_in(group))
+    if risks.is_empty() {
+      prove every group in groups { risks_in(group).is_empty() }
       return Findings { groups, clashes: clashes.find(jobs), jobs }
+    }
+
+    prove every risk in risks { jobs.has(risk.job) and writes_a_stray_file(risk.job.seen) }
+    prove every risk in risks {
+      every job in jobs {
+        if risk.job.pid() == job.pid() { writes_a_stray_file(job.seen) }
+      }
     }
 
     // The other copies are then grouped without these.
     for edit job in jobs {
-      if risky.has(job.pid()) { job.set_aside(:lost_output) }
+      if risks.first_where(risk => risk.job.pid() == job.pid()) is some(risk) {
+        job.set_aside(risk.doubt)
+      }
     }
   }
+}
+
+// A copy that has to be left out of its group, or following the advice could lose a file.
+data Risk { job: Job, doubt: Doubt }
+
+fn risks_in(group: Group) -> List<Risk> {
+  claim every risk in result {
+    (risk.job == group.keep or group.stop.has(risk.job)) and writes_a_stray_file(risk.job.seen)
+  }
+
+  claim not result.is_empty() or every job in group.stop {
+    finishes_the_files_of(group.keep.seen, job.seen)
+      and (takes_over(group.keep.seen, job.seen) or not are_duplicates(job, group.keep))
+  }
+
+  if may_strand_an_output(group) { return [Risk { job: group.keep, doubt: :lost_output }] }
+  group.stop.filter_map(job => {
+    file = try left_unfinished(job.seen, group.keep.seen)
+    Risk { job, doubt: :own_output(file.name else "another file") }
+  })
+}
+
+fn left_unfinished(stopped: Sighting, kept: Sighting) -> File? {
+  claim if result is none {
+    finishes_the_files_of(kept, stopped)
+  } else {
+    writes_a_stray_file(stopped)
+  }
+
+  own = try stopped.working_files().first_where(
+    held => held.file.purpose is not :temporary and not kept.is_writing_to(held.file.id)
+  )
+  own.file
 }
 
 // A copy that hasn't got one of its outputs open may have yet to open it. But if it's writing to a

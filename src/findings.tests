@@ -28,6 +28,23 @@ test "a relaunch that has yet to open its second output is kept" {
   expect stopped(Findings.of([first, job(5, line, [writing(2, 10)])])) == [4]
 }
 
+test "a copy with a file of its own is set aside, and the others are still compared" {
+  renamed = job(4, line, [writing(2, 900), writing(7, 900)])
+  found = Findings.of([renamed, job(5, line, [writing(2), writing(3)]), job(6, line)])
+  expect stopped(found) == [6] and found.jobs[0].doubt == :own_output("/7")
+}
+
+test "a file that the kept copy writes too, a log and a temporary file don't save a copy" {
+  own = each(
+    writing(7),
+    Descriptor { ..writing(8), number: 1 },
+    Descriptor { ..writing(8), appends: true },
+    Descriptor { ..writing(8), file: File { ..file(8), purpose: :log } },
+    Descriptor { ..writing(8), file: File { ..file(8), purpose: :temporary } },
+  )
+  expect stopped(Findings.of([job(4, line, [writing(7)]), job(5, line, [own])])) == [5]
+}
+
 type Output = deleted | unopened | open
 data Attempt { outputs: [Output; 2], progress: u8, reads_outputs: Bool, is_suspended: Bool }
 type Attempts = List<Attempt> where 2 <= it.size <= 5

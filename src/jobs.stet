@@ -59,6 +59,7 @@ pub type Doubt =
   | changed(path: Text)
   | stream(path: Text)
   | lost_output
+  | own_output(path: Text)
 
 pub type Job {
   pub readonly seen: Sighting,
@@ -159,7 +160,8 @@ pub fn Job.has_lost_an_output(self) -> Bool {
 
 // A named output that has been deleted no longer has that name, so any but a log may be one.
 pub fn Job.may_have_lost_an_output(self) -> Bool {
-  @seen.open_outputs().any(output => output.is_of_a_lost_file() and not output.may_be_a_log())
+  @seen.open_outputs()
+    .any(output => output.is_of_a_lost_file() and not output.may_be_a_log(@seen.open))
 }
 
 pub fn Work.all_read(self) -> Set<FileId> { Set.of(@reads + @read_back) }
@@ -250,6 +252,16 @@ fn Sighting.results(self) -> List<Descriptor> {
   @open_outputs().filter(descriptor => not @names_outputs() or @is_named_output(descriptor.file.id))
 }
 
+// Returns the existing files that it writes beside its named outputs, without its logs.
+pub fn Sighting.working_files(self) -> List<Descriptor> {
+  if not @names_outputs() { return [] }
+  @open_outputs().filter(held => {
+    held.is_of_a_lasting_file()
+      and not @is_named_output(held.file.id)
+      and not held.may_be_a_log(@open)
+  })
+}
+
 // Jobs can safely share a log, a terminal or /dev/null, so those aren't targets.
 fn Sighting.targets(self) -> List<Target> {
   claim lists_the_targets(self, result)
@@ -262,7 +274,7 @@ fn Sighting.targets(self) -> List<Target> {
 
   opened = @open_outputs().filter_map(descriptor => {
     if not descriptor.is_of_a_lasting_file() { return none }
-    if @names_outputs() and descriptor.may_be_a_log() { return none }
+    if @names_outputs() and descriptor.may_be_a_log(@open) { return none }
     Target { place: :existing(descriptor.file.id), name: descriptor.file.name else "an open file" }
   })
 

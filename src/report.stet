@@ -82,6 +82,7 @@ fn doubt_text(doubt: Doubt) -> Text {
     :changed(path) => "{path} has changed since the job started"
     :stream(path) => "{path} is a stream, which no two jobs read alike"
     :lost_output => "it may have lost an output that another copy is still writing"
+    :own_output(path) => "it's writing {path}, and a job that looks the same isn't"
   }
 }
 

@@ -225,6 +225,10 @@ pub spec fn writes_a_deleted_file(seen: Sighting) -> Bool {
   }
 }
 
+pub spec fn writes_a_stray_file(seen: Sighting) -> Bool {
+  writes_a_deleted_file(seen) or any held in seen.open { may_be_a_result(seen, held) }
+}
+
 spec fn leads_to(lookup: Lookup, id: FileId) -> Bool { lookup.file is some(file) and file.id == id }
 
 pub spec fn has_process(seen: Sighting, pid: Pid) -> Bool {
