@@ -158,6 +158,12 @@ for relaunch in [writes(10), "os.remove(target); " + writes(10)]:
         later = s.launch(LINE, act=relaunch)
         s.expect(2, 1, 0, f"Keep {later}. It reopened the output")
 
+# The result is built under another name, and the relaunch has emptied that file.
+with studio() as s:
+    s.launch(LINE, act="target += '.part'; " + writes(900))
+    later = s.launch(LINE, act="target += '.part'; " + writes(10))
+    s.expect(2, 1, 0, f"Keep {later}. It reopened the output", "so check it when the job is done")
+
 # A relaunch has reopened one output, and the other that it opened isn't the file that exists.
 with studio() as s:
     s.launch(LINE + " -o extra", act="held = [open(name, 'wb') for name in ['out.mp4', 'extra']]\n"
