@@ -94,6 +94,40 @@ test "no copy that's stopped has a sounder output than the one that's kept" (cop
   expect copies.all(other => Int(other.output) <= Int(kept.output))
 }
 
+table Destination | line: Str          | inode: Int | purpose: files.Purpose {
+  named           | "export -i 1 -o 2" | 2          | :unknown
+  unnamed         | "export -i 1"      | 7          | :unknown
+  in_a_folder     | "export -i 1 -o 2" | 7          | :unknown
+  temporary       | "export -i 1 -o 2" | 7          | :temporary
+}
+
+type Offsets = List<u8> where 2 <= it.size <= 5
+
+test "the kept copy leaves no hole in a file that each launch has emptied" (
+  destination: Destination,
+  offsets: Offsets,
+) {
+  written = File { ..file(destination.inode), purpose: destination.purpose }
+  jobs = range(offsets.size).map(at => {
+    output = Descriptor { ..writing(destination.inode, offsets[at]), file: written }
+    job(at + 1, destination.line, [reading(1, offsets[at]), output])
+  })
+
+  // Only what the last launch has written is sure to be there.
+  expect offsets[choice(jobs).0 - 1] <= offsets[offsets.size - 1]
+  expect find(jobs)[0].shares_an_output()
+}
+
+test "a relaunch spoils nothing by emptying a log, or by having its own temporary file" {
+  log = File { ..file(7), purpose: :log }
+  (first, second) = each((log, log), (file(7), File { ..file(8), purpose: :temporary }))
+  jobs = [
+    job(4, line, [Descriptor { ..writing(7, 900), file: first }]),
+    job(5, line, [Descriptor { ..writing(7, 10), file: second }]),
+  ]
+  expect choice(jobs).0 == 4 and not find(jobs)[0].shares_an_output()
+}
+
 table Task     | line: Str             | kind: Int? {
   plain        | "export -i 1 -o 2"    | 1
   respelled    | "export -o ./2 -i1"   | 1
