@@ -1,4 +1,5 @@
 // Groups the jobs that do the same work, and picks the copy to keep.
+import ./files { Descriptor }
 import ./jobs { Job, are_duplicates }
 
 // What sets the kept copy above the next best, in order of weight.
@@ -170,10 +171,19 @@ fn rank(job: Job, copies: [Job]) -> Rank {
 // A relaunch usually empties or replaces the output. The earlier copy carries on from where it
 // was, so if it were kept, its file would have a hole in it or would be gone.
 fn has_spoiled(later: Job, earlier: Job) -> Bool {
-  later.seniority() < earlier.seniority() and later.writing.any(reopened => {
+  if later.seniority() >= earlier.seniority() { return false }
+
+  // The earlier copy has moved on from its working files to the output itself.
+  if later.writing.is_empty() and not earlier.writing.is_empty() { return false }
+
+  later.writing.any(reopened => {
     own = earlier.writing.first_where(output => output.file.id == reopened.file.id) else return true
-    not reopened.appends and own.offset > reopened.offset
-  })
+    leaves_a_hole(own, reopened)
+  }) or later.working.any(reopened => earlier.working.any(own => leaves_a_hole(own, reopened)))
+}
+
+fn leaves_a_hole(own: Descriptor, reopened: Descriptor) -> Bool {
+  own.file.id == reopened.file.id and not reopened.appends and own.offset > reopened.offset
 }
 
 fn reason_between(best: Rank, next: Rank) -> Reason {
@@ -186,6 +196,8 @@ fn reason_between(best: Rank, next: Rank) -> Reason {
 
 // Returns true if a copy that's to be stopped has an output of the kept one open too.
 pub fn Group.shares_an_output(self) -> Bool {
-  others = @stop.flat_map(job => job.writing)
-  @keep.writing.any(output => others.any(other => other.file.id == output.file.id))
+  others = @stop.flat_map(job => job.writing + job.working)
+  (@keep.writing + @keep.working).any(
+    output => others.any(other => other.file.id == output.file.id)
+  )
 }

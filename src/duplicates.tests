@@ -1,4 +1,4 @@
-import ./files { Descriptor, File }
+import ./files { File }
 import ./samples { file, job, reading, sighting, writing }
 
 const line = "export -i 1 -o 2"

@@ -115,19 +115,19 @@ fn risks_in(group: Group) -> List<Risk> {
 
   if may_strand_an_output(group) { return [Risk { job: group.keep, doubt: :lost_output }] }
   group.stop.filter_map(job => {
-    file = try left_unfinished(job.seen, group.keep.seen)
+    file = try left_unfinished(job, group.keep.seen)
     Risk { job, doubt: :own_output(file.name else "another file") }
   })
 }
 
-fn left_unfinished(stopped: Sighting, kept: Sighting) -> File? {
+fn left_unfinished(stopped: Job, kept: Sighting) -> File? {
   claim if result is none {
-    finishes_the_files_of(kept, stopped)
+    finishes_the_files_of(kept, stopped.seen)
   } else {
-    writes_a_stray_file(stopped)
+    writes_a_stray_file(stopped.seen)
   }
 
-  own = try stopped.working_files().first_where(
+  own = try stopped.working.first_where(
     held => held.file.purpose is not :temporary and not kept.is_writing_to(held.file.id)
   )
   own.file

@@ -34,6 +34,16 @@ spec fn lists_the_results(seen: Sighting, writing: [Descriptor]) -> Bool {
     }
 }
 
+spec fn lists_the_working_files(seen: Sighting, working: [Descriptor]) -> Bool {
+  opaque
+  (every held in seen.open {
+    if rules.may_be_a_result(seen, held) { working.has(held) }
+  })
+    and every held in working {
+      seen.open.has(held) and (rules.may_be_a_result(seen, held) or held.file.purpose is :temporary)
+    }
+}
+
 // Only a job that writes a deleted file can have been given another's outputs.
 spec fn lists_the_unnamed_outputs(seen: Sighting, outputs: [FileId]) -> Bool {
   opaque

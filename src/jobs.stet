@@ -66,6 +66,7 @@ pub type Job {
   pub readonly work: Work,
   pub readonly doubt: Doubt?,
   pub readonly writing: List<Descriptor>,  // its open outputs, if they're files that still exist
+  pub readonly working: List<Descriptor>,  // its other open files that may hold a result
   pub readonly targets: List<Target>,
 }
   // These hold of every job, whether or not its lost outputs have been settled.
@@ -74,6 +75,7 @@ pub type Job {
   claim holds_the_command(@seen, @work)
   claim lists_the_places(@seen, @work.uses, @work.places)
   claim lists_the_results(@seen, @writing)
+  claim lists_the_working_files(@seen, @working)
   claim lists_the_unnamed_outputs(@seen, @work.unnamed_outputs)
   claim lists_the_targets(@seen, @targets)
 
@@ -104,8 +106,9 @@ pub fn Job.new(take seen: Sighting) -> Job {
 
   doubt = seen.doubt()
   writing = seen.results().filter(descriptor => descriptor.is_of_a_lasting_file())
+  working = seen.working_files()
   targets = seen.targets()
-  Job { seen, work, doubt, writing, targets }
+  Job { seen, work, doubt, writing, working, targets }
 }
 
 // Returns the job as if it were writing the unnamed outputs of one that has replaced its own.
@@ -253,7 +256,7 @@ fn Sighting.results(self) -> List<Descriptor> {
 }
 
 // Returns the existing files that it writes beside its named outputs, without its logs.
-pub fn Sighting.working_files(self) -> List<Descriptor> {
+fn Sighting.working_files(self) -> List<Descriptor> {
   if not @names_outputs() { return [] }
   @open_outputs().filter(held => {
     held.is_of_a_lasting_file()
