@@ -207,6 +207,12 @@ with studio() as s:
     os.remove(s.top / "ep1/other.txt")
     s.expect(3, 0, 1, "is writing to a file that has been deleted")
 
+# ffmpeg's name for standard output
+with studio() as s:
+    s.launch("EXPORT -i in.srt -o pipe:1 > a.mp4")
+    s.launch("EXPORT -i in.srt -o pipe:1 > b.mp4")
+    s.expect(2, 0, 0)
+
 # The log that nohup makes neither sets a copy apart nor is contested.
 with studio() as s:
     s.launch("EXPORT -i in.srt")
