@@ -283,6 +283,41 @@ test "a filter that has been moved still names its own folder's file" with scena
   })
 }
 
+table Stream  | arguments: Str             | number: Int {
+  dash_in     | "-i - out.mp4"             | 0
+  pipe_in     | "-i pipe: out.mp4"         | 0
+  fd_in       | "-i fd: out.mp4"           | 0
+  numbered_in | "-i pipe:0 out.mp4"        | 0
+  other_in    | "-i pipe:4 out.mp4"        | 4
+  dash        | "-i in.srt -"              | 1
+  device      | "-i in.srt /dev/stdout"    | 1
+  pipe        | "-i in.srt pipe:"          | 1
+  fd          | "-i in.srt fd:"            | 1
+  numbered    | "-i in.srt out.mp4 pipe:1" | 1
+  other       | "-i in.srt pipe:13"        | 13
+}
+
+test "a descriptor stands for its file, however it's spelled" with scenarios {
+  (stream, second) = (each(Stream.all), each("a", "b"))
+  with_studio(() => {
+    io.make_folders("/dev")
+    for (name, entry) in [("fd", "fd"), ("stdin", "fd/0"), ("stdout", "fd/1")] {
+      link("/dev/{name}", "/proc/self/{entry}")
+    }
+
+    for name in ["a", "b"] { write_file("/studio/{name}", "") }
+    for (pid, name) in [(10, "a"), (20, second)] {
+      launch(pid, "ep1", "ffmpeg {stream.arguments}")
+      link("/proc/{pid}/fd/{stream.number}", "/studio/{name}")
+
+      // The odd ones are open for writing.
+      write_file("/proc/{pid}/fdinfo/{stream.number}", "pos:\t0\nflags:\t0{stream.number % 2}\n")
+    }
+
+    expect (summary("") == one_to_stop) == (second == "a")
+  })
+}
+
 // Each process is a child of an earlier one, or of none. Copies of one export read the same file.
 table Role  | line: Str                 | episode: Int? {
   first     | "export -i in.srt"        | 1
