@@ -76,7 +76,7 @@ ffmpeg, pandoc and xz are described in src/programs.txt. ffmpeg's `-vf`, `-af`, 
 |-|-|
 | `flag`, `value` | An option without a value, or with one that isn't a file |
 | `mixed-value` | An option whose value is compared as written, and may name files inside it, as ffmpeg's `-vf` does |
-| `input`, `output` | An option that names a file to read or to write. `-` is the standard stream |
+| `input`, `output` | An option that names a file to read or to write. `-`, `pipe:` and `fd:` are the standard stream, and `pipe:3` is descriptor 3 |
 | `folder` | An option that names a folder which jobs can safely share |
 | `ignored-flag`, `ignored-value` | An option that doesn't change the result |
 | `operands` | The roles of the other arguments, as in `input... output`. One may have `...`, for none or more |
@@ -113,7 +113,7 @@ The claims are about the jobs as they were seen, and hold of the findings that t
 The compiler checks that the tool changes no file, and neither starts nor signals a process.
 
 The rest is only tested, on a simulated machine and on real processes:
-- Reading /proc, following paths, reading the times of files and processes, and telling a log or a temporary file by its name.
+- Reading /proc, following paths and `pipe:` names, reading the times of files and processes, and telling a log or a temporary file by its name.
 - Recognizing a script, putting a described program's arguments in standard form, which picks out its unknown words, and finding names inside a value. From there on, it's proved that the script and every argument in that form are compared.
 - That every running job is found, and choosing its leader, which is how wrappers are seen through.
 - That copies with different spellings, or at different stages, are recognized, and finding the relaunch that replaced an output.

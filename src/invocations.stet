@@ -63,12 +63,18 @@ spec fn keeps_all_of(form: Form, invocation: Invocation) -> Bool {
 
 spec fn stands_for(reference: Reference, argument: Known) -> Bool {
   match (argument.role, reference.use) {
-    (:input, :input) => reference.path
-      == if argument.value == "-" { "/dev/stdin" } else { argument.value }
-    (:output, :output) => reference.path
-      == if argument.value == "-" { "/dev/stdout" } else { argument.value }
+    (:input, :input) => spells(argument.value, reference.path, "/dev/stdin")
+    (:output, :output) => spells(argument.value, reference.path, "/dev/stdout")
     (:folder, :folder) => reference.path == argument.value
     else => false
+  }
+}
+
+spec fn spells(value: Str, path: Str, standard_stream: Str) -> Bool {
+  if value is "-" | "fd:" {
+    path == standard_stream
+  } else {
+    path == value or value.starts_with("pipe:")
   }
 }
 
@@ -93,16 +99,19 @@ fn references_of(command: Command, form: Form) -> List<Reference> {
 }
 
 fn reference_in(argument: Known) -> Reference? {
-  is_dash = argument.value == "-"
   match argument.role {
-    :input => Reference { use: :input, path: if is_dash { "/dev/stdin" } else { argument.value } }
-    :output => Reference {
-      use: :output,
-      path: if is_dash { "/dev/stdout" } else { argument.value },
-    }
+    :input => Reference { use: :input, path: path_of(argument.value, "/dev/stdin") }
+    :output => Reference { use: :output, path: path_of(argument.value, "/dev/stdout") }
     :folder => Reference { use: :folder, path: argument.value }
     :flag | :value | :mixed_value | :ignored_flag | :ignored_value => none
   }
+}
+
+// Most programs call a standard stream `-`. ffmpeg has more names for it, and for any descriptor.
+fn path_of(value: Str, standard_stream: Str) -> Text {
+  if value is "-" | "pipe:" | "fd:" { return standard_stream }
+  number = (value.strip_prefix("pipe:") else return value).to_int() else return value
+  "/dev/fd/{number}"
 }
 
 const separators = ascii_set("=:,;@'\"[] ")
