@@ -57,6 +57,13 @@ with studio() as s:
     assert s.launched[0].poll() is None
     assert s.run(kept, spare).stderr == f"elsewhere: process {spare} isn't running\n"
 
+# Workers that outlive their job still show its command, and aren't copies of its relaunch.
+with studio() as s:
+    os.kill(s.launch(LINE, act="for _ in 'ab': os.fork() or time.sleep(100)"), signal.SIGTERM)
+    s.launched[0].wait()
+    report = s.run(*running_in(s.launched[0].pid), s.launch(LINE, act="pass")).stdout
+    assert report.endswith("3 jobs: 0 copies to stop, 1 contested output.\n"), report
+
 # Following the advice ends a copy's children at every depth, and leaves every other process.
 with studio() as s:
     chain = ("for _ in range(5):\n"
