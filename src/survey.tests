@@ -76,6 +76,19 @@ test "a forked copy that's given without its parent is in doubt" {
   expect survey_of([10, 11]).jobs.map(job => job.doubt) == [none]
 }
 
+test "a process that hasn't run a program since it was forked is in doubt" (
+  flags: u32,
+  has_parent: Bool,
+) {
+  if has_parent { add_process(10, "systemd --user") }
+  add_process(11, each("dub a", "export a"))
+  Fs.files["/proc/11/stat"] = copy "11 (x) S 10 0 0 0 0 {flags} {"0 ".repeat(14)}\n".bytes
+
+  // Linux's PF_FORKNOEXEC is the seventh bit.
+  expected: jobs.Doubt? = if flags / 64 % 2 == 1 { some(:forked_copy) } else { none }
+  expect survey_of([11]).jobs.map(job => job.doubt) == [expected]
+}
+
 test "two executables of one name do different work" {
   for pid in [10, 20] { add_process(pid, "export a") }
   add_process(30, "export a", program: "/opt/tool")
