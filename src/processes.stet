@@ -14,6 +14,7 @@ pub data Process {
   started: Duration = 0s,   // since the machine booted
   cpu_time: Duration = 0s,  // with that of the children it has waited for
   is_suspended: Bool = false,
+  is_forked: Bool = false,  // and hasn't started a program since
   terminal: Text? = none,
 }
 

@@ -66,12 +66,15 @@ fn split_at_nuls(bytes: [u8]) -> List<Text> {
   (bytes.strip_suffix("\0") else bytes).split(0).map(word => system.decode_file_name(word))
 }
 
+const forked_flag = 0x40  // PF_FORKNOEXEC
+
 // The fields are numbered as in proc(5). The second is a name that may hold spaces and brackets.
 fn parse_stat(stat: Str, take process: Process) -> Process? {
   fields = (try stat.cut_last(')').1).words().list()
   process.is_suspended = try fields.first() == "T"
   process.parent = Pid.of(try number_in(fields, 4))
   process.terminal = terminal_name(try number_in(fields, 7))
+  process.is_forked = ((try number_in(fields, 9)) & forked_flag) != 0
   for field in 14..=17 { process.cpu_time += tick * try number_in(fields, field) }
   process.started = tick * try number_in(fields, 22)
   process

@@ -77,7 +77,7 @@ fn warning_lines(job: Job, now: Moment) -> List<Text> {
 
 fn doubt_text(doubt: Doubt) -> Text {
   match doubt {
-    :forked_copy => "it shows the command of its parent, so give that process instead"
+    :forked_copy => "it shows the command of its parent, so give that process if it's still running"
     :missing(path) => "{path} can't be found"
     :changed(path) => "{path} has changed since the job started"
     :stream(path) => "{path} is a stream, which no two jobs read alike"

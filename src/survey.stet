@@ -136,7 +136,7 @@ fn sight(
     wrappers: above.filter(each => chosen.has(each.pid) or each.command().spells_out(command)),
     // Linux rounds the start down, which would make an input saved just before it look newer.
     started: booted + leader.started + procfs.tick,
-    is_forked_copy: tree.is_forked_copy(pid),
+    is_forked_copy: leader.is_forked or tree.is_forked_copy(pid),
     executable: executable.id,
     folder,
     environment: procfs.variables(pid, invocation.variables),
