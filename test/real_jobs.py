@@ -127,6 +127,15 @@ with studio() as s:
     s.launch(LINE, act="held = open(source, 'r+b', 0)")
     s.expect(2, 0, 2, "in.srt has changed since the job started")
 
+# An input folder in which a file was added, replaced or removed before the relaunch
+for change in ["touch fr.srt", "sed -i s/same/new/ in.srt", "rm terms.tbx"]:
+    with studio() as s:
+        s.launch("EXPORT -i ../ep2 -o out.mp4", act="os.listdir(source)")
+        after_a_tick()
+        subprocess.run(change, shell=True, cwd=s.top / "ep2", check=True)
+        s.launch("EXPORT -i ../ep2 -o out.mp4", act="os.listdir(source)")
+        s.expect(2, 0, 1, "ep2 has changed since the job started")
+
 # Names that aren't UTF-8 and differ in one byte
 with studio() as s:
     for name in [b"\xe8", b"\xe9"]:
