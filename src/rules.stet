@@ -55,6 +55,7 @@ pub spec fn is_unreliable(seen: Sighting) -> Bool {
 pub spec fn is_unreliable_name(seen: Sighting, lookup: Lookup) -> Bool {
   lookup.redirected > seen.started or match (lookup.reference.use, lookup.file) {
     (:script | :input, none) => true
+    (:input, some(file)) if file.kind is :folder => file.changed > seen.started
     (:script | :input, some(file)) =>
       was_edited(seen, file) or file.kind is :pipe | :socket | :terminal
     (:mention, some(file)) =>
