@@ -378,6 +378,8 @@ pub fn Sighting.is_writing_to(self, id: FileId) -> Bool {
 fn Lookup.doubt(self, started: Moment) -> Doubt? {
   if @redirected > started { return :changed(@reference.path) }
   match @reference.use {
+    :input if @file is some(file) and file.kind is :folder and file.changed > started =>
+      :changed(@name)
     :script | :input => match @file?.kind {
       none => :missing(@name)
       some(:pipe | :socket | :terminal) => :stream(@reference.path)
