@@ -127,6 +127,14 @@ with studio() as s:
     s.launch(LINE, act="held = open(source, 'r+b', 0)")
     s.expect(2, 0, 2, "in.srt has changed since the job started")
 
+# That goes for a file that an unknown option names, if the job has named its output.
+with studio() as s:
+    s.launch(LINE + " --terms=terms.tbx", act="held = open('terms.tbx', 'r+b', 0)")
+    after_a_tick()
+    subprocess.run("echo more >> terms.tbx", shell=True, cwd=s.top / "ep1", check=True)
+    s.launch(LINE + " --terms=terms.tbx", act="held = open('terms.tbx', 'r+b', 0)")
+    s.expect(2, 0, 2, "terms.tbx has changed since the job started")
+
 # An input folder in which a file was added, replaced or removed before the relaunch
 for change in ["touch fr.srt", "sed -i s/same/new/ in.srt", "rm terms.tbx"]:
     with studio() as s:
