@@ -51,7 +51,6 @@ pub spec fn is_unreliable(seen: Sighting) -> Bool {
     or (any held in seen.open { is_unreliable_descriptor(seen, held) })
 }
 
-// A file that no description explains may be an output, so it's let off if the job writes it.
 pub spec fn is_unreliable_name(seen: Sighting, lookup: Lookup) -> Bool {
   lookup.redirected > seen.started or match (lookup.reference.use, lookup.file) {
     (:script | :input, none) => true
@@ -59,10 +58,16 @@ pub spec fn is_unreliable_name(seen: Sighting, lookup: Lookup) -> Bool {
     (:script | :input, some(file)) =>
       was_edited(seen, file) or file.kind is :pipe | :socket | :terminal
     (:mention, some(file)) =>
-      (was_edited(seen, file) or file.kind is :pipe) and not writes(seen, file.id)
+      (was_edited(seen, file) or file.kind is :pipe) and not may_be_an_output(seen, file.id)
     (:mention, none) => false
     (:output | :folder, _) => lookup.place is none
   }
+}
+
+// A file that the job writes is let off, unless the job has named its outputs and reads this too.
+spec fn may_be_an_output(seen: Sighting, id: FileId) -> Bool {
+  is_read = any held in seen.open { held.file.id == id and is_open_to_read(seen, held) }
+  writes(seen, id) and not (names_an_output(seen) and is_read)
 }
 
 spec fn is_unreliable_descriptor(seen: Sighting, held: Descriptor) -> Bool {
