@@ -34,7 +34,7 @@ In each of these, the tool can't tell a harmful case from a common, harmless one
 - Any deleted file that the best copy is writing, even a log or a scratch file, may be a lost output when it comes to setting that copy aside.
 - Terminals, /dev/null, /proc, /sys, empty lock files, a job's own pipes, and sockets other than its standard input and output aren't compared.
 - Standard error is a log, and so is a file that both streams are appended to. In a job that names an output, so are its standard output, a `.log` file and any file that's appended to, but not a file that only a child has as its standard output. In any other job, whatever is open for writing is its output.
-- An input has changed if its status-change time is after the job's start, so `chmod` and a new hard link count too. So does a new link on the way to it, or a renamed folder in which nothing has been created since. A file that the job itself has open for writing is exempt, unless it's the script or is described as an input.
+- An input has changed if its status-change time is after the job's start, so `chmod` and a new hard link count too. So does a new link on the way to it, or a renamed folder in which nothing has been created since. A file that the job itself has open for writing is exempt, unless it's the script, is described as an input, or is named inside a value and open for reading in a job that names other outputs.
 - A folder that's described as an input changes when an entry is added, replaced or removed, even by the job itself. So a job that makes its output in its input folder is nobody's duplicate.
 - A stream is a pipe, socket or terminal that's the script or a described input. Any other pipe that a job names or reads is one too, unless the job itself writes it, or it has no name and no argument leads to it.
 - Reopening another file that both copies write, such as `out.mp4.part`, counts as reopening the output. It doesn't if that's a log, or if only the earlier copy has a named output open.

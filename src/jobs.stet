@@ -363,12 +363,22 @@ fn Sighting.doubt_about(self, file: File) -> Doubt? {
   :stream(try (file.name else naming?.reference.path))
 }
 
-// Only a description can tell an input that's open for writing from an output.
+// Only a description can tell an input that's open for writing from an output, by naming either the
+// input or the outputs.
 fn Sighting.may_be_an_output(self, id: FileId) -> Bool {
-  @is_writing_to(id)
-    and not @lookups.any(
-      lookup => lookup.reference.use is :script | :input and lookup.file?.id == id
-    )
+  @is_writing_to(id) and not @lookups.any(lookup => {
+    lookup.file?.id == id and match lookup.reference.use {
+      :script | :input => true
+      :mention => @reads_beside_its_outputs(id)
+      :output | :folder => false
+    }
+  })
+}
+
+fn Sighting.reads_beside_its_outputs(self, id: FileId) -> Bool {
+  @names_outputs()
+    and not @is_named_output(id)
+    and @open.any(held => held.file.id == id and held.is_input(@open))
 }
 
 pub fn Sighting.is_writing_to(self, id: FileId) -> Bool {
