@@ -44,6 +44,14 @@ with studio() as s:
              "-o ../current/out.mp4; true", folder="ep2")
     s.expect(3, 2, 0, f"keep {first} ", "under timeout", "under retry.sh")
 
+# Two runs of a script on different files, which happen to be at the same step
+with studio() as s:
+    (s.top / "dub.sh").write_text('(echo $$ > "$READY"; exec sleep 99)\nexit\n')
+    for name in ["in.srt", "terms.tbx"]:
+        s.launch(f"exec bash -o pipefail ../dub.sh -c {name}")
+    after_a_tick()
+    s.expect(2, 0, 0)
+
 # A job's forked workers are part of it, and following the advice leaves just the kept job.
 with studio() as s:
     fork = "if os.fork() == 0: time.sleep(100)"
