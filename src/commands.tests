@@ -29,6 +29,24 @@ test is_plain_shell {
   "python3 -c code"       => false
 }
 
+table ShellOption | text: Str {
+  letters         | "-eu"
+  login           | "-l"
+  long            | "--norc"
+  setting         | "-euo pipefail"
+  unsetting       | "+O extglob"
+  start_up        | "--init-file rc"
+}
+
+test "only the words before a script are the shell's" (
+  options: List<ShellOption>,
+  rest: List<Text>,
+) {
+  shell = "bash {options.map(option => option.text).join(" ")}"
+  expect not is_plain_shell("{shell} dub.sh {each("", "-c", "-crf")} {rest.join(" ")}")
+  expect is_plain_shell(shell) and is_plain_shell("{shell} -c dub {rest.join(" ")}")
+}
+
 fn spells_out(parent: Str, child: Str) -> Bool { command(parent).spells_out(command(child)) }
 
 test spells_out {
