@@ -25,6 +25,10 @@ fn interpreter_named(program: Str) -> Interpreter? {
   Interpreter.from_name(program.trim_prefix("-").trim_chars(version_characters))
 }
 
+fn Interpreter.is_option(self, word: Str) -> Bool {
+  word.starts_with("-") or (@is_shell and word.starts_with("+"))
+}
+
 fn Interpreter.is_harmless(self, option: Str) -> Bool {
   if self is :java { return option == "-jar" }
   letters = option.strip_prefix("-") else return false
@@ -38,7 +42,7 @@ pub fn parse(words: [Text]) -> Command {
   program = file_name(first)
   if interpreter_named(program) is some(interpreter) {
     at = words[1..].find_where(word => not interpreter.is_harmless(word))
-    if at is some(skipped) and not words[1 + skipped].starts_with("-") {
+    if at is some(skipped) and not interpreter.is_option(words[1 + skipped]) {
       script = words[1 + skipped]
       return Command { program: file_name(script), script, arguments: copy words[2 + skipped..] }
     }
@@ -50,10 +54,20 @@ pub fn parse(words: [Text]) -> Command {
 // Returns true for a shell that takes its commands from a person or from -c, and not from a script.
 pub fn Command.is_plain_shell(self) -> Bool {
   if @script is not none or interpreter_named(@program)?.is_shell != true { return false }
-  @arguments.all(word => word.starts_with("-"))
-    or @arguments.any(
-      word => word.starts_with("-") and not word.starts_with("--") and word.has('c')
-    )
+  var is_value = false
+  for word in @arguments {
+    if replace(edit is_value, false) { continue }
+    letters = word.strip_prefix("-") else word.strip_prefix("+") else return false
+    if letters.starts_with("-") {
+      is_value = word is "--rcfile" | "--init-file"
+    } else if letters.has('c') {
+      return true
+    } else {
+      is_value = letters.has('o') or letters.has('O')
+    }
+  }
+
+  true
 }
 
 // Returns true if this command ends by spelling out the child's, as timeout, time, sudo and flock
