@@ -44,6 +44,14 @@ with studio() as s:
              "-o ../current/out.mp4; true", folder="ep2")
     s.expect(3, 2, 0, f"keep {first} ", "under timeout", "under retry.sh")
 
+# An undescribed program has taken the place of the shell that its wrapper started.
+with studio() as s:
+    (s.top / "dub.py").write_text((s.top / "export.py").read_text())
+    line = f"{sys.executable} ../dub.py -i in.srt"
+    s.launch(line)
+    s.launch(f"timeout --foreground 90 bash -c '{line}'")
+    s.expect(2, 1, 0, "2 copies of dub.py", "under timeout")
+
 # Two runs of a script on different files, which happen to be at the same step
 with studio() as s:
     (s.top / "dub.sh").write_text('(echo $$ > "$READY"; exec sleep 99)\nexit\n')
