@@ -1,3 +1,5 @@
+import shlex
+
 fn command(line: Str) -> Command { parse(line.words().map(word => copy word)) }
 
 fn parts(line: Str) -> Text {
@@ -56,4 +58,15 @@ test spells_out {
   "timeout 60 export a", "export b"                  => false
   "export a", "export a"                             => false
   "sh batch.sh 5", "sleep 5"                         => false
+}
+
+test "a wrapper may give its child's command to a shell" (more: List<Text>) {
+  arguments = ["Episode 1.srt"] + more
+  child = Command { program: "dub", arguments }
+  line = each("", "cd ep1 && ") + (["./dub"] + arguments).map(word => shlex.quote(word)).join(" ")
+  (start, is_wrapper) = each(("timeout 9 bash -lc", true), ("flock a -c", true), ("mail -s", false))
+  var parent = command(start)
+  parent.arguments.push(line)
+  expect parent.spells_out(child) == is_wrapper
+  expect not parent.spells_out(Command { ..child, program: "sleep" })
 }
