@@ -20,7 +20,7 @@ In each of these, the tool can't tell a harmful case from a common, harmless one
 - When it can't be told whether two jobs do the same work, they aren't duplicates.
 - Two exports of one input to different outputs aren't duplicates, since stopping one would lose a file.
 - A job is the topmost described program above or below a given process, with all of its descendants. So a shell that has started two exports has two jobs.
-- Above an undescribed program, a wrapper is a shell with no script, a forked copy of its parent, or a command that ends with its child's. Any other script is a job of its own.
+- Above an undescribed program, a wrapper is a shell with no script, a forked copy of its parent, or a command that ends with its child's, word by word or in a line after `-c`. A line that ends with a redirection or uses a variable isn't recognized. Any other script is a job of its own.
 - A process that shows its parent's command line, and is given without that parent, is nobody's duplicate. That holds once the parent has ended too, and so for a program that forks to put itself in the background.
 - The advised `kill` names a job's descendants but not its wrappers, which may have other work.
 - A script is recognized after python, perl, ruby, node, php, `java -jar` and the common shells, with no options but harmless ones such as `-u`.

@@ -1,4 +1,5 @@
 // Works out which program a command line runs, and whether it's there only to run another.
+import shlex
 
 // For a script, `program` is the script's name, and the interpreter's words are left out.
 pub data Command { program: Text, script: Text? = none, arguments: List<Text> = [] }
@@ -73,6 +74,17 @@ pub fn Command.is_plain_shell(self) -> Bool {
 // Returns true if this command ends by spelling out the child's, as timeout, time, sudo and flock
 // do. That recognizes a wrapper without a list of them.
 pub fn Command.spells_out(self, child: Command) -> Bool {
-  before = @arguments.strip_suffix(child.arguments) else return false
+  if ends_with_command(@arguments, child) { return true }
+
+  // A shell that's given a line after -c replaces itself with the line's last command.
+  [.., option, line] = @arguments else return false
+  option.starts_with("-")
+    and option.ends_with("c")
+    and shlex.split(line) is some(words)
+    and ends_with_command(words, child)
+}
+
+fn ends_with_command(words: [Text], child: Command) -> Bool {
+  before = words.strip_suffix(child.arguments) else return false
   file_name(before.last() else return false) == child.program
 }

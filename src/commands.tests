@@ -1,5 +1,3 @@
-import shlex
-
 fn command(line: Str) -> Command { parse(line.words().map(word => copy word)) }
 
 fn parts(line: Str) -> Text {
