@@ -122,6 +122,14 @@ for line in ["EXPORT -i queue", "EXPORT -i in.srt --terms=queue", "EXPORT < queu
                 s.launch(line + " -o out.mp4", act="pass")
             s.expect(2, 0, 1, "queue is a stream")
 
+# Two writers of one named pipe mix their results.
+with studio() as s:
+    os.mkfifo(s.top / "ep1/queue")
+    with open(s.top / "ep1/queue", "r+b", 0):
+        s.launch("EXPORT -i in.srt -o queue")
+        s.launch("EXPORT -i terms.tbx > queue")
+        s.expect(2, 0, 1, f"one output: {s.top}/ep1/queue\n")
+
 # An input that was edited, replaced or linked elsewhere before the relaunch
 for change in [
     "echo more >> in.srt",
