@@ -211,14 +211,31 @@ pub spec fn is_result(seen: Sighting, held: Descriptor) -> Bool {
     and (is_named or not names_an_output(seen))
 }
 
-// It names the place as an output, which is a file, a folder or nothing yet, or its result is going
-// to the file that's there.
+// It names the place as an output, which is a file, a folder, a channel or nothing yet, or its
+// result is going to what's there.
 pub spec fn surely_aims_at(seen: Sighting, place: Place) -> Bool {
   (any lookup in seen.lookups {
     lookup.reference.use is :output
       and lookup.place == place
-      and lookup.file?.kind is none | some(:regular | :folder)
-  }) or any held in seen.open { is_result(seen, held) and place == :existing(held.file.id) }
+      and (lookup.file?.kind is none | some(:regular | :folder)
+        or (lookup.file is some(file) and is_channel(file)))
+  })
+    or any held in seen.open {
+      (is_result(seen, held) or prints_to_a_channel(seen, held))
+        and place == :existing(held.file.id)
+    }
+}
+
+spec fn is_channel(file: File) -> Bool { file.kind is :pipe | :device and file.name is not none }
+
+// The job names no output, and its standard output is a channel that it doesn't read itself.
+spec fn prints_to_a_channel(seen: Sighting, held: Descriptor) -> Bool {
+  held.number == 1
+    and is_channel(held.file)
+    and not names_an_output(seen)
+    and every other in seen.open {
+      if other.file.id == held.file.id { other.writes }
+    }
 }
 
 pub spec fn was_seen_deleted(seen: Sighting, id: FileId) -> Bool {
