@@ -108,7 +108,7 @@ The claims are about the jobs as they were seen, and hold of the findings that t
 
 **Nothing that was recognized is left out.**
 - Two launches that look the same but for their processes and their start are duplicates, unless something that they name or read is missing, has changed or is a stream, or one is a forked copy. Only a job that's writing to a deleted file, or to one that may be a further result, can have its outputs settled or be set aside.
-- Any two duplicates are in one group. Any two different jobs that name one file or folder as an output, or have it as a result, are listed together. An output is contested only if different jobs aim at it.
+- Any two duplicates are in one group. Any two different jobs that name one file or folder as an output, or have it as a result, are listed together. The same goes for a named pipe or a device that's a named output, or the standard output of a job that names none. An output is contested only if different jobs aim at it.
 
 The compiler checks that the tool changes no file, and neither starts nor signals a process.
 

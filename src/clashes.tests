@@ -46,6 +46,14 @@ test "jobs may share a log or /dev/null" {
   expect summary([job(1, "export -i 1 -o 2", [shared]), job(2, "export -i 3 -o 4", [shared])]) == ""
 }
 
+test "jobs may share a graphics card or an inherited pipe" {
+  shared = each(
+    Descriptor { ..writing(7), file: File { ..file(7), kind: :device } },
+    Descriptor { ..writing(7), number: 1, file: File { ..file(7), kind: :pipe, name: none } },
+  )
+  expect summary([job(1, "dub 1", [shared]), job(2, "dub 3", [shared])]) == ""
+}
+
 test "an output that's named as /dev/null isn't contested" {
   var seen = sighting(1, "export -i 1 -o 2")
   seen.lookups[1].file = File { ..file(2), kind: :bookkeeping }

@@ -37,6 +37,9 @@ pub data File {
   changed: Moment = Moment.epoch(),
 }
 
+// A pipe with no name may be just inherited, by every job that one script has started.
+pub fn File.is_named_pipe_or_device(self) -> Bool { @kind is :pipe | :device and @name is not none }
+
 // One of the open files of one of a job's processes.
 pub data Descriptor {
   number: Int,

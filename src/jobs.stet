@@ -271,12 +271,17 @@ fn Sighting.targets(self) -> List<Target> {
 
   named = @lookups.filter_map(lookup => {
     if lookup.reference.use is not :output { return none }
-    if lookup.file is some(file) and file.kind is not :regular | :folder { return none }
+    if lookup.file is some(file) {
+      if file.kind is not :regular | :folder and not file.is_named_pipe_or_device() { return none }
+    }
+
     Target { place: try lookup.place, name: lookup.name }
   })
 
   opened = @open_outputs().filter_map(descriptor => {
-    if not descriptor.is_of_a_lasting_file() { return none }
+    // Any other device that a job has open may be one to share, such as a graphics card.
+    is_printed_to = descriptor.number == 1 and descriptor.file.is_named_pipe_or_device()
+    if not descriptor.is_of_a_lasting_file() and not is_printed_to { return none }
     if @names_outputs() and descriptor.may_be_a_log(@open) { return none }
     Target { place: :existing(descriptor.file.id), name: descriptor.file.name else "an open file" }
   })
