@@ -2,9 +2,18 @@
 
 ## Open questions
 In each of these, the tool can't tell a harmful case from a common, harmless one. It takes it for the harmless one, since the other choice would miss everyday relaunches. Is that right?
-- Rule 7: a file that no description explains, and that the job has open for writing, may be an edited input or an output, as in `dub in.srt out.mp4`. Its changes are ignored. Describing it as an input makes them count.
+- Rule 1: a folder on the way to a closed input may have been swapped for another and then had a file made in it, or only had a file made in it. The swap isn't noticed.
+- Rule 1: a job may have changed its working folder since it read and closed a file. Paths are followed from where it is now.
+- Rule 7: in a job that names no output, a file that no description explains, and that the job has open for writing, may be an edited input or an output, as in `dub in.srt out.mp4`. Its changes are ignored, and so are those of any folder that no description explains. Describing either as an input makes them count.
 - Rule 7: a name inside a value that isn't there may be an input that was edited and then deleted, or an output that's yet to be made. It isn't taken for a missing input.
+- Rule 8: what looks like a log or a temporary file may be a result, as with `export >> a.txt 2>&1` or `ffmpeg ... -f null - 2> loudness.txt`. Its only writer can be stopped.
 - Two jobs that inherit one unnamed pipe or socket may each read a part of it, or never read it. They can be duplicates, unless an argument leads to the pipe or a described input is the socket.
+
+In each of these, it misses a true relaunch, since it can't be sure of it. Should it guess?
+- One copy has a pipe or a file as its standard input that it never reads, as under ssh or in a `while read` loop. They're said to read different files.
+- Copies of `xz -kf a b` have reached different files, and so have different outputs open.
+- In `xz -C sha256 < a`, the unknown option's value is taken for the operand, and reported as missing.
+- An undescribed script that's given by its id is running a described program. Only that step is compared, and not the script's own files.
 
 ## Rules that must always hold
 1. Jobs that read different files are never called duplicates, however alike their commands look.

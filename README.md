@@ -122,4 +122,4 @@ The rest is only tested, on a simulated machine and on real processes:
 
 The descriptions of ffmpeg and pandoc haven't been tried against those programs.
 
-The tool can't see a file that a job has closed and no argument names, such as one inside an input folder, or what a job reads from the network. It can't see a child that starts after it has looked. It doesn't compare two builds of a program, or two files with equal contents: those count as different.
+The tool can't see a file that a job has closed and no argument names, such as one that's edited in place inside an input folder, or what a job reads from the network. It can't see a child that starts after it has looked. It doesn't compare two builds of a program, or two files with equal contents: those count as different.
