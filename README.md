@@ -94,7 +94,7 @@ The claims are about the jobs as they were seen, and hold of the findings that t
 - No group stops a job that any group keeps.
 - The two have the same executable, described options and operands, described variables, and unknown words in the same order. Their scripts, inputs, named outputs and folders lead to the same places, in the same order, and so do the names inside a value that were found. Outputs that are terminals may differ.
 - Neither reads a file that the other doesn't name to read or have open to read. Reading means naming it as the script, as an input or inside a value, or having a file, folder or device open to read that isn't a named output, standard output or error, or an empty lock file. One that's open both ways counts only if it still exists and the job names its outputs.
-- Neither has a script or described input that's missing, is a stream, or is a regular file that was edited after the job started, or an input folder whose entries have changed since. Nor has any other regular file that it reads been edited, and no name inside a value leads to a pipe, unless the job itself has that open for writing. Even then, an edit counts to a file that it reads and names inside a value, if it names other files as its outputs.
+- Neither has a script or described input that's missing, is a stream, or is a regular file that was edited after the job started. No described input folder has had its entries changed since then. Nor has any other regular file that it reads been edited, and no name inside a value leads to a pipe, unless the job itself has that open for writing. Even then, an edit counts to a file that it reads and names inside a value, if it names other files as its outputs.
 - Taking a relaunch for the one that replaced a job's output waives none of this.
 
 **The advice leaves a writer for every result that still exists.** A result is a regular file that a job has open for writing, other than as its standard input or error, a lock, or a log that both streams are appended to. If the job names its outputs, those are its results, and the other files may be.
@@ -108,7 +108,7 @@ The claims are about the jobs as they were seen, and hold of the findings that t
 
 **Nothing that was recognized is left out.**
 - Two launches that look the same but for their processes and their start are duplicates, unless something that they name or read is missing, has changed or is a stream, or one is a forked copy. Only a job that's writing to a deleted file, or to one that may be a further result, can have its outputs settled or be set aside.
-- Any two duplicates are in one group. Any two different jobs that name one file or folder as an output, or have it as a result, are listed together. The same goes for a named pipe or a device that's a named output, or the standard output of a job that names none. An output is contested only if different jobs aim at it.
+- Any two duplicates are in one group. Any two different jobs that name one file or folder as an output, or have it as a result, are listed together. The same goes for a named pipe or a device that's a named output, or the standard output of a job that names none and doesn't read it too. An output is contested only if different jobs aim at it.
 
 The compiler checks that the tool changes no file, and neither starts nor signals a process.
 

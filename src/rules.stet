@@ -248,6 +248,7 @@ pub spec fn writes_a_deleted_file(seen: Sighting) -> Bool {
   }
 }
 
+// Nothing else is a reason to set a copy aside.
 pub spec fn writes_a_stray_file(seen: Sighting) -> Bool {
   writes_a_deleted_file(seen) or any held in seen.open { may_be_a_result(seen, held) }
 }

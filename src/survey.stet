@@ -111,6 +111,7 @@ fn sight(
   var open = descriptors(pid), helpers = List<Process>()
   below = tree.family(pid)[1..]
   for at, member in below {
+    // The helpers are the descendants so far, but for any that have ended.
     invariant every helper in helpers { below.has(helper.pid) }
     invariant every done in below[..at] {
       (any helper in helpers { helper.pid == done })
