@@ -7,6 +7,7 @@ import signal
 import subprocess
 import sys
 import tempfile
+import time
 
 PROGRAM = os.path.abspath(os.environ["PROGRAM"])
 
@@ -53,11 +54,18 @@ class Studio:
         (self.top / "export.py").write_text(EXPORTER)
         os.mkfifo(self.top / "ready")
 
+        # The exporter also plays these programs.
+        (self.top / "stand-ins").mkdir()
+        for name in ["ffmpeg", "check"]:
+            (self.top / "stand-ins" / name).write_text(f"#!{sys.executable}{EXPORTER}")
+            (self.top / "stand-ins" / name).chmod(0o755)
+
     def start(self, line, folder="ep1", act=HOLD):
         """Runs a shell line, and returns the shell."""
         self.launched.append(subprocess.Popen(
             ["bash", "-c", line], cwd=self.top / folder, start_new_session=True,
-            env=dict(os.environ, ACT=act, READY=self.top / "ready"),
+            env=dict(os.environ, ACT=act, READY=self.top / "ready",
+                     PATH=f"{self.top / 'stand-ins'}:{os.environ['PATH']}"),
             stdin=subprocess.DEVNULL, stdout=subprocess.DEVNULL, stderr=subprocess.DEVNULL))
         return self.launched[-1]
 
@@ -65,6 +73,12 @@ class Studio:
         """Runs a shell line in which EXPORT is the exporter, and returns the exporter's id."""
         self.start(line.replace("EXPORT", f"{sys.executable} {self.top}/export.py"), folder, act)
         return int((self.top / "ready").read_text())
+
+    def change(self, line, folder="ep1"):
+        """Runs a shell line to its end, well apart in time from any job's start."""
+        time.sleep(0.05)
+        subprocess.run(["bash", "-ec", line], cwd=self.top / folder, check=True)
+        time.sleep(0.05)
 
     def run(self, *pids):
         """Compares these processes, or else the outermost one of each launch."""
