@@ -41,6 +41,7 @@ test "jobs may share a log or /dev/null" {
     Descriptor { ..writing(7), number: 1 },
     Descriptor { ..writing(7), number: 2 },
     Descriptor { ..writing(7), appends: true },
+    Descriptor { ..writing(7), file: File { ..file(7), kind: :null } },
     Descriptor { ..writing(7), file: File { ..file(7), kind: :bookkeeping } },
   )
   expect summary([job(1, "export -i 1 -o 2", [shared]), job(2, "export -i 3 -o 4", [shared])]) == ""
@@ -56,7 +57,7 @@ test "jobs may share a graphics card or an inherited pipe" {
 
 test "an output that's named as /dev/null isn't contested" {
   var seen = sighting(1, "export -i 1 -o 2")
-  seen.lookups[1].file = File { ..file(2), kind: :bookkeeping }
+  seen.lookups[1].file = File { ..file(2), kind: each(:null, :bookkeeping) }
   expect Job.new(seen).targets.is_empty()
 }
 

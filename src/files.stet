@@ -12,7 +12,8 @@ pub type Kind =
   | socket
   | terminal
   | device
-  | bookkeeping  // /dev/null, what's in /proc and /sys, and the kernel's timers and counters
+  | null         // /dev/null
+  | bookkeeping  // what's in /proc and /sys, and the kernel's timers and counters
 
 // What a file's name says that it's for.
 pub type Purpose = unknown | temporary | log
@@ -65,7 +66,7 @@ pub fn Descriptor.is_input(self, open: [Descriptor]) -> Bool {
     :folder | :device => true
     :pipe => not open.any(other => other.file.id == @file.id and not other.reads)
     :socket => @number == standard_input
-    :terminal | :bookkeeping => false
+    :terminal | :null | :bookkeeping => false
   }
 }
 
@@ -77,7 +78,7 @@ pub fn Descriptor.is_output(self, open: [Descriptor]) -> Bool {
     :device => true
     :pipe => not open.any(other => other.file.id == @file.id and not other.writes)
     :socket => @number == standard_output
-    :folder | :terminal | :bookkeeping => false
+    :folder | :terminal | :null | :bookkeeping => false
   }
 }
 

@@ -46,6 +46,8 @@ test counts_as {
   0, "read", :device                => "input"
   0, "read write", :terminal        => "neither"
   1, "read write", :terminal        => "neither"
+  0, "read", :null                  => "neither"
+  1, "write", :null                 => "neither"
   0, "read", :bookkeeping           => "neither"
 }
 

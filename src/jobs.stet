@@ -398,7 +398,7 @@ fn Lookup.doubt(self, started: Moment) -> Doubt? {
     :script | :input => match @file?.kind {
       none => :missing(@name)
       some(:pipe | :socket | :terminal) => :stream(@reference.path)
-      some(:regular | :folder | :device | :bookkeeping) => none
+      some(:regular | :folder | :device | :null | :bookkeeping) => none
     }
     :output | :folder => if @place is none { :missing(@name) } else { none }
     :mention => none

@@ -46,7 +46,7 @@ fn kind_of(metadata: Metadata, name: Str) -> Kind {
     :socket => :socket
     :block_device => :device
     :char_device => match (metadata.major, metadata.minor) {
-      (1, 3) => :bookkeeping
+      (1, 3) => :null
       (4 | 5 | 136..=143, _) => :terminal
       else => :device
     }

@@ -95,7 +95,7 @@ test kind_with {
   :block_device, 11, 0, "/dev/sr0"       => :device
   :char_device, 81, 0, "/dev/video0"     => :device
   :char_device, 1, 5, "/dev/zero"        => :device
-  :char_device, 1, 3, "/dev/null"        => :bookkeeping
+  :char_device, 1, 3, "/dev/null"        => :null
   :char_device, 4, 1, "/dev/tty1"        => :terminal
   :char_device, 5, 0, "/dev/tty"         => :terminal
   :char_device, 136, 3, "/dev/pts/3"     => :terminal

@@ -170,32 +170,69 @@ pub spec fn finishes_the_files_of(kept: Sighting, stopped: Sighting) -> Bool {
   }
 }
 
-// An output may have been renamed, or be one of many that a folder or a pattern stands for. So any
-// other file that the job writes may be a result too, unless it's a log, a lock or temporary.
+// A job with no real output may have been started for any file that it writes, but for a lock.
 pub spec fn may_be_a_result(seen: Sighting, held: Descriptor) -> Bool {
-  has_messages = any other in seen.open {
-    other.number == 1 and not other.is_in_a_helper and other.file.id == held.file.id
-  }
+  held.writes
+    and held.file.kind is :regular
+    and not held.file.is_deleted
+    and not is_a_lock(held)
+    and (not has_a_real_output(seen) or may_be_a_further_output(seen, held))
+}
 
+// An output may have been renamed, or be one of many that a folder or a pattern stands for. So any
+// other file that the job writes may be one too, unless it's a log or temporary.
+spec fn may_be_a_further_output(seen: Sighting, held: Descriptor) -> Bool {
   names_an_output(seen)
     and not names_as_output(seen, held.file.id)
-    and held.writes
-    and held.file.kind is :regular
     and held.file.purpose is :unknown
-    and not held.file.is_deleted
     and held.number is not 0 | 2
-    and not (held.number > 2 and held.is_locked and held.file.is_empty)
     and not held.appends
-    and not has_messages
+    and not is_standard_output(seen, held.file.id)
+}
+
+spec fn is_standard_output(seen: Sighting, id: FileId) -> Bool {
+  any held in seen.open {
+    held.number == 1 and not held.is_in_a_helper and held.file.id == id
+  }
+}
+
+// It names an output that isn't /dev/null or a terminal, or names none and writes more than logs.
+pub spec fn has_a_real_output(seen: Sighting) -> Bool {
+  opaque
+  if names_an_output(seen) {
+    any lookup in seen.lookups {
+      lookup.reference.use is :output and lookup.file?.kind is not some(:null | :terminal)
+    }
+  } else {
+    any held in seen.open { is_more_than_a_log(seen, held) }
+  }
+}
+
+// A lock, a scratch file and a pipe that the job reads itself are nothing to show for its work.
+spec fn is_more_than_a_log(seen: Sighting, held: Descriptor) -> Bool {
+  is_scratch = held.number > 2 and held.reads and held.file.is_deleted
+  held.writes and held.number is not 0 | 2 and match held.file.kind {
+    :regular => not (is_a_lock(held) or is_scratch or appends_both_streams(seen, held))
+    :pipe => every other in seen.open { other.file.id != held.file.id or other.writes }
+    :socket => held.number == 1
+    :device => true
+    :folder | :terminal | :null | :bookkeeping => false
+  }
+}
+
+spec fn is_a_lock(held: Descriptor) -> Bool {
+  held.number > 2 and held.is_locked and held.file.is_empty
+}
+
+spec fn appends_both_streams(seen: Sighting, held: Descriptor) -> Bool {
+  held.number == 1
+    and held.appends
+    and any other in seen.open { other.number == 2 and other.file.id == held.file.id }
 }
 
 // The job's result is surely going to this file, which still exists. If the job names its outputs,
 // it's one of those. Any other job's results are all that it writes, but for messages and locks.
 pub spec fn is_result(seen: Sighting, held: Descriptor) -> Bool {
-  has_messages = held.number == 1
-    and held.appends
-    and any other in seen.open { other.number == 2 and other.file.id == held.file.id }
-
   is_named = any lookup in seen.lookups {
     lookup.reference.use is :output
       and leads_to(lookup, held.file.id)
@@ -206,8 +243,8 @@ pub spec fn is_result(seen: Sighting, held: Descriptor) -> Bool {
     and held.file.kind is :regular
     and not was_seen_deleted(seen, held.file.id)
     and held.number is not 0 | 2
-    and not (held.number > 2 and held.is_locked and held.file.is_empty)
-    and not has_messages
+    and not is_a_lock(held)
+    and not appends_both_streams(seen, held)
     and (is_named or not names_an_output(seen))
 }
 
