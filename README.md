@@ -40,7 +40,13 @@ A relaunch may replace an output that no argument names, as `xz -kf reel` does. 
 
 The copy to keep is chosen by these tests, in order: no later copy has reopened or replaced its output, it has the output open, it isn't writing to a deleted file other than a log, it isn't suspended, it's furthest along, and it started first. If that copy is writing to a deleted file, and lacks an output that another copy has open, it's set aside with a warning and the rest are compared without it.
 
-A job that names its outputs may write other files too: an output that you have renamed, or one of many that a folder or a pattern stands for. A copy that's writing such a file isn't stopped unless the kept one is writing it too, and is set aside in the same way. Logs and temporary files don't count. A file is temporary if its name starts with `.` or `tmp`, contains `.tmp`, or ends with `.temp`, `.part` or `.partial`.
+A job that names a real output may write other files too: an output that you have renamed, or one of many that a folder or a pattern stands for. A copy that's writing such a file isn't stopped unless the kept one is writing it too, and is set aside in the same way. Logs and temporary files don't count. A file is temporary if its name starts with `.` or `tmp`, contains `.tmp`, or ends with `.temp`, `.part` or `.partial`.
+
+## Jobs with no real output
+
+A first pass or a measurement is run for a file that looks like a log. Such a job has no real output: its named outputs are all /dev/null or terminals, or it names none and writes only logs, which here are its standard error and a file that both streams are appended to.
+
+Every existing regular file that it's writing may be its result, whatever it's called and however it was opened. Only empty locks are excepted. So a copy is stopped only if the kept one is writing all of those files too. Otherwise it's set aside, and the report names a file that the other isn't writing.
 
 ## Files named inside a value
 

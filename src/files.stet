@@ -105,7 +105,9 @@ fn Descriptor.is_message_log(self, open: [Descriptor]) -> Bool {
 }
 
 // A wrapper such as flock hands its lock file down to the job.
-fn Descriptor.is_lock(self) -> Bool { @number > standard_error and @is_locked and @file.is_empty }
+pub fn Descriptor.is_lock(self) -> Bool {
+  @number > standard_error and @is_locked and @file.is_empty
+}
 
 pub fn Descriptor.is_scratch(self) -> Bool {
   @number > standard_error and @reads and @writes and @file.is_deleted

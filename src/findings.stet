@@ -127,9 +127,12 @@ fn left_unfinished(stopped: Job, kept: Sighting) -> File? {
     writes_a_stray_file(stopped.seen)
   }
 
-  own = try stopped.working.first_where(
-    held => held.file.purpose is not :temporary and not kept.is_writing_to(held.file.id)
-  )
+  has_a_real_output = stopped.seen.has_a_real_output()
+  own = try stopped.working.first_where(held => {
+    can_be_lost = has_a_real_output and held.file.purpose is :temporary
+    not can_be_lost and not kept.is_writing_to(held.file.id)
+  })
+
   own.file
 }
 

@@ -45,6 +45,23 @@ test "a file that the kept copy writes too, a log and a temporary file don't sav
   expect stopped(Findings.of([job(4, line, [writing(7)]), job(5, line, [own])])) == [5]
 }
 
+test "a copy with no real output is stopped only for one that writes its file too" {
+  discarding = each("export -i 1 -o null", "export -i 1 -o tty -o null")
+  log = File { ..file(8), purpose: each(files.Purpose.all) }
+  own = Descriptor { ..writing(8), file: log, number: each(0..4), appends: each(false, true) }
+  found = Findings.of([job(4, discarding), job(5, discarding, [own])])
+  expect found.groups.is_empty() and found.jobs[1].doubt == :own_output("/8")
+
+  both = [job(4, discarding, [writing(7), own]), job(5, discarding, [own])]
+  expect stopped(Findings.of(both)) == [5]
+}
+
+test "a copy may lose its log if any of its outputs is real, even one that's yet to be made" {
+  exporting = each("export -i 1 -o null -o 2", "export -i 1 -o new -o tty")
+  log = Descriptor { ..writing(8), number: 2 }
+  expect stopped(Findings.of([job(4, exporting), job(5, exporting, [log])])) == [5]
+}
+
 type Output = deleted | unopened | open
 data Attempt { outputs: [Output; 2], progress: u8, reads_outputs: Bool, is_suspended: Bool }
 type Attempts = List<Attempt> where 2 <= it.size <= 5

@@ -40,7 +40,8 @@ spec fn lists_the_working_files(seen: Sighting, working: [Descriptor]) -> Bool {
     if rules.may_be_a_result(seen, held) { working.has(held) }
   })
     and every held in working {
-      seen.open.has(held) and (rules.may_be_a_result(seen, held) or held.file.purpose is :temporary)
+      can_be_lost = rules.has_a_real_output(seen) and held.file.purpose is :temporary
+      seen.open.has(held) and (rules.may_be_a_result(seen, held) or can_be_lost)
     }
 }
 

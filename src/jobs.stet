@@ -255,8 +255,22 @@ fn Sighting.results(self) -> List<Descriptor> {
   @open_outputs().filter(descriptor => not @names_outputs() or @is_named_output(descriptor.file.id))
 }
 
-// Returns the existing files that it writes beside its named outputs, without its logs.
+// A first pass or a measurement has none, and is run for a file that looks like a log.
+pub fn Sighting.has_a_real_output(self) -> Bool {
+  claim result == rules.has_a_real_output(self)
+
+  not @unnamed_outputs().is_empty() or @lookups.any(lookup => {
+    lookup.reference.use is :output and lookup.file?.kind is not some(:null | :terminal)
+  })
+}
+
+// Returns the existing files that it writes beside its outputs. Its logs are among them only if it
+// has no real output.
 fn Sighting.working_files(self) -> List<Descriptor> {
+  if not @has_a_real_output() {
+    return @open.filter(held => held.writes and held.is_of_a_lasting_file() and not held.is_lock())
+  }
+
   if not @names_outputs() { return [] }
   @open_outputs().filter(held => {
     held.is_of_a_lasting_file()

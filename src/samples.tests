@@ -25,14 +25,23 @@ pub fn writing(inode: Int, offset: Int = 0) -> Descriptor {
   Descriptor { number: 4, file: file(inode), writes: true, offset }
 }
 
-// A job starts at the second that its id gives. A path that doesn't end in a number is missing.
+// Any path but a number, `null` or `tty` is missing.
+fn file_named(path: Str) -> File? {
+  match path {
+    "null" => File { ..file(902), kind: :null }
+    "tty" => File { ..file(903), kind: :terminal }
+    else => file(try path.trim_prefix("./").to_int())
+  }
+}
+
+// A job starts at the second that its id gives.
 pub fn sighting(pid: Pid, line: Str, open: List<Descriptor> = [], folder: Int = 900) -> Sighting {
   words = line.words().map(word => copy word)
   invocation = Invocation.of(descriptions.parse(described), commands.parse(words))
   lookups = invocation.references.map(reference => {
     path = reference.path
-    if path.trim_prefix("./").to_int() is some(inode) {
-      Lookup { reference, name: "/{inode}", place: :existing(file(inode).id), file: file(inode) }
+    if file_named(path) is some(found) {
+      Lookup { reference, name: "/{found.id.inode}", place: :existing(found.id), file: found }
     } else {
       Lookup { reference, name: "/{folder}/{path}", place: :planned(file(folder).id, path) }
     }

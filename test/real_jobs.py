@@ -261,9 +261,13 @@ with studio() as s:
     s.launch("EXPORT -i in.srt -o pipe:1 > b.mp4")
     s.expect(2, 0, 0)
 
-# The log that nohup makes neither sets a copy apart nor is contested.
-with studio() as s:
-    s.launch("EXPORT -i in.srt")
-    s.launch("EXPORT -i in.srt >> nohup.out 2>&1")
-    s.launch("EXPORT -i terms.tbx >> nohup.out 2>&1")
-    s.expect(3, 1, 0)
+# The log that nohup makes isn't contested, and only saves a copy that writes nothing else.
+for act, spare, text in [
+    ("held = open(source + '.mp4', 'w')", 1, "2 copies"),
+    ("pass", 0, "/ep1/nohup.out, and a job that looks the same isn't"),
+]:
+    with studio() as s:
+        s.launch("EXPORT -i in.srt", act=act)
+        s.launch("EXPORT -i in.srt >> nohup.out 2>&1", act=act)
+        s.launch("EXPORT -i terms.tbx >> nohup.out 2>&1", act=act)
+        s.expect(3, spare, 0, text)
