@@ -48,6 +48,21 @@ with studio() as s:
     relaunch = first_pass(s, "ep1.mkv")
     s.expect(2, 1, 0, f"Keep {relaunch}. It reopened the output", "so check it when the job is done")
 
+# First passes over different films spoil each other's log.
+for log in [LOG, LOG + ".temp"]:
+    with studio() as s:
+        s.change("touch ep1.mkv ep2.mkv")
+        for film in ["ep1.mkv", "ep2.mkv"]:
+            first_pass(s, film, log=log)
+        s.expect(2, 0, 1, f"one output: {s.top}/ep1/{log}\n")
+
+# Different measurements may share the file of their messages.
+with studio() as s:
+    s.change("touch ep1.mkv ep2.mkv")
+    for film in ["ep1.mkv", "ep2.mkv"]:
+        s.launch(loudness(film) + " 2>> batch.log")
+    assert s.expect(2, 0, 0).startswith("Checked")
+
 # An empty lock is no result.
 with studio() as s:
     s.change("touch in.mkv")
