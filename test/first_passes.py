@@ -3,7 +3,7 @@
 import sys
 
 sys.dont_write_bytecode = True
-from studio import HOLD, studio
+from studio import HOLD, studio, take_turn
 
 LOG = "ffmpeg2pass-0.log"
 
@@ -16,6 +16,8 @@ def first_pass(s, film, folder="ep1", log=LOG, size=10):
 def loudness(film):
     return f"ffmpeg -i {film} -af loudnorm=print_format=json -f null -"
 
+
+take_turn()
 
 # Each folder's second pass needs that folder's log.
 for log in [LOG, LOG + ".temp"]:

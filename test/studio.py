@@ -38,7 +38,7 @@ READ_AND_CLOSE = "open(source, 'rb').read()"
 
 
 def take_turn():
-    """Scripts run side by side, and one that looks at all jobs mustn't meet another's xz."""
+    """Scripts run side by side, and one that looks at all jobs mustn't meet another's."""
     fcntl.flock(os.open(os.path.dirname(__file__), os.O_RDONLY), fcntl.LOCK_EX)
 
 
