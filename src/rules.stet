@@ -196,6 +196,10 @@ spec fn is_standard_output(seen: Sighting, id: FileId) -> Bool {
   }
 }
 
+spec fn is_standard_error(seen: Sighting, id: FileId) -> Bool {
+  any held in seen.open { held.number == 2 and held.file.id == id }
+}
+
 // It names an output that isn't /dev/null or a terminal, or names none and writes more than logs.
 pub spec fn has_a_real_output(seen: Sighting) -> Bool {
   opaque
@@ -225,9 +229,7 @@ spec fn is_a_lock(held: Descriptor) -> Bool {
 }
 
 spec fn appends_both_streams(seen: Sighting, held: Descriptor) -> Bool {
-  held.number == 1
-    and held.appends
-    and any other in seen.open { other.number == 2 and other.file.id == held.file.id }
+  held.number == 1 and held.appends and is_standard_error(seen, held.file.id)
 }
 
 // The job's result is surely going to this file, which still exists. If the job names its outputs,
@@ -249,7 +251,7 @@ pub spec fn is_result(seen: Sighting, held: Descriptor) -> Bool {
 }
 
 // It names the place as an output, which is a file, a folder, a channel or nothing yet, or its
-// result is going to what's there.
+// result is going to what's there, or may be.
 pub spec fn surely_aims_at(seen: Sighting, place: Place) -> Bool {
   (any lookup in seen.lookups {
     lookup.reference.use is :output
@@ -258,9 +260,20 @@ pub spec fn surely_aims_at(seen: Sighting, place: Place) -> Bool {
         or (lookup.file is some(file) and is_channel(file)))
   })
     or any held in seen.open {
-      (is_result(seen, held) or prints_to_a_channel(seen, held))
+      (is_result(seen, held)
+          or stands_in_for_an_output(seen, held)
+          or prints_to_a_channel(seen, held))
         and place == :existing(held.file.id)
     }
+}
+
+// A job with no real output can only share a file that it appends to or prints its messages to.
+spec fn stands_in_for_an_output(seen: Sighting, held: Descriptor) -> Bool {
+  not has_a_real_output(seen)
+    and may_be_a_result(seen, held)
+    and not held.appends
+    and not is_standard_output(seen, held.file.id)
+    and not is_standard_error(seen, held.file.id)
 }
 
 spec fn is_channel(file: File) -> Bool { file.kind is :pipe | :device and file.name is not none }
