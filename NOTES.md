@@ -42,7 +42,8 @@ In each of these, it misses a true relaunch, since it can't be sure of it. Shoul
 - An unnamed output can only have replaced a deleted file that was opened the same way. If that's for both reading and writing, it has to have changed since its job started, or it may be just a different input.
 - Any deleted file that the best copy is writing, even a log or a scratch file, may be a lost output when it comes to setting that copy aside.
 - Terminals, /dev/null, /proc, /sys, empty lock files, a job's own pipes, and sockets other than its standard input and output aren't compared.
-- Standard error is a log, and so is a file that both streams are appended to. In a job that names an output, so are its standard output, a `.log` file and any file that's appended to, but not a file that only a child has as its standard output. In any other job, whatever is open for writing is its output.
+- Standard error is a log, and so is a file that both streams are appended to. In a job that names a real output, so are its standard output, a `.log` file and any file that's appended to, but not a file that only a child has as its standard output. In a job that names no output, whatever else is open for writing is a real output, even a `.log` file, a pipe or a device. A deleted file that's open both ways is only a scratch file.
+- Jobs with no real output may share a file that's a child's standard error, but contest one that only a child has as its standard output. They also contest a file with any other job that has it as an output.
 - An input has changed if its status-change time is after the job's start, so `chmod` and a new hard link count too. So does a new link on the way to it, or a renamed folder in which nothing has been created since. A file that the job itself has open for writing is exempt, unless it's the script, is described as an input, or is named inside a value and open for reading in a job that names other outputs.
 - A folder that's described as an input changes when an entry is added, replaced or removed, even by the job itself. So a job that makes its output in its input folder is nobody's duplicate.
 - A stream is a pipe, socket or terminal that's the script or a described input. Any other pipe that a job names or reads is one too, unless the job itself writes it, or it has no name and no argument leads to it.

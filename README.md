@@ -48,6 +48,8 @@ A first pass or a measurement is run for a file that looks like a log. Such a jo
 
 Every existing regular file that it's writing may be its result, whatever it's called and however it was opened. Only empty locks are excepted. So a copy is stopped only if the kept one is writing all of those files too. Otherwise it's set aside, and the report names a file that the other isn't writing.
 
+Different jobs of this kind that write one such file contest it, unless they append to it or it's their standard output or error. So first passes over two films contest `ffmpeg2pass-0.log`, and two measurements may share `2>> batch.log`.
+
 ## Files named inside a value
 
 A job may have read a file and closed it, as ffmpeg does with `-vf subtitles=de.srt`. So the tool looks for names in each word that no description explains, and in each `mixed-value`. A file that it finds counts as an input: it has to be the same file for both jobs, and unchanged since each started.

@@ -47,6 +47,19 @@ test "jobs may share a log or /dev/null" {
   expect summary([job(1, "export -i 1 -o 2", [shared]), job(2, "export -i 3 -o 4", [shared])]) == ""
 }
 
+test "jobs with no real output contest any file but one that's appended to or a standard stream" {
+  log = File { ..file(7), purpose: each(files.Purpose.all) }
+  held = Descriptor { ..writing(7), file: log, number: each(0..4), appends: each(false, true) }
+  jobs = [job(1, "export -i 1 -o null", [held]), job(2, "export -i 3 -o tty", [held])]
+  expect summary(jobs) == if held.appends or held.number is 1 | 2 { "" } else { "/7 [1, 2] inputs" }
+}
+
+test "jobs with no real output may share a lock, and a stream that they have open twice" {
+  lock = Descriptor { ..writing(8), file: File { ..file(8), is_empty: true }, is_locked: true }
+  open: List<Descriptor> = [Descriptor { ..writing(7), number: each(1, 2) }, writing(7), lock]
+  expect summary([job(1, "export -i 1 -o null", open), job(2, "export -i 3 -o null", open)]) == ""
+}
+
 test "jobs may share a graphics card or an inherited pipe" {
   shared = each(
     Descriptor { ..writing(7), file: File { ..file(7), kind: :device } },

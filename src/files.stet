@@ -92,16 +92,27 @@ pub fn Descriptor.is_of_a_lost_file(self) -> Bool {
 
 // In a job that names its outputs, this is how the file of its messages looks.
 pub fn Descriptor.may_be_a_log(self, open: [Descriptor]) -> Bool {
-  @appends or @file.purpose is :log or open.any(other => {
-    other.number == standard_output and not other.is_in_a_helper and other.file.id == @file.id
-  })
+  @appends or @file.purpose is :log or @file.is_standard_output(open)
+}
+
+// A job with no real output needs any other file to itself, whatever it's called.
+pub fn Descriptor.can_be_shared(self, open: [Descriptor]) -> Bool {
+  @appends or @file.is_standard_output(open) or @file.is_standard_error(open)
+}
+
+fn File.is_standard_output(self, open: [Descriptor]) -> Bool {
+  open.any(
+    held => held.number == standard_output and not held.is_in_a_helper and held.file.id == @id
+  )
+}
+
+fn File.is_standard_error(self, open: [Descriptor]) -> Bool {
+  open.any(held => held.number == standard_error and held.file.id == @id)
 }
 
 // nohup appends both streams to a file, in place of the terminal.
 fn Descriptor.is_message_log(self, open: [Descriptor]) -> Bool {
-  @number == standard_output
-    and @appends
-    and open.any(other => other.number == standard_error and other.file.id == @file.id)
+  @number == standard_output and @appends and @file.is_standard_error(open)
 }
 
 // A wrapper such as flock hands its lock file down to the job.

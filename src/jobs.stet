@@ -292,12 +292,17 @@ fn Sighting.targets(self) -> List<Target> {
     Target { place: try lookup.place, name: lookup.name }
   })
 
-  opened = @open_outputs().filter_map(descriptor => {
-    // Any other device that a job has open may be one to share, such as a graphics card.
-    is_printed_to = descriptor.number == 1 and descriptor.file.is_named_pipe_or_device()
-    if not descriptor.is_of_a_lasting_file() and not is_printed_to { return none }
-    if @names_outputs() and descriptor.may_be_a_log(@open) { return none }
-    Target { place: :existing(descriptor.file.id), name: descriptor.file.name else "an open file" }
+  outputs = @open_outputs().filter(held => not (@names_outputs() and held.may_be_a_log(@open)))
+  written = if @has_a_real_output() {
+    outputs.filter(held => held.is_of_a_lasting_file())
+  } else {
+    @working_files().filter(held => not held.can_be_shared(@open))
+  }
+
+  // Any other device that a job has open may be one to share, such as a graphics card.
+  printed_to = outputs.filter(held => held.number == 1 and held.file.is_named_pipe_or_device())
+  opened = (written + printed_to).map(held => {
+    Target { place: :existing(held.file.id), name: held.file.name else "an open file" }
   })
 
   named + opened
