@@ -56,7 +56,7 @@ class Studio:
 
         # The exporter also plays these programs.
         (self.top / "stand-ins").mkdir()
-        for name in ["ffmpeg", "check"]:
+        for name in ["ffmpeg", "pandoc", "check"]:
             (self.top / "stand-ins" / name).write_text(f"#!{sys.executable}{EXPORTER}")
             (self.top / "stand-ins" / name).chmod(0o755)
 
