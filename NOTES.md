@@ -2,7 +2,6 @@
 
 ## Open questions
 In each of these, the tool can't tell a harmful case from a common, harmless one. It takes it for the harmless one, since the other choice would miss everyday relaunches. Is that right?
-- Rule 1: a folder on the way to a closed input may have been swapped for another and then had a file made in it, or only had a file made in it. The swap isn't noticed.
 - Rule 1: a job may have changed its working folder since it read and closed a file. Paths are followed from where it is now.
 - Rule 7: in a job that names no output, a file that no description explains, and that the job has open for writing, may be an edited input or an output, as in `dub in.srt out.mp4`. Its changes are ignored, and so are those of any folder that no description explains. Describing either as an input makes them count.
 - Rule 7: a name inside a value that isn't there may be an input that was edited and then deleted, or an output that's yet to be made. It isn't taken for a missing input.
@@ -24,6 +23,7 @@ In each of these, it misses a true relaunch, since it can't be sure of it. Shoul
 7. A job is never called a duplicate if an input that it names, in a way that README.md lists, was edited after it started.
 8. Following all of the advice never stops the only job whose result is going to a file that still exists. Its limit is that a job with a real output may lose what looks like its log or its temporary file.
 9. Following the advice never stops the only writer of a file, if that job has nothing else to show for its work. Only empty locks are excepted.
+10. A job whose closed input may have been swapped, by the rule in README.md, is nobody's duplicate.
 
 ## Other rules
 - When it can't be told whether two jobs do the same work, they aren't duplicates.
@@ -46,6 +46,7 @@ In each of these, it misses a true relaunch, since it can't be sure of it. Shoul
 - Jobs with no real output may share a file that's a child's standard error, but contest one that only a child has as its standard output. They also contest a file with any other job that has it as an output.
 - An input has changed if its status-change time is after the job's start, so `chmod` and a new hard link count too. So does a new link on the way to it, or a renamed folder in which nothing has been created since. A file that the job itself has open for writing is exempt, unless it's the script, is described as an input, or is named inside a value and open for reading in a job that names other outputs.
 - A folder that's described as an input changes when an entry is added, replaced or removed, even by the job itself. So a job that makes its output in its input folder is nobody's duplicate.
+- The rule on swaps goes by status-change times too, and also covers the way to a folder that's named inside a value. The report names the last folder on the way that may have been swapped, unless it has another reason to refuse the job. Once a path has entered /proc, a link counts only as the folder that it leads to.
 - A stream is a pipe, socket or terminal that's the script or a described input. Any other pipe that a job names or reads is one too, unless the job itself writes it, or it has no name and no argument leads to it.
 - Reopening another file that both copies write, such as `out.mp4.part`, counts as reopening the output. It doesn't if that's the log of a job with a real output, or if only the earlier copy has a named output open.
 - Progress is whole seconds of CPU time, and then the offsets in the open files. The last tie goes to the lower process id.

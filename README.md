@@ -65,6 +65,14 @@ A name can be the whole word, all that follows its first `=`, or all that follow
 
 These are the words as the job received them, after the shell has removed its own quotes. A name with no spaces or separators is also found between spaces or double quotes. Other ways aren't recognized, such as a bare name with brackets that's followed by another setting, a pattern, or a name inside another file.
 
+## A folder that may have been swapped
+
+After `mv de de.old; mv de.new de`, the path `de/guide.md` no longer leads to the file that a job has read and closed. A swap can't always be told from a harmless change, so the tool goes by one rule. It covers a script, a described input or a file named inside a value that the job doesn't have open.
+
+If a folder on the way to that file, and the folder which holds that folder, have both changed since the job started, the job can't be compared, and the report names the inner folder. The exception is a folder that is, or contains at any depth, the job's working folder or a file that the job has open only for reading.
+
+The rule can be wrong both ways. A note in de/ and a new file beside de/, even the job's own output, look like a swap, so a true relaunch is missed. And a real swap can go unnoticed if the job has since moved into the new folder, or opened a file in it to read. To be safe, give each delivery a folder with a name of its own, and export to another one.
+
 ## Describing a program
 
 ffmpeg, pandoc and xz are described in src/programs.txt. ffmpeg's `-vf`, `-af`, `-filter_complex` and `-movflags` may stand anywhere among the described options for the same file. A description of your own replaces the built-in one of that name.

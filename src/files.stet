@@ -41,6 +41,14 @@ pub data File {
 // A pipe with no name may be just inherited, by every job that one script has started.
 pub fn File.is_named_pipe_or_device(self) -> Bool { @kind is :pipe | :device and @name is not none }
 
+// A folder is within itself.
+pub fn File.is_within(self, folder: File) -> Bool {
+  if @id == folder.id { return true }
+  name = @name else return false
+  folder_name = folder.name else return false
+  folder_name == "/" or (name.strip_prefix(folder_name) is some(rest) and rest.starts_with("/"))
+}
+
 // One of the open files of one of a job's processes.
 pub data Descriptor {
   number: Int,

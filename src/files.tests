@@ -80,3 +80,22 @@ test purpose_of {
   "/studio/ffmpeg2pass-0.log.temp" => :temporary
   "/studio/export-4711.log"        => :log
 }
+
+fn is_within(name: Text?, folder: Text?) -> Bool {
+  File { id: FileId { device: 1, inode: 1 }, name }.is_within(File {
+    id: FileId { device: 1, inode: 2 },
+    kind: :folder,
+    name: folder,
+  })
+}
+
+test is_within {
+  "/de/guide.md", "/de"     => true
+  "/de/a/b/guide.md", "/de" => true
+  "/de", "/"                => true
+  "/de.old/guide.md", "/de" => false
+  "/old/de/guide.md", "/de" => false
+  "/de", "/de/a"            => false
+  none, "/de"               => false
+  "/de/guide.md", none      => false
+}

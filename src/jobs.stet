@@ -11,13 +11,15 @@ import ./rules
 pub type Place = existing(FileId) | planned(folder: FileId, rest: Text)
 
 // What a reference leads to from the job's working folder. `place` is none if that can't be told.
-// `redirected` is when a link or a folder on the way was last put in place.
+// `redirected` is when a link or a folder on the way was last put in place. A folder on the way is
+// suspect if it and the one that holds it have both changed since the job started.
 pub data Lookup {
   reference: Reference,
   name: Text,
   place: Place? = none,
   file: File? = none,
   redirected: Moment = Moment.epoch(),
+  suspect_folders: List<File> = [],
 }
   where if file is some(found) {
     place == :existing(found.id)
@@ -57,6 +59,7 @@ pub type Doubt =
   | forked_copy
   | missing(path: Text)
   | changed(path: Text)
+  | swapped(path: Text)
   | stream(path: Text)
   | lost_output
   | own_output(path: Text)
@@ -371,7 +374,31 @@ fn Sighting.doubt(self) -> Doubt? {
 
   prove every file in files { @doubt_about(file) is none or @may_be_an_output(file.id) }
   prove every lookup in @lookups { not rules.is_unreliable_name(self, lookup) }
+  for lookup in @lookups {
+    if @swapped_folder(lookup) is some(folder) {
+      return :swapped(folder.name else "a folder on the way to {lookup.name}")
+    }
+  }
+
   none
+}
+
+// Returns the last folder on the way to a closed input that may have been swapped for another.
+fn Sighting.swapped_folder(self, lookup: Lookup) -> File? {
+  claim (result is not none) == rules.may_have_been_swapped(self, lookup)
+
+  if lookup.reference.use is :output | :folder { return none }
+  id = try lookup.file?.id
+  folder = try lookup.suspect_folders.last_where(suspect => not @has_a_hold_on(suspect))
+  if @open.any(held => held.file.id == id) { none } else { folder }
+}
+
+// What the job holds would have moved away with the old folder. A file that it writes shows
+// nothing, since it may have been made after the swap.
+fn Sighting.has_a_hold_on(self, folder: File) -> Bool {
+  @folder.is_within(folder) or @open.any(held => {
+    held.reads and held.file.is_within(folder) and not @is_writing_to(held.file.id)
+  })
 }
 
 fn Sighting.doubt_about(self, file: File) -> Doubt? {

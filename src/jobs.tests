@@ -112,3 +112,22 @@ test "copies that each show their output in their own window match" {
 
   expect are_duplicates(a, b)
 }
+
+fn doubt_behind_a_suspect_folder(line: Str, open: List<Descriptor>) -> Doubt? {
+  var seen = sighting(5, line, open)
+  for edit lookup in seen.lookups {
+    lookup.suspect_folders = [File { ..file(70), kind: :folder }]
+  }
+
+  Job.new(seen).doubt
+}
+
+test doubt_behind_a_suspect_folder {
+  "export -i 1", []                => :swapped("/70")
+  "export -i 1", [reading(1)]      => none
+  "export --terms=1", []           => :swapped("/70")
+  "export --terms=1", [writing(1)] => none
+  "export --terms=gone.tbx", []    => none
+  "export -o 2", []                => none
+  "export -i gone", []             => :missing("/900/gone")
+}

@@ -56,25 +56,25 @@ fn kind_of(metadata: Metadata, name: Str) -> Kind {
 
 // A mention needn't be a path at all, so a path that can't be followed isn't an error. It leads
 // to no place.
-pub fn look_up(pid: Pid, reference: Reference) -> Lookup {
+pub fn look_up(pid: Pid, started: Moment, reference: Reference) -> Lookup {
   claim if succeeds { result.reference == reference }
 
   var lookup = Lookup { reference, name: reference.path }
   if reference.path.is_empty() { return lookup }
-  walk(pid, edit lookup) catch io.Error { reason: :denied | :invalid, .. } {}
+  walk(pid, started, edit lookup) catch io.Error { reason: :denied | :invalid, .. } {}
   lookup
 }
 
 // Links are followed by hand. The kernel would take /dev/stdin to mean this tool's own, and it
 // wouldn't say when a link was made, or where a dangling one leads.
-fn walk(pid: Pid, edit lookup: Lookup) {
+fn walk(pid: Pid, started: Moment, edit lookup: Lookup) {
   root = "/proc/{pid}/root"
   var reached = if lookup.reference.path.starts_with("/") { root } else { "/proc/{pid}/cwd" }
   var ahead = names_in(lookup.reference.path), links = 0
   while ahead.pop() is some(name) {
     if reached == root and name == "proc" {
       if ahead.last() == "self" { ahead[ahead.size - 1] = "{pid}" }
-      return arrive(edit lookup, "/proc/{ahead.reversed().join("/")}")
+      return walk_in_proc(edit lookup, ahead.reversed(), started)
     }
 
     next = "{reached}/{name}"
@@ -92,11 +92,33 @@ fn walk(pid: Pid, edit lookup: Lookup) {
       if target.starts_with("/") { reached = root }
       ahead.extend(names_in(target))
     } else {
+      if not ahead.is_empty() { pass_through(edit lookup, next, metadata, started) }
       reached = next
     }
   }
 
   arrive(edit lookup, reached)
+}
+
+// Only the kernel can follow /proc's links, since they may lead to something with no name.
+fn walk_in_proc(edit lookup: Lookup, names: [Text], started: Moment) {
+  var reached = "/proc"
+  for name in names {
+    metadata = file_details.metadata(path(reached), true) else return
+    pass_through(edit lookup, reached, metadata, started)
+    reached.add("/{name}")
+  }
+
+  arrive(edit lookup, reached)
+}
+
+// A swap changes both the folder that's moved in and the one that holds it.
+fn pass_through(edit lookup: Lookup, location: Str, metadata: Metadata, started: Moment) {
+  if metadata.changed.moment() <= started { return }
+  holder = file_details.metadata(path("{location}/.."), true) else return
+  if holder.changed.moment() <= started { return }
+  folder = file_at(location) else return
+  if folder.kind is :folder { lookup.suspect_folders.push(folder) }
 }
 
 // The names are in reverse, so that the next one can be popped.

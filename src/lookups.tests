@@ -20,7 +20,9 @@ fn set_up() {
   link("/studio/ep1/deep", "../ep2/deep")
 }
 
-fn found(text: Str) -> Lookup { look_up(7, Reference { use: :input, path: text }) }
+fn found(text: Str) -> Lookup {
+  look_up(7, Moment.epoch(), Reference { use: :input, path: text })
+}
 
 test "every spelling of a file leads to one place" {
   set_up()

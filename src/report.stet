@@ -80,6 +80,7 @@ fn doubt_text(doubt: Doubt) -> Text {
     :forked_copy => "it shows the command of its parent, so give that process if it's still running"
     :missing(path) => "{path} can't be found"
     :changed(path) => "{path} has changed since the job started"
+    :swapped(path) => "{path} has changed since the job started, and may have been swapped"
     :stream(path) => "{path} is a stream, which no two jobs read alike"
     :lost_output => "it may have lost an output that another copy is still writing"
     :own_output(path) => "it's writing {path}, and a job that looks the same isn't"

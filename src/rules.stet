@@ -44,11 +44,33 @@ pub spec fn place_matters(lookup: Lookup) -> Bool {
   }
 }
 
-// One of its inputs has changed since it started, is missing or is a stream, or it's a forked copy.
+// One of its inputs has changed since it started, may have been swapped, is missing or is a stream,
+// or it's a forked copy.
 pub spec fn is_unreliable(seen: Sighting) -> Bool {
   seen.is_forked_copy
     or (any lookup in seen.lookups { is_unreliable_name(seen, lookup) })
+    or (any lookup in seen.lookups { may_have_been_swapped(seen, lookup) })
     or (any held in seen.open { is_unreliable_descriptor(seen, held) })
+}
+
+// It's a closed input, behind a suspect folder in which the job neither works nor reads.
+pub spec fn may_have_been_swapped(seen: Sighting, lookup: Lookup) -> Bool {
+  opaque
+  lookup.reference.use is :script | :input | :mention
+    and lookup.file is some(file)
+    and (every held in seen.open { held.file.id != file.id })
+    and any folder in lookup.suspect_folders {
+      not is_or_contains(folder, seen.folder) and every held in seen.open {
+        if held.reads and not writes(seen, held.file.id) { not is_or_contains(folder, held.file) }
+      }
+    }
+}
+
+spec fn is_or_contains(folder: File, file: File) -> Bool {
+  folder.id == file.id
+    or (folder.name is some(outer)
+      and file.name is some(inner)
+      and (outer == "/" or (inner.starts_with(outer) and inner.get(outer.size) == '/')))
 }
 
 pub spec fn is_unreliable_name(seen: Sighting, lookup: Lookup) -> Bool {

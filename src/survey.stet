@@ -130,18 +130,19 @@ fn sight(
     helpers.push(helper)
   }
 
+  // Linux rounds the start down, which would make an input saved just before it look newer.
+  started = booted + leader.started + procfs.tick
   above = tree.ancestors(pid).map(ancestor => copy tree.process(ancestor))
   Sighting {
     leader,
     helpers,
     wrappers: above.filter(each => chosen.has(each.pid) or each.command().spells_out(command)),
-    // Linux rounds the start down, which would make an input saved just before it look newer.
-    started: booted + leader.started + procfs.tick,
+    started,
     is_forked_copy: leader.is_forked or tree.is_forked_copy(pid),
     executable: executable.id,
     folder,
     environment: procfs.variables(pid, invocation.variables),
-    lookups: invocation.references.map(reference => lookups.look_up(pid, reference)),
+    lookups: invocation.references.map(reference => lookups.look_up(pid, started, reference)),
     open,
     invocation,
   }
