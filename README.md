@@ -129,8 +129,8 @@ The claims are about the jobs as they were seen, and hold of the findings that t
 The compiler checks that the tool changes no file, and neither starts nor signals a process.
 
 The rest is only tested, on a simulated machine and on real processes:
-- Reading /proc, following paths and `pipe:` names, reading the times of files and processes, and telling a log or a temporary file by its name.
-- Recognizing a script, putting a described program's arguments in standard form, which picks out its unknown words, and finding names inside a value. From there on, it's proved that the script and every argument in that form are compared.
+- Reading /proc, following paths, reading the times of files and processes, and telling a log or a temporary file by its name.
+- Recognizing a script, putting a described program's arguments in standard form, which picks out its unknown words, and finding names inside a value. From there on, it's proved that the script and every argument in that form are compared, and that each described file is looked up where its argument leads: `-`, `pipe:` and `fd:` at the standard stream, `pipe:7` at /dev/fd/7, and any other name as it's written.
 - That every running job is found, and choosing its leader, which is how wrappers are seen through.
 - That copies with different spellings, or at different stages, are recognized, and finding the relaunch that replaced an output.
 - Choosing the best copy, beyond the above.

@@ -71,10 +71,12 @@ spec fn stands_for(reference: Reference, argument: Known) -> Bool {
 }
 
 spec fn spells(value: Str, path: Str, standard_stream: Str) -> Bool {
-  if value is "-" | "fd:" {
+  if value is "-" | "pipe:" | "fd:" {
     path == standard_stream
+  } else if value.strip_prefix("pipe:") is some(rest) and rest.to_int() is some(number) {
+    path == "/dev/fd/{number}"
   } else {
-    path == value or value.starts_with("pipe:")
+    path == value
   }
 }
 

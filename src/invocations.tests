@@ -18,6 +18,8 @@ fn references(line: Str) -> Text {
 test references {
   "export -o b -l de -i a --fonts f" => "folder:f input:a output:b"
   "export -i - -o -"                 => "input:/dev/stdin output:/dev/stdout"
+  "export -i pipe: -o pipe:07"       => "input:/dev/stdin output:/dev/fd/7"
+  "export -i pipe:a -o pipe:7.mp4"   => "input:pipe:a output:pipe:7.mp4"
   "python3 bin/export.py -i a"       => "script:bin/export.py input:a"
   "export -gterms"                   => "mention:-gterms mention:terms"
   "export --terms=a,b"               => "mention:--terms=a,b mention:a,b mention:--terms mention:a mention:b"

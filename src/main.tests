@@ -295,6 +295,7 @@ table Stream  | arguments: Str             | number: Int {
   fd          | "-i in.srt fd:"            | 1
   numbered    | "-i in.srt out.mp4 pipe:1" | 1
   other       | "-i in.srt pipe:13"        | 13
+  with_format | "-i in.srt -f mp4 pipe:7"  | 7
 }
 
 test "a descriptor stands for its file, however it's spelled" with scenarios {

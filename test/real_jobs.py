@@ -261,6 +261,13 @@ with studio() as s:
     s.launch("EXPORT -i in.srt -o pipe:1 > b.mp4")
     s.expect(2, 0, 0)
 
+# Its name for any other descriptor
+for second, spare in [("b.mp4", 0), ("a.mp4", 1)]:
+    with studio() as s:
+        for name in ["a.mp4", second]:
+            s.launch(f"EXPORT -i in.srt -o pipe:7 7> {name}")
+        assert "Worth a look" not in s.expect(2, spare, 0)
+
 # The log that nohup makes isn't contested, and only saves a copy that writes nothing else.
 for act, spare, text in [
     ("held = open(source + '.mp4', 'w')", 1, "2 copies"),
