@@ -1,26 +1,13 @@
 # Notes
 
-## Open questions
-In each of these, the tool can't tell a harmful case from a common, harmless one. It takes it for the harmless one, since the other choice would miss everyday relaunches. Is that right?
-- Rule 1: a job may have changed its working folder since it read and closed a file. Paths are followed from where it is now.
-- Rule 7: in a job that names no output, a file that no description explains, and that the job has open for writing, may be an edited input or an output, as in `dub in.srt out.mp4`. Its changes are ignored, and so are those of any folder that no description explains. Describing either as an input makes them count.
-- Rule 7: a name inside a value that isn't there may be an input that was edited and then deleted, or an output that's yet to be made. It isn't taken for a missing input.
-- Two jobs that inherit one unnamed pipe or socket may each read a part of it, or never read it. They can be duplicates, unless an argument leads to the pipe or a described input is the socket.
-
-In each of these, it misses a true relaunch, since it can't be sure of it. Should it guess?
-- One copy has a pipe or a file as its standard input that it never reads, as under ssh or in a `while read` loop. They're said to read different files.
-- Copies of `xz -kf a b` have reached different files, and so have different outputs open.
-- In `xz -C sha256 < a`, the unknown option's value is taken for the operand, and reported as missing.
-- An undescribed script that's given by its id is running a described program. Only that step is compared, and not the script's own files.
-
 ## Rules that must always hold
-1. Jobs that read different files are never called duplicates, however alike their commands look.
+1. Jobs that read different files are never called duplicates, however alike their commands look. Its limits: a closed file is known only by a path that the job names, which is followed from its present working folder. A swap of a folder that the job now works or reads in can go unnoticed. Jobs that inherit one unnamed pipe or socket may be duplicates, unless an argument leads to the pipe or a described input is the socket.
 2. A wrapper and its own child count as one job.
 3. Unknown options are compared literally and in order.
 4. Every group of duplicates keeps one member, so following all of the advice loses no work.
 5. Jobs that are seen to do the same work are always listed, and so are different jobs that aim at one output.
 6. The tool only looks. It never stops a job or changes a file.
-7. A job is never called a duplicate if an input that it names, in a way that README.md lists, was edited after it started.
+7. A job is never called a duplicate if an input that it names, in a way that README.md lists, was edited after it started. Its limits: in a job that names no output, an unexplained file that it writes is taken for its output. An unexplained folder's entries aren't watched. An absent name inside a value isn't a missing input.
 8. Following all of the advice never stops the only job whose result is going to a file that still exists. Its limit is that a job with a real output may lose what looks like its log or its temporary file.
 9. Following the advice never stops the only writer of a file, if that job has nothing else to show for its work. Only empty locks are excepted.
 10. A job whose closed input may have been swapped, by the rule in README.md, is nobody's duplicate.

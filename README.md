@@ -34,7 +34,7 @@ prints something like this:
 
 ## What counts as a duplicate
 
-Two jobs are duplicates if they run the same executable and script with the same arguments in standard form, read the same files and aim at the same outputs. Paths are followed from each job's working folder, and files are compared by device and inode, along with those that the job and its children have open. A job whose input has changed since it started, is missing or is a stream is nobody's duplicate, and the report says why.
+Two jobs are duplicates if they run the same executable and script with the same arguments in standard form, read the same files and aim at the same outputs. Paths are followed from each job's working folder, and files are compared by device and inode, along with those that the job and its children have open. A job whose input has changed since it started, may have been swapped, is missing or is a stream is nobody's duplicate, and the report says why.
 
 A relaunch may replace an output that no argument names, as `xz -kf reel` does. The earlier job is left writing to a deleted file, whose name can't be seen. It's taken for a copy of the newest job that started after it, is otherwise the same, and writes an existing file in place of the deleted one. Any other outputs have to be the same for both. With no such job, the report just says that it's writing to a deleted file.
 
@@ -102,6 +102,30 @@ ffmpeg, pandoc and xz are described in src/programs.txt. ffmpeg's `-vf`, `-af`, 
 
 `-l de`, `-lde`, `-vlde`, `--lang de` and `--lang=de` are then all the same, wherever they stand. An option that isn't described is compared literally and in order, so leave out options that override each other. A program with no description has all of its arguments compared in that way, and its working folder too.
 
+## Limits
+
+In these cases the tool can't tell a harmful situation from an everyday one, and following its advice could lose work. A file or folder is unexplained if no description gives it a role.
+
+| Limit | Remedy |
+|-|-|
+| Paths are followed from a job's present working folder, though it may have read a file from an earlier one | Give such a program absolute paths |
+| In a job that names no output, an unexplained file that it writes is taken for its output, so an edit to it is ignored | Describe it as an `input` |
+| An unexplained folder's entries aren't watched | Describe it as an `input` |
+| An absent name inside a value isn't a missing input, though it may have been read, edited and deleted | Keep inputs until their jobs are done, or describe the option as an `input` |
+| Jobs that inherit one unnamed pipe or socket may be duplicates, though each may read a part of it | Name the stream as a described input, as in `-i -` |
+| A job with a real output may lose its log or a temporary file. Its standard output can be a real output, even if it's a pipe | Run a measurement as a job of its own, with its output on /dev/null |
+
+In these it misses a true relaunch, since it doesn't guess.
+
+| Limit | Remedy |
+|-|-|
+| One copy has a pipe or a file as its standard input that it never reads, as under ssh or in a `while read` loop. They're taken to read different files | Launch it with `< /dev/null` |
+| Copies of `xz -kf a b` have reached different files, and so have different outputs open | Launch a job for each file |
+| In `xz -C sha256 < a`, the unknown option's value is taken for the operand, and reported as missing | Write `--check=sha256`, or describe the option |
+| An undescribed script that's given by its id is running a described program. Only that step is compared, and not the script's own files | Describe the script |
+
+The tool can't see a file that a job has closed and no argument names, such as one that's edited in place inside an input folder, or what a job reads from the network. It can't see a child that starts after it has looked. It doesn't compare two builds of a program, or two files with equal contents: those count as different.
+
 ## What's proved and what's tested
 
 The claims are about the jobs as they were seen, and hold of the findings that the report is printed from, after lost outputs are settled. src/rules.stet defines their terms. These are proved.
@@ -111,11 +135,13 @@ The claims are about the jobs as they were seen, and hold of the findings that t
 - The two have the same executable, described options and operands, described variables, and unknown words in the same order. Their scripts, inputs, named outputs and folders lead to the same places, in the same order, and so do the names inside a value that were found. Outputs that are terminals may differ.
 - Neither reads a file that the other doesn't name to read or have open to read. Reading means naming it as the script, as an input or inside a value, or having a file, folder or device open to read that isn't a named output, standard output or error, or an empty lock file. One that's open both ways counts only if it still exists and the job names its outputs.
 - Neither has a script or described input that's missing, is a stream, or is a regular file that was edited after the job started. No described input folder has had its entries changed since then. Nor has any other regular file that it reads been edited, and no name inside a value leads to a pipe, unless the job itself has that open for writing. Even then, an edit counts to a file that it reads and names inside a value, if it names other files as its outputs.
+- Neither has a closed script, described input or file named inside a value behind a folder that was found to have changed along with the one that holds it, but for the rule's exception.
 - Taking a relaunch for the one that replaced a job's output waives none of this.
 
 **The advice leaves a writer for every result that still exists.** A result is a regular file that a job has open for writing, other than as its standard input or error, a lock, or a log that both streams are appended to. If the job names its outputs, those are its results, and the other files may be.
 - For each result of a job that's to be stopped, the kept copy has that file open for writing, or names it as an output and may have yet to open it. If the kept copy is writing to a deleted file, it has to have them all open. That's checked on every run, and a copy that fails is set aside with a warning.
 - The kept copy is also writing each of those other files, but for the job's standard output, a file that's appended to, and one that's named like a log or a temporary file. That too is checked on every run.
+- If the job has no real output, the kept copy is writing every existing regular file that it writes, but for empty locks. That's checked on every run as well.
 - If any copy has a result open, the kept one has an output open too.
 
 **The `kill` line names every process of the copies to stop, and no other.**
@@ -123,13 +149,14 @@ The claims are about the jobs as they were seen, and hold of the findings that t
 - No process belongs to two jobs, so a wrapper and its child are never two, and the line touches no kept job or other job.
 
 **Nothing that was recognized is left out.**
-- Two launches that look the same but for their processes and their start are duplicates, unless something that they name or read is missing, has changed or is a stream, or one is a forked copy. Only a job that's writing to a deleted file, or to one that may be a further result, can have its outputs settled or be set aside.
-- Any two duplicates are in one group. Any two different jobs that name one file or folder as an output, or have it as a result, are listed together. The same goes for a named pipe or a device that's a named output, or the standard output of a job that names none and doesn't read it too. An output is contested only if different jobs aim at it.
+- Two launches that look the same but for their processes and their start are duplicates, unless something that they name or read is missing, has changed, may have been swapped or is a stream, or one is a forked copy. Only a job that's writing to a deleted file, or to one of the other files that the kept copy has to be writing too, can have its outputs settled or be set aside.
+- Any two duplicates are in one group. Any two different jobs that name one file or folder as an output, or have it as a result, are listed together. The same goes for a named pipe or a device that's a named output, or the standard output of a job that names none and doesn't read it too. It also goes for a file that jobs with no real output write, unless it's appended to, is their standard output or error, or is an empty lock. An output is contested only if different jobs aim at it.
 
 The compiler checks that the tool changes no file, and neither starts nor signals a process.
 
 The rest is only tested, on a simulated machine and on real processes:
-- Reading /proc, following paths, reading the times of files and processes, and telling a log or a temporary file by its name.
+- Reading /proc, following paths, reading the times of files and processes, finding the folders on a path that have changed along with the one that holds them, and telling a log or a temporary file by its name.
+- That a log or a lock which jobs may share isn't listed as contested.
 - Recognizing a script, putting a described program's arguments in standard form, which picks out its unknown words, and finding names inside a value. From there on, it's proved that the script and every argument in that form are compared, and that each described file is looked up where its argument leads: `-`, `pipe:` and `fd:` at the standard stream, `pipe:7` at /dev/fd/7, and any other name as it's written.
 - That every running job is found, and choosing its leader, which is how wrappers are seen through.
 - That copies with different spellings, or at different stages, are recognized, and finding the relaunch that replaced an output.
@@ -137,5 +164,3 @@ The rest is only tested, on a simulated machine and on real processes:
 - The report's text, and that it prints each group's `kill` line and resumes the suspended processes.
 
 The descriptions of ffmpeg and pandoc haven't been tried against those programs.
-
-The tool can't see a file that a job has closed and no argument names, such as one that's edited in place inside an input folder, or what a job reads from the network. It can't see a child that starts after it has looked. It doesn't compare two builds of a program, or two files with equal contents: those count as different.
