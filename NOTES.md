@@ -28,6 +28,7 @@
 - A file that's open for both reading and writing counts as read, unless it's a named output, a deleted scratch file or has replaced a lost output. So copies with differently named temporary files of that kind aren't duplicates.
 - An unnamed output can only have replaced a deleted file that was opened the same way. If that's for both reading and writing, it has to have changed since its job started, or it may be just a different input.
 - Any deleted file that the best copy is writing, even a log or a scratch file, may be a lost output when it comes to setting that copy aside.
+- Copies that are set aside aren't compared with each other. So if a first pass in de/ is the best copy, two in fr/ are both set aside, and listed as contesting their log.
 - Terminals, /dev/null, /proc, /sys, empty lock files, a job's own pipes, and sockets other than its standard input and output aren't compared.
 - Standard error is a log, and so is a file that both streams are appended to. In a job that names a real output, so are its standard output, a `.log` file and any file that's appended to, but not a file that only a child has as its standard output. In a job that names no output, whatever else is open for writing is a real output, even a `.log` file, a pipe or a device. A deleted file that's open both ways is only a scratch file.
 - Jobs with no real output may share a file that's a child's standard error, but contest one that only a child has as its standard output. They also contest a file with any other job that has it as an output.

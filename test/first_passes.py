@@ -28,6 +28,13 @@ for log in [LOG, LOG + ".temp"]:
         report = s.expect(2, 0, 0, f"it's writing {s.top}/fr/{log},")
         assert "kill" not in report and report.count("can't be compared") == 1, report
 
+# Two copies that are set aside are still reported for spoiling each other's log.
+with studio() as s:
+    s.change("touch master.mkv", ".")
+    for folder, size in [("ep1", 900), ("ep2", 500), ("ep2", 10)]:
+        first_pass(s, "../master.mkv", folder, size=size)
+    s.expect(3, 0, 1, f"one output: {s.top}/ep2/{LOG}\n")
+
 # A measurement is among the messages.
 for line in [loudness("in.mkv") + " 2> {}", "check in.srt >> {} 2>&1"]:
     with studio() as s:
