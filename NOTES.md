@@ -1,16 +1,22 @@
 # Notes
 
+## Open questions
+- Should `--before` answer for a described script whose `#!` line hides it, as `python3 -O` or `lua` does? Its running copies aren't recognized, so "clear" could be false. For now it's an error.
+- Should `--before` compare the command with a job's children too? If a described script is running `xz -k reel` as a step, `--before xz -kf reel` fits none of the ticket's headings, and is clear, though it would replace reel.xz.
+
 ## Rules that must always hold
 1. Jobs that read different files are never called duplicates, however alike their commands look. Its limits: a closed file is known only by a path that the job names, which is followed from its present working folder. A swap of a folder that the job now works or reads in can go unnoticed. Jobs that inherit one unnamed pipe or socket may be duplicates, unless an argument leads to the pipe or a described input is the socket.
 2. A wrapper and its own child count as one job.
 3. Unknown options are compared literally and in order.
 4. Every group of duplicates keeps one member, so following all of the advice loses no work.
 5. Jobs that are seen to do the same work are always listed, and so are different jobs that aim at one output.
-6. The tool only looks. It never stops a job or changes a file.
+6. The tool only looks. It never starts or stops a job, or changes a file.
 7. A job is never called a duplicate if an input that it names, in a way that README.md lists, was edited after it started. Its limits: in a job that names no output, an unexplained file that it writes is taken for its output. An unexplained folder's entries aren't watched. An absent name inside a value isn't a missing input.
 8. Following all of the advice never stops the only job whose result is going to a file that still exists. Its limit is that a job with a real output may lose what looks like its log or its temporary file.
 9. Following the advice never stops the only writer of a file, if that job has nothing else to show for its work. Only empty locks are excepted.
 10. A job whose closed input may have been swapped, by the rule in README.md, is nobody's duplicate.
+11. It's never clear to launch while an inspected job runs the same command on the same files, aims at or reads an output that the command names, or aims at one of its inputs.
+12. `Already running` is never said of a job that reads a different file, or an input that has changed since it started. It has the limits of rules 1 and 7.
 
 ## Other rules
 - When it can't be told whether two jobs do the same work, they aren't duplicates.
@@ -39,3 +45,14 @@
 - Reopening another file that both copies write, such as `out.mp4.part`, counts as reopening the output. It doesn't if that's the log of a job with a real output, or if only the earlier copy has a named output open.
 - Progress is whole seconds of CPU time, and then the offsets in the open files. The last tie goes to the lower process id.
 - A process that has ended, or ends while it's inspected, is left out. That's an error only if ids were given.
+
+## Other rules for `--before`
+- A wrapper is known by its file name, in any folder. `nice -n` needs an integer, and `timeout` a number with an optional `s`, `m`, `h` or `d`.
+- The program is the first executable file of its name on PATH, which `env` may set, and which is /bin:/usr/bin if it's unset. A `#!` line may use `env` or `env -S`. If the interpreter is itself a script, as pyenv's is, a running copy only looks the same.
+- A path that leads to one of the command's descriptors is a stream too, such as /dev/stdout or /dev/fd/63. So is a `-` or a `pipe:3` that no description explains. Two spellings of one descriptor look the same.
+- A job that's fed a file as its standard input may look the same from any folder, since the command may be fed that file too.
+- An absent name inside a value fits `Would overwrite` and `Not finished` if it has a dot or a slash. So `subtitles=de.srt` has to wait for a job that has yet to make de.srt.
+- A stream or /dev/null in an output's place counts as naming an output, so two different measurements of one film don't fit `May share an output`.
+- A folder that's described as safe to share still fits where it's also named as an input or an output.
+- A result is a regular file, as in README.md. So a job that prints to a pipe may be `Already running`, but one that has a pipe as its standard input only looks the same.
+- Until a job has all of its named outputs open, any deleted file that it writes may be one of them, but for its standard streams. It then only looks the same. A deleted output that no argument names has no name to give.
