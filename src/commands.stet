@@ -36,7 +36,7 @@ fn Interpreter.is_harmless(self, option: Str) -> Bool {
   not letters.is_empty() and letters.bytes.all(letter => @harmless_letters.bytes.has(letter))
 }
 
-fn file_name(path: Str) -> Str { path.cut_last('/').1 else path }
+pub fn file_name(path: Str) -> Str { path.cut_last('/').1 else path }
 
 pub fn parse(words: [Text]) -> Command {
   first = words.first() else return Command { program: "" }
