@@ -167,6 +167,11 @@ fn split_and_unescape(text: Str, delimiters: Str, has_quotes: Bool) -> List<Text
   parts + [part]
 }
 
+// Returns true for a `-` or a `pipe:3` that no description explains, as in -progress pipe:3.
+pub fn Reference.mentions_a_stream(self) -> Bool {
+  @use is :mention and not @is_fragment and path_of(@path, "/dev/stdin") != @path
+}
+
 // Tells later.srt and out/log from 2.5 and slow, for a mention of something that isn't there.
 pub fn Reference.looks_like_a_file(self) -> Bool {
   extension = @path.cut_last('.').1 else ""

@@ -126,3 +126,13 @@ test "an ffmpeg option's file matters, and its place among that file's doesn't" 
   has_same_files = drawn.all((_, (position, _, side)) => side is none or side == position.side)
   expect built_in_match(command_with(before), command_with(after)) == has_same_files
 }
+
+fn mentions_a_stream(word: Str) -> Bool { mentions_in(word).any(name => name.mentions_a_stream()) }
+
+test mentions_a_stream {
+  "-"               => true
+  "pipe:3"          => true
+  "--log=-"         => true
+  "title=One - Two" => false
+  "pipe:dream"      => false
+}

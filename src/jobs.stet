@@ -12,7 +12,8 @@ pub type Place = existing(FileId) | planned(folder: FileId, rest: Text)
 
 // What a reference leads to from the job's working folder. `place` is none if that can't be told.
 // `redirected` is when a link or a folder on the way was last put in place. A folder on the way is
-// suspect if it and the one that holds it have both changed since the job started.
+// suspect if it and the one that holds it have both changed since the job started. If the path
+// leads through one of the process's descriptors, `stream` is the path from its number on.
 pub data Lookup {
   reference: Reference,
   name: Text,
@@ -20,6 +21,7 @@ pub data Lookup {
   file: File? = none,
   redirected: Moment = Moment.epoch(),
   suspect_folders: List<File> = [],
+  stream: Text? = none,
 }
   where if file is some(found) {
     place == :existing(found.id)

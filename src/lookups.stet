@@ -74,6 +74,7 @@ fn walk(pid: Pid, started: Moment, edit lookup: Lookup) {
   while ahead.pop() is some(name) {
     if reached == root and name == "proc" {
       if ahead.last() == "self" { ahead[ahead.size - 1] = "{pid}" }
+      lookup.stream = stream_at(pid, ahead.reversed())
       return walk_in_proc(edit lookup, ahead.reversed(), started)
     }
 
@@ -98,6 +99,12 @@ fn walk(pid: Pid, started: Moment, edit lookup: Lookup) {
   }
 
   arrive(edit lookup, reached)
+}
+
+// `names` is a path below /proc.
+fn stream_at(pid: Pid, names: [Text]) -> Text? {
+  [process, "fd", _, ..] = names else return none
+  if process == "{pid}" or process == "thread-self" { names[2..].join("/") } else { none }
 }
 
 // Only the kernel can follow /proc's links, since they may lead to something with no name.

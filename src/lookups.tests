@@ -33,6 +33,19 @@ test "every spelling of a file leads to one place" {
   expect lookup.name == "/studio/ep1/in.srt"
 }
 
+test "a path through one of the process's own descriptors is a stream, even if that's closed" {
+  (text, expected): (Str, Text?) = each(
+    ("../stdin", some("0")),
+    ("/proc/7/fd/9", some("9")),
+    ("/proc/thread-self/fd/3/in.srt", some("3/in.srt")),
+    ("/proc/8/fd/0", none),
+    ("/proc/self/cwd/in.srt", none),
+    ("in.srt", none),
+  )
+  set_up()
+  expect found(text).stream == expected
+}
+
 test "a hard link is the same file, and an equal copy isn't" {
   set_up()
   file_details.make_hard_link("/studio/ep1/in.srt", "/studio/hard.srt")
