@@ -241,7 +241,9 @@ fn Lookup.compared_place(self, explained: Set<Text>) -> Place? {
   if is_only_a_word or is_shown { none } else { @place }
 }
 
-fn Sighting.names_outputs(self) -> Bool { @lookups.any(lookup => lookup.reference.use is :output) }
+pub fn Sighting.names_outputs(self) -> Bool {
+  @lookups.any(lookup => lookup.reference.use is :output)
+}
 
 fn Sighting.is_named_output(self, id: FileId) -> Bool {
   @lookups.any(lookup => lookup.reference.use is :output and lookup.file?.id == id)

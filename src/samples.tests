@@ -4,6 +4,7 @@ import ./descriptions
 import ./files { Descriptor, File, FileId }
 import ./invocations { Invocation }
 import ./jobs { Job, Lookup, Sighting }
+import ./launches { Launch }
 import ./processes { Pid, Process }
 
 const described = """
@@ -11,6 +12,7 @@ const described = """
     input -i
     output -o
     value -l
+    folder -c
   """
 
 pub fn at_second(second: Int) -> Moment { Moment.from_seconds(second) }
@@ -60,4 +62,16 @@ pub fn sighting(pid: Pid, line: Str, open: List<Descriptor> = [], folder: Int = 
 
 pub fn job(pid: Pid, line: Str, open: List<Descriptor> = [], folder: Int = 900) -> Job {
   Job.new(sighting(pid, line, open, folder))
+}
+
+// Any path in /dev is a stream.
+pub fn launch(line: Str) -> Launch {
+  seen = sighting(1, line)
+  lookups = seen.lookups.map(lookup => {
+    path = lookup.reference.path
+    if not path.starts_with("/dev/") { return lookup }
+    Lookup { reference: lookup.reference, name: path, stream: path }
+  })
+
+  Launch { invocation: seen.invocation, executable: file(901), folder: seen.folder, lookups }
 }
