@@ -3,7 +3,7 @@ part of jobs
 
 spec fn holds_the_command(seen: Sighting, work: Work) -> Bool {
   work.program == seen.invocation.program
-    and work.executable == seen.executable
+    and work.executable == seen.executable.id
     and work.form == seen.invocation.form
     and work.environment == seen.environment
     and (work.folder == seen.folder.id

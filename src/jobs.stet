@@ -36,7 +36,7 @@ pub data Sighting {
   started: Moment,
   is_forked_copy: Bool = false,
   invocation: Invocation,
-  executable: FileId,
+  executable: File,
   folder: File,
   environment: List<Text?> = [],  // a value for each of the invocation's variables
   lookups: List<Lookup> = [],
@@ -98,10 +98,10 @@ pub fn Job.new(take seen: Sighting) -> Job {
 
   work = Work {
     program: seen.invocation.program,
-    executable: seen.executable,
+    executable: seen.executable.id,
     form: seen.invocation.form,
     uses: seen.lookups.map(lookup => lookup.reference.use),
-    places: seen.compared_places(),
+    places: compared_places(seen.lookups),
     folder: if seen.depends_on_folder() { seen.folder.id } else { none },
     environment: seen.environment,
     reads: id_set(seen.inputs()),
@@ -223,10 +223,10 @@ fn id_set(files: [File]) -> List<FileId> {
   ids
 }
 
-fn Sighting.compared_places(self) -> List<Place?> {
-  found = @lookups.filter(lookup => lookup.reference.use is :mention and lookup.file is not none)
+pub fn compared_places(lookups: [Lookup]) -> List<Place?> {
+  found = lookups.filter(lookup => lookup.reference.use is :mention and lookup.file is not none)
   explained = Set.of(found.flat_map(lookup => invocations.fragments_of(lookup.reference.path)))
-  @lookups.map(lookup => lookup.compared_place(explained))
+  lookups.map(lookup => lookup.compared_place(explained))
 }
 
 // `explained` has the fragments of the names that were found, which aren't missing files.

@@ -41,7 +41,7 @@ test "a job's own files for writing count only if it names no output" {
 
 test "another executable or another value of a variable is other work" {
   seen = sighting(1, "export -i 1")
-  expect not are_duplicates(Job.new(seen), Job.new(Sighting { ..seen, executable: file(7).id }))
+  expect not are_duplicates(Job.new(seen), Job.new(Sighting { ..seen, executable: file(7) }))
   expect not are_duplicates(Job.new(seen), Job.new(Sighting { ..seen, environment: [some("de")] }))
 }
 

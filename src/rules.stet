@@ -18,7 +18,7 @@ pub spec fn are_alike(a: Sighting, b: Sighting) -> Bool {
 // The form has the described options and operands, and the unknown words in their order.
 spec fn run_the_same_command(a: Sighting, b: Sighting) -> Bool {
   needs_one_folder = a.invocation.uses_working_folder or b.invocation.uses_working_folder
-  a.executable == b.executable
+  a.executable.id == b.executable.id
     and a.invocation.program == b.invocation.program
     and a.invocation.form.known == b.invocation.form.known
     and a.invocation.form.unknown == b.invocation.form.unknown

@@ -53,7 +53,7 @@ pub fn sighting(pid: Pid, line: Str, open: List<Descriptor> = [], folder: Int = 
     leader: Process { pid, words, started: Duration.from_seconds(pid) },
     started: at_second(pid),
     invocation,
-    executable: file(901).id,
+    executable: file(901),
     folder: file(folder),
     lookups,
     open,

@@ -139,7 +139,7 @@ fn sight(
     wrappers: above.filter(each => chosen.has(each.pid) or each.command().spells_out(command)),
     started,
     is_forked_copy: leader.is_forked or tree.is_forked_copy(pid),
-    executable: executable.id,
+    executable,
     folder,
     environment: procfs.variables(pid, invocation.variables),
     lookups: invocation.references.map(reference => lookups.look_up(pid, started, reference)),
