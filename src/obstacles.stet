@@ -2,9 +2,15 @@
 import ./files { File }
 import ./jobs { Job, Lookup, Place, Sighting }
 import ./launches { Launch }
+import ./likeness { Shortfall }
 
 // A job goes under the first of these that fits.
-pub type Conflict = would_overwrite(path: Text) | not_finished(path: Text) | may_share_an_output
+pub type Conflict =
+  | already_running
+  | looks_the_same(Shortfall)
+  | would_overwrite(path: Text)
+  | not_finished(path: Text)
+  | may_share_an_output
 
 pub data Obstacle { job: Job, conflict: Conflict }
 
@@ -14,6 +20,10 @@ pub fn find(launch: Launch, running: [Job]) -> List<Obstacle> {
 }
 
 fn conflict_with(launch: Launch, job: Job) -> Conflict? {
+  if likeness.looks_the_same(launch, job) {
+    return :looks_the_same(likeness.shortfall(launch, job) else return :already_running)
+  }
+
   if overwritten(launch, job) is some(output) { return :would_overwrite(output.name) }
   if unfinished(launch, job) is some(input) { return :not_finished(input.name) }
   if may_share_an_output(launch, job.seen) { :may_share_an_output } else { none }

@@ -1,0 +1,109 @@
+// Decides whether a job is doing what a command would do if it were launched.
+import ./files { File, FileId }
+import ./jobs { Doubt, Job, Lookup, compared_places }
+import ./launches { Launch }
+
+// Why a job that looks like the command may not be doing its work.
+pub type Shortfall =
+  | doubt(Doubt)
+  | other_code(running: Text, asked: Text)  // the executables or the scripts
+  | lost_output(path: Text?)
+  | unnamed_result(path: Text)
+  | unnamed_input(path: Text)
+  | stream(path: Text)
+
+// The executables and the scripts may still differ.
+pub fn looks_the_same(launch: Launch, job: Job) -> Bool {
+  job.work.program == launch.invocation.program
+    and job.work.form == launch.invocation.form
+    and job.work.environment == launch.environment
+    and (job.work.folder is none or job.work.folder == launch.folder.id)
+    and name_the_same_files(arguments_in(launch.lookups), arguments_in(job.seen.lookups))
+}
+
+// A script's lookup comes before those of its arguments.
+fn script_in(lookups: [Lookup]) -> read Lookup? {
+  first = try lookups.first()
+  if first.reference.use is :script { first } else { none }
+}
+
+fn arguments_in(lookups: [Lookup]) -> [Lookup] {
+  if script_in(lookups) is none { lookups } else { lookups[1..] }
+}
+
+fn name_the_same_files(asked: [Lookup], running: [Lookup]) -> Bool {
+  if asked.size != running.size { return false }
+  asked_places = compared_places(asked)
+  running_places = compared_places(running)
+  for at, lookup in asked {
+    other = running[at]
+    is_same_word = lookup.reference.path == other.reference.path
+    is_same_file = if lookup.stream is none {
+      asked_places[at] == running_places[at] and (lookup.place is not none or is_same_word)
+    } else {
+      is_same_word or lookup.stream == other.stream
+    }
+
+    if lookup.reference.use != other.reference.use or not is_same_file { return false }
+  }
+
+  true
+}
+
+// Returns none if a job that looks the same is surely doing the command's work.
+pub fn shortfall(launch: Launch, job: Job) -> Shortfall? {
+  if job.doubt is some(doubt) { return :doubt(doubt) }
+  other_code(launch, job)
+    else lost_output(job)
+    else unnamed_result(launch, job)
+    else unnamed_input(launch, job)
+    else unseen_stream(launch)
+}
+
+fn other_code(launch: Launch, job: Job) -> Shortfall? {
+  running = job.seen.executable.name else "a deleted file"
+  asked = launch.executable.name else "another file"
+  if job.seen.executable.id != launch.executable.id { return :other_code(running, asked) }
+  running_script = script_in(job.seen.lookups)
+  asked_script = script_in(launch.lookups)
+  if running_script?.place == asked_script?.place { return none }
+  :other_code(running_script?.name else running, asked_script?.name else asked)
+}
+
+// An output that's appended to or open both ways looks like a log or a scratch file once it's
+// deleted. So those count too, if a named output isn't open.
+fn lost_output(job: Job) -> Shortfall? {
+  unopened = job.seen.lookups.first_where(lookup => {
+    lookup.reference.use is :output and match lookup.file {
+      some(file) => file.kind is :regular and not job.seen.is_writing_to(file.id)
+      none => true
+    }
+  })
+
+  may_be_it = job.seen.open.any(held => held.number > 2 and held.is_of_a_lost_file())
+  is_lost = job.has_lost_an_output()
+    or job.may_have_lost_an_output()
+    or (unopened is not none and may_be_it)
+  if is_lost { :lost_output(unopened?.name) } else { none }
+}
+
+fn unnamed_result(launch: Launch, job: Job) -> Shortfall? {
+  has_a_real_output = job.seen.has_a_real_output()
+  possible = job.working.filter(held => not (has_a_real_output and held.file.purpose is :temporary))
+  file = try first_unnamed(launch, (job.writing + possible).map(held => held.file))
+  :unnamed_result(file.name else "another file")
+}
+
+fn unnamed_input(launch: Launch, job: Job) -> Shortfall? {
+  file = try first_unnamed(launch, job.seen.files_read())
+  :unnamed_input(file.name else "a pipe or a deleted file")
+}
+
+fn first_unnamed(launch: Launch, files: [File]) -> File? {
+  named: Set<FileId> = Set.of(launch.lookups.filter_map(lookup => lookup.file?.id))
+  files.first_where(file => not named.has(file.id))
+}
+
+fn unseen_stream(launch: Launch) -> Shortfall? {
+  :stream((try launch.lookups.first_where(lookup => lookup.stream is not none)).name)
+}
