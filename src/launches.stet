@@ -7,7 +7,7 @@ import ./commands
 import ./descriptions { Description }
 import ./files { File }
 import ./invocations { Invocation, Reference }
-import ./jobs { Lookup }
+import ./jobs { Lookup, Place }
 import ./lookups
 import ./processes { Pid }
 import ./procfs { path }
@@ -21,6 +21,8 @@ pub data Launch {
   environment: List<Text?> = [],  // a value for each of the invocation's variables
   lookups: List<Lookup> = [],     // one for each reference. A stream leads to no place.
 }
+
+pub fn Launch.places(self) -> List<Place?> { @lookups.map(lookup => lookup.place) }
 
 // Why nothing can be said about a command.
 pub data Refusal { message: Text }

@@ -3,6 +3,8 @@ import io
 import system
 import ./descriptions { Description }
 import ./findings { Findings }
+import ./launches
+import ./obstacles { Answer }
 import ./processes { Pid }
 import ./report
 import ./survey
@@ -11,9 +13,19 @@ import ./survey
 data Options {
   programs: cli.File?,  // a file that describes more programs than ffmpeg, pandoc and xz
   pids: List<Pid>,      // the jobs to compare (default: all of yours that run a described program)
+  before: Bool,         // say whether it's clear to launch the command that follows
 }
 
 Options is cli.Cli { programs as "-p --programs FILE", pids as "PID" }
+
+// Hides the command after --before from cli, which would read its words as this tool's options.
+data OwnArguments { count: Int }
+
+OwnArguments is Env {
+  forward get, get_hidden, get_any, names
+
+  fn args(self) -> List<system.Setting> { copy Env.args()[..@count] }
+}
 
 const nothing_found: u8 = 0
 const something_found: u8 = 1
@@ -35,12 +47,38 @@ fn run(described: [Description], pids: [Pid]) -> u8 {
   if found.groups.is_empty() and found.clashes.is_empty() { nothing_found } else { something_found }
 }
 
+fn find_answer(described: [Description], pids: [Pid], command: [Text]) -> Answer {
+  first_look = launches.foresee(described, command)
+  var seen = survey.take_survey(described, pids)
+
+  // A file that a job has made meanwhile would have one place for it, and another for the command.
+  launch = launches.foresee(described, command)
+  if launch.places() != first_look.places() { seen = survey.take_survey(described, pids) }
+  Answer.of(launch, seen)
+}
+
+fn ask(described: [Description], pids: [Pid], command: [Text]) -> u8 {
+  answer = find_answer(described, pids, command) catch e { return complain("{e}") }
+  for problem in answer.problems { _ = complain(problem) }
+  io.with_stdout(add => add(report.answer_text(answer, Clock.now()))) catch e {
+    return complain("the report is incomplete: {e}")
+  }
+
+  if answer.is_clear() { return nothing_found }
+  if answer.problems.is_empty() { something_found } else { trouble }
+}
+
 fn main() -> u8 {
   // It only looks: it changes no file, and neither starts nor signals a process.
   claim never uses files except [files.read]
   claim never uses programs
 
-  options = cli.read<Options>("elsewhere") catch e { return cli.report(e) }
+  words: List<Text> = Env.args().map(word => "{word}")
+  count = words.find("--before").map(at => at + 1) else words.size
+  options = with Env = OwnArguments { count } {
+    cli.read<Options>("elsewhere") catch e { return cli.report(e) }
+  }
+
   var described = descriptions.built_in()
   if options.programs is some(file) {
     text = io.read_text(file.path()) catch e { return complain("{e}") }
@@ -51,5 +89,6 @@ fn main() -> u8 {
     described.extend(own)
   }
 
+  if options.before { return ask(described, options.pids, words[count..]) }
   run(described, options.pids)
 }

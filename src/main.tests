@@ -462,3 +462,119 @@ test "a job is refused for just the folders that may have been swapped" (
     expect report.contains("Checked 1 job:")
   })
 }
+
+// The tool's own entry in /proc is made by hand too, for each id that a run may be given.
+fn ask_from(folder: Str, environment: Str = "") {
+  for name in ["export", "ffmpeg", "xz"] { link("/bin/{name}", "tool") }
+  file_details.chmod("/bin/tool", 0o755)
+  for pid in 4_000_000..4_000_005 {
+    write_file("/proc/{pid}/environ", "PATH=/bin\0{environment}")
+    link("/proc/{pid}/root", "/")
+    link("/proc/{pid}/cwd", "/studio/{folder}")
+  }
+}
+
+test "each job that's in the way is listed once, in order, under the first heading that fits"
+    with scenarios {
+  with_studio(() => {
+    ask_from("ep1", environment: "VOICE=a")
+    launch(50, "ep1", "export -i in.srt -i ../next.srt -o out.mp4", environment: "VOICE=b")
+    launch(40, "ep2", "export -i in.srt -o out.mp4")
+    launch(9, "ep2", "export -i in.srt -o ../next.srt")
+    launch(30, "ep1", "export -i in.srt -i ../next.srt -o out.mp4", environment: "VOICE=a")
+    write_file("/studio/next.srt", "a")
+    _ = tasks.sleep(1s)
+    launch(20, "ep1", "export -i in.srt -i ../next.srt -o out.mp4", environment: "VOICE=a")
+    report = """
+      Not finished: /studio/next.srt
+        job  9  export -i in.srt -o ../next.srt
+             in /studio/ep2, started 3m ago
+
+      Already running
+        job  20  export -i in.srt -i ../next.srt -o out.mp4
+             in /studio/ep1, started 1m ago
+
+      Looks the same
+        job  30  export -i in.srt -i ../next.srt -o out.mp4
+             in /studio/ep1, started 2m ago
+             can't be compared: /studio/next.srt has changed since the job started
+
+      Would overwrite /studio/ep1/out.mp4
+        job  50  export -i in.srt -i ../next.srt -o out.mp4
+             in /studio/ep1, started 5m ago
+
+      Checked 5 jobs: 4 in the way.
+
+      """
+    command = "--before nohup export --output=out.mp4 -vi in.srt -i /studio/next.srt"
+    expect run_command("-p programs {command}") == CommandResult { exit_code: 1, stdout: report }
+    expect run_command("40 -p programs {command}")
+      == CommandResult { stdout: "Checked 1 job: clear to launch.\n" }
+  })
+}
+
+test "every word after --before belongs to the command" with scenarios {
+  words = each("--help", "-h", "-p gone", "--before xz", "20", "-- -p")
+  with_studio(() => {
+    ask_from("ep1")
+    launch(10, "ep1", "export {words}")
+    expect run_command("-p programs --before export {words}").stdout
+      .starts_with("Already running\n")
+  })
+}
+
+test "it isn't clear to launch if a job can't be seen, and the rest are still listed"
+    with scenarios {
+  with_studio(() => {
+    ask_from("ep1")
+    for pid in [10, 20] { launch(pid, "ep1", "xz -k in.srt") }
+    main_host().edit_disk(disk => { disk.denied = ["/proc/10/fd"] })
+    expect run_command("--before xz -k other") == CommandResult {
+      exit_code: 2,
+      stdout: "Checked 1 job: 0 in the way.\n",
+      stderr: "elsewhere: can't inspect process 10: \"/proc/10/fd\": access is denied\n",
+    }
+
+    result = run_command("20 30 --before xz -ke in.srt")
+    expect result.exit_code == 2 and result.stderr == "elsewhere: process 30 isn't running\n"
+    expect result.stdout.starts_with("May share an output\n  job  20 ")
+    expect result.stdout.ends_with("Checked 1 job: 1 in the way.\n")
+  })
+}
+
+// Makes the job's output at one of the tool's looks at the clock, which come between its steps.
+shared type OutputMaker { looks_left: Int }
+
+OutputMaker is Clock {
+  forward monotonic, monotonic_micros
+
+  fn now(edit self) -> Moment {
+    @looks_left -= 1
+    if @looks_left == 0 {
+      file_details.make_hard_link("/bin/ffmpeg", "/bin/out.mp4") catch _ { panic("the disk works") }
+    }
+
+    Clock.now()
+  }
+}
+
+test "it isn't clear to launch if a job makes its output while the tool looks"
+    with Fs, Disk, unix.FileInfo, unix.FileControl = system.FakeDisk.new(),
+      Clock = OutputMaker { looks_left: 0 },
+      unix.Process, unix.ProcessControl = unix.FakeProcess.new() {
+  Fs.files["/bin/ffmpeg"] = []
+  file_details.chmod("/bin/ffmpeg", 0o755)
+  Fs.files["/proc/10/stat"] = copy "10 (x) S 1 {"0 ".repeat(19)}\n".bytes
+  Fs.files["/proc/10/cmdline"] = copy "ffmpeg\0out.mp4\0".bytes
+  for pid in [10, unix.Process.pid()] {
+    io.make_folders("/proc/{pid}/fd")
+    for (name, target) in [("root", "/"), ("cwd", "/bin"), ("exe", "/bin/ffmpeg")] {
+      link("/proc/{pid}/{name}", target)
+    }
+  }
+
+  Clock.looks_left = each(1..=3)
+  answer = find_answer(descriptions.built_in(), [], ["./ffmpeg", "-i", "out.mp4", "small.mp4"])
+  expect answer.obstacles.map(obstacle => obstacle.conflict) == [:not_finished("/bin/out.mp4")]
+  expect io.exists("/bin/out.mp4")
+}

@@ -3,6 +3,7 @@ import ./files { File }
 import ./jobs { Job, Lookup, Place, Sighting }
 import ./launches { Launch }
 import ./likeness { Shortfall }
+import ./survey { Survey }
 
 // A job goes under the first of these that fits.
 pub type Conflict =
@@ -14,10 +15,24 @@ pub type Conflict =
 
 pub data Obstacle { job: Job, conflict: Conflict }
 
-// Keeps the order of the jobs.
-pub fn find(launch: Launch, running: [Job]) -> List<Obstacle> {
-  running.filter_map(job => Obstacle { conflict: try conflict_with(launch, job), job })
+pub data Answer {
+  job_count: Int,
+  obstacles: List<Obstacle>,  // in the survey's order, which is by process id
+  problems: List<Text>,       // a message for each job that had to be left out
 }
+
+pub fn Answer.of(launch: Launch, seen: Survey) -> Answer {
+  Answer {
+    job_count: seen.jobs.size,
+    obstacles: seen.jobs.filter_map(job => Obstacle {
+      conflict: try conflict_with(launch, job),
+      job,
+    }),
+    problems: seen.problems,
+  }
+}
+
+pub fn Answer.is_clear(self) -> Bool { @problems.is_empty() and @obstacles.is_empty() }
 
 fn conflict_with(launch: Launch, job: Job) -> Conflict? {
   if likeness.looks_the_same(launch, job) {

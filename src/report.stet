@@ -7,6 +7,8 @@ import ./duplicates { Group }
 import ./files
 import ./findings { Findings }
 import ./jobs { Doubt, Job }
+import ./likeness { Shortfall }
+import ./obstacles { Answer, Conflict, Obstacle }
 
 pub fn text(found: Findings, now: Moment) -> Text {
   var sections = found.groups.map(group => group_lines(group, now))
@@ -14,8 +16,18 @@ pub fn text(found: Findings, now: Moment) -> Text {
   warnings = found.jobs.flat_map(job => warning_lines(job, now))
   if not warnings.is_empty() { sections.push(["Worth a look"] + warnings) }
   sections.push([summary(found)])
+  join_sections(sections)
+}
 
-  // Commands and file names are other programs' text, and mustn't fake a line of advice.
+pub fn answer_text(answer: Answer, now: Moment) -> Text {
+  var sections = answer.obstacles.map(obstacle => obstacle_lines(obstacle, now))
+  verdict = if answer.is_clear() { "clear to launch" } else { "{answer.obstacles.size} in the way" }
+  sections.push(["Checked {answer.job_count.with_noun("job", "jobs")}: {verdict}."])
+  join_sections(sections)
+}
+
+// Commands and file names are other programs' text, and mustn't fake a line of advice.
+fn join_sections(sections: [List<Text>]) -> Text {
   sections
     .map(lines => lines.map(line => printf.replace_control_chars(line) + "\n").join(""))
     .join("\n")
@@ -84,6 +96,37 @@ fn doubt_text(doubt: Doubt) -> Text {
     :stream(path) => "{path} is a stream, which no two jobs read alike"
     :lost_output => "it may have lost an output that another copy is still writing"
     :own_output(path) => "it's writing {path}, and a job that looks the same isn't"
+  }
+}
+
+fn obstacle_lines(obstacle: Obstacle, now: Moment) -> List<Text> {
+  var lines = [heading(obstacle.conflict)] + job_lines("job", obstacle.job, now)
+  if obstacle.conflict is :looks_the_same(shortfall) {
+    lines.push("{indent}{shortfall_text(shortfall)}")
+  }
+
+  lines
+}
+
+fn heading(conflict: Conflict) -> Text {
+  match conflict {
+    :already_running => "Already running"
+    :looks_the_same(_) => "Looks the same"
+    :would_overwrite(path) => "Would overwrite {path}"
+    :not_finished(path) => "Not finished: {path}"
+    :may_share_an_output => "May share an output"
+  }
+}
+
+fn shortfall_text(shortfall: Shortfall) -> Text {
+  match shortfall {
+    :doubt(doubt) => "can't be compared: {doubt_text(doubt)}"
+    :other_code(running, asked) => "it runs {running}, and the command would run {asked}"
+    :lost_output(none) => "it's writing to a file that has been deleted"
+    :lost_output(some(path)) => "it's writing to a file that has been deleted, and not to {path}"
+    :unnamed_result(path) => "it's writing {path}, which the command doesn't name"
+    :unnamed_input(path) => "it reads {path}, which the command doesn't name"
+    :stream(path) => "{path} is a stream, and the command's redirections can't be seen"
   }
 }
 
