@@ -19,10 +19,10 @@ def launch(words, executable, **streams):
     return launched[-1]
 
 
-def check(pids, summary):
+def check(arguments, summary):
     start = time.monotonic()
     result = subprocess.run(
-        [PROGRAM, "-p", "programs", *map(str, pids)], capture_output=True, text=True)
+        [PROGRAM, "-p", "programs", *map(str, arguments)], capture_output=True, text=True)
     assert result.stdout.endswith(summary + "\n") and not result.stderr, result
     print(f"{summary} {time.monotonic() - start:.2f} s")
 
@@ -45,6 +45,10 @@ try:
     launch(["sh", "-c", "for _ in $(seq 20000); do env true; done"], "sh")
     for _ in range(5):
         check([], expected)
+
+    # Every job aims at the last of a long command's inputs.
+    inputs = [f"reel{number}" for number in range(50_000)] + ["out"]
+    check(["--before", "xz", *inputs], "Checked 600 jobs: 600 in the way.")
 
     long = [launch(["dub", "100"] + ["0"] * 50_000, "sleep") for _ in range(2)]
     check([job.pid for job in long], "Checked 2 jobs: 1 copy to stop, 0 contested outputs.")

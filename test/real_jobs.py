@@ -8,7 +8,7 @@ import sys
 import time
 
 sys.dont_write_bytecode = True
-from studio import READ_AND_CLOSE, studio
+from studio import READ_AND_CLOSE, studio, take_turn
 
 LINE = "EXPORT -i in.srt -o out.mp4"
 
@@ -32,6 +32,8 @@ def running_in(session):
                 pids.add(int(name))
     return pids
 
+
+take_turn()
 
 # Wrappers, spellings and folders
 with studio() as s:

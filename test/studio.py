@@ -86,6 +86,13 @@ class Studio:
         return subprocess.run(
             [PROGRAM, "-p", self.top / "programs", *map(str, pids)], capture_output=True, text=True)
 
+    def shell(self, line, folder="ep1"):
+        """Runs a shell line in which `elsewhere` is the program, and returns how it ended."""
+        return subprocess.run(
+            ["bash", "-c", f'elsewhere() {{ "{PROGRAM}" -p "{self.top}/programs" "$@"; }}\n{line}'],
+            cwd=self.top / folder, stdin=subprocess.DEVNULL, capture_output=True, text=True,
+            env=dict(os.environ, PATH=f"{self.top / 'stand-ins'}:{os.environ['PATH']}"))
+
     def expect(self, jobs, stop, contested, *texts):
         result = self.run()
         numbers = [int(word) for word in result.stdout.splitlines()[-1].split() if word.isdigit()]

@@ -1,0 +1,129 @@
+#!/usr/bin/env python3
+"""Tries the built program's --before on real processes."""
+import os
+import re
+import signal
+import sys
+import time
+
+sys.dont_write_bytecode = True
+from studio import EXPORTER, HOLD, studio, take_turn
+
+SUBEXPORT = """
+program subexport subexport.py
+  input -i --input
+  output -o --output
+  value --fps = 25
+  ignored-flag -v --verbose
+  environment TARGET_LANG
+"""
+
+BURN = "ffmpeg -y -i in.mkv -c:v libx264 -vf subtitles=de.srt out.mp4"
+LOUDNESS = "ffmpeg -i in.mkv -af loudnorm -f null -"
+
+
+def files_in(s):
+    return {path: path.lstat().st_ctime_ns for path in (s.top / "ep1").iterdir()}
+
+
+def ask(s, command, *headings, jobs=1, tool="elsewhere", reason=""):
+    """Expects these headings, with paths from ep1, and that asking changes no file there."""
+    before = files_in(s)
+    result = s.shell(f"{tool} --before {command}")
+    report = result.stdout.replace(f"{s.top}/ep1/", "")
+    verdict = f"{len(headings)} in the way" if headings else "clear to launch"
+    summary = f"Checked {jobs} job{'s' * (jobs != 1)}: {verdict}."
+    assert re.findall(r"^\S.*", report, re.M) == [*headings, summary], result
+    assert headings or report == summary + "\n", result
+    assert (result.returncode, result.stderr) == (int(bool(headings)), ""), result
+    assert reason in report and "kill" not in report and files_in(s) == before, result
+    return [int(pid) for pid in re.findall(r"^  job  (\d+) ", report, re.M)]
+
+
+take_turn()
+
+# An export, whether or not it has made its output yet
+for making in ["; out = open('out.mp4', 'wb', 0); out.write(b'film')", ""]:
+    with studio() as s:
+        s.change("touch in.mkv de.srt fr.srt de.ass")
+        s.launch(BURN + " 2> a.log", act=HOLD + "; open('de.srt').read()" + making)
+        respelled = "nice -n 5 timeout 2h ffmpeg -i ./in.mkv -vf subtitles=de.srt -vcodec libx264"
+        ask(s, respelled + " ../ep1/out.mp4", "Already running")
+        ask(s, respelled + " ../ep1/out2.mp4")
+        ask(s, "ffmpeg -i in.mkv -vf subtitles=fr.srt out.mp4", "Would overwrite out.mp4")
+        ask(s, "ffmpeg -i de.ass de.srt", "Would overwrite de.srt")
+        ask(s, "xz -k out.mp4", "Not finished: out.mp4")
+        ask(s, "xz -k absent.mp4")
+        ask(s, "xz -k in.mkv")
+        ask(s, "xz -k in.mkv/absent '' absent/absent")
+        s.change("echo more >> de.srt")
+        ask(s, BURN, "Looks the same", reason=" de.srt has changed since the job started")
+
+# An output that has been deleted, however it was opened
+for mode in ["wb", "w+b", "ab"]:
+    with studio() as s:
+        s.launch("ffmpeg -i in.srt out.mp4", act=f"out = open('out.mp4', '{mode}')")
+        s.change("rm out.mp4")
+        ask(s, "ffmpeg -i in.srt out.mp4", "Looks the same", reason="deleted, and not to out.mp4")
+
+# An output that no argument names. xz is suspended, so that it can't finish early.
+with studio() as s:
+    s.change("head -c 16M /dev/urandom > reel")
+    xz = s.start("exec xz -T1 -kf reel")
+    while not (s.top / "ep1/reel.xz").exists():
+        time.sleep(0.01)
+    xz.send_signal(signal.SIGSTOP)
+    os.waitpid(xz.pid, os.WUNTRACED)
+    ask(s, "xz --keep ./reel", "Looks the same", reason="it's writing reel.xz,")
+    ask(s, "xz -ke reel", "May share an output")
+    ask(s, "env XZ_OPT=-9 xz -kf reel", "May share an output")
+    ask(s, "xz -t reel.xz", "Not finished: reel.xz")
+
+# Streams
+with studio() as s:
+    s.change("touch in.mkv other.mkv")
+    s.launch(LOUDNESS + " 2> a.txt")
+    ask(s, LOUDNESS, "Looks the same", reason="it's writing a.txt,")
+    ask(s, LOUDNESS.replace("in.mkv", "other.mkv"))
+
+with studio() as s:
+    s.launch("ffmpeg -i in.srt pipe:7 7> out.mp4")
+    for word in ["pipe:7", "/dev/fd/7"]:
+        ask(s, f"ffmpeg -i in.srt {word} 7>> out.mp4", "Looks the same")
+        ask(s, f"ffmpeg -i terms.tbx {word} 7>> out.mp4")
+    ask(s, "xz - < out.mp4")
+    ask(s, "ffmpeg -i terms.tbx out.mp4", "Would overwrite out.mp4")
+
+with studio() as s:
+    line = "ffmpeg -progress pipe:1 -i in.srt out.mp4"
+    s.launch(line)
+    ask(s, line, "Looks the same", reason="pipe:1 is a stream")
+
+# A script, and its variable
+with studio() as s:
+    (s.top / "programs").write_text(SUBEXPORT)
+    (s.top / "ep1/subexport.py").write_text(f"#!{sys.executable}{EXPORTER}")
+    s.change("chmod +x subexport.py; mkdir new; cp subexport.py new; cp /bin/true new/python3")
+    pids = sorted(s.launch("TARGET_LANG=de ./subexport.py -i in.srt -o out.mp4") for _ in range(2))
+    line = "./subexport.py --output=out.mp4 --fps 25 -vi in.srt"
+    tool = "TARGET_LANG=de elsewhere"
+    for command, heading, reason in [
+        (line, "Already running", ""),
+        (f"{sys.executable} -u {line}", "Already running", ""),
+        (f"env TARGET_LANG=fr {line}", "Would overwrite out.mp4", ""),
+        (f"new/{line}", "Looks the same", "subexport.py, and the command would run new/subexport.py"),
+        (f"new/python3 {line}", "Looks the same", "the command would run new/python3"),
+    ]:
+        assert ask(s, command, heading, heading, jobs=2, tool=tool, reason=reason) == pids
+    assert ask(s, line, "Already running", tool=f"{tool} {pids[1]}") == pids[1:]
+
+# Mistakes
+with studio() as s:
+    for command in ["", "sleep 5", "timeout -s KILL 60 xz -k reel", "env PATH=. xz -k reel"]:
+        result = s.shell(f"elsewhere --before {command}")
+        assert (result.returncode, result.stdout, result.stderr.count("\n")) == (2, "", 1), result
+    ended = s.start("true")
+    ended.wait()
+    result = s.shell(f"elsewhere {ended.pid} --before xz -k reel")
+    assert (result.returncode, result.stdout) == (2, "Checked 0 jobs: 0 in the way.\n"), result
+    assert result.stderr == f"elsewhere: process {ended.pid} isn't running\n", result
