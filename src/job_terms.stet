@@ -6,8 +6,7 @@ spec fn holds_the_command(seen: Sighting, work: Work) -> Bool {
     and work.executable == seen.executable.id
     and work.form == seen.invocation.form
     and work.environment == seen.environment
-    and (work.folder == seen.folder.id
-      or (work.folder is none and not seen.invocation.uses_working_folder))
+    and if rules.folder_counts(seen) { work.folder == seen.folder.id } else { work.folder is none }
 }
 
 spec fn lists_the_places(seen: Sighting, uses: [Use], places: [Place?]) -> Bool {

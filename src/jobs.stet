@@ -223,14 +223,26 @@ fn id_set(files: [File]) -> List<FileId> {
   ids
 }
 
-pub fn compared_places(lookups: [Lookup]) -> List<Place?> {
-  found = lookups.filter(lookup => lookup.reference.use is :mention and lookup.file is not none)
-  explained = Set.of(found.flat_map(lookup => invocations.fragments_of(lookup.reference.path)))
+fn compared_places(lookups: [Lookup]) -> List<Place?> {
+  explained = explained_fragments(lookups)
   lookups.map(lookup => lookup.compared_place(explained))
 }
 
+pub fn explained_fragments(lookups: [Lookup]) -> Set<Text> {
+  claim every text: Text {
+    result.has(text) == any lookup in lookups {
+      lookup.reference.use is :mention
+        and lookup.file is not none
+        and invocations.fragments_of(lookup.reference.path).has(text)
+    }
+  }
+
+  found = lookups.filter(lookup => lookup.reference.use is :mention and lookup.file is not none)
+  Set.of(found.flat_map(lookup => invocations.fragments_of(lookup.reference.path)))
+}
+
 // `explained` has the fragments of the names that were found, which aren't missing files.
-fn Lookup.compared_place(self, explained: Set<Text>) -> Place? {
+pub fn Lookup.compared_place(self, explained: Set<Text>) -> Place? {
   is_explained = @reference.is_fragment and explained.has(@reference.path.trim_chars("\\"))
   is_only_a_word = @reference.use is :mention
     and @file is none

@@ -32,17 +32,19 @@ pub Refusal is Shown {
 }
 
 pub fn foresee(described: [Description], words: [Text]) -> Launch {
+  // Each path is looked up, but none that was found to be a stream leads anywhere.
+  claim if succeeds {
+    result.lookups.map(lookup => lookup.reference) == result.invocation.references
+  }
+
+  claim if succeeds {
+    every lookup in result.lookups { lookup.stream is none or lookup.place is none }
+  }
+
   pid = unix.Process.pid()
   (request, executable) = start_of(pid, described, Request.of(words))
   invocation = Invocation.of(described, commands.parse(request.words))
-  now = Clock.now()
-  named = invocation.references.map(reference => look_up(pid, now, reference))
-  for lookup in named {
-    if lookup.reference.use is :script and lookup.file is none {
-      fail Refusal { message: "{lookup.name} can't be found" }
-    }
-  }
-
+  named = look_up_all(pid, invocation.references)
   folder = lookups.file_at("/proc/{pid}/cwd")
     else fail Refusal { message: "the working folder can't be found" }
   environment = invocation.variables.map(name => variable(pid, request, name))
@@ -130,8 +132,29 @@ fn interpreter_of(pid: Pid, program: Program) -> List<Text>? {
   requests.interpreter_words(system.decode_file_name(start[..size]))
 }
 
+// Of all that a command names, only its script has to be there.
+fn look_up_all(pid: Pid, references: [Reference]) -> List<Lookup> {
+  claim if succeeds { result.map(lookup => lookup.reference) == references }
+  claim if succeeds {
+    every lookup in result { lookup.stream is none or lookup.place is none }
+  }
+
+  now = Clock.now()
+  named = references.map(reference => look_up(pid, now, reference))
+  for lookup in named {
+    if lookup.reference.use is :script and lookup.file is none {
+      fail Refusal { message: "{lookup.name} can't be found" }
+    }
+  }
+
+  named
+}
+
 // This process's streams say nothing of the command's, which may be redirected.
 fn look_up(pid: Pid, now: Moment, reference: Reference) -> Lookup {
+  claim if succeeds { result.reference == reference }
+  claim if succeeds { result.stream is none or result.place is none }
+
   if reference.mentions_a_stream() {
     return Lookup { reference, name: reference.path, stream: reference.path }
   }

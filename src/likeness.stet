@@ -1,6 +1,7 @@
 // Decides whether a job is doing what a command would do if it were launched.
 import ./files { File, FileId }
-import ./jobs { Doubt, Job, Lookup, compared_places }
+import ./jobs { Doubt, Job, Lookup, explained_fragments }
+import ./launch_rules
 import ./launches { Launch }
 
 // Why a job that looks like the command may not be doing its work.
@@ -14,6 +15,10 @@ pub type Shortfall =
 
 // The executables and the scripts may still differ.
 pub fn looks_the_same(launch: Launch, job: Job) -> Bool {
+  claim if launch_rules.runs_the_same_on_the_same_files(launch, job.seen) { result }
+  claim if result { launch_rules.has_the_same_command(launch, job.seen) }
+  claim if result { launch_rules.has_the_same_files(launch, job.seen) }
+
   job.work.program == launch.invocation.program
     and job.work.form == launch.invocation.form
     and job.work.environment == launch.environment
@@ -32,14 +37,29 @@ fn arguments_in(lookups: [Lookup]) -> [Lookup] {
 }
 
 fn name_the_same_files(asked: [Lookup], running: [Lookup]) -> Bool {
+  claim if asked.size == running.size
+      and (every at, one in asked { launch_rules.leads_alike(one, running[at]) }) {
+    result
+  }
+
+  claim if result {
+    asked.size == running.size
+      and every at, one in asked { launch_rules.is_the_same_file(one, running[at]) }
+  }
+
   if asked.size != running.size { return false }
-  asked_places = compared_places(asked)
-  running_places = compared_places(running)
+  asked_fragments = explained_fragments(asked)
+  running_fragments = explained_fragments(running)
+  prove if every at, one in asked { launch_rules.leads_alike(one, running[at]) } {
+    every text: Text { asked_fragments.has(text) == running_fragments.has(text) }
+  }
+
   for at, lookup in asked {
     other = running[at]
     is_same_word = lookup.reference.path == other.reference.path
     is_same_file = if lookup.stream is none {
-      asked_places[at] == running_places[at] and (lookup.place is not none or is_same_word)
+      lookup.compared_place(asked_fragments) == other.compared_place(running_fragments)
+        and (lookup.place is not none or is_same_word)
     } else {
       is_same_word or lookup.stream == other.stream
     }
@@ -52,6 +72,8 @@ fn name_the_same_files(asked: [Lookup], running: [Lookup]) -> Bool {
 
 // Returns none if a job that looks the same is surely doing the command's work.
 pub fn shortfall(launch: Launch, job: Job) -> Shortfall? {
+  claim if result is none { launch_rules.leaves_no_doubt(launch, job.seen) }
+
   if job.doubt is some(doubt) { return :doubt(doubt) }
   other_code(launch, job)
     else lost_output(job)

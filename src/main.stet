@@ -58,6 +58,10 @@ fn find_answer(described: [Description], pids: [Pid], command: [Text]) -> Answer
 }
 
 fn ask(described: [Description], pids: [Pid], command: [Text]) -> u8 {
+  claim if result == nothing_found {
+    any find_answer returned found { found.is_clear() }
+  }
+
   answer = find_answer(described, pids, command) catch e { return complain("{e}") }
   for problem in answer.problems { _ = complain(problem) }
   io.with_stdout(add => add(report.answer_text(answer, Clock.now()))) catch e {

@@ -26,6 +26,13 @@ spec fn run_the_same_command(a: Sighting, b: Sighting) -> Bool {
     and (a.folder.id == b.folder.id or not needs_one_folder)
 }
 
+// Its program uses its working folder, or it's given no input and has to find one.
+pub spec fn folder_counts(seen: Sighting) -> Bool {
+  has_an_input = (any lookup in seen.lookups { lookup.reference.use is :input })
+    or any held in seen.open { held.number == 0 and held.file.kind is :regular }
+  seen.invocation.uses_working_folder or not has_an_input
+}
+
 // Their scripts, inputs, outputs and folders lead to the same places, in the same order.
 pub spec fn name_the_same_files(a: Sighting, b: Sighting) -> Bool {
   a.lookups.size == b.lookups.size and every at, one in a.lookups {
