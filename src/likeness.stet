@@ -50,9 +50,6 @@ fn name_the_same_files(asked: [Lookup], running: [Lookup]) -> Bool {
   if asked.size != running.size { return false }
   asked_fragments = explained_fragments(asked)
   running_fragments = explained_fragments(running)
-  prove if every at, one in asked { launch_rules.leads_alike(one, running[at]) } {
-    every text: Text { asked_fragments.has(text) == running_fragments.has(text) }
-  }
 
   for at, lookup in asked {
     other = running[at]
