@@ -1,14 +1,15 @@
 # Already Running Elsewhere
 
-`elsewhere` finds running Linux jobs that do the same work, despite different wrappers and argument spellings, and says which copy to keep. It also lists different jobs that aim at one output. It only looks, and leaves the stopping to you.
+`elsewhere` finds running Linux jobs that do the same work, despite different wrappers and argument spellings, and says which copy to keep. It also lists different jobs that aim at one output, and says whether it's clear to launch a command. It only looks, and leaves the stopping to you.
 
     stet build -o tmp/elsewhere
 
     tmp/elsewhere                        # all of your jobs that run a described program
     tmp/elsewhere 4711 4802              # just these, whether they're described or not
     tmp/elsewhere --programs studio.txt  # with descriptions of your own programs
+    tmp/elsewhere --before xz -kf reel   # is any job in this command's way?
 
-It exits with 0 if it found nothing, and with 1 for duplicates or a contested output. 2 means a mistake in its input, or a job that it couldn't inspect, in which case it still compares the rest.
+It exits with 0 if it found nothing, and with 1 for duplicates, a contested output or a job in the way. 2 means a mistake in its input, or a job that it couldn't inspect, in which case it still compares the rest.
 
 ## Try it
 
@@ -31,6 +32,37 @@ prints something like this:
       To stop the rest: kill 4711
 
     Checked 2 jobs: 1 copy to stop, 0 contested outputs.
+
+## Asking before you launch
+
+    elsewhere [-p FILE] [PID...] --before COMMAND [WORD...]
+
+Every word after `--before` belongs to the command. It's taken as if it were launched now, with the tool's own working folder, environment and PATH. Any number of `nohup`, `nice`, `nice -n N`, `timeout DURATION` and `env NAME=VALUE...` may stand in front of it, and the variables that `env` sets count. What's left has to be a described program or script that can be found. Otherwise the tool only says why, and exits with 2.
+
+This shell function asks, and launches only if it's clear, as in `launch xz -kf reel`:
+
+    launch() { elsewhere --before "$@" >&2 && "$@"; }
+
+Each job that's in the way is listed once, in order of process id, under the first heading that fits. "Reads" covers a script, a described input, a file named inside a value, and what a job has open to read.
+
+| Heading | Meaning |
+|-|-|
+| `Already running` | The job has the same program, executable, script, standard form, described variables and named files, and working folder where that counts. There's no reason to refuse to compare it, and it isn't writing to a deleted output. It reads no file, and has no result or possible result, that its arguments don't name |
+| `Looks the same` | It has the same program, standard form, variables, files named in its arguments and working folder where that counts, but falls short of the above. The report gives one reason |
+| `Would overwrite FILE` | The command names an output that the job aims at or reads |
+| `Not finished: FILE` | The command reads a file that the job aims at, even if it doesn't exist yet |
+| `May share an output` | Both run one program on a common described input, and neither names an output |
+
+/dev/null, terminals and folders that are safe to share don't fit the last three. Nor does a stream that the command names, such as `-` or `pipe:7`, since the tool can't see the command's redirections. A job with the same word there at best looks the same.
+
+The last line is `Checked 3 jobs: clear to launch.`, with exit code 0, or `Checked 3 jobs: 2 in the way.`, with 1. If a job couldn't be inspected, or a given id isn't running, it has the second form even for 0, and the exit code is 2.
+
+| Limit | Remedy |
+|-|-|
+| Outputs that the command doesn't name aren't known. So `xz -kf reel` is clear while another job reads reel.xz | Name the output, if the program lets you |
+| A redirection on the asking line empties its file at once, as in `launch xz -c reel > reel.xz` | Ask without it: `elsewhere --before xz -c reel && xz -c reel > reel.xz` |
+| A job may start after the answer | Launch at once, and run `elsewhere` afterwards if in doubt |
+| Only a job's own command is compared, and not the steps that a described script runs. Their open files do count | Ask about the script |
 
 ## What counts as a duplicate
 
@@ -128,7 +160,7 @@ The tool can't see a file that a job has closed and no argument names, such as o
 
 ## What's proved and what's tested
 
-The claims are about the jobs as they were seen, and hold of the findings that the report is printed from, after lost outputs are settled. src/rules.stet defines their terms. These are proved.
+The claims are about the jobs as they were seen, and hold of the findings that the report is printed from, after lost outputs are settled. src/rules.stet and src/launch_rules.stet define their terms. These are proved.
 
 **A job that's to be stopped is a true copy of one that's kept.**
 - No group stops a job that any group keeps.
@@ -152,6 +184,12 @@ The claims are about the jobs as they were seen, and hold of the findings that t
 - Two launches that look the same but for their processes and their start are duplicates, unless something that they name or read is missing, has changed, may have been swapped or is a stream, or one is a forked copy. Only a job that's writing to a deleted file, or to one of the other files that the kept copy has to be writing too, can have its outputs settled or be set aside.
 - Any two duplicates are in one group. Any two different jobs that name one file or folder as an output, or have it as a result, are listed together. The same goes for a named pipe or a device that's a named output, or the standard output of a job that names none and doesn't read it too. It also goes for a file that jobs with no real output write, unless it's appended to, is their standard output or error, or is an empty lock. An output is contested only if different jobs aim at it.
 
+**`--before` exits with 0 only if no job is in the way.**
+- It's never clear to launch if a job had to be left out. Nor is it while a job has the same program, standard form and variables, works in the same folder where that counts, and has arguments that lead to the same places or are the same words for streams.
+- Nor is it while a job aims at or reads an output that the command names, aims at something that the command reads, or fits `May share an output`. Aiming covers the outputs that are listed above for different jobs. Each such job is listed.
+- A job that's `Already running` has the command's program, executable, script, standard form, variables and working folder where that counts, and the same files wherever the command's paths could be followed. Outputs that are terminals may differ. It reads no file, in the sense given for duplicates, and has no result or possible result, that the command doesn't name. None of its inputs has changed, may have been swapped, is missing or is a stream, again as for duplicates, and the command names no stream.
+- A job is listed under the other headings only if it has the same command and, streams aside, the same files, or the file in the heading is one that it reads or was found to aim at, or the two share an input as that heading says.
+
 The compiler checks that the tool changes no file, and neither starts nor signals a process.
 
 The rest is only tested, on a simulated machine and on real processes:
@@ -160,6 +198,7 @@ The rest is only tested, on a simulated machine and on real processes:
 - Recognizing a script, putting a described program's arguments in standard form, which picks out its unknown words, and finding names inside a value. From there on, it's proved that the script and every argument in that form are compared, and that each described file is looked up where its argument leads: `-`, `pipe:` and `fd:` at the standard stream, `pipe:7` at /dev/fd/7, and any other name as it's written.
 - That every running job is found, and choosing its leader, which is how wrappers are seen through.
 - That copies with different spellings, or at different stages, are recognized, and finding the relaunch that replaced an output.
+- For `--before`: seeing through wrappers, finding the command's program and variables, telling which paths are streams, and looking again if a file appears meanwhile. So are the order of the list, that a job gets the first heading that fits, and telling a deleted output from a log or a scratch file.
 - Choosing the best copy, beyond the above.
 - The report's text, and that it prints each group's `kill` line and resumes the suspended processes.
 

@@ -1,6 +1,7 @@
 #!/usr/bin/env python3
 """Tries the built program's --before on real processes."""
 import os
+import pathlib
 import re
 import signal
 import sys
@@ -78,6 +79,13 @@ with studio() as s:
     ask(s, "xz -ke reel", "May share an output")
     ask(s, "env XZ_OPT=-9 xz -kf reel", "May share an output")
     ask(s, "xz -t reel.xz", "Not finished: reel.xz")
+
+    # README.md's shell function launches only if it's clear, and keeps the report out of the output.
+    readme = (pathlib.Path(__file__).parent.parent / "README.md").read_text()
+    function = re.search(r"launch\(\) .*", readme)[0]
+    before = files_in(s)
+    assert s.shell(f"{function}; launch xz -kf reel").returncode == 1 and files_in(s) == before
+    assert s.shell(f"{function}; launch xz -c terms.tbx > t.xz; xz -dc t.xz").stdout == "ep1"
 
 # Streams
 with studio() as s:
