@@ -48,6 +48,12 @@ fn run(described: [Description], pids: [Pid]) -> u8 {
 }
 
 fn find_answer(described: [Description], pids: [Pid], command: [Text]) -> Answer {
+  claim if succeeds {
+    any launches.foresee returned foreseen {
+      any survey.take_survey returned surveyed { result == Answer.of(foreseen, surveyed) }
+    }
+  }
+
   first_look = launches.foresee(described, command)
   var seen = survey.take_survey(described, pids)
 
