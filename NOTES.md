@@ -1,14 +1,13 @@
 # Notes
 
 ## Open questions
-- Should `--before` answer for a described script whose `#!` line hides it, as `python3 -O` or `lua` does? Its running copies aren't recognized, so "clear" could be false. For now it's an error.
-- Should `--before` compare the command with a job's children too? If a described script is running `xz -k reel` as a step, `--before xz -kf reel` fits none of the ticket's headings, and is clear, though it would replace reel.xz.
+- Should `--spare` ever tell a copy to quit for one that started later? The report may keep the later one, but its choice changes as the jobs go on. Two scripts that ask at about the same time could then each quit for the other, against rule 4. For now the earlier copy gets `Not spare.`, so both may run to their end.
 
 ## Rules that must always hold
 1. Jobs that read different files are never called duplicates, however alike their commands look. Its limits: a closed file is known only by a path that the job names, which is followed from its present working folder. A swap of a folder that the job now works or reads in can go unnoticed. Jobs that inherit one unnamed pipe or socket may be duplicates, unless an argument leads to the pipe or a described input is the socket.
 2. A wrapper and its own child count as one job.
 3. Unknown options are compared literally and in order.
-4. Every group of duplicates keeps one member, so following all of the advice loses no work.
+4. Every group of duplicates keeps one member, so following all of the advice loses no work. That holds too if its members ask `--spare` at different moments, and each quits when it's told that it can.
 5. Jobs that are seen to do the same work are always listed, and so are different jobs that aim at one output.
 6. The tool only looks. It never starts or stops a job, or changes a file.
 7. A job is never called a duplicate if an input that it names, in a way that README.md lists, was edited after it started. Its limits: in a job that names no output, an unexplained file that it writes is taken for its output. An unexplained folder's entries aren't watched. An absent name inside a value isn't a missing input.
@@ -17,6 +16,7 @@
 10. A job whose closed input may have been swapped, by the rule in README.md, is nobody's duplicate.
 11. It's never clear to launch while an inspected job runs the same command on the same files, aims at or reads an output that the command names, or aims at one of its inputs.
 12. `Already running` is never said of a job that reads a different file, or an input that has changed since it started. It has the limits of rules 1 and 7.
+13. A job is never called spare in favor of one that does different work, or unless the report would stop it. It has the limits of rules 1, 7 and 8.
 
 ## Other rules
 - When it can't be told whether two jobs do the same work, they aren't duplicates.
@@ -56,3 +56,11 @@
 - A folder that's described as safe to share still fits where it's also named as an input or an output.
 - A result is a regular file, as in README.md. So a job that prints to a pipe may be `Already running`, but one that has a pipe as its standard input only looks the same.
 - Until a job has all of its named outputs open, any deleted file that it writes may be one of them, but for its standard streams. It then only looks the same. A deleted output that no argument names has no name to give.
+
+## Other rules for `--spare`
+- Of two copies that started in the same 10 ms, the one with the lower process id counts as the earlier.
+- A job can be spare in favor of a suspended copy, if the report would keep that one.
+- A pipe only carries the tool's words back if it has no name, the job has its reading end, and it's the standard output or error of a run of the tool below that job. So a pipe that the job prints to still counts when the tool inherits it, and so does a named pipe.
+- Another job may be asking at the same time. Its pipes are left out in the same way, and so is whatever its run of the tool has open. A run of the tool is known by its executable.
+- A second `--spare` is an error, like any other id. A job that ends while it's inspected is an error only if it's the one that was asked about.
+- Another user's job can be asked about, and is compared with the jobs of the user who asks.

@@ -62,7 +62,8 @@ The last line is `Checked 3 jobs: clear to launch.`, with exit code 0, or `Check
 | Outputs that the command doesn't name aren't known. So `xz -kf reel` is clear while another job reads reel.xz | Name the output, if the program lets you |
 | A redirection on the asking line empties its file at once, as in `launch xz -c reel > reel.xz` | Ask without it: `elsewhere --before xz -c reel && xz -c reel > reel.xz` |
 | A job may start after the answer | Launch at once, and run `elsewhere` afterwards if in doubt |
-| Only a job's own command is compared, and not the steps that a described script runs. Their open files do count | Ask about the script |
+| Only a job's own command is compared, and not the steps that a described script runs. Their open files do count. So while a script runs `xz -k reel`, `xz -kf reel` is clear, though it would replace reel.xz | Ask about the script |
+| A described script is refused if its `#!` line hides its running copies, as `python3 -O` or `lua` does | Use python, perl, ruby, node, php or a common shell there, with no options |
 
 ## What counts as a duplicate
 
