@@ -11,6 +11,7 @@ import ./jobs { Lookup, Place }
 import ./lookups
 import ./processes { Pid }
 import ./procfs { path }
+import ./refusals { Refusal }
 import ./requests { Request }
 
 // It's like a sighting of a job that has nothing open yet.
@@ -23,13 +24,6 @@ pub data Launch {
 }
 
 pub fn Launch.places(self) -> List<Place?> { @lookups.map(lookup => lookup.place) }
-
-// Why nothing can be said about a command.
-pub data Refusal { message: Text }
-
-pub Refusal is Shown {
-  fn text(self) -> LogLine { system.unquoted_line(@message) }
-}
 
 pub fn foresee(described: [Description], words: [Text]) -> Launch {
   // Each path is looked up, but none that was found to be a stream leads anywhere.

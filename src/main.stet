@@ -7,6 +7,7 @@ import ./launches
 import ./obstacles { Answer }
 import ./processes { Pid }
 import ./report
+import ./spares
 import ./survey
 
 // Finds running jobs that do the same work or aim at one output, and says which copy to keep.
@@ -14,9 +15,12 @@ data Options {
   programs: cli.File?,  // a file that describes more programs than ffmpeg, pandoc and xz
   pids: List<Pid>,      // the jobs to compare (default: all of yours that run a described program)
   before: Bool,         // say whether it's clear to launch the command that follows
+  spare: Pid?,          // say whether this job can quit, since another copy is doing its work
 }
 
-Options is cli.Cli { programs as "-p --programs FILE", pids as "PID" }
+Options is cli.Cli {
+  programs as "-p --programs FILE", pids as "PID", spare as "--spare PID"
+}
 
 // Hides the command after --before from cli, which would read its words as this tool's options.
 data OwnArguments { count: Int }
@@ -78,6 +82,13 @@ fn ask(described: [Description], pids: [Pid], command: [Text]) -> u8 {
   if answer.problems.is_empty() { something_found } else { trouble }
 }
 
+fn ask_if_spare(described: [Description], pid: Pid) -> u8 {
+  (leader, jobs) = survey.survey_around(described, pid) catch e { return complain("{e}") }
+  kept = spares.kept_instead_of(Findings.of(jobs), leader)
+  io.write_stdout(report.spare_text(kept)) catch e { return complain("the answer was lost: {e}") }
+  if kept is none { nothing_found } else { something_found }
+}
+
 fn main() -> u8 {
   // It only looks: it changes no file, and neither starts nor signals a process.
   claim never uses files except [files.read]
@@ -97,6 +108,16 @@ fn main() -> u8 {
     }
 
     described.extend(own)
+  }
+
+  if options.spare is some(pid) {
+    // cli keeps just the last value of an option that's repeated.
+    is_repeated = words.count(word => word.cut('=').0 == "--spare") > 1
+    if is_repeated or not options.pids.is_empty() or options.before {
+      return complain("--spare can't be used with other ids or with --before")
+    }
+
+    return ask_if_spare(described, pid)
   }
 
   if options.before { return ask(described, options.pids, words[count..]) }

@@ -9,6 +9,7 @@ import ./findings { Findings }
 import ./jobs { Doubt, Job }
 import ./likeness { Shortfall }
 import ./obstacles { Answer, Conflict, Obstacle }
+import ./processes { Pid }
 
 pub fn text(found: Findings, now: Moment) -> Text {
   var sections = found.groups.map(group => group_lines(group, now))
@@ -24,6 +25,10 @@ pub fn answer_text(answer: Answer, now: Moment) -> Text {
   verdict = if answer.is_clear() { "clear to launch" } else { "{answer.obstacles.size} in the way" }
   sections.push(["Checked {answer.job_count.with_noun("job", "jobs")}: {verdict}."])
   join_sections(sections)
+}
+
+pub fn spare_text(kept: Pid?) -> Text {
+  if kept is some(pid) { "Spare: {pid} is doing this work.\n" } else { "Not spare.\n" }
 }
 
 // Commands and file names are other programs' text, and mustn't fake a line of advice.

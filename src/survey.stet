@@ -8,6 +8,7 @@ import ./jobs { Job, Sighting }
 import ./lookups
 import ./processes { Pid, Process, Tree, are_apart, descends_from }
 import ./procfs
+import ./refusals { Refusal }
 import ./rules { has_process, share_no_process }
 
 // `problems` has a message for each job that had to be left out.
@@ -22,24 +23,70 @@ pub fn take_survey(described: [Description], given: [Pid]) -> Survey {
     }
   }
 
-  own_pid = unix.Process.pid()
-  tree = Tree.new(procfs.all_processes().filter(process => process.pid != own_pid))
-  var survey = Survey {}, chosen = Set<Pid>()
-  for pid in Set.of(given) {
-    if tree.processes.has(pid) {
-      chosen.add(pid)
-    } else {
-      survey.problems.push("process {pid} isn't running")
-    }
-  }
-
+  tree = other_processes()
   if given.is_empty() {
-    user = unix.Process.user()
-    for pid, process in tree.processes {
-      if process.user == user and process.is_described(described) { chosen.add(pid) }
+    return inspect(tree, described, described_pids_of_user(tree, described), may_end: true)
+  }
+
+  running = Set.of(given.filter(pid => tree.processes.has(pid)))
+  absent = Set.of(given).difference(running).map(pid => "process {pid} isn't running")
+  survey = inspect(tree, described, running, may_end: false)
+  Survey { ..survey, problems: absent + survey.problems }
+}
+
+// Returns the leader of the one described job that the process picks, and that job among all of the
+// user's. It fails if any has to be left out.
+pub fn survey_around(described: [Description], pid: Pid) -> (Pid, List<Job>) {
+  tree = other_processes()
+  leader = only_leader(tree, described, pid)
+  var chosen = described_pids_of_user(tree, described)
+  chosen.add(leader)
+  survey = inspect(tree, described, chosen, may_end: true)
+  if not survey.problems.is_empty() { fail Refusal { message: survey.problems.join("; ") } }
+  if not survey.jobs.any(job => job.pid() == leader) {
+    fail Refusal { message: "process {leader} isn't running any more" }
+  }
+
+  (leader, survey.jobs)
+}
+
+fn only_leader(tree: Tree, described: [Description], pid: Pid) -> Pid {
+  if not tree.processes.has(pid) { fail Refusal { message: "process {pid} isn't running" } }
+  leaders = tree.leaders(described, [pid])
+  match leaders.filter(leader => tree.process(leader).is_described(described)) {
+    [leader] => leader
+    [] => fail Refusal { message: "process {pid} has no job that runs a described program" }
+    several => fail Refusal {
+      message: "process {pid} has {several.size} jobs, so give one of them",
+    }
+  }
+}
+
+fn other_processes() -> Tree {
+  own_pid = unix.Process.pid()
+  Tree.new(procfs.all_processes().filter(process => process.pid != own_pid))
+}
+
+fn described_pids_of_user(tree: Tree, described: [Description]) -> Set<Pid> {
+  user = unix.Process.user()
+  var pids = Set<Pid>()
+  for pid, process in tree.processes {
+    if process.user == user and process.is_described(described) { pids.add(pid) }
+  }
+
+  pids
+}
+
+// A job that ends meanwhile is left out, which is a problem unless `may_end` is set.
+fn inspect(tree: Tree, described: [Description], chosen: Set<Pid>, may_end: Bool) -> Survey {
+  claim if succeeds { share_no_process(result.jobs) }
+  claim if succeeds {
+    every job in result.jobs {
+      any sight returned some(seen) { job.seen == seen }
     }
   }
 
+  var survey = Survey {}
   booted = Clock.now() - unix.Process.read_clock(:since_boot) / 1000 * 1us
   leaders = tree.leaders(described, chosen.keys()).sorted()
 
@@ -62,7 +109,7 @@ pub fn take_survey(described: [Description], given: [Pid]) -> Survey {
 
     // A job that is ending looks as if it had no files, and it mustn't be the copy that's kept.
     if not procfs.is_still_running(tree.process(pid)) {
-      if not given.is_empty() { survey.problems.push("process {pid} isn't running any more") }
+      if not may_end { survey.problems.push("process {pid} isn't running any more") }
     } else if seen is some(sighting) {
       survey.jobs.push(Job.new(sighting))
     } else {

@@ -37,6 +37,20 @@ test "a job that ends while it's inspected is left out, which is an error if it 
   expect survey.problems == if is_given { ["process 10 isn't running any more"] } else { [] }
 }
 
+fn pids_around(pid: Pid) -> List<Pid> {
+  survey_around(descriptions.parse("program export"), pid).1.map(job => job.pid())
+}
+
+test "any job may end during a survey around one, but for that one" {
+  for pid in [10, 20] { add_process(pid, "export a") }
+  end_after_one_look(10)
+  if each(false, true) {
+    expect pids_around(10) fails Refusal { message: "process 10 isn't running any more" }
+  } else {
+    expect pids_around(20) == [20]
+  }
+}
+
 test "a child that ends while it's inspected is left out, and its own child isn't" {
   add_process(20, "export a")
   add_process(10, "helper", parent: 20)
@@ -61,6 +75,7 @@ test "another user's job is looked at only if it's given" {
   file_details.set_metadata(io.Folder.open_to_edit("/proc/20"), user: 1000)
   expect pids_in(survey_of([])) == [[10]]
   expect pids_in(survey_of([10, 20])) == [[10], [20]]
+  expect pids_around(10) == [10] and pids_around(20) == [10, 20]
 }
 
 test "the tool isn't part of the job that runs it" {
