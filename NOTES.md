@@ -61,6 +61,6 @@
 - Of two copies that started in the same 10 ms, the one with the lower process id counts as the earlier.
 - A job can be spare in favor of a suspended copy, if the report would keep that one.
 - A pipe only carries the tool's words back if it has no name, the job has its reading end, and it's the standard output or error of a run of the tool below that job. So a pipe that the job prints to still counts when the tool inherits it, and so does a named pipe.
-- Another job may be asking at the same time. Its pipes are left out in the same way, and so is whatever its run of the tool has open. A run of the tool is known by its executable.
+- Another job may be asking at the same time. Its pipes are left out in the same way, and so is whatever its run of the tool has open. A run of the tool is known by its executable and by `--spare`.
 - A second `--spare` is an error, like any other id. A job that ends while it's inspected is an error only if it's the one that was asked about.
 - Another user's job can be asked about, and is compared with the jobs of the user who asks.

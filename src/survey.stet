@@ -10,6 +10,7 @@ import ./processes { Pid, Process, Tree, are_apart, descends_from }
 import ./procfs
 import ./refusals { Refusal }
 import ./rules { has_process, share_no_process }
+import ./tool_runs { ToolRun }
 
 // `problems` has a message for each job that had to be left out.
 pub data Survey { jobs: List<Job> = [], problems: List<Text> = [] }
@@ -23,7 +24,7 @@ pub fn take_survey(described: [Description], given: [Pid]) -> Survey {
     }
   }
 
-  tree = other_processes()
+  tree = tree_of_others(procfs.all_processes())
   if given.is_empty() {
     return inspect(tree, described, described_pids_of_user(tree, described), may_end: true)
   }
@@ -37,11 +38,12 @@ pub fn take_survey(described: [Description], given: [Pid]) -> Survey {
 // Returns the leader of the one described job that the process picks, and that job among all of the
 // user's. It fails if any has to be left out.
 pub fn survey_around(described: [Description], pid: Pid) -> (Pid, List<Job>) {
-  tree = other_processes()
+  running = procfs.all_processes()
+  tree = tree_of_others(running)
   leader = only_leader(tree, described, pid)
   var chosen = described_pids_of_user(tree, described)
   chosen.add(leader)
-  survey = inspect(tree, described, chosen, may_end: true)
+  survey = inspect(tree, described, chosen, may_end: true, runs: tool_runs.among(running))
   if not survey.problems.is_empty() { fail Refusal { message: survey.problems.join("; ") } }
   if not survey.jobs.any(job => job.pid() == leader) {
     fail Refusal { message: "process {leader} isn't running any more" }
@@ -62,9 +64,10 @@ fn only_leader(tree: Tree, described: [Description], pid: Pid) -> Pid {
   }
 }
 
-fn other_processes() -> Tree {
+// The tool isn't part of the job that runs it.
+fn tree_of_others(running: [Process]) -> Tree {
   own_pid = unix.Process.pid()
-  Tree.new(procfs.all_processes().filter(process => process.pid != own_pid))
+  Tree.new(running.filter(process => process.pid != own_pid))
 }
 
 fn described_pids_of_user(tree: Tree, described: [Description]) -> Set<Pid> {
@@ -77,8 +80,15 @@ fn described_pids_of_user(tree: Tree, described: [Description]) -> Set<Pid> {
   pids
 }
 
-// A job that ends meanwhile is left out, which is a problem unless `may_end` is set.
-fn inspect(tree: Tree, described: [Description], chosen: Set<Pid>, may_end: Bool) -> Survey {
+// A job that ends meanwhile is left out, which is a problem unless `may_end` is set. What a job
+// has open just for the sake of one of the `runs` is left out too.
+fn inspect(
+  tree: Tree,
+  described: [Description],
+  chosen: Set<Pid>,
+  may_end: Bool,
+  runs: [ToolRun] = [],
+) -> Survey {
   claim if succeeds { share_no_process(result.jobs) }
   claim if succeeds {
     every job in result.jobs {
@@ -102,7 +112,7 @@ fn inspect(tree: Tree, described: [Description], chosen: Set<Pid>, may_end: Bool
     }
 
     var failure: Text? = none
-    seen = sight(tree, described, chosen, pid, booted) catch e {
+    seen = sight(tree, described, chosen, runs, pid, booted) catch e {
       failure = "{e}"
       none
     }
@@ -124,6 +134,7 @@ fn sight(
   tree: Tree,
   described: [Description],
   chosen: Set<Pid>,
+  runs: [ToolRun],
   pid: Pid,
   booted: Moment,
 ) -> Sighting? {
@@ -156,7 +167,8 @@ fn sight(
   folder = try lookups.file_at("/proc/{pid}/cwd")
   executable = try lookups.file_at("/proc/{pid}/exe")
   var open = descriptors(pid), helpers = List<Process>()
-  below = tree.family(pid)[1..]
+  family = tree.family(pid)
+  below = family[1..]
   for at, member in below {
     // The helpers are the descendants so far, but for any that have ended.
     invariant every helper in helpers { below.has(helper.pid) }
@@ -166,7 +178,8 @@ fn sight(
     }
 
     helper = tree.process(member)
-    held = descriptors(member) catch e {
+    is_the_tool = runs.any(run => run.pid == member)
+    held = (if is_the_tool { [] } else { descriptors(member) }) catch e {
       if procfs.is_still_running(helper) { fail e }
       continue
     }
@@ -190,7 +203,7 @@ fn sight(
     folder,
     environment: procfs.variables(pid, invocation.variables),
     lookups: invocation.references.map(reference => lookups.look_up(pid, started, reference)),
-    open,
+    open: tool_runs.without_replies(open, family, runs),
     invocation,
   }
 }

@@ -8,23 +8,10 @@ import sys
 import time
 
 sys.dont_write_bytecode = True
-from studio import EXPORTER, HOLD, studio, take_turn
-
-SUBEXPORT = """
-program subexport subexport.py
-  input -i --input
-  output -o --output
-  value --fps = 25
-  ignored-flag -v --verbose
-  environment TARGET_LANG
-"""
+from studio import EXPORTER, HOLD, SUBEXPORT, files_in, studio, take_turn
 
 BURN = "ffmpeg -y -i in.mkv -c:v libx264 -vf subtitles=de.srt out.mp4"
 LOUDNESS = "ffmpeg -i in.mkv -af loudnorm -f null -"
-
-
-def files_in(s):
-    return {path: path.lstat().st_ctime_ns for path in (s.top / "ep1").iterdir()}
 
 
 def ask(s, command, *headings, jobs=1, tool="elsewhere", reason=""):

@@ -19,6 +19,15 @@ program export.py
   ignored-flag -v
 """
 
+SUBEXPORT = """
+program subexport subexport.py
+  input -i --input
+  output -o --output
+  value --fps = 25
+  ignored-flag -v --verbose
+  environment TARGET_LANG
+"""
+
 # It runs the Python in $ACT, with `source` and `target` from its options, says who it is, and waits.
 EXPORTER = """
 import argparse, os, time
@@ -40,6 +49,10 @@ READ_AND_CLOSE = "open(source, 'rb').read()"
 def take_turn():
     """Scripts run side by side, and one that looks at all jobs mustn't meet another's."""
     fcntl.flock(os.open(os.path.dirname(__file__), os.O_RDONLY), fcntl.LOCK_EX)
+
+
+def files_in(s):
+    return {path: path.lstat().st_ctime_ns for path in (s.top / "ep1").iterdir()}
 
 
 class Studio:

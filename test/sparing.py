@@ -1,0 +1,119 @@
+#!/usr/bin/env python3
+"""Tries the built program's --spare on real processes."""
+import json
+import os
+import sys
+
+sys.dont_write_bytecode = True
+from studio import EXPORTER, HOLD, PROGRAM, SUBEXPORT, files_in, studio, take_turn
+
+EXPORT = "./subexport.py -i in.srt -o out.mp4"
+WRITE = HOLD + "; out = open(target, 'wb', 0); out.write(b'film')"
+
+# The exporter asks about itself, and saves the exit code and whatever it has captured.
+ASK_ITSELF = """
+import json, subprocess
+words = ['elsewhere', '-p', '../programs', '--spare', str(os.getpid())]
+asked = subprocess.run({wrapper} + words, text=True, {streams})
+with open('../answer', 'w') as saved:
+    json.dump([asked.returncode, asked.stdout or '', asked.stderr or ''], saved)
+"""
+
+NOT_SPARE = [0, "Not spare.\n", ""]
+
+
+def spare_for(kept):
+    return [1, f"Spare: {kept} is doing this work.\n", ""]
+
+
+def set_up(s):
+    (s.top / "programs").write_text(SUBEXPORT)
+    (s.top / "stand-ins/elsewhere").symlink_to(PROGRAM)
+    (s.top / "ep1/subexport.py").write_text(f"#!{sys.executable}{EXPORTER}")
+    s.change("chmod +x subexport.py")
+
+
+def ask(s, words):
+    """Asks from outside, and expects that to stop no job and change no file in ep1."""
+    before = files_in(s), [job.poll() for job in s.launched]
+    result = s.shell(f"elsewhere --spare {words}")
+    assert (files_in(s), [job.poll() for job in s.launched]) == before
+    return [result.returncode, result.stdout, result.stderr]
+
+
+def launch_asker(s, line, streams="capture_output=True", wrapper=""):
+    s.launch(line, act=ASK_ITSELF.format(wrapper=wrapper.split(), streams=streams))
+    return json.loads((s.top / "answer").read_text())
+
+
+def expect(answer, expected):
+    assert answer == expected, f"expected {expected}, but got {answer}"
+
+
+take_turn()
+
+# Relaunches, a different export, and a relaunch after an edit
+with studio() as s:
+    set_up(s)
+    a = s.launch(EXPORT, act=WRITE)
+    b = s.launch("exec timeout 60 ./subexport.py --output=out.mp4 -vi ./in.srt", act="")
+    for pid in [b, s.launched[-1].pid]:
+        expect(ask(s, pid), spare_for(a))
+    expect(ask(s, a), NOT_SPARE)
+    for pid in [s.launch(EXPORT, act=""), b]:
+        expect(ask(s, pid), spare_for(a))
+    expect(ask(s, s.launch("./subexport.py -i in.srt -l fr -o out.mp4", act="")), NOT_SPARE)
+
+    # A script quits on 1, so an answer that's lost has to be an error.
+    expect(ask(s, f"{a} > /dev/full")[0], 2)
+    s.change("echo more >> in.srt")
+    expect(ask(s, s.launch(EXPORT, act="")), NOT_SPARE)
+
+# A job that asks about itself, and captures the answer
+with studio() as s:
+    set_up(s)
+    a = s.launch(EXPORT, act=WRITE)
+    for streams in ["capture_output=True", "stdout=subprocess.PIPE, stderr=subprocess.STDOUT"]:
+        for wrapper in ["", "timeout 60"]:
+            expect(launch_asker(s, EXPORT, streams, wrapper), spare_for(a))
+    expect(launch_asker(s, f"cat terms.tbx | {EXPORT}"), NOT_SPARE)
+
+# The tool inherits a pipe that's the job's output, and is all that sets it apart.
+with studio() as s:
+    set_up(s)
+    line = "./subexport.py -i in.srt"
+    s.launch(line)
+    expect(launch_asker(s, line, streams=""), [1, "", ""])
+    expect(launch_asker(s, f"{line} | cat", streams=""), [0, "", ""])
+
+# The first copy is asking too. Its run of the tool is held up, reading a named pipe.
+with studio() as s:
+    set_up(s)
+    os.mkfifo(s.top / "slow")
+    a = s.launch(EXPORT, act=WRITE + """
+import subprocess
+words = ['elsewhere', '-p', '../slow', '--spare', str(os.getpid())]
+asking = subprocess.Popen(words, stdout=subprocess.PIPE, stderr=subprocess.PIPE)
+""")
+    with open(s.top / "slow", "w"):
+        expect(launch_asker(s, EXPORT), spare_for(a))
+
+# Mistakes
+with studio() as s:
+    set_up(s)
+    ended = s.start("true")
+    ended.wait()
+    lone = s.start("exec sleep 60")
+    os.mkfifo(s.top / "second")
+    a = s.launch(f"{EXPORT} & READY=../second {EXPORT} & wait")
+    b = int((s.top / "second").read_text())
+    for words, reason in [
+        ("", "needs a value"),
+        (ended.pid, "isn't running"),
+        (lone.pid, "has no job"),
+        (s.launched[-1].pid, "has 2 jobs"),
+        (f"{a} {b}", "other ids"),
+        (f"{a} --before xz -k reel", "--before"),
+    ]:
+        code, output, errors = answer = ask(s, words)
+        assert (code, output, errors.count("\n")) == (2, "", 1) and reason in errors, answer
