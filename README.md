@@ -1,6 +1,6 @@
 # Already Running Elsewhere
 
-`elsewhere` finds running Linux jobs that do the same work, despite different wrappers and argument spellings, and says which copy to keep. It also lists different jobs that aim at one output, and says whether it's clear to launch a command. It only looks, and leaves the stopping to you.
+`elsewhere` finds running Linux jobs that do the same work, despite different wrappers and argument spellings, and says which copy to keep. It also lists different jobs that aim at one output, says whether it's clear to launch a command, and tells a script whether it's spare. It only looks, and leaves the stopping to you.
 
     stet build -o tmp/elsewhere
 
@@ -8,8 +8,9 @@
     tmp/elsewhere 4711 4802              # just these, whether they're described or not
     tmp/elsewhere --programs studio.txt  # with descriptions of your own programs
     tmp/elsewhere --before xz -kf reel   # is any job in this command's way?
+    tmp/elsewhere --spare 4802           # can this job quit, and leave its work to another?
 
-It exits with 0 if it found nothing, and with 1 for duplicates, a contested output or a job in the way. 2 means a mistake in its input, or a job that it couldn't inspect, in which case it still compares the rest.
+It exits with 0 if it found nothing, and with 1 for duplicates, a contested output, a job in the way or a spare job. 2 means a mistake in its input, or a job that it couldn't inspect, in which case it still compares the rest, except for `--spare`.
 
 ## Try it
 
@@ -64,6 +65,43 @@ The last line is `Checked 3 jobs: clear to launch.`, with exit code 0, or `Check
 | A job may start after the answer | Launch at once, and run `elsewhere` afterwards if in doubt |
 | Only a job's own command is compared, and not the steps that a described script runs. Their open files do count. So while a script runs `xz -k reel`, `xz -kf reel` is clear, though it would replace reel.xz | Ask about the script |
 | A described script is refused if its `#!` line hides its running copies, as `python3 -O` or `lua` does | Use python, perl, ruby, node, php or a common shell there, with no options |
+
+## Asking from inside a script
+
+    elsewhere [-p FILE] --spare PID
+
+PID picks a job as any given id does, so it may be a wrapper or a child. That job is compared with all of yours that run a described program.
+
+| Answer | Exit code | Meaning |
+|-|-|-|
+| `Spare: 4711 is doing this work.` | 1 | The job can quit. The report would stop it and keep 4711, which started earlier |
+| `Not spare.` | 0 | Anything else. This says nothing about contested outputs |
+| Only a reason, on standard error | 2 | PID isn't running, picks no described job or picks several, some job can't be inspected, or there are other ids or `--before` |
+
+Describe your script, and start it with these lines, with the path of your own descriptions:
+
+    quit_if_spare() {
+      answer=$(elsewhere -p /studio/programs.txt --spare $$ 2>&1) && return
+      code=$?
+      printf '%s\n' "$answer" >&2
+      if [ "$code" -eq 1 ]; then exit 1; fi
+    }
+    quit_if_spare
+
+They quit on exit code 1 alone. After any error they print it and carry on, even under `set -e`. A spare script exits with 1 itself, so that `./export.sh in.srt out.mp4 && upload out.mp4` doesn't send an unfinished file. Call `quit_if_spare` again between steps.
+
+**Ask before opening the output.** A relaunch that opens it may wipe out the first copy's work, and is then no longer spare. A redirection on the launching line, as in `./export.sh > out.mp4`, opens it before the script can ask.
+
+The pipes that only carry the tool's words back, as for `answer=$(...)`, aren't among the job's files. Any other pipe counts as usual.
+
+A job is never spare in favor of a later one, even if the report would keep that one. The best copy changes as the jobs go on, so two scripts could otherwise each quit for the other.
+
+| Limit | Remedy |
+|-|-|
+| If a later copy has got ahead, or has opened the output, both may carry on | Run `elsewhere`, and follow its advice |
+| A relaunch may be missed at the instant when the first copy is starting, or is going from one step to the next | Ask again between steps |
+| A relaunch isn't spare while the first copy reads a file that no argument names, such as a font. Nor is it if the first is writing an output, and they name none | Name the script's files in its arguments, and describe them |
+| The kept copy may be suspended, or may fail later | Look at the job that the answer names |
 
 ## What counts as a duplicate
 

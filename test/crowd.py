@@ -7,7 +7,7 @@ import sys
 import time
 
 sys.dont_write_bytecode = True
-from studio import take_turn
+from studio import earliest, take_turn
 
 PROGRAM = os.environ["PROGRAM"]
 QUIET = dict(stdin=subprocess.DEVNULL, stdout=subprocess.DEVNULL, stderr=subprocess.DEVNULL)
@@ -45,6 +45,7 @@ try:
     launch(["sh", "-c", "for _ in $(seq 20000); do env true; done"], "sh")
     for _ in range(5):
         check([], expected)
+        check(["--spare", jobs[-2].pid], f"Spare: {earliest(jobs[::2]).pid} is doing this work.")
 
     # Every job aims at the last of a long command's inputs.
     inputs = [f"reel{number}" for number in range(50_000)] + ["out"]

@@ -2,10 +2,13 @@
 """Tries the built program's --spare on real processes."""
 import json
 import os
+import pathlib
+import re
 import sys
+import time
 
 sys.dont_write_bytecode = True
-from studio import EXPORTER, HOLD, PROGRAM, SUBEXPORT, files_in, studio, take_turn
+from studio import EXPORTER, HOLD, PROGRAM, SUBEXPORT, earliest, files_in, studio, take_turn
 
 EXPORT = "./subexport.py -i in.srt -o out.mp4"
 WRITE = HOLD + "; out = open(target, 'wb', 0); out.write(b'film')"
@@ -17,6 +20,18 @@ words = ['elsewhere', '-p', '../programs', '--spare', str(os.getpid())]
 asked = subprocess.run({wrapper} + words, text=True, {streams})
 with open('../answer', 'w') as saved:
     json.dump([asked.returncode, asked.stdout or '', asked.stderr or ''], saved)
+"""
+
+README = (pathlib.Path(__file__).parent.parent / "README.md").read_text()
+ASKING_LINES = re.search(r"^    quit_if_spare\(\).*\n(    .*\n)+", README, re.M)[0]
+
+# Its one long step lasts until the test opens the gate, which is a named pipe.
+EXPORT_STEPS = """
+exec 3> "$2"
+echo begun >&3
+: < ../gate
+quit_if_spare
+echo finished >&3
 """
 
 NOT_SPARE = [0, "Not spare.\n", ""]
@@ -44,6 +59,31 @@ def ask(s, words):
 def launch_asker(s, line, streams="capture_output=True", wrapper=""):
     s.launch(line, act=ASK_ITSELF.format(wrapper=wrapper.split(), streams=streams))
     return json.loads((s.top / "answer").read_text())
+
+
+def set_up_script(s, shell):
+    set_up(s)
+    (s.top / "programs").write_text("program export.sh\noperands input output\n")
+    lines = ASKING_LINES.replace("/studio/programs.txt", "../programs")
+    (s.top / "ep1/export.sh").write_text(f"#!{shell}\n{lines}{EXPORT_STEPS}")
+    s.change("chmod +x export.sh; mkfifo ../gate")
+
+
+def start_script(s):
+    return s.start("exec ./export.sh in.srt out.mp4 2> ../$$.txt")
+
+
+def open_gate(s):
+    return open(s.top / "gate", "r+b", 0)
+
+
+def ending_of(s, script):
+    return script.wait(), (s.top / f"{script.pid}.txt").read_text()
+
+
+def wait_until_begun(output):
+    while not (output.exists() and output.read_text() == "begun\n"):
+        time.sleep(0.01)
 
 
 def expect(answer, expected):
@@ -97,6 +137,43 @@ asking = subprocess.Popen(words, stdout=subprocess.PIPE, stderr=subprocess.PIPE)
 """)
     with open(s.top / "slow", "w"):
         expect(launch_asker(s, EXPORT), spare_for(a))
+
+# A script with README.md's lines runs to its end when it's alone, or if the tool can't answer.
+for shell in ["/bin/bash", "/bin/bash -eu", "/bin/sh -eu"]:
+    with studio() as s:
+        set_up_script(s, shell)
+        output = s.top / "ep1/out.mp4"
+        complaint = 'elsewhere: "../programs": no such file or folder\n'
+        for change, errors in [("", ""), ("rm ../programs out.mp4", complaint * 2)]:
+            s.change(change)
+            with open_gate(s):
+                expect(ending_of(s, start_script(s)), (0, errors))
+            expect(output.read_text(), "begun\nfinished\n")
+
+    # Its relaunches quit without touching the output, one at a time or several at once.
+    with studio() as s:
+        set_up_script(s, shell)
+        output = s.top / "ep1/out.mp4"
+        first = start_script(s)
+        wait_until_begun(output)
+        before = files_in(s)
+        for count in [1, 5]:
+            for relaunch in [start_script(s) for _ in range(count)]:
+                expect(ending_of(s, relaunch), (1, f"Spare: {first.pid} is doing this work.\n"))
+        expect(files_in(s), before)
+        with open_gate(s):
+            expect(ending_of(s, first), (0, ""))
+        expect(output.read_text(), "begun\nfinished\n")
+
+# Of copies that start and ask all at once, the first never quits.
+for _ in range(10):
+    with studio() as s:
+        set_up_script(s, "/bin/bash")
+        copies = [start_script(s) for _ in range(5)]
+        first = earliest(copies)
+        wait_until_begun(s.top / "ep1/out.mp4")
+        with open_gate(s):
+            expect(ending_of(s, first), (0, ""))
 
 # Mistakes
 with studio() as s:

@@ -55,6 +55,14 @@ def files_in(s):
     return {path: path.lstat().st_ctime_ns for path in (s.top / "ep1").iterdir()}
 
 
+def earliest(processes):
+    """Goes by Linux's own record, since ids start again from the bottom when they run out."""
+    def start(process):
+        stat = pathlib.Path(f"/proc/{process.pid}/stat").read_text()
+        return int(stat.rpartition(")")[2].split()[19]), process.pid
+    return min(processes, key=start)
+
+
 class Studio:
     def __init__(self, top):
         self.top = pathlib.Path(top)
