@@ -229,6 +229,11 @@ The claims are about the jobs as they were seen, and hold of the findings that t
 - A job that's `Already running` has the command's program, executable, script, standard form, variables and working folder where that counts, and the same files wherever the command's paths could be followed. Outputs that are terminals may differ. It reads no file, in the sense given for duplicates, and has no result or possible result, that the command doesn't name. None of its inputs has changed, may have been swapped, is missing or is a stream, again as for duplicates, and the command names no stream.
 - A job is listed under the other headings only if it has the same command and, streams aside, the same files, or the file in the heading is one that it reads or was found to aim at, or the two share an input as that heading says.
 
+**`--spare` exits with 1 only for a true copy of an earlier job.**
+- A job is found spare just if a group stops it and keeps a copy that started earlier. So all that's said above of a job that's to be stopped holds of it. It's never spare if a job was reported as impossible to inspect.
+- Two jobs are never each found spare in favor of the other, whatever they do between their questions.
+- A file that's taken to carry the tool's words back is an unnamed pipe, whose reading end the job has, and which a run of the tool below that job was found to print to.
+
 The compiler checks that the tool changes no file, and neither starts nor signals a process.
 
 The rest is only tested, on a simulated machine and on real processes:
@@ -238,6 +243,7 @@ The rest is only tested, on a simulated machine and on real processes:
 - That every running job is found, and choosing its leader, which is how wrappers are seen through.
 - That copies with different spellings, or at different stages, are recognized, and finding the relaunch that replaced an output.
 - For `--before`: seeing through wrappers, finding the command's program and variables, telling which paths are streams, and looking again if a file appears meanwhile. So are the order of the list, that a job gets the first heading that fits, and telling a deleted output from a log or a scratch file.
+- For `--spare`: picking the job from its id, the errors, the printed line, and finding the runs of the tool and what they print to. So is leaving out the files that those runs have open.
 - Choosing the best copy, beyond the above.
 - The report's text, and that it prints each group's `kill` line and resumes the suspended processes.
 

@@ -83,6 +83,12 @@ fn ask(described: [Description], pids: [Pid], command: [Text]) -> u8 {
 }
 
 fn ask_if_spare(described: [Description], pid: Pid) -> u8 {
+  claim if result == something_found {
+    any survey.survey_around returned seen {
+      spares.kept_instead_of(Findings.of(seen.1), seen.0) is not none
+    }
+  }
+
   (leader, jobs) = survey.survey_around(described, pid) catch e { return complain("{e}") }
   kept = spares.kept_instead_of(Findings.of(jobs), leader)
   io.write_stdout(report.spare_text(kept)) catch e { return complain("the answer was lost: {e}") }
@@ -93,6 +99,9 @@ fn main() -> u8 {
   // It only looks: it changes no file, and neither starts nor signals a process.
   claim never uses files except [files.read]
   claim never uses programs
+
+  // A failure would exit with 1, which tells a script to quit.
+  claim succeeds
 
   words: List<Text> = Env.args().map(word => "{word}")
   count = words.find("--before").map(at => at + 1) else words.size

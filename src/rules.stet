@@ -334,6 +334,12 @@ pub spec fn writes_a_stray_file(seen: Sighting) -> Bool {
 
 spec fn leads_to(lookup: Lookup, id: FileId) -> Bool { lookup.file is some(file) and file.id == id }
 
+// Linux gives starts in whole ticks, and a tie goes to the lower id.
+pub spec fn started_before(a: Sighting, b: Sighting) -> Bool {
+  a.leader.started < b.leader.started
+    or (a.leader.started == b.leader.started and a.leader.pid < b.leader.pid)
+}
+
 pub spec fn has_process(seen: Sighting, pid: Pid) -> Bool {
   seen.leader.pid == pid or any helper in seen.helpers { helper.pid == pid }
 }

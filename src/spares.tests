@@ -1,5 +1,4 @@
 import ./files { Descriptor }
-import ./jobs { Job }
 import ./samples { job, reading, writing }
 
 const line = "export -i 1 -o 2"

@@ -38,6 +38,11 @@ pub fn take_survey(described: [Description], given: [Pid]) -> Survey {
 // Returns the leader of the one described job that the process picks, and that job among all of the
 // user's. It fails if any has to be left out.
 pub fn survey_around(described: [Description], pid: Pid) -> (Pid, List<Job>) {
+  claim if succeeds { share_no_process(result.1) }
+  claim if succeeds {
+    any inspect returned survey { survey.jobs == result.1 and survey.problems.is_empty() }
+  }
+
   running = procfs.all_processes()
   tree = tree_of_others(running)
   leader = only_leader(tree, described, pid)

@@ -1,4 +1,3 @@
-import ./files { File }
 import ./samples { file, reading, writing }
 
 fn of_a_pipe(held: Descriptor) -> Descriptor {
@@ -6,7 +5,7 @@ fn of_a_pipe(held: Descriptor) -> Descriptor {
 }
 
 fn run_below(parent: Pid?) -> ToolRun {
-  ToolRun { pid: 30, parent, pipes: [file(7).id, file(8).id] }
+  ToolRun { pid: 30, parent, prints_to: [file(7).id, file(8).id] }
 }
 
 test "the pipes that a job or its child reads the tool's words from are left out, and no others" {
@@ -23,4 +22,9 @@ test "a pipe that the job prints to still counts when the tool inherits it" {
 test "a pipe still counts if the tool that writes it isn't the job's own" {
   open = [of_a_pipe(reading(7))]
   expect without_replies(open, [10], [run_below(each(none, some(5)))]) == open
+}
+
+test "a file or a named pipe still counts, though the tool prints to it" {
+  open = [Descriptor { ..reading(7), file: File { ..file(7), kind: each(:regular, :pipe) } }]
+  expect without_replies(open, [10], [run_below(10)]) == open
 }
