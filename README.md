@@ -90,7 +90,7 @@ Describe your script, and start it with these lines, with the path of your own d
 
 They quit on exit code 1 alone. After any error they print it and carry on, even under `set -e`. A spare script exits with 1 itself, so that `./export.sh in.srt out.mp4 && upload out.mp4` doesn't send an unfinished file. Call `quit_if_spare` again between steps.
 
-**Ask before opening the output.** A relaunch that opens it may wipe out the first copy's work, and is then no longer spare. A redirection on the launching line, as in `./export.sh > out.mp4`, opens it before the script can ask.
+**Ask before opening the output.** A relaunch that opens it may wipe out the first copy's work, and quitting won't undo that. A redirection on the launching line, as in `./export.sh > out.mp4`, opens it before the script can ask.
 
 The pipes that only carry the tool's words back, as for `answer=$(...)`, aren't among the job's files. Any other pipe counts as usual.
 
