@@ -199,52 +199,68 @@ The tool can't see a file that a job has closed and no argument names, such as o
 
 ## What's proved and what's tested
 
-The claims are about the jobs as they were seen, and hold of the findings that the report is printed from, after lost outputs are settled. src/rules.stet and src/launch_rules.stet define their terms. These are proved.
+The proofs are about the jobs as the tool saw them: their commands, the files that those name, and the files that they had open. So they say nothing of a job that wasn't recognized, of a file that's neither named nor open, or of what's inside a folder. A job's start is that of its process, which a shell may have made well before it launched the program. REVIEWS.md has cases where these gaps matter, and src/rules.stet and src/launch_rules.stet define the terms exactly.
 
-**A job that's to be stopped is a true copy of one that's kept.**
+The rules use three terms:
+- A job *reads* its script, its described inputs and the files named inside its values. It also reads any file, folder or device that it has open to read, other than a named output, its standard output or error, or an empty lock. One that's open both ways counts only if it still exists and the job names its outputs.
+- A job's *results* are the existing regular files that it has open for writing. If it names its outputs, only those count. Its standard input and error, an empty lock, and a log that both streams are appended to never do.
+- A job *aims at* its results, and at its named outputs if they're files, folders, named pipes or devices, or don't exist yet. If it names no output, it also aims at a named pipe or device that it prints to and doesn't read. If it has no real output, it aims at each file that it would contest under "Jobs with no real output".
+
+These rules are proved.
+
+**A job that's to be stopped has the same command and files as one that's kept.** That goes for a job whose output was replaced too.
 - No group stops a job that any group keeps.
-- The two have the same executable, described options and operands, described variables, and unknown words in the same order. Their scripts, inputs, named outputs and folders lead to the same places, in the same order, and so do the names inside a value that were found. Outputs that are terminals may differ.
-- Neither reads a file that the other doesn't name to read or have open to read. Reading means naming it as the script, as an input or inside a value, or having a file, folder or device open to read that isn't a named output, standard output or error, or an empty lock file. One that's open both ways counts only if it still exists and the job names its outputs.
-- Neither has a script or described input that's missing, is a stream, or is a regular file that was edited after the job started. No described input folder has had its entries changed since then. Nor has any other regular file that it reads been edited, and no name inside a value leads to a pipe, unless the job itself has that open for writing. Even then, an edit counts to a file that it reads and names inside a value, if it names other files as its outputs.
-- Neither has a closed script, described input or file named inside a value behind a folder that was found to have changed along with the one that holds it, but for the rule's exception.
-- Taking a relaunch for the one that replaced a job's output waives none of this.
+- The two have the same executable, described options, operands and variables, and the same unknown words in the same order.
+- Their scripts, inputs, named outputs and folders lead to the same places, in the same order. So do the names inside a value that were found. Outputs that are terminals may differ.
+- Whatever one reads, the other names to read or has open to read.
+- Neither has a script or described input that's missing or is a stream, or a closed input that may have been swapped, by the rule above.
+- No regular file that either reads has been edited since it started, nor has the list of entries in a described input folder. No name inside a value leads to a pipe. A file or pipe that the job itself writes is let off, unless it's the script or a described input, or it's a file that's named inside a value and open to read in a job that names other outputs.
 
-**The advice leaves a writer for every result that still exists.** A result is a regular file that a job has open for writing, other than as its standard input or error, a lock, or a log that both streams are appended to. If the job names its outputs, those are its results, and the other files may be.
-- For each result of a job that's to be stopped, the kept copy has that file open for writing, or names it as an output and may have yet to open it. If the kept copy is writing to a deleted file, it has to have them all open. That's checked on every run, and a copy that fails is set aside with a warning.
-- The kept copy is also writing each of those other files, but for the job's standard output, a file that's appended to, and one that's named like a log or a temporary file. That too is checked on every run.
-- If the job has no real output, the kept copy is writing every existing regular file that it writes, but for empty locks. That's checked on every run as well.
+It isn't proved that the two will make the same files. An output that no argument names can't be compared until it's open.
+
+**The advice leaves a writer for every result of a job that's to be stopped.** The first three of these are checked on every run, and a copy that fails is set aside with a warning.
+- The kept copy has each of those results open for writing, or names it as an output. If it's writing to a deleted file, it has to have them all open.
+- The kept copy is also writing any other existing file that the job writes beside its named outputs. Locks, logs, temporary files, the standard streams and files that are appended to are excepted.
+- If the job has no real output, the kept copy is writing every existing regular file that it writes, but for empty locks.
 - If any copy has a result open, the kept one has an output open too.
 
+This doesn't protect a job that has yet to open its output, as when a script asks `--spare` at its start. The kept copy's output may then have been deleted or moved. Nor is it proved that the kept copy's file is undamaged.
+
 **The `kill` line names every process of the copies to stop, and no other.**
-- A job's processes are its leader and all of the leader's descendants, at any depth, but for those that ended or started another program while they were inspected.
-- No process belongs to two jobs, so a wrapper and its child are never two, and the line touches no kept job or other job.
+- A job's processes are its main one and all that descend from it, but for any that ended or started another program while they were inspected.
+- No process belongs to two jobs. So a wrapper and its child are never two, and the line touches no other job.
 
-**Nothing that was recognized is left out.**
-- Two launches that look the same but for their processes and their start are duplicates, unless something that they name or read is missing, has changed, may have been swapped or is a stream, or one is a forked copy. Only a job that's writing to a deleted file, or to one of the other files that the kept copy has to be writing too, can have its outputs settled or be set aside.
-- Any two duplicates are in one group. Any two different jobs that name one file or folder as an output, or have it as a result, are listed together. The same goes for a named pipe or a device that's a named output, or the standard output of a job that names none and doesn't read it too. It also goes for a file that jobs with no real output write, unless it's appended to, is their standard output or error, or is an empty lock. An output is contested only if different jobs aim at it.
+**Duplicates and contested outputs that were recognized are all listed.**
+- Two jobs are duplicates if they differ only in their processes and their start, and have the same files open at the same positions. That leaves out a forked copy, a job that reads any pipe, and one with an input that's missing, changed, possibly swapped or a stream. It also leaves out a job that writes a deleted file, or a file that the kept copy has to be writing too, since that may be set aside.
+- Any two duplicates are in one group.
+- Any two jobs that aim at one output are listed together, as duplicates or as contesting it. An output is never contested by duplicates alone.
 
-**`--before` exits with 0 only if no job is in the way.**
-- It's never clear to launch if a job had to be left out. Nor is it while a job has the same program, standard form and variables, works in the same folder where that counts, and has arguments that lead to the same places or are the same words for streams.
-- Nor is it while a job aims at or reads an output that the command names, aims at something that the command reads, or fits `May share an output`. Aiming covers the outputs that are listed above for different jobs. Each such job is listed.
-- A job that's `Already running` has the command's program, executable, script, standard form, variables and working folder where that counts, and the same files wherever the command's paths could be followed. Outputs that are terminals may differ. It reads no file, in the sense given for duplicates, and has no result or possible result, that the command doesn't name. None of its inputs has changed, may have been swapped, is missing or is a stream, again as for duplicates, and the command names no stream.
-- A job is listed under the other headings only if it has the same command and, streams aside, the same files, or the file in the heading is one that it reads or was found to aim at, or the two share an input as that heading says.
+**`--before` exits with 0 only if none of the inspected jobs is in the way.**
+- It's never clear to launch if a job was reported as impossible to inspect.
+- A job is in the way, and is listed, if it runs the same command on the same files. The same command has the same program, standard form, variables and, where it counts, working folder.
+- So is a job that aims at or reads an output that the command names, aims at something that the command reads, or fits `May share an output`.
+- A job that's `Already running` has the same command, executable and script, and the same files wherever the command's paths could be followed. Outputs that are terminals may differ. The command names no stream, and names every file that the job reads or may have as a result. The job's inputs pass the same checks as a duplicate's.
+- A job that `Looks the same` has the same command and, streams aside, the same files. Under the other headings, the job reads or was found to aim at the heading's file, or shares an input with the command.
 
-**`--spare` exits with 1 only for a true copy of an earlier job.**
-- A job is found spare just if a group stops it and keeps a copy that started earlier. So all that's said above of a job that's to be stopped holds of it. It's never spare if a job was reported as impossible to inspect.
-- Two jobs are never each found spare in favor of the other, whatever they do between their questions.
-- A file that's taken to carry the tool's words back is an unnamed pipe, whose reading end the job has, and which a run of the tool below that job was found to print to.
+**`--spare` exits with 1 only if the report would stop the job and keep an earlier one.**
+- So the rules above for a job that's to be stopped hold of a spare job, and so do their gaps.
+- No job is spare if any was reported as impossible to inspect.
+- Two jobs are never each spare in favor of the other, whatever they do between their questions.
+- A file is taken to carry the tool's words back only if it's an unnamed pipe that the job can read, and a run of the tool below that job was found to print to it.
 
 The compiler checks that the tool changes no file, and neither starts nor signals a process.
 
 The rest is only tested, on a simulated machine and on real processes:
-- Reading /proc, following paths, reading the times of files and processes, finding the folders on a path that have changed along with the one that holds them, and telling a log or a temporary file by its name.
+- Finding every running job, seeing through its wrappers, and reporting one that can't be inspected.
+- Reading /proc, gathering the open files of a job and its children, following paths, reading times, and finding the folders that may have been swapped.
+- Recognizing a script, putting arguments in standard form, and finding names inside a value. From there on, it's proved that the script and every argument in that form are compared, and that each described file is looked up by its own path, or as the stream that `-`, `pipe:`, `fd:` or `pipe:7` stands for.
+- Recognizing copies that have different spellings or are at different stages, and the relaunch that replaced an output.
+- Telling jobs apart by the unnamed pipes that they read or write, and leaving out a job's own.
+- Telling a log or a temporary file by its name, and a deleted output from a log or a scratch file.
 - That a log or a lock which jobs may share isn't listed as contested.
-- Recognizing a script, putting a described program's arguments in standard form, which picks out its unknown words, and finding names inside a value. From there on, it's proved that the script and every argument in that form are compared, and that each described file is looked up where its argument leads: `-`, `pipe:` and `fd:` at the standard stream, `pipe:7` at /dev/fd/7, and any other name as it's written.
-- That every running job is found, and choosing its leader, which is how wrappers are seen through.
-- That copies with different spellings, or at different stages, are recognized, and finding the relaunch that replaced an output.
-- For `--before`: seeing through wrappers, finding the command's program and variables, telling which paths are streams, and looking again if a file appears meanwhile. So are the order of the list, that a job gets the first heading that fits, and telling a deleted output from a log or a scratch file.
-- For `--spare`: picking the job from its id, the errors, the printed line, and finding the runs of the tool and what they print to. So is leaving out the files that those runs have open.
 - Choosing the best copy, beyond the above.
+- For `--before`: seeing through wrappers, finding the command's program and variables, telling which paths are streams, looking again if a file appears meanwhile, the order of the list, and giving a job the first heading that fits.
+- For `--spare`: picking the job from its id, the errors, the printed line, that a spare job does get exit code 1, and finding the runs of the tool and leaving out their files.
 - The report's text, and that it prints each group's `kill` line and resumes the suspended processes.
 
 The descriptions of ffmpeg and pandoc haven't been tried against those programs.
