@@ -1,6 +1,5 @@
 #!/usr/bin/env python3
 """Tries the built program on relaunches that replace an output which no argument names."""
-import contextlib
 import lzma
 import os
 import signal
@@ -9,17 +8,13 @@ import sys
 import time
 
 sys.dont_write_bytecode = True
-from studio import studio, take_turn
+from studio import files_open_in, studio, take_turn
 
 REEL = os.urandom(12_000_000)
 
 
 def outputs_of(pid):
-    names = []
-    for number in os.listdir(f"/proc/{pid}/fd"):
-        with contextlib.suppress(FileNotFoundError):
-            names.append(os.readlink(f"/proc/{pid}/fd/{number}"))
-    return [name for name in names if name.endswith(".xz")]
+    return [name for name in files_open_in(pid) if name.endswith(".xz")]
 
 
 def wait_for_output(process):

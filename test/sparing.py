@@ -63,18 +63,11 @@ def launch_asker(s, line, streams="capture_output=True", wrapper=""):
 
 def set_up_script(s, shell):
     set_up(s)
-    (s.top / "programs").write_text("program export.sh\noperands input output\n")
-    lines = ASKING_LINES.replace("/studio/programs.txt", "../programs")
-    (s.top / "ep1/export.sh").write_text(f"#!{shell}\n{lines}{EXPORT_STEPS}")
-    s.change("chmod +x export.sh; mkfifo ../gate")
+    s.write_script(ASKING_LINES.replace("/studio/programs.txt", "../programs") + EXPORT_STEPS, shell)
 
 
 def start_script(s):
     return s.start("exec ./export.sh in.srt out.mp4 2> ../$$.txt")
-
-
-def open_gate(s):
-    return open(s.top / "gate", "r+b", 0)
 
 
 def ending_of(s, script):
@@ -146,7 +139,7 @@ for shell in ["/bin/bash", "/bin/bash -eu", "/bin/sh -eu"]:
         complaint = 'elsewhere: "../programs": no such file or folder\n'
         for change, errors in [("", ""), ("rm ../programs out.mp4", complaint * 2)]:
             s.change(change)
-            with open_gate(s):
+            with s.open_gate():
                 expect(ending_of(s, start_script(s)), (0, errors))
             expect(output.read_text(), "begun\nfinished\n")
 
@@ -161,7 +154,7 @@ for shell in ["/bin/bash", "/bin/bash -eu", "/bin/sh -eu"]:
             for relaunch in [start_script(s) for _ in range(count)]:
                 expect(ending_of(s, relaunch), (1, f"Spare: {first.pid} is doing this work.\n"))
         expect(files_in(s), before)
-        with open_gate(s):
+        with s.open_gate():
             expect(ending_of(s, first), (0, ""))
         expect(output.read_text(), "begun\nfinished\n")
 
@@ -172,7 +165,7 @@ for _ in range(10):
         copies = [start_script(s) for _ in range(5)]
         first = earliest(copies)
         wait_until_begun(s.top / "ep1/out.mp4")
-        with open_gate(s):
+        with s.open_gate():
             expect(ending_of(s, first), (0, ""))
 
 # Mistakes

@@ -63,6 +63,43 @@ def earliest(processes):
     return min(processes, key=start)
 
 
+def wait_until(find):
+    """Returns the first answer that's true."""
+    while not (found := find()):
+        time.sleep(0.01)
+    return found
+
+
+def child_of(pid, name):
+    """Waits until the process has a child of this name, and returns its id."""
+    def find():
+        for child in pathlib.Path(f"/proc/{pid}/task/{pid}/children").read_text().split():
+            with contextlib.suppress(FileNotFoundError, ProcessLookupError):
+                if pathlib.Path(f"/proc/{child}/comm").read_text() == name + "\n":
+                    return int(child)
+    return wait_until(find)
+
+
+def wait_until_asleep(pid):
+    """A program that's still being loaded has libraries open, which count as files that it reads."""
+    wait_until(lambda: ") S " in pathlib.Path(f"/proc/{pid}/stat").read_text())
+
+
+def files_open_in(pid):
+    names = []
+    for number in os.listdir(f"/proc/{pid}/fd"):
+        with contextlib.suppress(FileNotFoundError):
+            names.append(os.readlink(f"/proc/{pid}/fd/{number}"))
+    return names
+
+
+def follow_advice(report):
+    """Runs the report's kill line, and returns it."""
+    advice = report.split("To stop the rest: ")[1].splitlines()[0]
+    subprocess.run(["bash", "-c", advice], check=True)
+    return advice
+
+
 class Studio:
     def __init__(self, top):
         self.top = pathlib.Path(top)
@@ -80,6 +117,15 @@ class Studio:
         for name in ["ffmpeg", "pandoc", "check"]:
             (self.top / "stand-ins" / name).write_text(f"#!{sys.executable}{EXPORTER}")
             (self.top / "stand-ins" / name).chmod(0o755)
+
+    def write_script(self, steps, shell="/bin/bash"):
+        """Makes and describes ep1/export.sh, in which `: < ../gate` waits for open_gate."""
+        (self.top / "programs").write_text("program export.sh\noperands input output\n")
+        (self.top / "ep1/export.sh").write_text(f"#!{shell}\n{steps}")
+        self.change("chmod +x export.sh; mkfifo ../gate")
+
+    def open_gate(self):
+        return open(self.top / "gate", "r+b", 0)
 
     def start(self, line, folder="ep1", act=HOLD):
         """Runs a shell line, and returns the shell."""
@@ -114,11 +160,12 @@ class Studio:
             cwd=self.top / folder, stdin=subprocess.DEVNULL, capture_output=True, text=True,
             env=dict(os.environ, PATH=f"{self.top / 'stand-ins'}:{os.environ['PATH']}"))
 
-    def expect(self, jobs, stop, contested, *texts):
+    def expect(self, jobs, stop, contested, *texts, leave=0):
         result = self.run()
         numbers = [int(word) for word in result.stdout.splitlines()[-1].split() if word.isdigit()]
         assert numbers == [jobs, stop, contested], result.stdout + result.stderr
-        assert (result.returncode, result.stderr) == (int(stop + contested > 0), ""), result
+        assert result.stdout.count("\n  leave ") == leave, result.stdout
+        assert (result.returncode, result.stderr) == (int(stop + leave + contested > 0), ""), result
         for text in texts:
             assert text in result.stdout, f"expected {text!r} in:\n{result.stdout}"
         return result.stdout
