@@ -3,12 +3,12 @@ import ./duplicates { Group }
 import ./findings { Findings }
 import ./jobs { Job }
 import ./processes { Pid, Process }
-import ./rules { has_process }
+import ./rules { has_process, runs_under_make }
 
-// The line starts with a plain `kill`, of which the process's id is a word.
+// The line starts with a `kill` that can't be caught, of which the process's id is a word.
 pub spec fn stops(line: [u8], pid: Pid) -> Bool {
   words = line.cut(';').0.parts(' ')
-  words.first() == "kill".bytes and words.has(signed_decimal(pid))
+  words.first() == "kill".bytes and words.get(1) == "-KILL".bytes and words.has(signed_decimal(pid))
 }
 
 // The process's id is a word of any of the line's commands.
@@ -29,6 +29,8 @@ pub proof fn only_the_spare_copies_are_stopped(found: Findings, group: Group, jo
   claim every other in found.groups {
     if other.keep == job { not signals(stop_command(group.stop), pid) }
   }
+
+  claim if runs_under_make(job.seen) { not signals(stop_command(group.stop), pid) }
 }
 
 // The wrappers are left to end by themselves, since one may have other work to do.

@@ -33,6 +33,7 @@ pub data Sighting {
   leader: Process,
   helpers: List<Process> = [],
   wrappers: List<Process> = [],
+  programs_above: List<Text> = [],  // those of the leader's parent and all earlier ancestors
   started: Moment,
   is_forked_copy: Bool = false,
   invocation: Invocation,
@@ -188,6 +189,7 @@ pub proof fn same_launches_match(a: Sighting, b: Sighting) {
     leader: b.leader,
     helpers: b.helpers,
     wrappers: b.wrappers,
+    programs_above: b.programs_above,
     started: b.started,
   }
 

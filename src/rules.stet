@@ -340,6 +340,10 @@ pub spec fn started_before(a: Sighting, b: Sighting) -> Bool {
     or (a.leader.started == b.leader.started and a.leader.pid < b.leader.pid)
 }
 
+pub spec fn runs_under_make(seen: Sighting) -> Bool {
+  seen.programs_above.has("make") or seen.programs_above.has("gmake")
+}
+
 pub spec fn has_process(seen: Sighting, pid: Pid) -> Bool {
   seen.leader.pid == pid or any helper in seen.helpers { helper.pid == pid }
 }

@@ -159,6 +159,15 @@ fn sight(
     }
   }
 
+  // No program above it is missed, however far up it is.
+  claim if succeeds and result is some(seen) {
+    every top, process in tree.processes {
+      if top != pid and descends_from(tree, pid, top) {
+        seen.programs_above.has(process.command().program)
+      }
+    }
+  }
+
   // Each path and each variable of its command is looked up.
   claim if succeeds and result is some(seen) {
     seen.invocation == Invocation.of(described, seen.leader.command())
@@ -202,6 +211,7 @@ fn sight(
     leader,
     helpers,
     wrappers: above.filter(each => chosen.has(each.pid) or each.command().spells_out(command)),
+    programs_above: above.map(each => each.command().program),
     started,
     is_forked_copy: leader.is_forked or tree.is_forked_copy(pid),
     executable,
