@@ -17,6 +17,7 @@
 11. It's never clear to launch while an inspected job runs the same command on the same files, aims at or reads an output that the command names, or aims at one of its inputs.
 12. `Already running` is never said of a job that reads a different file, or an input that has changed since it started. It has the limits of rules 1 and 7.
 13. A job is never called spare in favor of one that does different work, or unless the report would stop it. It has the limits of rules 1, 7 and 8.
+14. The advice never stops a job that runs under make, and such a job is never spare.
 
 ## Other rules
 - When it can't be told whether two jobs do the same work, they aren't duplicates.
@@ -25,6 +26,7 @@
 - Above an undescribed program, a wrapper is a shell with no script, a forked copy of its parent, or a command that ends with its child's, word by word or in a line after `-c`. A line that ends with a redirection or uses a variable isn't recognized. Any other script is a job of its own.
 - A process that shows its parent's command line, and is given without that parent, is nobody's duplicate. That holds once the parent has ended too, and so for a program that forks to put itself in the background.
 - The advised `kill` names a job's descendants but not its wrappers, which may have other work.
+- make is known by the file name in its command, in any folder.
 - A script is recognized after python, perl, ruby, node, php, `java -jar` and the common shells, with no options but harmless ones such as `-u`.
 - The word after an unknown option is compared literally as its value, unless the command needs it as an operand. If the operands' roles would take a guess, they're all compared literally, and so is the working folder.
 - With per-file options, the word after an unknown option may be a file. So moving `-vf` or `-crf` past `-tune film` makes a different job.

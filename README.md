@@ -30,7 +30,7 @@ prints something like this:
            in /studio, on pts/3, started 3s ago
       Keep 4802. It reopened the output, which may have wiped out an earlier copy's work.
       More than one copy has the output open, so check it when the job is done.
-      To stop the rest: kill 4711
+      To stop the rest: kill -KILL 4711
 
     Checked 2 jobs: 1 copy to stop, 0 contested outputs.
 
@@ -112,6 +112,14 @@ A relaunch may replace an output that no argument names, as `xz -kf reel` does. 
 The copy to keep is chosen by these tests, in order: no later copy has reopened or replaced its output, it has the output open, it isn't writing to a deleted file other than a log, it isn't suspended, it's furthest along, and it started first. If that copy is writing to a deleted file, and lacks an output that another copy has open, it's set aside with a warning and the rest are compared without it.
 
 A job that names a real output may write other files too: an output that you have renamed, or one of many that a folder or a pattern stands for. A copy that's writing such a file isn't stopped unless the kept one is writing it too, and is set aside in the same way. Logs and temporary files don't count. A file is temporary if its name starts with `.` or `tmp`, contains `.tmp`, or ends with `.temp`, `.part` or `.partial`.
+
+## Stopping a copy
+
+The tool can't know what stopping a copy sets off, and a cleanup could delete the kept copy's output. So it advises `kill -KILL`, which can't be caught, with parents before their children. A killed copy may leave temporary files or locks, so remove those afterwards.
+
+make deletes its target when a step is killed. So a copy with `make` or `gmake` anywhere above it is never stopped or spare. Unless it's the one to keep, its group lists it as `leave`. It isn't counted as a copy to stop, but the exit code is still 1. A group with nothing to stop has no `kill` line.
+
+Other launchers may still clean up, as another build tool or `./export.sh in.srt out.mp4 || rm out.mp4` does. Leave such a copy running, or kill its launcher first.
 
 ## Jobs with no real output
 
@@ -226,7 +234,8 @@ It isn't proved that the two will make the same files. An output that no argumen
 
 This doesn't protect a job that has yet to open its output, as when a script asks `--spare` at its start. The kept copy's output may then have been deleted or moved. Nor is it proved that the kept copy's file is undamaged.
 
-**The `kill` line names every process of the copies to stop, and no other.**
+**The `kill -KILL` line names every process of the copies to stop, and no other.**
+- It names no process of a job that has `make` or `gmake` anywhere above it, among the processes that could be seen.
 - A job's processes are its main one and all that descend from it, but for any that ended or started another program while they were inspected.
 - No process belongs to two jobs. So a wrapper and its child are never two, and the line touches no other job.
 
@@ -261,6 +270,6 @@ The rest is only tested, on a simulated machine and on real processes:
 - Choosing the best copy, beyond the above.
 - For `--before`: seeing through wrappers, finding the command's program and variables, telling which paths are streams, looking again if a file appears meanwhile, the order of the list, and giving a job the first heading that fits.
 - For `--spare`: picking the job from its id, the errors, the printed line, that a spare job does get exit code 1, and finding the runs of the tool and leaving out their files.
-- The report's text, and that it prints each group's `kill` line and resumes the suspended processes.
+- The report's text, and that it prints each group's `kill` line, with parents before their children.
 
 The descriptions of ffmpeg and pandoc haven't been tried against those programs.

@@ -20,20 +20,21 @@ pub spec fn signals(line: [u8], pid: Pid) -> Bool {
 pub proof fn only_the_spare_copies_are_stopped(found: Findings, group: Group, job: Job, pid: Pid) {
   require found.groups.has(group), found.jobs.has(job), has_process(job.seen, pid)
 
-  claim if group.stop.has(job) {
-    stops(stop_command(group.stop), pid)
+  claim if group.others.has(job) and not runs_under_make(job.seen) {
+    stops(stop_command(group.to_stop()), pid)
   } else {
-    not signals(stop_command(group.stop), pid)
+    not signals(stop_command(group.to_stop()), pid)
   }
 
   claim every other in found.groups {
-    if other.keep == job { not signals(stop_command(group.stop), pid) }
+    if other.keep == job { not signals(stop_command(group.to_stop()), pid) }
   }
 
-  claim if runs_under_make(job.seen) { not signals(stop_command(group.stop), pid) }
+  claim if runs_under_make(job.seen) { not signals(stop_command(group.to_stop()), pid) }
 }
 
-// The wrappers are left to end by themselves, since one may have other work to do.
+// A process that could catch the signal, or see its child die, might clean up the kept copy's
+// output. So parents come first. The wrappers are left, since one may have other work to do.
 pub fn stop_command(jobs: [Job]) -> Text {
   claim every pid: Pid {
     if any job in jobs { has_process(job.seen, pid) } {
@@ -49,26 +50,19 @@ pub fn stop_command(jobs: [Job]) -> Text {
       == any process in processes { process.pid == pid }
   }
 
-  stop = with_ids("kill", processes)
-
-  // A suspended process doesn't act on the signal until it's resumed.
-  suspended = processes.filter(process => process.is_suspended)
-  if suspended.is_empty() { return stop }
-  resume = with_ids(" kill -CONT", suspended)
-  proof parts_join(stop.bytes, ';', resume.bytes)
-  "{stop};{resume}"
+  kill_command(processes)
 }
 
-fn with_ids(start: Str, processes: [Process]) -> Text {
-  claim result.bytes.has(';') == start.bytes.has(';')
-  claim result.bytes.parts(' ').first() == start.bytes.parts(' ').first()
+fn kill_command(processes: [Process]) -> Text {
+  claim not result.bytes.has(';')
+  claim result.bytes.parts(' ').first() == "kill".bytes
+  claim result.bytes.parts(' ').get(1) == "-KILL".bytes
   claim every pid: Pid {
     result.bytes.parts(' ').has(signed_decimal(pid))
-      == (start.bytes.parts(' ').has(signed_decimal(pid))
-        or any process in processes { process.pid == pid })
+      == any process in processes { process.pid == pid }
   }
 
-  var command = copy start
+  var command = "kill -KILL"
   for process in processes { command.add(" {process.pid}") }
 
   command

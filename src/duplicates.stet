@@ -12,15 +12,20 @@ pub table Reason  | sentence: Str {
   started_first   | "It started first."
 }
 
-pub data Group { keep: Job, stop: List<Job>, reason: Reason }
+pub data Group { keep: Job, others: List<Job>, reason: Reason }
+
+// When a step is killed, make deletes its target, which by then may be the kept copy's output.
+pub fn Group.to_stop(self) -> List<Job> { @others.filter(job => not job.is_under_make()) }
+
+pub fn Group.to_leave(self) -> List<Job> { @others.filter(job => job.is_under_make()) }
 
 pub spec fn is_in(job: Job, group: Group) -> Bool {
-  group.keep.pid() == job.pid() or any other in group.stop { other.pid() == job.pid() }
+  group.keep.pid() == job.pid() or any other in group.others { other.pid() == job.pid() }
 }
 
 // A copy that has yet to open its output may be waiting to be told to overwrite it.
 pub spec fn keeps_a_writer(group: Group) -> Bool {
-  not group.keep.writing.is_empty() or every job in group.stop { job.writing.is_empty() }
+  not group.keep.writing.is_empty() or every job in group.others { job.writing.is_empty() }
 }
 
 pub fn find(jobs: [Job]) -> List<Group> {
@@ -29,13 +34,13 @@ pub fn find(jobs: [Job]) -> List<Group> {
   // Whatever is to be stopped has a true duplicate that is kept, and which no group stops.
   claim every group in result {
     jobs.has(group.keep)
-      and not group.stop.is_empty()
-      and every job in group.stop { jobs.has(job) and are_duplicates(job, group.keep) }
+      and not group.others.is_empty()
+      and every job in group.others { jobs.has(job) and are_duplicates(job, group.keep) }
   }
 
   claim every group in result {
     every other in result {
-      every job in other.stop { job.pid() != group.keep.pid() }
+      every job in other.others { job.pid() != group.keep.pid() }
     }
   }
 
@@ -92,12 +97,12 @@ fn sets_of_copies(jobs: [Job]) -> List<List<Job>> {
   by_work.values()
 }
 
-// Returns none unless there's a copy to stop.
+// Returns none unless there's more than one copy.
 fn group_of(copies: [Job]) -> Group? {
   claim if result is some(group) {
     copies.has(group.keep)
-      and not group.stop.is_empty()
-      and (every job in group.stop { copies.has(job) and job.pid() != group.keep.pid() })
+      and not group.others.is_empty()
+      and (every job in group.others { copies.has(job) and job.pid() != group.keep.pid() })
       and (every job in copies { is_in(job, group) })
   }
 
@@ -122,7 +127,7 @@ fn group_of(copies: [Job]) -> Group? {
 
   stop = copies.filter(job => job.pid() != keep.pid())
   next_best = try stop.map(job => rank(job, copies)).max()
-  Group { keep, stop, reason: reason_between(ranks[best], next_best) }
+  Group { keep, others: stop, reason: reason_between(ranks[best], next_best) }
 }
 
 spec fn is_newest_writer(job: Job, copies: [Job]) -> Bool {
@@ -194,10 +199,10 @@ fn reason_between(best: Rank, next: Rank) -> Reason {
   if best.progress != next.progress { :is_ahead } else { :started_first }
 }
 
-// Returns true if a copy that's to be stopped has an output of the kept one open too.
+// Returns true if another copy has an output of the kept one open too.
 pub fn Group.shares_an_output(self) -> Bool {
-  others = @stop.flat_map(job => job.writing + job.working)
+  theirs = @others.flat_map(job => job.writing + job.working)
   (@keep.writing + @keep.working).any(
-    output => others.any(other => other.file.id == output.file.id)
+    output => theirs.any(other => other.file.id == output.file.id)
   )
 }

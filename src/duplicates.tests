@@ -144,7 +144,7 @@ test "the groups are the kinds of task that were launched more than once" (tasks
     if pids.size > 1 { expected.push(pids) }
   }
 
-  found = find(jobs).map(group => ([group.keep] + group.stop).map(member => Int(member.pid())))
+  found = find(jobs).map(group => ([group.keep] + group.others).map(member => Int(member.pid())))
   expect found.sorted() == expected.sorted()
 }
 

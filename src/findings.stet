@@ -19,18 +19,18 @@ pub type Findings {
   // Each job to stop was seen doing the same as one that no group stops.
   claim every group in @groups {
     @jobs.has(group.keep)
-      and every job in group.stop { @jobs.has(job) and are_alike(job.seen, group.keep.seen) }
+      and every job in group.others { @jobs.has(job) and are_alike(job.seen, group.keep.seen) }
   }
 
   claim every group in @groups {
     every other in @groups {
-      every job in other.stop { job.pid() != group.keep.pid() }
+      every job in other.others { job.pid() != group.keep.pid() }
     }
   }
 
   // Stopping them leaves a writer for each file that their results are going to.
   claim every group in @groups {
-    every job in group.stop {
+    every job in group.others {
       takes_over(group.keep.seen, job.seen) and finishes_the_files_of(group.keep.seen, job.seen)
     }
   }
@@ -105,16 +105,16 @@ data Risk { job: Job, doubt: Doubt }
 
 fn risks_in(group: Group) -> List<Risk> {
   claim every risk in result {
-    (risk.job == group.keep or group.stop.has(risk.job)) and writes_a_stray_file(risk.job.seen)
+    (risk.job == group.keep or group.others.has(risk.job)) and writes_a_stray_file(risk.job.seen)
   }
 
-  claim not result.is_empty() or every job in group.stop {
+  claim not result.is_empty() or every job in group.others {
     finishes_the_files_of(group.keep.seen, job.seen)
       and (takes_over(group.keep.seen, job.seen) or not are_duplicates(job, group.keep))
   }
 
   if may_strand_an_output(group) { return [Risk { job: group.keep, doubt: :lost_output }] }
-  group.stop.filter_map(job => {
+  group.others.filter_map(job => {
     file = try left_unfinished(job, group.keep.seen)
     Risk { job, doubt: :own_output(file.name else "another file") }
   })
@@ -140,11 +140,11 @@ fn left_unfinished(stopped: Job, kept: Sighting) -> File? {
 // deleted file, that may be the output, which only another copy can then finish.
 fn may_strand_an_output(group: Group) -> Bool {
   claim if result { writes_a_deleted_file(group.keep.seen) }
-  claim result or every job in group.stop {
+  claim result or every job in group.others {
     if are_duplicates(job, group.keep) { takes_over(group.keep.seen, job.seen) }
   }
 
   kept = group.keep.seen
   kept.open.any(held => held.is_of_a_lost_file())
-    and group.stop.any(job => job.writing.any(output => not kept.is_writing_to(output.file.id)))
+    and group.others.any(job => job.writing.any(output => not kept.is_writing_to(output.file.id)))
 }

@@ -8,7 +8,7 @@ fn lost(inode: Int) -> Descriptor {
 }
 
 fn stopped(found: Findings) -> List<Int> {
-  found.groups.flat_map(group => group.stop.map(job => Int(job.pid())))
+  found.groups.flat_map(group => group.to_stop().map(job => Int(job.pid())))
 }
 
 test "the only writer of one output isn't stopped for a relaunch that has lost it" {

@@ -137,7 +137,12 @@ pub fn Job.set_aside(edit self, take doubt: Doubt) { @doubt = doubt }
 
 pub fn Job.pid(self) -> Pid { @seen.leader.pid }
 
+// Each comes before its children.
 pub fn Job.processes(self) -> List<Process> { [@seen.leader] + @seen.helpers }
+
+pub fn Job.is_under_make(self) -> Bool {
+  @seen.programs_above.any(program => program is "make" | "gmake")
+}
 
 // It's greater for the job that started first.
 pub fn Job.seniority(self) -> (Duration, Int) { (-@seen.leader.started, -@pid()) }

@@ -63,7 +63,7 @@ test "a relaunch is found through its wrapper, its spelling and its folder" with
         stop 20  /bin/export -vlde '--output=../ep1/out.mp4' --input /studio/ep1/in.srt
              in /studio/ep2, started 1m ago
         Keep 11. It's furthest along.
-        To stop the rest: kill 20
+        To stop the rest: kill -KILL 20
 
       Checked 2 jobs: 1 copy to stop, 0 contested outputs.
 
@@ -106,7 +106,7 @@ test "a job that can't be seen is reported, and the rest are still compared" wit
     for pid in [10, 20, 30] { launch(pid, "ep1", "export -i in.srt") }
     main_host().edit_disk(disk => { disk.denied = ["/proc/10/fd"] })
     result = run_command("-p programs 10 20 30 40")
-    expect result.exit_code == 2 and result.stdout.contains("To stop the rest: kill 30\n")
+    expect result.exit_code == 2 and result.stdout.contains("To stop the rest: kill -KILL 30\n")
     expect result.stderr == """
       elsewhere: process 40 isn't running
       elsewhere: can't inspect process 10: "/proc/10/fd": access is denied
@@ -333,7 +333,7 @@ table Role  | line: Str                 | episode: Int? {
 type Forest = List<(u8, Role)> where 4 <= it.size <= 10
 
 fn ids_to_kill(report: Str) -> List<Int> {
-  lines = report.lines().filter_map(line => line.strip_prefix("  To stop the rest: kill "))
+  lines = report.lines().filter_map(line => line.strip_prefix("  To stop the rest: kill -KILL "))
   lines.flat_map(line => line.words().map(word => word.to_int() else panic("it's an id")))
 }
 

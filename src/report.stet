@@ -40,23 +40,34 @@ fn join_sections(sections: [List<Text>]) -> Text {
 
 fn summary(found: Findings) -> Text {
   checked = found.jobs.size.with_noun("job", "jobs")
-  spare = found.groups.sum(group => group.stop.size).with_noun("copy", "copies")
+  spare = found.groups.sum(group => group.to_stop().size).with_noun("copy", "copies")
   contested = found.clashes.size.with_noun("contested output", "contested outputs")
   "Checked {checked}: {spare} to stop, {contested}."
 }
 
 fn group_lines(group: Group, now: Moment) -> List<Text> {
-  claim result.last() == "  To stop the rest: {stop_command(group.stop)}"
+  claim if not group.to_stop().is_empty() {
+    result.last() == "  To stop the rest: {stop_command(group.to_stop())}"
+  }
 
-  var lines: List<Text> = ["Duplicates: {group.stop.size + 1} copies of {group.keep.work.program}"]
+  (to_stop, to_leave) = (group.to_stop(), group.to_leave())
+  count = group.others.size + 1
+  var lines: List<Text> = ["Duplicates: {count} copies of {group.keep.work.program}"]
   lines.extend(job_lines("keep", group.keep, now))
-  for job in group.stop { lines.extend(job_lines("stop", job, now)) }
+  for job in to_stop { lines.extend(job_lines("stop", job, now)) }
+  for job in to_leave { lines.extend(job_lines("leave", job, now)) }
   lines.push("  Keep {group.keep.pid()}. {group.reason.sentence}")
+  for job in to_leave {
+    lines.push(
+      "  Leave {job.pid()}. It runs under make, which may delete the output if it's stopped."
+    )
+  }
+
   if group.shares_an_output() {
     lines.push("  More than one copy has the output open, so check it when the job is done.")
   }
 
-  lines.push("  To stop the rest: {stop_command(group.stop)}")
+  if not to_stop.is_empty() { lines.push("  To stop the rest: {stop_command(to_stop)}") }
   lines
 }
 

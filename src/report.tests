@@ -22,9 +22,29 @@ test "a group says what to keep, and how to stop the rest with their children" {
            in /900, on pts/3, started 2m ago, suspended, under timeout 3
       Keep 100. It reopened the output, which may have wiped out an earlier copy's work.
       More than one copy has the output open, so check it when the job is done.
-      To stop the rest: kill 4 6; kill -CONT 4
+      To stop the rest: kill -KILL 4 6
 
     Checked 2 jobs: 1 copy to stop, 0 contested outputs.
+
+    """
+}
+
+test "a copy under make is listed, but isn't stopped or counted" {
+  var made = sighting(5, "export -i 1 -o 2")
+  made.programs_above = ["sh", "make", "bash"]
+  expect report([job(4, "export -i 1 -o 2"), Job.new(made), job(6, "export -i 1 -o 2")]) == """
+    Duplicates: 3 copies of export
+      keep 4  export -i 1 -o 2
+           in /900, started 2m ago
+      stop 6  export -i 1 -o 2
+           in /900, started 2m ago
+      leave 5  export -i 1 -o 2
+           in /900, started 2m ago
+      Keep 4. It started first.
+      Leave 5. It runs under make, which may delete the output if it's stopped.
+      To stop the rest: kill -KILL 6
+
+    Checked 3 jobs: 1 copy to stop, 0 contested outputs.
 
     """
 }
@@ -128,7 +148,7 @@ test "wasted copies are stopped, and every file that exists keeps its writer" (
   })
 
   groups = Findings.of(jobs).groups
-  stopped = groups.flat_map(group => group.stop.map(job => Int(job.pid())))
+  stopped = groups.flat_map(group => group.to_stop().map(job => Int(job.pid())))
   sound = launches.filter(launch => existing.has(launch.inode))
   for launch in launches {
     is_relaunched = sound.any(later => later.pid > launch.pid and later.source == launch.source)
@@ -143,7 +163,7 @@ test "wasted copies are stopped, and every file that exists keeps its writer" (
 
   for group in groups {
     kept = launches.first_where(launch => launch.pid == group.keep.pid()) else panic("it's a job")
-    for launch in launches.filter(launch => group.stop.any(job => job.pid() == launch.pid)) {
+    for launch in launches.filter(launch => group.to_stop().any(job => job.pid() == launch.pid)) {
       expect launch.source == kept.source
       expect launch.inode == kept.inode or not sound.has(launch)
     }

@@ -2,7 +2,7 @@
 import ./findings { Findings }
 import ./jobs { Job }
 import ./processes { Pid }
-import ./rules { are_alike, finishes_the_files_of, started_before, takes_over }
+import ./rules { are_alike, finishes_the_files_of, runs_under_make, started_before, takes_over }
 
 // Returns the copy that has the job's work in hand, or none if the job isn't spare.
 //
@@ -12,11 +12,11 @@ pub fn kept_instead_of(found: Findings, pid: Pid) -> Pid? {
   // It's spare just if the report would stop it for an earlier copy.
   claim if result is some(kept) {
     any group in found.groups {
-      group.keep.pid() == kept and any job in group.stop { job.pid() == pid }
+      group.keep.pid() == kept and any job in group.to_stop() { job.pid() == pid }
     }
   } else {
     every group in found.groups {
-      every job in group.stop {
+      every job in group.to_stop() {
         job.pid() != pid or not started_before(group.keep.seen, job.seen)
       }
     }
@@ -32,7 +32,7 @@ pub fn kept_instead_of(found: Findings, pid: Pid) -> Pid? {
   }
 
   own = try found.groups.first_where(group => {
-    group.stop.any(job => job.pid() == pid and job.seniority() < group.keep.seniority())
+    group.to_stop().any(job => job.pid() == pid and job.seniority() < group.keep.seniority())
   })
 
   own.keep.pid()
@@ -43,6 +43,7 @@ spec fn can_give_way(job: Job, other: Job) -> Bool {
     and takes_over(other.seen, job.seen)
     and finishes_the_files_of(other.seen, job.seen)
     and started_before(other.seen, job.seen)
+    and not runs_under_make(job.seen)
 }
 
 // Two jobs are never each told to quit for the other, whatever they do between their questions.

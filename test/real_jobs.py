@@ -8,7 +8,7 @@ import sys
 import time
 
 sys.dont_write_bytecode = True
-from studio import READ_AND_CLOSE, studio, take_turn
+from studio import READ_AND_CLOSE, follow_advice, studio, take_turn
 
 LINE = "EXPORT -i in.srt -o out.mp4"
 
@@ -68,9 +68,8 @@ with studio() as s:
     kept, spare = s.launch(LINE, act=fork), s.launch(LINE, act=fork)
     os.kill(spare, signal.SIGSTOP)
     os.waitpid(spare, os.WUNTRACED)
-    advice = s.expect(2, 1, 0, "isn't suspended").split("To stop the rest: ")[1].splitlines()[0]
-    assert len(advice.split(";")[0].split()) == 3, advice
-    subprocess.run(["bash", "-c", advice], check=True)
+    advice = follow_advice(s.expect(2, 1, 0, "isn't suspended"))
+    assert advice.split()[:-1] == ["kill", "-KILL", str(spare)], advice
     s.launched[1].wait(timeout=30)
     assert s.launched[0].poll() is None
     assert s.run(kept, spare).stderr == f"elsewhere: process {spare} isn't running\n"
@@ -91,7 +90,7 @@ with studio() as s:
     kept, spare, other = [running_in(process.pid) for process in s.launched]
     advice = s.expect(3, 1, 0).split("To stop the rest: ")[1].splitlines()[0]
     wrapper = s.launched[1]
-    assert {int(word) for word in advice.split()[1:]} == spare - {wrapper.pid}, advice
+    assert {int(word) for word in advice.split()[2:]} == spare - {wrapper.pid}, advice
     assert len(kept) == len(spare) - 1 == len(other) == 6
     subprocess.run(["bash", "-c", advice], check=True)
     wrapper.wait(timeout=30)

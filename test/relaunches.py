@@ -42,7 +42,7 @@ with studio() as s:
     first, second, last = [xz(s, "-kf reel") for _ in range(3)]
     report = s.expect(3, 2, 0, "3 copies of xz", f"Keep {last.pid}. It reopened the output")
     advice = report.split("To stop the rest: ")[1].splitlines()[0]
-    assert set(advice.split(";")[0].split()) == {"kill", str(first.pid), str(second.pid)}, advice
+    assert set(advice.split()) == {"kill", "-KILL", str(first.pid), str(second.pid)}, advice
     subprocess.run(["bash", "-c", f"{advice}; kill -CONT {last.pid}"], check=True)
     assert first.wait() != 0 and second.wait() != 0 and last.wait() == 0
     assert lzma.decompress((s.top / "ep1/reel.xz").read_bytes()) == REEL
