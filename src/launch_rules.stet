@@ -14,6 +14,10 @@ pub spec fn runs_the_same_on_the_same_files(launch: Launch, seen: Sighting) -> B
     and every at, one in asked { leads_alike(one, running[at]) }
 }
 
+pub spec fn may_hide_the_command(launch: Launch, seen: Sighting) -> Bool {
+  seen.invocation.program == launch.invocation.program and rules.hides_its_arguments(seen)
+}
+
 // Whether an absent name inside a value is compared depends on how it and its neighbors are
 // spelled.
 pub spec fn leads_alike(asked: Lookup, running: Lookup) -> Bool {
@@ -153,6 +157,7 @@ spec fn is_a_shared_folder(seen: Sighting, held: Descriptor) -> Bool {
 // While such a job runs, it's never clear to launch.
 pub spec fn is_in_the_way(launch: Launch, seen: Sighting) -> Bool {
   runs_the_same_on_the_same_files(launch, seen)
+    or may_hide_the_command(launch, seen)
     or would_overwrite(launch, seen)
     or would_read_too_soon(launch, seen)
     or may_share_an_output(launch, seen)

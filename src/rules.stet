@@ -52,13 +52,27 @@ pub spec fn place_matters(lookup: Lookup) -> Bool {
 }
 
 // One of its inputs has changed since it started, may have been swapped, is missing or is a stream,
-// or it's a forked copy.
+// or it's a forked copy, or its arguments are hidden.
 pub spec fn is_unreliable(seen: Sighting) -> Bool {
   seen.is_forked_copy
+    or hides_its_arguments(seen)
     or (any lookup in seen.lookups { is_unreliable_name(seen, lookup) })
     or (any lookup in seen.lookups { may_have_been_swapped(seen, lookup) })
     or (any held in seen.open { is_unreliable_descriptor(seen, held) })
 }
+
+// Its command line neither has an argument, nor is just the name of its executable.
+pub spec fn hides_its_arguments(seen: Sighting) -> Bool {
+  opaque
+  words = seen.leader.words
+  has_an_argument = any at, word in words { at > 0 and not word.is_blank() }
+  is_bare = words.size == 1
+    and seen.executable.name is some(path)
+    and last_name_in(path) == last_name_in(words[0])
+  not has_an_argument and not is_bare
+}
+
+spec fn last_name_in(path: Str) -> Str { path.cut_last('/').1 else path }
 
 // It's a closed input, behind a suspect folder in which the job neither works nor reads.
 pub spec fn may_have_been_swapped(seen: Sighting, lookup: Lookup) -> Bool {
