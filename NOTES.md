@@ -4,7 +4,7 @@
 - Should `--spare` ever tell a copy to quit for one that started later? The report may keep the later one, but its choice changes as the jobs go on. Two scripts that ask at about the same time could then each quit for the other, against rule 4. For now the earlier copy gets `Not spare.`, so both may run to their end.
 
 ## Rules that must always hold
-1. Jobs that read different files are never called duplicates, however alike their commands look. Its limits: a closed file is known only by a path that the job names, which is followed from its present working folder. A swap of a folder that the job now works or reads in can go unnoticed. Jobs that inherit one unnamed pipe or socket may be duplicates, unless an argument leads to the pipe or a described input is the socket.
+1. Jobs that read different files are never called duplicates, however alike their commands look. Its limits: a closed file is known only by a path that the job names, which is followed from its present working folder. A swap of a folder that the job now works or reads in can go unnoticed. Jobs that inherit one unnamed pipe or socket may be duplicates, unless an argument leads to the pipe or a described input is the socket. Hidden arguments are known only by the rule in README.md.
 2. A wrapper and its own child count as one job.
 3. Unknown options are compared literally and in order.
 4. Every group of duplicates keeps one member, so following all of the advice loses no work. That holds too if its members ask `--spare` at different moments, and each quits when it's told that it can.
@@ -25,6 +25,7 @@
 - A job is the topmost described program above or below a given process, with all of its descendants. So a shell that has started two exports has two jobs.
 - Above an undescribed program, a wrapper is a shell with no script, a forked copy of its parent, or a command that ends with its child's, word by word or in a line after `-c`. A line that ends with a redirection or uses a variable isn't recognized. Any other script is a job of its own.
 - A process that shows its parent's command line, and is given without that parent, is nobody's duplicate. That holds once the parent has ended too, and so for a program that forks to put itself in the background.
+- A job with no arguments counts as hiding them if its executable has been deleted, as by an upgrade.
 - The advised `kill` names a job's descendants but not its wrappers, which may have other work.
 - make is known by the file name in its command, in any folder.
 - A script is recognized after python, perl, ruby, node, php, `java -jar` and the common shells, with no options but harmless ones such as `-u`.

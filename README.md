@@ -49,7 +49,7 @@ Each job that's in the way is listed once, in order of process id, under the fir
 | Heading | Meaning |
 |-|-|
 | `Already running` | The job has the same program, executable, script, standard form, described variables and named files, and working folder where that counts. There's no reason to refuse to compare it, and it isn't writing to a deleted output. It reads no file, and has no result or possible result, that its arguments don't name |
-| `Looks the same` | It has the same program, standard form, variables, files named in its arguments and working folder where that counts, but falls short of the above. The report gives one reason |
+| `Looks the same` | It has the same program, standard form, variables, files named in its arguments and working folder where that counts, but falls short of the above. Or it has the same program, and its arguments are hidden. The report gives one reason |
 | `Would overwrite FILE` | The command names an output that the job aims at or reads |
 | `Not finished: FILE` | The command reads a file that the job aims at, even if it doesn't exist yet |
 | `May share an output` | Both run one program on a common described input, and neither names an output |
@@ -112,6 +112,14 @@ A relaunch may replace an output that no argument names, as `xz -kf reel` does. 
 The copy to keep is chosen by these tests, in order: no later copy has reopened or replaced its output, it has the output open, it isn't writing to a deleted file other than a log, it isn't suspended, it's furthest along, and it started first. If that copy is writing to a deleted file, and lacks an output that another copy has open, it's set aside with a warning and the rest are compared without it.
 
 A job that names a real output may write other files too: an output that you have renamed, or one of many that a folder or a pattern stands for. A copy that's writing such a file isn't stopped unless the kept one is writing it too, and is set aside in the same way. Logs and temporary files don't count. A file is temporary if its name starts with `.` or `tmp`, contains `.tmp`, or ends with `.temp`, `.part` or `.partial`.
+
+## Hidden arguments
+
+A program that sets its own name, as by Perl's `$0` or Node's `process.title`, writes over its command line. Such a job is nobody's duplicate, and the report says why. For `--before`, it `Looks the same` as any command of its program.
+
+The tool goes by one rule. A job's arguments are hidden if it shows none that isn't blank, unless its command line is just its executable's file name, in any folder. A script's name counts as an argument of its interpreter.
+
+The rule can be wrong both ways. A program that's run with no arguments through a link of another name, as in `unxz < a.xz > a`, looks hidden, so give it an argument. One that leaves some of its arguments, or just its executable's name, is believed, so different jobs may be called duplicates. Launch that through a described script, without `exec`. Do the same for a program that takes a name which no description has, since it isn't found at all.
 
 ## Stopping a copy
 
@@ -221,6 +229,7 @@ These rules are proved.
 - The two have the same executable, described options, operands and variables, and the same unknown words in the same order.
 - Their scripts, inputs, named outputs and folders lead to the same places, in the same order. So do the names inside a value that were found. Outputs that are terminals may differ.
 - Whatever one reads, the other names to read or has open to read.
+- Neither has hidden arguments, by the rule above.
 - Neither has a script or described input that's missing or is a stream, or a closed input that may have been swapped, by the rule above.
 - No regular file that either reads has been edited since it started, nor has the list of entries in a described input folder. No name inside a value leads to a pipe. A file or pipe that the job itself writes is let off, unless it's the script or a described input, or it's a file that's named inside a value and open to read in a job that names other outputs.
 
@@ -240,16 +249,16 @@ This doesn't protect a job that has yet to open its output, as when a script ask
 - No process belongs to two jobs. So a wrapper and its child are never two, and the line touches no other job.
 
 **Duplicates and contested outputs that were recognized are all listed.**
-- Two jobs are duplicates if they differ only in their processes and their start, and have the same files open at the same positions. That leaves out a forked copy, a job that reads any pipe, and one with an input that's missing, changed, possibly swapped or a stream. It also leaves out a job that writes a deleted file, or a file that the kept copy has to be writing too, since that may be set aside.
+- Two jobs are duplicates if they differ only in their processes and their start, and have the same files open at the same positions. That leaves out a forked copy, a job whose arguments are hidden, one that reads any pipe, and one with an input that's missing, changed, possibly swapped or a stream. It also leaves out a job that writes a deleted file, or a file that the kept copy has to be writing too, since that may be set aside.
 - Any two duplicates are in one group.
 - Any two jobs that aim at one output are listed together, as duplicates or as contesting it. An output is never contested by duplicates alone.
 
 **`--before` exits with 0 only if none of the inspected jobs is in the way.**
 - It's never clear to launch if a job was reported as impossible to inspect.
 - A job is in the way, and is listed, if it runs the same command on the same files. The same command has the same program, standard form, variables and, where it counts, working folder.
-- So is a job that aims at or reads an output that the command names, aims at something that the command reads, or fits `May share an output`.
+- So is any job of that program whose arguments are hidden, and one that aims at or reads an output that the command names, aims at something that the command reads, or fits `May share an output`.
 - A job that's `Already running` has the same command, executable and script, and the same files wherever the command's paths could be followed. Outputs that are terminals may differ. The command names no stream, and names every file that the job reads or may have as a result. The job's inputs pass the same checks as a duplicate's.
-- A job that `Looks the same` has the same command and, streams aside, the same files. Under the other headings, the job reads or was found to aim at the heading's file, or shares an input with the command.
+- A job that `Looks the same` has the same command and, streams aside, the same files, or else the same program and hidden arguments. Under the other headings, the job reads or was found to aim at the heading's file, or shares an input with the command.
 
 **`--spare` exits with 1 only if the report would stop the job and keep an earlier one.**
 - So the rules above for a job that's to be stopped hold of a spare job, and so do their gaps.

@@ -2,6 +2,7 @@
 part job_terms
 
 import ./arguments { Form }
+import ./commands { file_name }
 import ./files { Descriptor, File, FileId }
 import ./invocations { Invocation, Reference, Use }
 import ./processes { Pid, Process }
@@ -59,6 +60,7 @@ pub data Work {
 
 // Why what a job looks like now may not be what it's doing. Each path is as the user knows it.
 pub type Doubt =
+  | hidden_arguments
   | forked_copy
   | missing(path: Text)
   | changed(path: Text)
@@ -382,6 +384,7 @@ fn Sighting.doubt(self) -> Doubt? {
   claim if rules.is_unreliable(self) { result is not none }
   claim if rules.is_beyond_doubt(self) { result is none }
 
+  if @hides_its_arguments() { return :hidden_arguments }
   if @is_forked_copy { return :forked_copy }
   for lookup in @lookups {
     if lookup.doubt(@started) is some(doubt) { return doubt }
@@ -404,6 +407,16 @@ fn Sighting.doubt(self) -> Doubt? {
   }
 
   none
+}
+
+// A program that sets its own name writes over its command line, and may leave blanks after it.
+pub fn Sighting.hides_its_arguments(self) -> Bool {
+  claim result == rules.hides_its_arguments(self)
+
+  match @leader.words {
+    [name] => file_name(name) != file_name(@executable.name else return true)
+    words => words.find_last_where(word => not word.is_blank()) is none | some(0)
+  }
 }
 
 // Returns the last folder on the way to a closed input that may have been swapped for another.

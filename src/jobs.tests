@@ -131,3 +131,23 @@ test doubt_behind_a_suspect_folder {
   "export -o 2", []                => none
   "export -i gone", []             => :missing("/900/gone")
 }
+
+fn is_hidden(executable: Text?, words: List<Text>) -> Bool {
+  var seen = sighting(5, "export")
+  seen.executable.name = executable
+  seen.leader.words = words
+  Job.new(seen).doubt == :hidden_arguments
+}
+
+test is_hidden {
+  "/bin/perl", ["export"]             => true
+  "/bin/perl", ["export", "   "]      => true
+  "/bin/node", ["export", "", ""]     => true
+  "/bin/export", ["export", "", ""]   => true
+  "/bin/export", ["export: at work"]  => true
+  none, ["export"]                    => true
+  "/bin/export", ["./export"]         => false
+  "/bin/perl", ["perl", "export"]     => false
+  "/bin/perl", ["perl", "export", ""] => false
+  "/bin/busybox", ["export", "", "a"] => false
+}

@@ -57,7 +57,7 @@ spec fn fits(conflict: Conflict, launch: Launch, job: Job) -> Bool {
     and launch_rules.has_the_same_files(launch, job.seen)
   match conflict {
     :already_running => is_alike and launch_rules.leaves_no_doubt(launch, job.seen)
-    :looks_the_same(_) => is_alike
+    :looks_the_same(_) => is_alike or launch_rules.may_hide_the_command(launch, job.seen)
     :would_overwrite(path) => any lookup in launch.lookups {
       lookup.name == path and is_overwritten(lookup, job)
     }
@@ -86,6 +86,10 @@ fn conflict_with(launch: Launch, job: Job) -> Conflict? {
     fits(conflict, launch, job)
   } else {
     not launch_rules.is_in_the_way(launch, job.seen)
+  }
+
+  if job.work.program == launch.invocation.program and job.seen.hides_its_arguments() {
+    return :looks_the_same(:doubt(:hidden_arguments))
   }
 
   if likeness.looks_the_same(launch, job) {

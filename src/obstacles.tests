@@ -10,6 +10,8 @@ fn log(inode: Int) -> Descriptor { Descriptor { ..writing(inode), number: 2 } }
 test conflict {
   "export -i 1 -o 2", "export -i 1 -o 2", [writing(2)]              => :already_running
   "export -i 1", "export -i 1", [writing(2)]                        => :looks_the_same(:unnamed_result("/2"))
+  "export -i 1 -o 2", "export", [writing(2)]                        => :looks_the_same(:doubt(:hidden_arguments))
+  "export -i 1 -o 2", "dub", []                                     => none
   "export -i 3 -o 2", "export -i 1 -o 2", []                        => :would_overwrite("/2")
   "export -i 3 -o new", "export -i 1 -o new", []                    => :would_overwrite("/900/new")
   "export -i 2 -o 1", "export -i 1 -o 2", []                        => :would_overwrite("/1")

@@ -105,6 +105,7 @@ fn warning_lines(job: Job, now: Moment) -> List<Text> {
 
 fn doubt_text(doubt: Doubt) -> Text {
   match doubt {
+    :hidden_arguments => "its arguments are hidden, as when a program sets its own name"
     :forked_copy => "it shows the command of its parent, so give that process if it's still running"
     :missing(path) => "{path} can't be found"
     :changed(path) => "{path} has changed since the job started"
