@@ -2,13 +2,12 @@
 """Tries the built program's --spare on real processes."""
 import json
 import os
-import pathlib
-import re
 import sys
 import time
 
 sys.dont_write_bytecode = True
-from studio import EXPORTER, HOLD, PROGRAM, SUBEXPORT, earliest, files_in, studio, take_turn
+from studio import (
+    ASKING_LINES, EXPORTER, HOLD, PROGRAM, SUBEXPORT, earliest, files_in, studio, take_turn)
 
 EXPORT = "./subexport.py -i in.srt -o out.mp4"
 WRITE = HOLD + "; out = open(target, 'wb', 0); out.write(b'film')"
@@ -21,9 +20,6 @@ asked = subprocess.run({wrapper} + words, text=True, {streams})
 with open('../answer', 'w') as saved:
     json.dump([asked.returncode, asked.stdout or '', asked.stderr or ''], saved)
 """
-
-README = (pathlib.Path(__file__).parent.parent / "README.md").read_text()
-ASKING_LINES = re.search(r"^    quit_if_spare\(\).*\n(    .*\n)+", README, re.M)[0]
 
 # Its one long step lasts until the test opens the gate, which is a named pipe.
 EXPORT_STEPS = """
@@ -63,7 +59,7 @@ def launch_asker(s, line, streams="capture_output=True", wrapper=""):
 
 def set_up_script(s, shell):
     set_up(s)
-    s.write_script(ASKING_LINES.replace("/studio/programs.txt", "../programs") + EXPORT_STEPS, shell)
+    s.write_script(ASKING_LINES + EXPORT_STEPS, shell)
 
 
 def start_script(s):

@@ -3,6 +3,7 @@ import contextlib
 import fcntl
 import os
 import pathlib
+import re
 import signal
 import subprocess
 import sys
@@ -41,6 +42,10 @@ with open(os.environ["READY"], "w") as ready:
     ready.write(str(os.getpid()))
 time.sleep(100)
 """
+
+README = (pathlib.Path(__file__).parent.parent / "README.md").read_text()
+ASKING_LINES = re.search(r"^    quit_if_spare\(\).*\n(    .*\n)+", README, re.M)[0].replace(
+    "/studio/programs.txt", "../programs")
 
 HOLD = "held = open(source, 'rb', 0)"
 READ_AND_CLOSE = "open(source, 'rb').read()"
