@@ -5,8 +5,8 @@ import ./files { File }
 import ./jobs { Doubt, Job, Place, Sighting, are_duplicates }
 import ./replacements
 import ./rules {
-  are_alike, finishes_the_files_of, share_no_process, surely_aims_at, takes_over,
-  writes_a_deleted_file, writes_a_stray_file,
+  are_alike, finishes_the_files_of, named_output_may_be_deleted, share_no_process, surely_aims_at,
+  takes_over, writes_a_deleted_file, writes_a_stray_file,
 }
 
 pub type Findings {
@@ -36,6 +36,13 @@ pub type Findings {
   }
 
   claim every group in @groups { keeps_a_writer(group) }
+
+  // A copy that can still make all of its outputs never gives way to one that may have lost one.
+  claim every group in @groups {
+    every job in group.others {
+      if named_output_may_be_deleted(group.keep.seen) { named_output_may_be_deleted(job.seen) }
+    }
+  }
 
   // No duplicate and no contested output is missed, and no output is contested without cause.
   claim every a in @jobs {

@@ -68,6 +68,7 @@ pub spec fn leaves_no_doubt(launch: Launch, seen: Sighting) -> Bool {
     and (every lookup in launch.lookups { lookup.stream is none })
     and reads_only_what_is_named(launch, seen)
     and has_only_named_results(launch, seen)
+    and not rules.named_output_may_be_deleted(seen)
     and not any held in seen.open { is_a_deleted_output(seen, held) }
 }
 

@@ -341,6 +341,30 @@ pub spec fn writes_a_deleted_file(seen: Sighting) -> Bool {
   }
 }
 
+// Until a job has all of its named outputs open, any deleted file that it writes may be one of
+// them, unless it's only its standard error.
+pub spec fn named_output_may_be_deleted(seen: Sighting) -> Bool {
+  (any lookup in seen.lookups { is_an_unopened_output(seen, lookup) }) and any held in seen.open {
+    held.writes
+      and held.file.kind is :regular
+      and held.file.is_deleted
+      and not (held.number == 2 and is_own_standard_error(seen, held.file.id))
+  }
+}
+
+spec fn is_an_unopened_output(seen: Sighting, lookup: Lookup) -> Bool {
+  lookup.reference.use is :output and match lookup.file {
+    some(file) => file.kind is :regular | :folder and (file.is_deleted or not writes(seen, file.id))
+    none => true
+  }
+}
+
+spec fn is_own_standard_error(seen: Sighting, id: FileId) -> Bool {
+  any held in seen.open {
+    held.number == 2 and not held.is_in_a_helper and held.file.id == id
+  }
+}
+
 // Nothing else is a reason to set a copy aside.
 pub spec fn writes_a_stray_file(seen: Sighting) -> Bool {
   writes_a_deleted_file(seen) or any held in seen.open { may_be_a_result(seen, held) }

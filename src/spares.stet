@@ -2,7 +2,10 @@
 import ./findings { Findings }
 import ./jobs { Job }
 import ./processes { Pid }
-import ./rules { are_alike, finishes_the_files_of, runs_under_make, started_before, takes_over }
+import ./rules {
+  are_alike, finishes_the_files_of, named_output_may_be_deleted, runs_under_make, started_before,
+  takes_over,
+}
 
 // Returns the copy that has the job's work in hand, or none if the job isn't spare.
 //
@@ -44,6 +47,7 @@ spec fn can_give_way(job: Job, other: Job) -> Bool {
     and finishes_the_files_of(other.seen, job.seen)
     and started_before(other.seen, job.seen)
     and not runs_under_make(job.seen)
+    and not named_output_may_be_deleted(other.seen)
 }
 
 // Two jobs are never each told to quit for the other, whatever they do between their questions.
