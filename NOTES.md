@@ -18,6 +18,7 @@
 12. `Already running` is never said of a job that reads a different file, or an input that has changed since it started. It has the limits of rules 1 and 7.
 13. A job is never called spare in favor of one that does different work, or unless the report would stop it. It has the limits of rules 1, 7 and 8.
 14. The advice never stops a job that runs under make, and such a job is never spare.
+15. A job is never spare in favor of one whose named output may have been deleted, by the rule in README.md.
 
 ## Other rules
 - When it can't be told whether two jobs do the same work, they aren't duplicates.
@@ -36,10 +37,11 @@
 - A job that names no input, and has no file as its standard input, only matches jobs in the same working folder.
 - A file that's open for both reading and writing counts as read, unless it's a named output, a deleted scratch file or has replaced a lost output. So copies with differently named temporary files of that kind aren't duplicates.
 - An unnamed output can only have replaced a deleted file that was opened the same way. If that's for both reading and writing, it has to have changed since its job started, or it may be just a different input.
+- For the rule on deleted outputs, an output folder never counts as open, and /dev/null, a terminal, a pipe or a device needn't be. A child's standard error is only excepted if it's the job's own too.
 - Any deleted file that the best copy is writing, even a log or a scratch file, may be a lost output when it comes to setting that copy aside.
 - Copies that are set aside aren't compared with each other. So if a first pass in de/ is the best copy, two in fr/ are both set aside, and listed as contesting their log.
 - Terminals, /dev/null, /proc, /sys, empty lock files, a job's own pipes, and sockets other than its standard input and output aren't compared.
-- Standard error is a log, and so is a file that both streams are appended to. In a job that names a real output, so are its standard output, a `.log` file and any file that's appended to, but not a file that only a child has as its standard output. In a job that names no output, whatever else is open for writing is a real output, even a `.log` file, a pipe or a device. A deleted file that's open both ways is only a scratch file.
+- Standard error is a log, and so is a file that both streams are appended to. In a job that names a real output, so are its standard output, a `.log` file and any file that's appended to, but not a file that only a child has as its standard output. In a job that names no output, whatever else is open for writing is a real output, even a `.log` file, a pipe or a device. There, a deleted file that's open both ways is only a scratch file.
 - Jobs with no real output may share a file that's a child's standard error, but contest one that only a child has as its standard output. They also contest a file with any other job that has it as an output.
 - An input has changed if its status-change time is after the job's start, so `chmod` and a new hard link count too. So does a new link on the way to it, or a renamed folder in which nothing has been created since. A file that the job itself has open for writing is exempt, unless it's the script, is described as an input, or is named inside a value and open for reading in a job that names other outputs.
 - A folder that's described as an input changes when an entry is added, replaced or removed, even by the job itself. So a job that makes its output in its input folder is nobody's duplicate.
@@ -58,7 +60,7 @@
 - A stream or /dev/null in an output's place counts as naming an output, so two different measurements of one film don't fit `May share an output`.
 - A folder that's described as safe to share still fits where it's also named as an input or an output.
 - A result is a regular file, as in README.md. So a job that prints to a pipe may be `Already running`, but one that has a pipe as its standard input only looks the same.
-- Until a job has all of its named outputs open, any deleted file that it writes may be one of them, but for its standard streams. It then only looks the same. A deleted output that no argument names has no name to give.
+- A job with all of its named outputs open still only looks the same if it writes a deleted file that's neither a log nor a scratch file. A deleted output that no argument names has no name to give.
 
 ## Other rules for `--spare`
 - Of two copies that started in the same 10 ms, the one with the lower process id counts as the earlier.

@@ -74,7 +74,7 @@ PID picks a job as any given id does, so it may be a wrapper or a child. That jo
 
 | Answer | Exit code | Meaning |
 |-|-|-|
-| `Spare: 4711 is doing this work.` | 1 | The job can quit. The report would stop it and keep 4711, which started earlier |
+| `Spare: 4711 is doing this work.` | 1 | The job can quit. The report would stop it and keep 4711, which started earlier and isn't suspected of writing a deleted output |
 | `Not spare.` | 0 | Anything else. This says nothing about contested outputs |
 | Only a reason, on standard error | 2 | PID isn't running, picks no described job or picks several, some job can't be inspected, or there are other ids or `--before` |
 
@@ -109,9 +109,15 @@ Two jobs are duplicates if they run the same executable and script with the same
 
 A relaunch may replace an output that no argument names, as `xz -kf reel` does. The earlier job is left writing to a deleted file, whose name can't be seen. It's taken for a copy of the newest job that started after it, is otherwise the same, and writes an existing file in place of the deleted one. Any other outputs have to be the same for both. With no such job, the report just says that it's writing to a deleted file.
 
-The copy to keep is chosen by these tests, in order: no later copy has reopened or replaced its output, it has the output open, it isn't writing to a deleted file other than a log, it isn't suspended, it's furthest along, and it started first. If that copy is writing to a deleted file, and lacks an output that another copy has open, it's set aside with a warning and the rest are compared without it.
+The copy to keep is chosen by these tests, in order: no later copy has reopened or replaced its output, it has the output open, it isn't writing to a deleted file other than a log or a scratch file, it writes the fewest deleted files that may be its named outputs, it isn't suspended, it's furthest along, and it started first. If that copy is writing to a deleted file, and lacks an output that another copy has open, it's set aside with a warning and the rest are compared without it.
 
 A job that names a real output may write other files too: an output that you have renamed, or one of many that a folder or a pattern stands for. A copy that's writing such a file isn't stopped unless the kept one is writing it too, and is set aside in the same way. Logs and temporary files don't count. A file is temporary if its name starts with `.` or `tmp`, contains `.tmp`, or ends with `.temp`, `.part` or `.partial`.
+
+## An output that may have been deleted
+
+A deleted file has no name. So until a job has all of its named outputs open, any deleted file that it writes may be one of them, unless it's only its standard error. No job is spare in favor of such a job, and for `--before` it only `Looks the same`. The report points it out, and doesn't keep it over a copy that has no such file. If it's otherwise the best copy, it's set aside.
+
+A deleted scratch file or log can look the same, so a sound copy may be passed over. And if every copy has such a file, the report still keeps one, so look for the output when that's done. To be safe, stop a job before you delete its output, and keep its log until it ends.
 
 ## Hidden arguments
 
@@ -235,13 +241,14 @@ These rules are proved.
 
 It isn't proved that the two will make the same files. An output that no argument names can't be compared until it's open.
 
-**The advice leaves a writer for every result of a job that's to be stopped.** The first three of these are checked on every run, and a copy that fails is set aside with a warning.
+**The advice leaves a writer for every result of a job that's to be stopped.** The first four of these are checked on every run, and a copy that fails is set aside with a warning.
 - The kept copy has each of those results open for writing, or names it as an output. If it's writing to a deleted file, it has to have them all open.
 - The kept copy is also writing any other existing file that the job writes beside its named outputs. Locks, logs, temporary files, the standard streams and files that are appended to are excepted.
 - If the job has no real output, the kept copy is writing every existing regular file that it writes, but for empty locks.
+- If a named output of the kept copy may have been deleted, by the rule above, that's true of every copy in its group.
 - If any copy has a result open, the kept one has an output open too.
 
-This doesn't protect a job that has yet to open its output, as when a script asks `--spare` at its start. The kept copy's output may then have been deleted or moved. Nor is it proved that the kept copy's file is undamaged.
+If a job has yet to open its output, as when a script asks `--spare` at its start, the kept copy's may have been moved, or closed and then deleted. Nor is it proved that the kept copy's file is undamaged.
 
 **The `kill -KILL` line names every process of the copies to stop, and no other.**
 - It names no process of a job that has `make` or `gmake` anywhere above it, among the processes that could be seen.
@@ -257,11 +264,12 @@ This doesn't protect a job that has yet to open its output, as when a script ask
 - It's never clear to launch if a job was reported as impossible to inspect.
 - A job is in the way, and is listed, if it runs the same command on the same files. The same command has the same program, standard form, variables and, where it counts, working folder.
 - So is any job of that program whose arguments are hidden, and one that aims at or reads an output that the command names, aims at something that the command reads, or fits `May share an output`.
-- A job that's `Already running` has the same command, executable and script, and the same files wherever the command's paths could be followed. Outputs that are terminals may differ. The command names no stream, and names every file that the job reads or may have as a result. The job's inputs pass the same checks as a duplicate's.
+- A job that's `Already running` has the same command, executable and script, and the same files wherever the command's paths could be followed. Outputs that are terminals may differ. The command names no stream, and names every file that the job reads or may have as a result. The job's inputs pass the same checks as a duplicate's, and it writes no deleted file that may be a named output.
 - A job that `Looks the same` has the same command and, streams aside, the same files, or else the same program and hidden arguments. Under the other headings, the job reads or was found to aim at the heading's file, or shares an input with the command.
 
 **`--spare` exits with 1 only if the report would stop the job and keep an earlier one.**
 - So the rules above for a job that's to be stopped hold of a spare job, and so do their gaps.
+- No job is spare if it runs under make, or in favor of one whose named output may have been deleted, by the rule above.
 - No job is spare if any was reported as impossible to inspect.
 - Two jobs are never each spare in favor of the other, whatever they do between their questions.
 - A file is taken to carry the tool's words back only if it's an unnamed pipe that the job can read, and a run of the tool below that job was found to print to it.

@@ -7,6 +7,7 @@ pub table Reason  | sentence: Str {
   reopened_output | "It reopened the output, which may have wiped out an earlier copy's work."
   has_output      | "It has the output open."
   lost_nothing    | "It isn't writing to a deleted file."
+  lost_less       | "It's less likely to be writing to a deleted output."
   is_running      | "It isn't suspended."
   is_ahead        | "It's furthest along."
   started_first   | "It started first."
@@ -151,6 +152,7 @@ data Rank {
   is_intact: Bool,
   has_output: Bool,
   has_lost_nothing: Bool,
+  soundness: Int,  // less by one for each deleted file that may be a named output
   is_running: Bool,
   progress: (Int, i128),
   seniority: (Duration, Int),
@@ -166,6 +168,7 @@ fn rank(job: Job, copies: [Job]) -> Rank {
     is_intact: not copies.any(other => has_spoiled(other, job)),
     has_output: not job.writing.is_empty(),
     has_lost_nothing: not job.may_have_lost_an_output(),
+    soundness: -job.seen.suspected_outputs().size,
     is_running: not job.seen.leader.is_suspended,
     // CPU time compares copies at any stage. Less than a second of it may be only start-up.
     progress: (job.cpu_time().seconds(), job.bytes_done()),
@@ -194,7 +197,10 @@ fn leaves_a_hole(own: Descriptor, reopened: Descriptor) -> Bool {
 fn reason_between(best: Rank, next: Rank) -> Reason {
   if best.is_intact != next.is_intact { return :reopened_output }
   if best.has_output != next.has_output { return :has_output }
-  if best.has_lost_nothing != next.has_lost_nothing { return :lost_nothing }
+  if best.has_lost_nothing != next.has_lost_nothing or best.soundness != next.soundness {
+    return if best.has_lost_nothing and best.soundness == 0 { :lost_nothing } else { :lost_less }
+  }
+
   if best.is_running != next.is_running { return :is_running }
   if best.progress != next.progress { :is_ahead } else { :started_first }
 }

@@ -66,12 +66,27 @@ fn lost(inode: Int) -> Descriptor {
 }
 
 test "a copy that has lost the output isn't kept over one that has yet to open it" {
-  expect choice([job(4, line, [reading(1, 99), lost(3)]), job(5, line)]) == (5, :lost_nothing)
+  output = each(
+    lost(3),
+    Descriptor { ..lost(3), number: 1 },
+    Descriptor { ..lost(3), appends: true },
+    Descriptor { ..lost(3), reads: true },
+    Descriptor { ..lost(3), number: 2, is_in_a_helper: true },
+  )
+  expect choice([job(4, line, [reading(1, 99), output]), job(5, line)]) == (5, :lost_nothing)
+
+  scratch = Descriptor { ..lost(7), reads: true }
+  first = job(4, line, [reading(1, 99), output, scratch])
+  expect choice([first, job(5, line, [scratch])]) == (5, :lost_less)
 }
 
-test "a deleted log doesn't count against a copy" {
-  log = each(Descriptor { ..lost(3), number: 1 }, Descriptor { ..lost(3), appends: true })
-  expect choice([job(4, line, [reading(1, 99), log]), job(5, line)]) == (4, :is_ahead)
+test "a deleted log doesn't count against a copy if it can't be a named output" {
+  (command, log) = each(
+    ("export -i 1 -o null", Descriptor { ..lost(3), number: 1 }),
+    ("export -i 1 -o null", Descriptor { ..lost(3), appends: true }),
+    (line, Descriptor { ..lost(3), number: 2 }),
+  )
+  expect choice([job(4, command, [reading(1, 99), log]), job(5, command)]) == (4, :is_ahead)
 }
 
 // These go from the worst copy to keep to the best.

@@ -118,6 +118,13 @@ fn File.is_standard_error(self, open: [Descriptor]) -> Bool {
   open.any(held => held.number == standard_error and held.file.id == @id)
 }
 
+// A child's may be the job's output, as in `measure "$1" 2> "$2"`, unless it's the leader's too.
+pub fn Descriptor.is_own_standard_error(self, open: [Descriptor]) -> Bool {
+  @number == standard_error and open.any(held => {
+    held.number == standard_error and not held.is_in_a_helper and held.file.id == @file.id
+  })
+}
+
 // nohup appends both streams to a file, in place of the terminal.
 fn Descriptor.is_message_log(self, open: [Descriptor]) -> Bool {
   @number == standard_output and @appends and @file.is_standard_error(open)

@@ -118,9 +118,12 @@ fn risks_in(group: Group) -> List<Risk> {
   claim not result.is_empty() or every job in group.others {
     finishes_the_files_of(group.keep.seen, job.seen)
       and (takes_over(group.keep.seen, job.seen) or not are_duplicates(job, group.keep))
+      and (named_output_may_be_deleted(job.seen)
+        or not named_output_may_be_deleted(group.keep.seen))
   }
 
   if may_strand_an_output(group) { return [Risk { job: group.keep, doubt: :lost_output }] }
+  if has_a_sounder_copy(group) { return [Risk { job: group.keep, doubt: :suspected_output }] }
   group.others.filter_map(job => {
     file = try left_unfinished(job, group.keep.seen)
     Risk { job, doubt: :own_output(file.name else "another file") }
@@ -154,4 +157,10 @@ fn may_strand_an_output(group: Group) -> Bool {
   kept = group.keep.seen
   kept.open.any(held => held.is_of_a_lost_file())
     and group.others.any(job => job.writing.any(output => not kept.is_writing_to(output.file.id)))
+}
+
+// A copy can rank first for having one output open, though it may have lost another.
+fn has_a_sounder_copy(group: Group) -> Bool {
+  not group.keep.seen.suspected_outputs().is_empty()
+    and group.others.any(job => job.seen.suspected_outputs().is_empty())
 }

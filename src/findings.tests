@@ -23,6 +23,11 @@ test "the only writer of one output isn't stopped for a relaunch that has lost i
   expect stopped(Findings.of([first, relaunch, job(6, line, [writing(2), writing(3)])])) == [4, 5]
 }
 
+test "a copy that has lost one of two outputs isn't kept over one that has yet to open them" {
+  found = Findings.of([job(4, line, [writing(2), lost(7)]), job(5, line), job(6, line)])
+  expect stopped(found) == [6] and found.jobs[0].doubt == :suspected_output
+}
+
 test "a relaunch that has yet to open its second output is kept" {
   first = job(4, line, [writing(2, 900), writing(3, 900)])
   expect stopped(Findings.of([first, job(5, line, [writing(2, 10)])])) == [4]

@@ -67,6 +67,7 @@ pub type Doubt =
   | swapped(path: Text)
   | stream(path: Text)
   | lost_output
+  | suspected_output
   | own_output(path: Text)
 
 pub type Job {
@@ -174,7 +175,8 @@ pub fn Job.has_lost_an_output(self) -> Bool {
   @seen.results().any(descriptor => descriptor.file.is_deleted)
 }
 
-// A named output that has been deleted no longer has that name, so any but a log may be one.
+// A deleted file that looks like neither a log nor a scratch file may be an output, even one that
+// no argument names.
 pub fn Job.may_have_lost_an_output(self) -> Bool {
   @seen.open_outputs()
     .any(output => output.is_of_a_lost_file() and not output.may_be_a_log(@seen.open))
@@ -268,6 +270,28 @@ pub fn Sighting.names_outputs(self) -> Bool {
 
 fn Sighting.is_named_output(self, id: FileId) -> Bool {
   @lookups.any(lookup => lookup.reference.use is :output and lookup.file?.id == id)
+}
+
+// Returns a named output that the job isn't writing, and that could have been deleted.
+pub fn Sighting.unopened_output(self) -> read Lookup? {
+  @lookups.first_where(lookup => {
+    lookup.reference.use is :output and match lookup.file {
+      some(file) =>
+        file.kind is :regular | :folder and (file.is_deleted or not @is_writing_to(file.id))
+      none => true
+    }
+  })
+}
+
+// Returns the deleted files that may be its named outputs. Once an output has lost its name, it
+// can't be told from a log or a scratch file.
+pub fn Sighting.suspected_outputs(self) -> List<FileId> {
+  claim result.is_empty() == not rules.named_output_may_be_deleted(self)
+  claim result.is_empty() or rules.writes_a_deleted_file(self)
+
+  lost = @open.filter(held => held.is_of_a_lost_file() and not held.is_own_standard_error(@open))
+  if lost.is_empty() or @unopened_output() is none { return [] }
+  id_set(lost.map(held => held.file))
 }
 
 fn Sighting.open_outputs(self) -> List<Descriptor> {

@@ -89,21 +89,10 @@ fn other_code(launch: Launch, job: Job) -> Shortfall? {
   :other_code(running_script?.name else running, asked_script?.name else asked)
 }
 
-// An output that's appended to or open both ways looks like a log or a scratch file once it's
-// deleted. So those count too, if a named output isn't open.
 fn lost_output(job: Job) -> Shortfall? {
-  unopened = job.seen.lookups.first_where(lookup => {
-    lookup.reference.use is :output and match lookup.file {
-      some(file) => file.kind is :regular and not job.seen.is_writing_to(file.id)
-      none => true
-    }
-  })
-
-  may_be_it = job.seen.open.any(held => held.number > 2 and held.is_of_a_lost_file())
-  is_lost = job.has_lost_an_output()
-    or job.may_have_lost_an_output()
-    or (unopened is not none and may_be_it)
-  if is_lost { :lost_output(unopened?.name) } else { none }
+  if job.has_lost_an_output() { return :lost_output(none) }
+  if not job.may_have_lost_an_output() and job.seen.suspected_outputs().is_empty() { return none }
+  :lost_output(job.seen.unopened_output()?.name)
 }
 
 fn unnamed_result(launch: Launch, job: Job) -> Shortfall? {

@@ -58,6 +58,7 @@ test shortfall_of_a_copy {
   "-o 2", [writing(2), scratch(7)] => none
   "-o new", [lost(log(7))]         => none
   "-o new", [scratch(7)]           => :lost_output("/900/new")
+  "-o new", [lost(log(7)), lost(Descriptor { ..log(7), number: 1 })] => :lost_output("/900/new")
   "-o 2", [lost(writing(7))]       => :lost_output("/2")
   "", [lost(writing(7))]           => :lost_output(none)
   "", [writing(7)]                 => :unnamed_result("/7")

@@ -98,6 +98,9 @@ fn warning_lines(job: Job, now: Moment) -> List<Text> {
 
   if job.has_lost_an_output() {
     warnings.push("{indent}is writing to a file that has been deleted")
+  } else if not job.seen.suspected_outputs().is_empty()
+      and job.seen.unopened_output() is some(output) {
+    warnings.push("{indent}is writing to a file that has been deleted, and not to {output.name}")
   }
 
   if warnings.is_empty() { [] } else { job_lines("job", job, now) + warnings }
@@ -112,6 +115,7 @@ fn doubt_text(doubt: Doubt) -> Text {
     :swapped(path) => "{path} has changed since the job started, and may have been swapped"
     :stream(path) => "{path} is a stream, which no two jobs read alike"
     :lost_output => "it may have lost an output that another copy is still writing"
+    :suspected_output => "it may have lost an output that another copy can still make"
     :own_output(path) => "it's writing {path}, and a job that looks the same isn't"
   }
 }

@@ -344,6 +344,7 @@ pub spec fn writes_a_deleted_file(seen: Sighting) -> Bool {
 // Until a job has all of its named outputs open, any deleted file that it writes may be one of
 // them, unless it's only its standard error.
 pub spec fn named_output_may_be_deleted(seen: Sighting) -> Bool {
+  opaque
   (any lookup in seen.lookups { is_an_unopened_output(seen, lookup) }) and any held in seen.open {
     held.writes
       and held.file.kind is :regular

@@ -12,14 +12,15 @@ import ./rules {
 // Each copy asks at a moment of its own, and the best copy changes as they go on. If a job could
 // give way to a later one, two copies might each quit for the other.
 pub fn kept_instead_of(found: Findings, pid: Pid) -> Pid? {
-  // It's spare just if the report would stop it for an earlier copy.
+  // It's spare just if the report would stop it for an earlier copy that can't have lost its
+  // output.
   claim if result is some(kept) {
     any group in found.groups {
       group.keep.pid() == kept and any job in group.to_stop() { job.pid() == pid }
     }
   } else {
     every group in found.groups {
-      every job in group.to_stop() {
+      named_output_may_be_deleted(group.keep.seen) or every job in group.to_stop() {
         job.pid() != pid or not started_before(group.keep.seen, job.seen)
       }
     }
@@ -35,7 +36,8 @@ pub fn kept_instead_of(found: Findings, pid: Pid) -> Pid? {
   }
 
   own = try found.groups.first_where(group => {
-    group.to_stop().any(job => job.pid() == pid and job.seniority() < group.keep.seniority())
+    group.keep.seen.suspected_outputs().is_empty()
+      and group.to_stop().any(job => job.pid() == pid and job.seniority() < group.keep.seniority())
   })
 
   own.keep.pid()
