@@ -485,7 +485,7 @@ test "a job is refused for just the folders that may have been swapped" (
 
 // The tool's own entry in /proc is made by hand too, for each id that a run may be given.
 fn ask_from(folder: Str, environment: Str = "") {
-  for name in ["export", "ffmpeg", "xz"] { link("/bin/{name}", "tool") }
+  for name in ["export", "ffmpeg", "pandoc", "xz"] { link("/bin/{name}", "tool") }
   file_details.chmod("/bin/tool", 0o755)
   for pid in 4_000_000..4_000_005 {
     write_file("/proc/{pid}/environ", "PATH=/bin\0{environment}")
@@ -530,6 +530,36 @@ test "each job that's in the way is listed once, in order, under the first headi
     expect run_command("-p programs {command}") == CommandResult { exit_code: 1, stdout: report }
     expect run_command("40 -p programs {command}")
       == CommandResult { stdout: "Checked 1 job: clear to launch.\n" }
+  })
+}
+
+test "inputs in another order are other work, though one follows an unknown option" with scenarios {
+  (first, second, expected) =
+    each(("-T1 -c a -9 b", "-T1 -c -9 b a", one_contested), ("-kf -9 a", "-kf a -9", one_to_stop))
+  with_studio(() => {
+    for name in ["a", "b", "all.xz"] { write_file("/studio/ep1/{name}", name) }
+    _ = tasks.sleep(1s)
+    for (pid, line) in [(10, first), (20, second)] {
+      launch(pid, "ep1", "xz {line}")
+      link("/proc/{pid}/fd/1", "/studio/ep1/all.xz")
+      write_file("/proc/{pid}/fdinfo/1", "pos:\t0\nflags:\t01\n")
+    }
+
+    expect summary("") == expected
+  })
+}
+
+test "a book whose chapters are in another order isn't already running" with scenarios {
+  (line, heading) = each(
+    ("-N body.md intro.md -o book.pdf", "Would overwrite"),
+    ("-o book.pdf ./intro.md -N body.md", "Already running"),
+  )
+  with_studio(() => {
+    ask_from("ep1")
+    for name in ["intro.md", "body.md"] { write_file("/studio/ep1/{name}", name) }
+    _ = tasks.sleep(1s)
+    launch(10, "ep1", "pandoc intro.md -N body.md -o book.pdf")
+    expect run_command("--before pandoc {line}").stdout.starts_with(heading)
   })
 }
 
