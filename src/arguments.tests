@@ -99,6 +99,46 @@ test "unknown words come out as they went in, whatever is between them" (words: 
     == words.filter(word => not word.is_known).map(word => copy word.text)
 }
 
+// The operands that a program takes, if these of its options have a value.
+fn operands_taken(words: [Text], with_a_value: [Text]) -> List<Text> {
+  var operands = List<Text>()
+  for at, word in words {
+    is_value = at > 0 and with_a_value.has(words[at - 1])
+    if not word.starts_with("-") and not is_value { operands.push(word) }
+  }
+
+  operands
+}
+
+fn commands_of(size: Int) -> List<List<Text>> {
+  if size == 0 { return [[]] }
+  choices: List<Text> = ["a", "b", "--x", "--y", "-v"]
+  commands_of(size - 1).flat_map(start => choices.map(word => start + [word]))
+}
+
+test "commands with one form take the same operands in order, whatever the unknown options mean" {
+  operands = each("input...", "input input...", "input... output", "input input", "input")
+  mode = each("", "per-file-options")
+  description = descriptions.parse("{options}operands {operands}\n{mode}")[0]
+  meanings: List<List<Text>> = [[], ["--x"], ["--y"], ["--x", "--y"]]
+  var first_with = Map<Form, List<Text>>()
+  for words in commands_of(5) {
+    first = copy first_with.get_or_insert(standard_form(description, words), words)
+    for meaning in meanings {
+      taken = operands_taken(words, meaning)
+      Operands { leading, repeated, .. } = description.operands
+      is_possible = repeated is not none or taken.size <= leading.size
+      if is_possible { expect taken == operands_taken(first, meaning) }
+    }
+  }
+}
+
+test "an unknown option's value may stand anywhere if it can't be an operand" {
+  expect form_of("operands input output", "--x 1 a b")
+    == form_of("operands input output", "a b --x 1")
+  expect form_of("operands input...", "--x=1 a b") == form_of("operands input...", "a b --x=1")
+}
+
 test "any words have a form" (words: List<Text>) {
   description = descriptions.parse(options + "operands input... output")[0]
   expect standard_form(description, words).unknown.all(word => words.has(word.text))
