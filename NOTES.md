@@ -19,6 +19,7 @@
 13. A job is never called spare in favor of one that does different work, or unless the report would stop it. It has the limits of rules 1, 7 and 8.
 14. The advice never stops a job that runs under make, and such a job is never spare.
 15. A job is never spare in favor of one whose named output may have been deleted, by the rule in README.md.
+16. Jobs that may take their inputs in different orders are never duplicates. Its limit is that a description is believed, so described options of different names may stand in any order.
 
 ## Other rules
 - When it can't be told whether two jobs do the same work, they aren't duplicates.

@@ -193,7 +193,7 @@ ffmpeg, pandoc and xz are described in src/programs.txt. ffmpeg's `-vf`, `-af`, 
 | `per-file-options` | An option applies to the file that follows it, as in ffmpeg |
 | `uses-working-folder` | The program uses files in its working folder that no argument names |
 
-`-l de`, `-lde`, `-vlde`, `--lang de` and `--lang=de` are then all the same, wherever they stand. An option that isn't described is compared literally and in order, so leave out options that override each other. A program with no description has all of its arguments compared in that way, and its working folder too.
+`-l de`, `-lde`, `-vlde`, `--lang de` and `--lang=de` are then all the same, wherever they stand. An option that isn't described is compared literally and in order, so leave out options that override each other. If the word after it could be one more operand, that word's place among the operands counts too. So `pandoc intro.md -N body.md` isn't `pandoc -N body.md intro.md`. A program with no description has all of its arguments compared in that way, and its working folder too.
 
 ## Limits
 
@@ -279,7 +279,7 @@ The compiler checks that the tool changes no file, and neither starts nor signal
 The rest is only tested, on a simulated machine and on real processes:
 - Finding every running job, seeing through its wrappers, and reporting one that can't be inspected.
 - Reading /proc, gathering the open files of a job and its children, following paths, reading times, and finding the folders that may have been swapped.
-- Recognizing a script, putting arguments in standard form, and finding names inside a value. From there on, it's proved that the script and every argument in that form are compared, and that each described file is looked up by its own path, or as the stream that `-`, `pipe:`, `fd:` or `pipe:7` stands for.
+- Recognizing a script, putting arguments in a standard form that keeps the order of all that may be operands, and finding names inside a value. From there on, it's proved that the script and every argument in that form are compared, and that each described file is looked up by its own path, or as the stream that `-`, `pipe:`, `fd:` or `pipe:7` stands for.
 - Recognizing copies that have different spellings or are at different stages, and the relaunch that replaced an output.
 - Telling jobs apart by the unnamed pipes that they read or write, and leaving out a job's own.
 - Telling a log or a temporary file by its name, and a deleted output from a log or a scratch file.

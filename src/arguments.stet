@@ -5,8 +5,9 @@ import ./descriptions { Description, Operands, Role }
 // per-file options starts a new section after each file, and any other has just one section.
 pub data Known { section: Int, name: Text, role: Role, value: Text }
 
-// A word that the description doesn't explain.
-pub data Unknown { section: Int, text: Text, is_operand: Bool }
+// A word that the description doesn't explain. If it follows an unknown option and could be one
+// more operand, `operands_before` gives its place among the others.
+pub data Unknown { section: Int, text: Text, is_operand: Bool, operands_before: Int? = none }
 
 // The known arguments are sorted by name, and the unknown ones are in the order they were given.
 pub data Form { known: List<Known> = [], unknown: List<Unknown> = [] }
@@ -20,12 +21,16 @@ type Piece =
 pub fn standard_form(description: Description, words: [Text]) -> Form {
   pieces = settle_operands(description.operands, split_into_pieces(description, words))
   roles = operand_roles(description.operands, pieces)
+  takes_more_operands = description.operands.repeated is not none
   var form = Form {}, section = 0, operand_count = 0
   for piece in pieces {
     match piece {
       :option(name, role, value) => form.known.push(Known { section, name, role, value })
-      :unknown_option(text) | :value_or_operand(text) =>
-        form.unknown.push(Unknown { section, text, is_operand: false })
+      :unknown_option(text) => form.unknown.push(Unknown { section, text, is_operand: false })
+      :value_or_operand(text) => {
+        operands_before = if takes_more_operands { some(operand_count) } else { none }
+        form.unknown.push(Unknown { section, text, is_operand: false, operands_before })
+      }
       :operand(text) => if roles is some(all) {
         form.known.push(Known { section, name: "", role: all[operand_count], value: text })
         operand_count += 1

@@ -110,6 +110,11 @@ fn operands_taken(words: [Text], with_a_value: [Text]) -> List<Text> {
   operands
 }
 
+fn allows(operands: Operands, count: Int) -> Bool {
+  fixed = operands.leading.size + operands.trailing.size
+  count == fixed or (count > fixed and operands.repeated is not none)
+}
+
 fn commands_of(size: Int) -> List<List<Text>> {
   if size == 0 { return [[]] }
   choices: List<Text> = ["a", "b", "--x", "--y", "-v"]
@@ -125,10 +130,10 @@ test "commands with one form take the same operands in order, whatever the unkno
   for words in commands_of(5) {
     first = copy first_with.get_or_insert(standard_form(description, words), words)
     for meaning in meanings {
-      taken = operands_taken(words, meaning)
-      Operands { leading, repeated, .. } = description.operands
-      is_possible = repeated is not none or taken.size <= leading.size
-      if is_possible { expect taken == operands_taken(first, meaning) }
+      (one, other) = (operands_taken(words, meaning), operands_taken(first, meaning))
+      if allows(description.operands, one.size) and allows(description.operands, other.size) {
+        expect one == other
+      }
     }
   }
 }
