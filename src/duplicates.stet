@@ -1,6 +1,7 @@
 // Groups the jobs that do the same work, and picks the copy to keep.
 import ./files { Descriptor }
 import ./jobs { Job, are_duplicates }
+import ./rules { started_before, writes_a_named_output }
 
 // What sets the kept copy above the next best, in order of weight.
 pub table Reason  | sentence: Str {
@@ -29,6 +30,13 @@ pub spec fn keeps_a_writer(group: Group) -> Bool {
   not group.keep.writing.is_empty() or every job in group.others { job.writing.is_empty() }
 }
 
+// Nothing about an open file shows whether it was emptied first.
+pub spec fn keeps_the_last_writer(group: Group) -> Bool {
+  every job in group.others {
+    not (started_before(group.keep.seen, job.seen) and writes_a_named_output(job.seen))
+  }
+}
+
 pub fn find(jobs: [Job]) -> List<Group> {
   require Set.of(jobs.map(job => job.pid())).size == jobs.size
 
@@ -45,7 +53,7 @@ pub fn find(jobs: [Job]) -> List<Group> {
     }
   }
 
-  claim every group in result { keeps_a_writer(group) }
+  claim every group in result { keeps_a_writer(group) and keeps_the_last_writer(group) }
 
   // No duplicate is missed.
   claim every a in jobs {
@@ -107,7 +115,7 @@ fn group_of(copies: [Job]) -> Group? {
       and (every job in copies { is_in(job, group) })
   }
 
-  claim if result is some(group) { keeps_a_writer(group) }
+  claim if result is some(group) { keeps_a_writer(group) and keeps_the_last_writer(group) }
   claim if result is none {
     every a in copies {
       every b in copies { a.pid() == b.pid() }

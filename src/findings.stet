@@ -1,6 +1,6 @@
 // Decides all that the report says about the jobs.
 import ./clashes { Clash, covers, is_contested, is_real }
-import ./duplicates { Group, is_in, keeps_a_writer }
+import ./duplicates { Group, is_in, keeps_a_writer, keeps_the_last_writer }
 import ./files { File }
 import ./jobs { Doubt, Job, Place, Sighting, are_duplicates }
 import ./replacements
@@ -35,7 +35,7 @@ pub type Findings {
     }
   }
 
-  claim every group in @groups { keeps_a_writer(group) }
+  claim every group in @groups { keeps_a_writer(group) and keeps_the_last_writer(group) }
 
   // A copy that can still make all of its outputs never gives way to one that may have lost one.
   claim every group in @groups {

@@ -192,6 +192,15 @@ pub spec fn names_as_output(seen: Sighting, id: FileId) -> Bool {
   any lookup in seen.lookups { lookup.reference.use is :output and leads_to(lookup, id) }
 }
 
+pub spec fn writes_a_named_output(seen: Sighting) -> Bool {
+  any held in seen.open {
+    held.writes
+      and held.file.kind is :regular
+      and not held.file.is_deleted
+      and names_as_output(seen, held.file.id)
+  }
+}
+
 // Each file that one job's result is going to is left with the other job to write it.
 pub spec fn takes_over(kept: Sighting, stopped: Sighting) -> Bool {
   opaque
