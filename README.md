@@ -109,7 +109,7 @@ Two jobs are duplicates if they run the same executable and script with the same
 
 A relaunch may replace an output that no argument names, as `xz -kf reel` does. The earlier job is left writing to a deleted file, whose name can't be seen. It's taken for a copy of the newest job that started after it, is otherwise the same, and writes an existing file in place of the deleted one. Any other outputs have to be the same for both. With no such job, the report just says that it's writing to a deleted file.
 
-The copy to keep is chosen by these tests, in order: no later copy has reopened or replaced its output, it has the output open, it isn't writing to a deleted file other than a log or a scratch file, it writes the fewest deleted files that may be its named outputs, it isn't suspended, it's furthest along, and it started first. If that copy is writing to a deleted file, and lacks an output that another copy has open, it's set aside with a warning and the rest are compared without it.
+The copy to keep is chosen by these tests, in order: no later copy has reopened or replaced its output, it has the output open, it isn't writing to a deleted file other than a log or a scratch file, it writes the fewest deleted files that may be its named outputs, it isn't suspended, it's furthest along, and it started first. A later copy that has a named output open for writing has reopened it, however it writes and wherever it has got to. If the best copy is writing to a deleted file, and lacks an output that another copy has open, it's set aside with a warning and the rest are compared without it.
 
 A job that names a real output may write other files too: an output that you have renamed, or one of many that a folder or a pattern stands for. A copy that's writing such a file isn't stopped unless the kept one is writing it too, and is set aside in the same way. Logs and temporary files don't count. A file is temporary if its name starts with `.` or `tmp`, contains `.tmp`, or ends with `.temp`, `.part` or `.partial`.
 
@@ -247,6 +247,7 @@ It isn't proved that the two will make the same files. An output that no argumen
 - If the job has no real output, the kept copy is writing every existing regular file that it writes, but for empty locks.
 - If a named output of the kept copy may have been deleted, by the rule above, that's true of every copy in its group.
 - If any copy has a result open, the kept one has an output open too.
+- No copy in the group that started after the kept one is writing a regular file that it names as an output.
 
 If a job has yet to open its output, as when a script asks `--spare` at its start, the kept copy's may have been moved, or closed and then deleted. Nor is it proved that the kept copy's file is undamaged.
 

@@ -171,6 +171,11 @@ Rank is Ordered
 fn rank(job: Job, copies: [Job]) -> Rank {
   claim result.has_output == not job.writing.is_empty()
   claim if is_newest_writer(job, copies) { result.is_intact }
+  claim every other in copies {
+    if started_before(job.seen, other.seen) and writes_a_named_output(other.seen) {
+      not result.is_intact
+    }
+  }
 
   Rank {
     is_intact: not copies.any(other => has_spoiled(other, job)),
@@ -191,6 +196,9 @@ fn has_spoiled(later: Job, earlier: Job) -> Bool {
 
   // The earlier copy has moved on from its working files to the output itself.
   if later.writing.is_empty() and not earlier.writing.is_empty() { return false }
+
+  // It may have emptied a named output first, even if it appends or its position says otherwise.
+  if not later.writing.is_empty() and later.seen.names_outputs() { return true }
 
   later.writing.any(reopened => {
     own = earlier.writing.first_where(output => output.file.id == reopened.file.id) else return true

@@ -54,11 +54,29 @@ test "a copy whose output was emptied or replaced isn't kept, however far it got
   expect not find([replaced, relaunch])[0].shares_an_output()
 }
 
-test "a relaunch spoils nothing if it appends, or if nothing had been written" {
-  appending = job(5, line, [Descriptor { ..writing(2, 10), appends: true }])
-  expect choice([job(4, line, [writing(2, 900)]), appending]) == (4, :is_ahead)
-  unwritten = job(4, line, [reading(1, 50), writing(2)])
-  expect choice([unwritten, job(5, line, [writing(2)])]) == (4, :is_ahead)
+test "a relaunch spoils no unnamed output if it appends, or if nothing had been written" {
+  unnamed = "export -i 1"
+  appending = job(5, unnamed, [Descriptor { ..writing(2, 10), appends: true }])
+  expect choice([job(4, unnamed, [writing(2, 900)]), appending]) == (4, :is_ahead)
+  unwritten = job(4, unnamed, [reading(1, 50), writing(2)])
+  expect choice([unwritten, job(5, unnamed, [writing(2)])]) == (4, :is_ahead)
+}
+
+test "a relaunch has reopened a named output, however it writes and wherever it has got to" (
+  first_offset: u8,
+  offset: u8,
+  appends: Bool,
+  reads: Bool,
+  is_locked: Bool,
+) {
+  emptied = File { ..file(2), is_empty: true }
+  numbers: List<Int> = each([1], [2], [1, 2], [3])
+  open = numbers.map(number => {
+    Descriptor { number, file: emptied, writes: true, reads, appends, is_locked, offset }
+  })
+
+  first = job(4, line, [reading(1, 900), writing(2, first_offset)])
+  expect choice([first, job(5, line, open)]) == (5, :reopened_output)
 }
 
 fn lost(inode: Int) -> Descriptor {

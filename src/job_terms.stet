@@ -24,6 +24,7 @@ spec fn lists_the_results(seen: Sighting, writing: [Descriptor]) -> Bool {
   (every held in seen.open {
     if rules.is_result(seen, held) { writing.has(held) }
   })
+    and not (rules.writes_a_named_output(seen) and writing.is_empty())
     and every held in writing {
       seen.open.has(held)
         and held.writes

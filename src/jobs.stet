@@ -304,7 +304,8 @@ pub fn Sighting.unnamed_outputs(self) -> List<Descriptor> {
 
 // Returns the open outputs that the job was started for, without its logs and working files.
 fn Sighting.results(self) -> List<Descriptor> {
-  @open_outputs().filter(descriptor => not @names_outputs() or @is_named_output(descriptor.file.id))
+  if not @names_outputs() { return @open_outputs() }
+  @open.filter(descriptor => descriptor.writes and @is_named_output(descriptor.file.id))
 }
 
 // A first pass or a measurement has none, and is run for a file that looks like a log.
