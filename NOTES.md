@@ -49,6 +49,7 @@
 - The rule on swaps goes by status-change times too, and also covers the way to a folder that's named inside a value. The report names the last folder on the way that may have been swapped, unless it has another reason to refuse the job. Once a path has entered /proc, a link counts only as the folder that it leads to.
 - A stream is a pipe, socket or terminal that's the script or a described input. Any other pipe that a job names or reads is one too, unless the job itself writes it, or it has no name and no argument leads to it.
 - An output that no argument names has been reopened if the later copy doesn't append to it, and is behind the earlier one in it. Reopening another file that both copies write in that way, such as `out.mp4.part`, counts as reopening the output. It doesn't if that's the log of a job with a real output, or if only the earlier copy has a named output open.
+- Linux rounds its times, so the report may also say to check an output that changed up to 20 ms before a later copy started.
 - Progress is whole seconds of CPU time, and then the offsets in the open files. The last tie goes to the lower process id.
 - A process that has ended, or ends while it's inspected, is left out. That's an error only if ids were given.
 

@@ -111,6 +111,8 @@ A relaunch may replace an output that no argument names, as `xz -kf reel` does. 
 
 The copy to keep is chosen by these tests, in order: no later copy has reopened or replaced its output, it has the output open, it isn't writing to a deleted file other than a log or a scratch file, it writes the fewest deleted files that may be its named outputs, it isn't suspended, it's furthest along, and it started first. A later copy that has a named output open for writing has reopened it, however it writes and wherever it has got to. If the best copy is writing to a deleted file, and lacks an output that another copy has open, it's set aside with a warning and the rest are compared without it.
 
+It can't be told who changed a folder or a closed output. So if a named output that the kept copy isn't writing has changed since a later copy started, the report says to check it when the job is done. That changes no choice of copy.
+
 A job that names a real output may write other files too: an output that you have renamed, or one of many that a folder or a pattern stands for. A copy that's writing such a file isn't stopped unless the kept one is writing it too, and is set aside in the same way. Logs and temporary files don't count. A file is temporary if its name starts with `.` or `tmp`, contains `.tmp`, or ends with `.temp`, `.part` or `.partial`.
 
 ## An output that may have been deleted
@@ -285,7 +287,7 @@ The rest is only tested, on a simulated machine and on real processes:
 - Telling jobs apart by the unnamed pipes that they read or write, and leaving out a job's own.
 - Telling a log or a temporary file by its name, and a deleted output from a log or a scratch file.
 - That a log or a lock which jobs may share isn't listed as contested.
-- Choosing the best copy, beyond the above.
+- Choosing the best copy, beyond the above, and saying when to check its output.
 - For `--before`: seeing through wrappers, finding the command's program and variables, telling which paths are streams, looking again if a file appears meanwhile, the order of the list, and giving a job the first heading that fits.
 - For `--spare`: picking the job from its id, the errors, the printed line, that a spare job does get exit code 1, and finding the runs of the tool and leaving out their files.
 - The report's text, and that it prints each group's `kill` line, with parents before their children.

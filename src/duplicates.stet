@@ -228,3 +228,14 @@ pub fn Group.shares_an_output(self) -> Bool {
     output => theirs.any(other => other.file.id == output.file.id)
   )
 }
+
+// It can't be told who changed a folder, or an output that the kept copy doesn't have open.
+pub fn Group.may_have_a_changed_output(self) -> Bool {
+  @keep.seen.lookups.any(lookup => {
+    lookup.reference.use is :output
+      and lookup.file is some(file)
+      and file.kind is :regular | :folder
+      and @others.any(job => job.seniority() < @keep.seniority() and job.may_have_changed(file))
+      and not @keep.seen.is_writing_to(file.id)
+  })
+}

@@ -150,6 +150,11 @@ pub fn Job.is_under_make(self) -> Bool {
 // It's greater for the job that started first.
 pub fn Job.seniority(self) -> (Duration, Int) { (-@seen.leader.started, -@pid()) }
 
+// A job's start is rounded up and a file's time is rounded down, each by as much as 10 ms.
+const rounding = 20ms
+
+pub fn Job.may_have_changed(self, file: File) -> Bool { file.changed >= @seen.started - rounding }
+
 pub fn Job.cpu_time(self) -> Duration {
   var total = @seen.leader.cpu_time
   for helper in @seen.helpers { total += helper.cpu_time }

@@ -54,9 +54,6 @@ fn settle_one(job: Job, alike: [Job]) -> Job {
   job.with_outputs_of(later)
 }
 
-// A job's start is rounded up and a file's time is rounded down, each by as much as 10 ms.
-const rounding = 20ms
-
 // Returns true if the later job has outputs of its own, and the earlier one has a deleted file in
 // place of each.
 fn has_replaced(later: Job, earlier: Job) -> Bool {
@@ -66,8 +63,8 @@ fn has_replaced(later: Job, earlier: Job) -> Bool {
 
   own.any(output => output.is_of_a_lasting_file()) and own.all(output => {
     // Until it has been written, a file that's open both ways may be just a different input.
-    may_be_an_input = later.work.read_back.has(output.file.id)
-      and output.file.changed < later.seen.started - rounding
+    may_be_an_input =
+      later.work.read_back.has(output.file.id) and not later.may_have_changed(output.file)
     output.file.kind is :regular
       and not may_be_an_input
       and count_like(output, earlier) >= count_like(output, later)

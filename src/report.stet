@@ -65,6 +65,8 @@ fn group_lines(group: Group, now: Moment) -> List<Text> {
 
   if group.shares_an_output() {
     lines.push("  More than one copy has the output open, so check it when the job is done.")
+  } else if group.may_have_a_changed_output() {
+    lines.push("  A later copy may have changed the output, so check it when the job is done.")
   }
 
   if not to_stop.is_empty() { lines.push("  To stop the rest: {stop_command(to_stop)}") }

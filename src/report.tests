@@ -1,4 +1,4 @@
-import ./files { Descriptor, File }
+import ./files { Descriptor, File, Kind }
 import ./processes { Pid, Process }
 import ./samples { at_second, file, job, sighting, writing }
 
@@ -47,6 +47,30 @@ test "a copy under make is listed, but isn't stopped or counted" {
     Checked 3 jobs: 1 copy to stop, 0 contested outputs.
 
     """
+}
+
+// The copies start at seconds 4 and 6. Each is given the outputs that it has open.
+fn reasons_to_check(kind: Kind, changed_ms: Int, first: List<Int>, second: List<Int>) -> Text {
+  copies = [(4, first), (6, second)].map(((pid, open)) => {
+    var seen = sighting(pid, "export -i 1 -o 2 -o 3", open.map(inode => writing(inode)))
+    seen.lookups[1].file = File { ..file(2), kind, changed: Moment.from_ms(changed_ms) }
+    Job.new(seen)
+  })
+
+  ending = ", so check it when the job is done."
+  report(copies).lines().filter_map(line => line.trim().strip_suffix(ending)).join("; ")
+}
+
+test reasons_to_check {
+  :folder, 7000, [], []    => "A later copy may have changed the output"
+  :folder, 5985, [], []    => "A later copy may have changed the output"
+  :regular, 7000, [], []   => "A later copy may have changed the output"
+  :regular, 7000, [3], []  => "A later copy may have changed the output"
+  :regular, 7000, [3], [3] => "More than one copy has the output open"
+  :folder, 5900, [], []    => ""
+  :regular, 7000, [2], []  => ""
+  :regular, 7000, [], [3]  => ""
+  :null, 7000, [], []      => ""
 }
 
 test "a clash names the files that not all of its jobs read" {
