@@ -1,29 +1,31 @@
 # Notes
 
 ## Open questions
-- Should `--spare` ever tell a copy to quit for one that started later? The report may keep the later one, but its choice changes as the jobs go on. Two scripts that ask at about the same time could then each quit for the other, against rule 4. For now the earlier copy gets `Not spare.`, so both may run to their end.
+- Should the report stop any copy if all of them may have lost a named output? They may just have scratch files. For now it keeps the one with the fewest such files, and warns of each. None of them is spare.
 
 ## Rules that must always hold
+These hold of the jobs as the tool sees them. README.md's limits give the cases where that isn't what they're doing.
+
 1. Jobs that read different files are never called duplicates, however alike their commands look. Its limits: a closed file is known only by a path that the job names, which is followed from its present working folder. A swap of a folder that the job now works or reads in can go unnoticed. Jobs that inherit one unnamed pipe or socket may be duplicates, unless an argument leads to the pipe or a described input is the socket. Hidden arguments are known only by the rule in README.md.
 2. A wrapper and its own child count as one job.
 3. Unknown options are compared literally and in order.
-4. Every group of duplicates keeps one member, so following all of the advice loses no work. That holds too if its members ask `--spare` at different moments, and each quits when it's told that it can.
-5. Jobs that are seen to do the same work are always listed, and so are different jobs that aim at one output.
+4. Every group of duplicates keeps one member, so following all of the advice leaves a copy at work. That holds too if its members ask `--spare` at different moments, since a job is never spare in favor of a later copy. Its limits: the kept copy may fail or be just a launcher, its output may be damaged or gone, and a launcher other than make may clean up after a stopped one.
+5. Jobs that are seen to do the same work are always listed, and so are different jobs that are seen to aim at one output.
 6. The tool only looks. It never starts or stops a job, or changes a file.
 7. A job is never called a duplicate if an input that it names, in a way that README.md lists, was edited after it started. Its limits: in a job that names no output, an unexplained file that it writes is taken for its output. An unexplained folder's entries aren't watched. An absent name inside a value isn't a missing input.
 8. Following all of the advice never stops the only job whose result is going to a file that still exists. Its limit is that a job with a real output may lose what looks like its log or its temporary file.
 9. Following the advice never stops the only writer of a file, if that job has nothing else to show for its work. Only empty locks are excepted.
 10. A job whose closed input may have been swapped, by the rule in README.md, is nobody's duplicate.
-11. It's never clear to launch while an inspected job runs the same command on the same files, aims at or reads an output that the command names, or aims at one of its inputs.
+11. It's never clear to launch while an inspected job runs the same command on the same files, aims at or reads an output that the command names, or aims at one of its inputs. Its limits: a folder doesn't stand for the files in it, and a file after an unknown option may lose its role.
 12. `Already running` is never said of a job that reads a different file, or an input that has changed since it started. It has the limits of rules 1 and 7.
-13. A job is never called spare in favor of one that does different work, or unless the report would stop it. It has the limits of rules 1, 7 and 8.
+13. A job is never called spare in favor of one that does different work, or unless the report would stop it. It has the limits of rules 1, 7 and 8, and work that differs only in what isn't compared counts as the same.
 14. The advice never stops a job that runs under make, and such a job is never spare.
 15. A job is never spare in favor of one whose named output may have been deleted, by the rule in README.md.
 16. Jobs that may take their inputs in different orders are never duplicates. Its limit is that a description is believed, so described options of different names may stand in any order.
 
 ## Other rules
-- When it can't be told whether two jobs do the same work, they aren't duplicates.
-- Two exports of one input to different outputs aren't duplicates, since stopping one would lose a file.
+- When what was seen leaves a doubt whether two jobs do the same work, they aren't duplicates.
+- Two exports of one input to different outputs aren't duplicates, since stopping one would lose a file. An output that no argument names only counts once it's open.
 - A job is the topmost described program above or below a given process, with all of its descendants. So a shell that has started two exports has two jobs.
 - Above an undescribed program, a wrapper is a shell with no script, a forked copy of its parent, or a command that ends with its child's, word by word or in a line after `-c`. A line that ends with a redirection or uses a variable isn't recognized. Any other script is a job of its own.
 - A process that shows its parent's command line, and is given without that parent, is nobody's duplicate. That holds once the parent has ended too, and so for a program that forks to put itself in the background.
@@ -31,7 +33,7 @@
 - The advised `kill` names a job's descendants but not its wrappers, which may have other work.
 - make is known by the file name in its command, in any folder.
 - A script is recognized after python, perl, ruby, node, php, `java -jar` and the common shells, with no options but harmless ones such as `-u`.
-- The word after an unknown option is compared literally as its value, unless the command needs it as an operand. If the operands' roles would take a guess, they're all compared literally, and so is the working folder.
+- The word after an unknown option is compared literally as its value, unless it's a described option or the command needs it as an operand. If the operands' roles would take a guess, they're all compared literally, and so is the working folder.
 - With per-file options, the word after an unknown option may be a file. So moving `-vf` or `-crf` past `-tune film` makes a different job.
 - A name inside a value that looks like a file's, but isn't there, has to lead to the same place from both jobs' folders.
 - A piece of a longer name, such as the `1.srt` in `Episode 1.srt`, counts as an input too if there is such a file. If there isn't, and the longer name is found, the piece is ignored.
@@ -41,8 +43,8 @@
 - For the rule on deleted outputs, an output folder never counts as open, and /dev/null, a terminal, a pipe or a device needn't be. A child's standard error is only excepted if it's the job's own too.
 - Any deleted file that the best copy is writing, even a log or a scratch file, may be a lost output when it comes to setting that copy aside.
 - Copies that are set aside aren't compared with each other. So if a first pass in de/ is the best copy, two in fr/ are both set aside, and listed as contesting their log.
-- Terminals, /dev/null, /proc, /sys, empty lock files, a job's own pipes, and sockets other than its standard input and output aren't compared.
-- Standard error is a log, and so is a file that both streams are appended to. In a job that names a real output, so are its standard output, a `.log` file and any file that's appended to, but not a file that only a child has as its standard output. In a job that names no output, whatever else is open for writing is a real output, even a `.log` file, a pipe or a device. There, a deleted file that's open both ways is only a scratch file.
+- Terminals, /dev/null, /proc, /sys, empty files whose lock the job holds, pipes of which it has both ends, and sockets other than its standard input and output aren't compared.
+- Standard error is a log, and so is a file that both streams are appended to, but not a copy of either on another descriptor. In a job that names a real output, so are its standard output, a `.log` file and any file that's appended to, but not a file that only a child has as its standard output. In a job that names no output, whatever else is open for writing is a real output, even a `.log` file, a pipe or a device. There, a deleted file that's open both ways is only a scratch file.
 - Jobs with no real output may share a file that's a child's standard error, but contest one that only a child has as its standard output. They also contest a file with any other job that has it as an output.
 - An input has changed if its status-change time is after the job's start, so `chmod` and a new hard link count too. So does a new link on the way to it, or a renamed folder in which nothing has been created since. A file that the job itself has open for writing is exempt, unless it's the script, is described as an input, or is named inside a value and open for reading in a job that names other outputs.
 - A folder that's described as an input changes when an entry is added, replaced or removed, even by the job itself. So a job that makes its output in its input folder is nobody's duplicate.

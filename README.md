@@ -65,6 +65,9 @@ The last line is `Checked 3 jobs: clear to launch.`, with exit code 0, or `Check
 | A job may start after the answer | Launch at once, and run `elsewhere` afterwards if in doubt |
 | Only a job's own command is compared, and not the steps that a described script runs. Their open files do count. So while a script runs `xz -k reel`, `xz -kf reel` is clear, though it would replace reel.xz | Ask about the script |
 | A described script is refused if its `#!` line hides its running copies, as `python3 -O` or `lua` does | Use python, perl, ruby, node, php or a common shell there, with no options |
+| A running script isn't found if it has no `#!` line, or was launched as in `bash -o pipefail ./export.sh`. The report and `--spare` miss it too | Give it a `#!` line, and set its options inside it |
+| A file that a job doesn't have open isn't covered by its input or output folder. So reading out/de.srt is clear while a job fills out/ | Name the file in the job's arguments, or wait for the job |
+| A file after an unknown flag can lose its role, and so can the other operands. So `xz -kf a` is clear while `xz -k -9 a b` runs, and the report may miss a contested output that isn't open yet | Describe the flag, or put `--` before the operands |
 
 ## Asking from inside a script
 
@@ -96,12 +99,16 @@ The pipes that only carry the tool's words back, as for `answer=$(...)`, aren't 
 
 A job is never spare in favor of a later one, even if the report would keep that one. The best copy changes as the jobs go on, so two scripts could otherwise each quit for the other.
 
+All of "Limits" below applies too, and a script acts on the answer with nobody to check it.
+
 | Limit | Remedy |
 |-|-|
 | If a later copy has got ahead, or has opened the output, both may carry on | Run `elsewhere`, and follow its advice |
-| A relaunch may be missed at the instant when the first copy is starting, or is going from one step to the next | Ask again between steps |
+| A relaunch may be missed when the first copy is starting, or is going from one step to the next. With short steps, that can be half of the time | Ask again between steps, or take a lock with `flock -n` |
 | A relaunch isn't spare while the first copy reads a file that no argument names, such as a font. Nor is it if the first is writing an output, and they name none | Name the script's files in its arguments, and describe them |
 | The kept copy may be suspended, or may fail later | Look at the job that the answer names |
+| A relaunch is spare though the first copy's output was moved, as to the trash, or was deleted while it was closed | Stop a job before you remove its output |
+| A script that relaunches itself, by `tmux new` or `setsid -f`, is spare in favor of its own launcher, so nothing is exported | Ask only once the launcher has ended, or launch it from another script |
 
 ## What counts as a duplicate
 
@@ -209,6 +216,15 @@ In these cases the tool can't tell a harmful situation from an everyday one, and
 | An absent name inside a value isn't a missing input, though it may have been read, edited and deleted | Keep inputs until their jobs are done, or describe the option as an `input` |
 | Jobs that inherit one unnamed pipe or socket may be duplicates, though each may read a part of it | Name the stream as a described input, as in `-i -` |
 | A job with a real output may lose its log or a temporary file. Its standard output can be a real output, even if it's a pipe | Run a measurement as a job of its own, with its output on /dev/null |
+| Jobs that name one output and print to different files are duplicates, since what they print is taken for a log | Name every result as an `output` |
+| Links to one input are one input, though a program may name its output after each. Hard links to one output are one output, though it may replace just one | Name the output, and use copies in place of hard links |
+| A file that no argument names isn't seen once the job has closed it. That goes for a settings file, and for one that the job has mapped into memory and closed | Name the file in an argument |
+| Answers that were typed on a terminal aren't compared | Give them as arguments |
+| Jobs in different folders may each make a file there that no argument names, and that isn't open yet | Describe the program with `uses-working-folder` |
+| Two Python virtual environments may run one executable, with different packages | Activate each, and describe `environment VIRTUAL_ENV` |
+| If an optional output is described as required, an input may be taken for it, so an edit to that is ignored | Write `operands input output...` |
+| An unknown option's value is taken for a described option if it looks like one. So `--suffix -v` and `--suffix -vv` match if `-v` is ignored | Write `--suffix=-v`, or describe the option |
+| A job's start is its process's. So a delayed launch, as in `(sleep 60; xz -kf reel) &`, or one that's slow to open its output, may be taken for the earlier copy. The wrong one is then kept, or the relaunch is missed | Don't queue a launch as a shell's last command. If both copies have written the output, stop both and launch again |
 
 In these it misses a true relaunch, since it doesn't guess.
 
@@ -218,12 +234,17 @@ In these it misses a true relaunch, since it doesn't guess.
 | Copies of `xz -kf a b` have reached different files, and so have different outputs open | Launch a job for each file |
 | In `xz -C sha256 < a`, the unknown option's value is taken for the operand, and reported as missing | Write `--check=sha256`, or describe the option |
 | An undescribed script that's given by its id is running a described program. Only that step is compared, and not the script's own files | Describe the script |
+| A step of a described script isn't compared with the same export launched by hand. Nor is a script compared with one that has gone on to `exec` another program | Launch an export in one way, and leave out the `exec` |
+| A job that's reading a here-document, or the rest of its own pipeline after the writer has ended, is taken to read a different file | Feed that step from a file |
+| An empty lock only counts as one while the job holds it. A job that's waiting for it is taken to read or write it, so the lock may also be listed as contested | Wait outside the job, as in `flock export.lock ./export.sh` |
+| While a script redirects a step, as in `{ ...; } > "$2"` or with `>&2`, its log may be taken for an output, and listed as contested | Append to the log, or end its name with `.log` |
+| In a job that names no output, `> a.log 2>&1` counts as an output. So copies with different logs differ, and different jobs contest a shared one | Write `>> a.log 2>&1`, or just `2> a.log` |
 
-The tool can't see a file that a job has closed and no argument names, such as one that's edited in place inside an input folder, or what a job reads from the network. It can't see a child that starts after it has looked. It doesn't compare two builds of a program, or two files with equal contents: those count as different.
+The tool can't see a closed file that's edited in place inside an input or output folder, or what a job reads from the network. It can't see a child that starts after it has looked. It doesn't compare two builds of a program, or two files with equal contents: those count as different. Copies that each name 20,000 outputs take minutes to compare, so name their folder instead.
 
 ## What's proved and what's tested
 
-The proofs are about the jobs as the tool saw them: their commands, the files that those name, and the files that they had open. So they say nothing of a job that wasn't recognized, of a file that's neither named nor open, or of what's inside a folder. A job's start is that of its process, which a shell may have made well before it launched the program. REVIEWS.md has cases where these gaps matter, and src/rules.stet and src/launch_rules.stet define the terms exactly.
+The proofs are about the jobs as the tool saw them: their commands, the files that those name, and the files that they had open. So they say nothing of a job that wasn't recognized, of a file that's neither named nor open, or of what's inside a folder. A job's start is that of its process, which a shell may have made well before it launched the program. Nor do they say what a launcher does when its job is killed. The tables of limits have cases where these gaps matter, and src/rules.stet and src/launch_rules.stet define the terms exactly.
 
 The rules use three terms:
 - A job *reads* its script, its described inputs and the files named inside its values. It also reads any file, folder or device that it has open to read, other than a named output, its standard output or error, or an empty lock. One that's open both ways counts only if it still exists and the job names its outputs.
@@ -285,8 +306,8 @@ The rest is only tested, on a simulated machine and on real processes:
 - Recognizing a script, putting arguments in a standard form that keeps the order of all that may be operands, and finding names inside a value. From there on, it's proved that the script and every argument in that form are compared, and that each described file is looked up by its own path, or as the stream that `-`, `pipe:`, `fd:` or `pipe:7` stands for.
 - Recognizing copies that have different spellings or are at different stages, and the relaunch that replaced an output.
 - Telling jobs apart by the unnamed pipes that they read or write, and leaving out a job's own.
-- Telling a log or a temporary file by its name, and a deleted output from a log or a scratch file.
-- That a log or a lock which jobs may share isn't listed as contested.
+- Telling a log or a temporary file by its name, and a deleted output that no argument names from a log or a scratch file.
+- That a log or a lock which jobs may share isn't listed as contested, within the limits above.
 - Choosing the best copy, beyond the above, and saying when to check its output.
 - For `--before`: seeing through wrappers, finding the command's program and variables, telling which paths are streams, looking again if a file appears meanwhile, the order of the list, and giving a job the first heading that fits.
 - For `--spare`: picking the job from its id, the errors, the printed line, that a spare job does get exit code 1, and finding the runs of the tool and leaving out their files.

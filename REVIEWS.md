@@ -1,5 +1,7 @@
 # Reviews
 
+The first review's bug 1 and the second's bugs 1 to 4 have been fixed. The rest are among README.md's limits.
+
 ## 2027-01-07, of fd4ede1
 
 Tried on real processes, with xz and stand-in scripts: `--spare` from bash, Perl and Node; outputs that are deleted, moved or reopened; linked inputs; delayed launches; pipelines; odd words and names (not UTF-8, 100 KB long, link loops); bad ids; closed streams; 60,000 inputs; and the limits below. Not tried: real ffmpeg or pandoc, which aren't installed, and another user's jobs.
