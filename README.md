@@ -224,6 +224,7 @@ In these cases the tool can't tell a harmful situation from an everyday one, and
 | Two Python virtual environments may run one executable, with different packages | Activate each, and describe `environment VIRTUAL_ENV` |
 | If an optional output is described as required, an input may be taken for it, so an edit to that is ignored | Write `operands input output...` |
 | An unknown option's value is taken for a described option if it looks like one. So `--suffix -v` and `--suffix -vv` match if `-v` is ignored | Write `--suffix=-v`, or describe the option |
+| An output that no argument names isn't seen to have been emptied by a relaunch that appends to it, or writes by `pwrite` | Name the output, or check it when the report says to |
 | A job's start is its process's. So a delayed launch, as in `(sleep 60; xz -kf reel) &`, or one that's slow to open its output, may be taken for the earlier copy. The wrong one is then kept, or the relaunch is missed | Don't queue a launch as a shell's last command. If both copies have written the output, stop both and launch again |
 
 In these it misses a true relaunch, since it doesn't guess.
@@ -236,7 +237,7 @@ In these it misses a true relaunch, since it doesn't guess.
 | An undescribed script that's given by its id is running a described program. Only that step is compared, and not the script's own files | Describe the script |
 | A step of a described script isn't compared with the same export launched by hand. Nor is a script compared with one that has gone on to `exec` another program | Launch an export in one way, and leave out the `exec` |
 | A job that's reading a here-document, or the rest of its own pipeline after the writer has ended, is taken to read a different file | Feed that step from a file |
-| An empty lock only counts as one while the job holds it. A job that's waiting for it is taken to read or write it, so the lock may also be listed as contested | Wait outside the job, as in `flock export.lock ./export.sh` |
+| An empty lock only counts as one while the job holds it. A job that's waiting for it is taken to read or write it, so the lock may also be listed as contested | Ask `--spare` before opening the lock, or wait outside the job, as in `flock export.lock ./export.sh` |
 | While a script redirects a step, as in `{ ...; } > "$2"` or with `>&2`, its log may be taken for an output, and listed as contested | Append to the log, or end its name with `.log` |
 | In a job that names no output, `> a.log 2>&1` counts as an output. So copies with different logs differ, and different jobs contest a shared one | Write `>> a.log 2>&1`, or just `2> a.log` |
 

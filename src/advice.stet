@@ -16,7 +16,8 @@ pub spec fn signals(line: [u8], pid: Pid) -> Bool {
   any command in line.parts(';') { command.parts(' ').has(signed_decimal(pid)) }
 }
 
-// A group's line stops every process of its spare copies, and touches none of any other job.
+// A group's line stops every process of its other copies, but for those under make, and touches
+// none of any other job.
 pub proof fn only_the_spare_copies_are_stopped(found: Findings, group: Group, job: Job, pid: Pid) {
   require found.groups.has(group), found.jobs.has(job), has_process(job.seen, pid)
 
