@@ -271,7 +271,7 @@ It isn't proved that the two will make the same files. An output that no argumen
 - If the job has no real output, the kept copy is writing every existing regular file that it writes, but for empty locks.
 - If a named output of the kept copy may have been deleted, by the rule above, that's true of every copy in its group.
 - If any copy has a result open, the kept one has an output open too.
-- No copy in the group that started after the kept one is writing a regular file that it names as an output.
+- No copy in the group that started after the kept one is writing an existing regular file that it names as an output.
 
 If a job has yet to open its output, as when a script asks `--spare` at its start, the kept copy's may have been moved, or closed and then deleted. Nor is it proved that the kept copy's file is undamaged.
 

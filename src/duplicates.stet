@@ -134,9 +134,9 @@ fn group_of(copies: [Job]) -> Group? {
 
   proof some_writer_is_newest(copies)
 
-  stop = copies.filter(job => job.pid() != keep.pid())
-  next_best = try stop.map(job => rank(job, copies)).max()
-  Group { keep, others: stop, reason: reason_between(ranks[best], next_best) }
+  others = copies.filter(job => job.pid() != keep.pid())
+  next_best = try others.map(job => rank(job, copies)).max()
+  Group { keep, others, reason: reason_between(ranks[best], next_best) }
 }
 
 spec fn is_newest_writer(job: Job, copies: [Job]) -> Bool {
