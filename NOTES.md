@@ -1,27 +1,20 @@
 # Notes
 
-## Open questions
-- Should the report stop any copy if all of them may have lost a named output? They may just have scratch files. For now it keeps the one with the fewest such files, and warns of each. None of them is spare.
-
 ## Rules that must always hold
 These hold of the jobs as the tool sees them. README.md's limits give the cases where that isn't what they're doing.
 
-1. Jobs that read different files are never called duplicates, however alike their commands look. Its limits: a closed file is known only by a path that the job names, which is followed from its present working folder. A swap of a folder that the job now works or reads in can go unnoticed. Jobs that inherit one unnamed pipe or socket may be duplicates, unless an argument leads to the pipe or a described input is the socket. Hidden arguments are known only by the rule in README.md.
+1. Jobs that read different files are never called duplicates, however alike their commands look.
 2. A wrapper and its own child count as one job.
-3. Unknown options are compared literally and in order.
-4. Every group of duplicates keeps one member, so following all of the advice leaves a copy at work. That holds too if its members ask `--spare` at different moments, since a job is never spare in favor of a later copy. Its limits: the kept copy may fail or be just a launcher, its output may be damaged or gone, and a launcher other than make may clean up after a stopped one.
+3. Unknown options are compared literally and in order, and jobs that may take their inputs in different orders are never duplicates.
+4. Every group of duplicates keeps one member, so following all of the advice leaves a copy at work. That holds too if its members ask `--spare` at different moments, since a job is never spare in favor of a later copy.
 5. Jobs that are seen to do the same work are always listed, and so are different jobs that are seen to aim at one output.
 6. The tool only looks. It never starts or stops a job, or changes a file.
-7. A job is never called a duplicate if an input that it names, in a way that README.md lists, was edited after it started. Its limits: in a job that names no output, an unexplained file that it writes is taken for its output. An unexplained folder's entries aren't watched. An absent name inside a value isn't a missing input.
-8. Following all of the advice never stops the only job whose result is going to a file that still exists. Its limit is that a job with a real output may lose what looks like its log or its temporary file.
-9. Following the advice never stops the only writer of a file, if that job has nothing else to show for its work. Only empty locks are excepted.
-10. A job whose closed input may have been swapped, by the rule in README.md, is nobody's duplicate.
-11. It's never clear to launch while an inspected job runs the same command on the same files, aims at or reads an output that the command names, or aims at one of its inputs. Its limits: a folder doesn't stand for the files in it, and a file after an unknown option may lose its role.
-12. `Already running` is never said of a job that reads a different file, or an input that has changed since it started. It has the limits of rules 1 and 7.
-13. A job is never called spare in favor of one that does different work, or unless the report would stop it. It has the limits of rules 1, 7 and 8, and work that differs only in what isn't compared counts as the same.
-14. The advice never stops a job that runs under make, and such a job is never spare.
-15. A job is never spare in favor of one whose named output may have been deleted, by the rule in README.md.
-16. Jobs that may take their inputs in different orders are never duplicates. Its limit is that a description is believed, so described options of different names may stand in any order.
+7. A job is nobody's duplicate if an input that it names was edited after it started, or is closed and may have been swapped. README.md lists the ways to name an input, and gives the rule on swaps.
+8. Following all of the advice never stops the only job whose result is going to a file that still exists. If a job has nothing else to show for its work, that goes for every file that it writes, but for empty locks.
+9. It's never clear to launch while an inspected job runs the same command on the same files, aims at or reads an output that the command names, or aims at one of its inputs.
+10. `Already running` is never said of a job that reads a different file, or an input that has changed since it started.
+11. A job is never called spare unless the report would stop it. Nor is it spare in favor of one that does different work, or whose named output may have been deleted, by the rule in README.md.
+12. The advice never stops a job that runs under make, and such a job is never spare.
 
 ## Other rules
 - When what was seen leaves a doubt whether two jobs do the same work, they aren't duplicates.

@@ -126,7 +126,7 @@ A job that names a real output may write other files too: an output that you hav
 
 A deleted file has no name. So until a job has all of its named outputs open, any deleted file that it writes may be one of them, unless it's only its standard error. No job is spare in favor of such a job, and for `--before` it only `Looks the same`. The report points it out, and doesn't keep it over a copy that has no such file. If it's otherwise the best copy, it's set aside.
 
-A deleted scratch file or log can look the same, so a sound copy may be passed over. And if every copy has such a file, the report still keeps one, so look for the output when that's done. To be safe, stop a job before you delete its output, and keep its log until it ends.
+A deleted scratch file or log can look the same, so a sound copy may be passed over. And if every copy has such a file, the report still keeps one and warns of each, and none is spare. So look for the output when the kept one is done. To be safe, stop a job before you delete its output, and keep its log until it ends.
 
 ## Hidden arguments
 
