@@ -1,32 +1,13 @@
 #!/usr/bin/env python3
 """Tries the built program's --before on real processes."""
-import os
-import pathlib
 import re
-import signal
 import sys
-import time
 
 sys.dont_write_bytecode = True
-from studio import EXPORTER, HOLD, SUBEXPORT, files_in, studio, take_turn
+from studio import HOLD, README, studio, take_turn
 
 BURN = "ffmpeg -y -i in.mkv -c:v libx264 -vf subtitles=de.srt out.mp4"
 LOUDNESS = "ffmpeg -i in.mkv -af loudnorm -f null -"
-
-
-def ask(s, command, *headings, jobs=1, tool="elsewhere", reason=""):
-    """Expects these headings, with paths from ep1, and that asking changes no file there."""
-    before = files_in(s)
-    result = s.shell(f"{tool} --before {command}")
-    report = result.stdout.replace(f"{s.top}/ep1/", "")
-    verdict = f"{len(headings)} in the way" if headings else "clear to launch"
-    summary = f"Checked {jobs} job{'s' * (jobs != 1)}: {verdict}."
-    assert re.findall(r"^\S.*", report, re.M) == [*headings, summary], result
-    assert headings or report == summary + "\n", result
-    assert (result.returncode, result.stderr) == (int(bool(headings)), ""), result
-    assert reason in report and "kill" not in report and files_in(s) == before, result
-    return [int(pid) for pid in re.findall(r"^  job  (\d+) ", report, re.M)]
-
 
 take_turn()
 
@@ -36,69 +17,63 @@ for making in ["; out = open('out.mp4', 'wb', 0); out.write(b'film')", ""]:
         s.change("touch in.mkv de.srt fr.srt de.ass")
         s.launch(BURN + " 2> a.log", act=HOLD + "; open('de.srt').read()" + making)
         respelled = "nice -n 5 timeout 2h ffmpeg -i ./in.mkv -vf subtitles=de.srt -vcodec libx264"
-        ask(s, respelled + " ../ep1/out.mp4", "Already running")
-        ask(s, respelled + " ../ep1/out2.mp4")
-        ask(s, "ffmpeg -i in.mkv -vf subtitles=fr.srt out.mp4", "Would overwrite out.mp4")
-        ask(s, "ffmpeg -i de.ass de.srt", "Would overwrite de.srt")
-        ask(s, "xz -k out.mp4", "Not finished: out.mp4")
-        ask(s, "xz -k absent.mp4")
-        ask(s, "xz -k in.mkv")
-        ask(s, "xz -k in.mkv/absent '' absent/absent")
+        s.expect_before(respelled + " ../ep1/out.mp4", "Already running")
+        s.expect_before(respelled + " ../ep1/out2.mp4")
+        s.expect_before("ffmpeg -i in.mkv -vf subtitles=fr.srt out.mp4", "Would overwrite out.mp4")
+        s.expect_before("ffmpeg -i de.ass de.srt", "Would overwrite de.srt")
+        s.expect_before("xz -k out.mp4", "Not finished: out.mp4")
+        s.expect_before("xz -k absent.mp4")
+        s.expect_before("xz -k in.mkv")
+        s.expect_before("xz -k in.mkv/absent '' absent/absent")
         s.change("echo more >> de.srt")
-        ask(s, BURN, "Looks the same", reason=" de.srt has changed since the job started")
+        s.expect_before(BURN, "Looks the same", reason=" de.srt has changed since the job started")
 
 # An output that has been deleted, however it was opened
 for mode in ["wb", "w+b", "ab"]:
     with studio() as s:
         s.launch("ffmpeg -i in.srt out.mp4", act=f"out = open('out.mp4', '{mode}')")
         s.change("rm out.mp4")
-        ask(s, "ffmpeg -i in.srt out.mp4", "Looks the same", reason="deleted, and not to out.mp4")
+        s.expect_before("ffmpeg -i in.srt out.mp4", "Looks the same", reason="deleted, and not to out.mp4")
 
-# An output that no argument names. xz is suspended, so that it can't finish early.
+# An output that no argument names.
 with studio() as s:
-    s.change("head -c 16M /dev/urandom > reel")
-    xz = s.start("exec xz -T1 -kf reel")
-    while not (s.top / "ep1/reel.xz").exists():
-        time.sleep(0.01)
-    xz.send_signal(signal.SIGSTOP)
-    os.waitpid(xz.pid, os.WUNTRACED)
-    ask(s, "xz --keep ./reel", "Looks the same", reason="it's writing reel.xz,")
-    ask(s, "xz -ke reel", "May share an output")
-    ask(s, "env XZ_OPT=-9 xz -kf reel", "May share an output")
-    ask(s, "xz -t reel.xz", "Not finished: reel.xz")
+    s.make_reel()
+    s.launch_xz("xz -T1 -kf reel")
+    s.expect_before("xz --keep ./reel", "Looks the same", reason="it's writing reel.xz,")
+    s.expect_before("xz -ke reel", "May share an output")
+    s.expect_before("env XZ_OPT=-9 xz -kf reel", "May share an output")
+    s.expect_before("xz -t reel.xz", "Not finished: reel.xz")
 
     # README.md's shell function launches only if it's clear, and keeps the report out of the output.
-    readme = (pathlib.Path(__file__).parent.parent / "README.md").read_text()
-    function = re.search(r"launch\(\) .*", readme)[0]
-    before = files_in(s)
-    assert s.shell(f"{function}; launch xz -kf reel").returncode == 1 and files_in(s) == before
+    function = re.search(r"launch\(\) .*", README)[0]
+    before = s.change_times()
+    assert s.shell(f"{function}; launch xz -kf reel").returncode == 1 and s.change_times() == before
     assert s.shell(f"{function}; launch xz -c terms.tbx > t.xz; xz -dc t.xz").stdout == "ep1"
 
 # Streams
 with studio() as s:
     s.change("touch in.mkv other.mkv")
     s.launch(LOUDNESS + " 2> a.txt")
-    ask(s, LOUDNESS, "Looks the same", reason="it's writing a.txt,")
-    ask(s, LOUDNESS.replace("in.mkv", "other.mkv"))
+    s.expect_before(LOUDNESS, "Looks the same", reason="it's writing a.txt,")
+    s.expect_before(LOUDNESS.replace("in.mkv", "other.mkv"))
 
 with studio() as s:
     s.launch("ffmpeg -i in.srt pipe:7 7> out.mp4")
     for word in ["pipe:7", "/dev/fd/7"]:
-        ask(s, f"ffmpeg -i in.srt {word} 7>> out.mp4", "Looks the same")
-        ask(s, f"ffmpeg -i terms.tbx {word} 7>> out.mp4")
-    ask(s, "xz - < out.mp4")
-    ask(s, "ffmpeg -i terms.tbx out.mp4", "Would overwrite out.mp4")
+        s.expect_before(f"ffmpeg -i in.srt {word} 7>> out.mp4", "Looks the same")
+        s.expect_before(f"ffmpeg -i terms.tbx {word} 7>> out.mp4")
+    s.expect_before("xz - < out.mp4")
+    s.expect_before("ffmpeg -i terms.tbx out.mp4", "Would overwrite out.mp4")
 
 with studio() as s:
     line = "ffmpeg -progress pipe:1 -i in.srt out.mp4"
     s.launch(line)
-    ask(s, line, "Looks the same", reason="pipe:1 is a stream")
+    s.expect_before(line, "Looks the same", reason="pipe:1 is a stream")
 
 # A script, and its variable
 with studio() as s:
-    (s.top / "programs").write_text(SUBEXPORT)
-    (s.top / "ep1/subexport.py").write_text(f"#!{sys.executable}{EXPORTER}")
-    s.change("chmod +x subexport.py; mkdir new; cp subexport.py new; cp /bin/true new/python3")
+    s.write_subexport()
+    s.change("mkdir new; cp subexport.py new; cp /bin/true new/python3")
     pids = sorted(s.launch("TARGET_LANG=de ./subexport.py -i in.srt -o out.mp4") for _ in range(2))
     line = "./subexport.py --output=out.mp4 --fps 25 -vi in.srt"
     tool = "TARGET_LANG=de elsewhere"
@@ -109,8 +84,8 @@ with studio() as s:
         (f"new/{line}", "Looks the same", "subexport.py, and the command would run new/subexport.py"),
         (f"new/python3 {line}", "Looks the same", "the command would run new/python3"),
     ]:
-        assert ask(s, command, heading, heading, jobs=2, tool=tool, reason=reason) == pids
-    assert ask(s, line, "Already running", tool=f"{tool} {pids[1]}") == pids[1:]
+        assert s.expect_before(command, heading, heading, jobs=2, tool=tool, reason=reason) == pids
+    assert s.expect_before(line, "Already running", tool=f"{tool} {pids[1]}") == pids[1:]
 
 # Mistakes
 with studio() as s:

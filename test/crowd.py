@@ -7,10 +7,8 @@ import sys
 import time
 
 sys.dont_write_bytecode = True
-from studio import earliest, take_turn
+from studio import PROGRAM, QUIET, earliest, take_turn
 
-PROGRAM = os.environ["PROGRAM"]
-QUIET = dict(stdin=subprocess.DEVNULL, stdout=subprocess.DEVNULL, stderr=subprocess.DEVNULL)
 launched = []
 
 

@@ -3,11 +3,11 @@
 import json
 import os
 import sys
-import time
 
 sys.dont_write_bytecode = True
 from studio import (
-    ASKING_LINES, EXPORTER, HOLD, PROGRAM, SUBEXPORT, earliest, files_in, studio, take_turn)
+    ASKING_LINES, HOLD, NOT_SPARE, SCRIPT_LINE, earliest, expect, spare_for, studio, take_turn,
+    wait_until)
 
 EXPORT = "./subexport.py -i in.srt -o out.mp4"
 WRITE = HOLD + "; out = open(target, 'wb', 0); out.write(b'film')"
@@ -30,40 +30,14 @@ quit_if_spare
 echo finished >&3
 """
 
-NOT_SPARE = [0, "Not spare.\n", ""]
-
-
-def spare_for(kept):
-    return [1, f"Spare: {kept} is doing this work.\n", ""]
-
-
-def set_up(s):
-    (s.top / "programs").write_text(SUBEXPORT)
-    (s.top / "stand-ins/elsewhere").symlink_to(PROGRAM)
-    (s.top / "ep1/subexport.py").write_text(f"#!{sys.executable}{EXPORTER}")
-    s.change("chmod +x subexport.py")
-
-
-def ask(s, words):
-    """Asks from outside, and expects that to stop no job and change no file in ep1."""
-    before = files_in(s), [job.poll() for job in s.launched]
-    result = s.shell(f"elsewhere --spare {words}")
-    assert (files_in(s), [job.poll() for job in s.launched]) == before
-    return [result.returncode, result.stdout, result.stderr]
-
 
 def launch_asker(s, line, streams="capture_output=True", wrapper=""):
     s.launch(line, act=ASK_ITSELF.format(wrapper=wrapper.split(), streams=streams))
     return json.loads((s.top / "answer").read_text())
 
 
-def set_up_script(s, shell):
-    set_up(s)
-    s.write_script(ASKING_LINES + EXPORT_STEPS, shell)
-
-
 def start_script(s):
-    return s.start("exec ./export.sh in.srt out.mp4 2> ../$$.txt")
+    return s.start(f"exec {SCRIPT_LINE} 2> ../$$.txt")
 
 
 def ending_of(s, script):
@@ -71,36 +45,31 @@ def ending_of(s, script):
 
 
 def wait_until_begun(output):
-    while not (output.exists() and output.read_text() == "begun\n"):
-        time.sleep(0.01)
-
-
-def expect(answer, expected):
-    assert answer == expected, f"expected {expected}, but got {answer}"
+    wait_until(lambda: output.exists() and output.read_text() == "begun\n")
 
 
 take_turn()
 
 # Relaunches, a different export, and a relaunch after an edit
 with studio() as s:
-    set_up(s)
+    s.write_subexport()
     a = s.launch(EXPORT, act=WRITE)
     b = s.launch("exec timeout 60 ./subexport.py --output=out.mp4 -vi ./in.srt", act="")
     for pid in [b, s.launched[-1].pid]:
-        expect(ask(s, pid), spare_for(a))
-    expect(ask(s, a), NOT_SPARE)
+        s.expect_spare(pid, spare_for(a))
+    s.expect_spare(a, NOT_SPARE)
     for pid in [s.launch(EXPORT, act=""), b]:
-        expect(ask(s, pid), spare_for(a))
-    expect(ask(s, s.launch("./subexport.py -i in.srt -l fr -o out.mp4", act="")), NOT_SPARE)
+        s.expect_spare(pid, spare_for(a))
+    s.expect_spare(s.launch("./subexport.py -i in.srt -l fr -o out.mp4", act=""), NOT_SPARE)
 
     # A script quits on 1, so an answer that's lost has to be an error.
-    expect(ask(s, f"{a} > /dev/full")[0], 2)
+    expect(s.ask_spare(f"{a} > /dev/full")[0], 2)
     s.change("echo more >> in.srt")
-    expect(ask(s, s.launch(EXPORT, act="")), NOT_SPARE)
+    s.expect_spare(s.launch(EXPORT, act=""), NOT_SPARE)
 
 # A job that asks about itself, and captures the answer
 with studio() as s:
-    set_up(s)
+    s.write_subexport()
     a = s.launch(EXPORT, act=WRITE)
     for streams in ["capture_output=True", "stdout=subprocess.PIPE, stderr=subprocess.STDOUT"]:
         for wrapper in ["", "timeout 60"]:
@@ -109,7 +78,7 @@ with studio() as s:
 
 # The tool inherits a pipe that's the job's output, and is all that sets it apart.
 with studio() as s:
-    set_up(s)
+    s.write_subexport()
     line = "./subexport.py -i in.srt"
     s.launch(line)
     expect(launch_asker(s, line, streams=""), [1, "", ""])
@@ -117,7 +86,7 @@ with studio() as s:
 
 # The first copy is asking too. Its run of the tool is held up, reading a named pipe.
 with studio() as s:
-    set_up(s)
+    s.write_subexport()
     os.mkfifo(s.top / "slow")
     a = s.launch(EXPORT, act=WRITE + """
 import subprocess
@@ -130,7 +99,7 @@ asking = subprocess.Popen(words, stdout=subprocess.PIPE, stderr=subprocess.PIPE)
 # A script with README.md's lines runs to its end when it's alone, or if the tool can't answer.
 for shell in ["/bin/bash", "/bin/bash -eu", "/bin/sh -eu"]:
     with studio() as s:
-        set_up_script(s, shell)
+        s.write_script(ASKING_LINES + EXPORT_STEPS, shell)
         output = s.top / "ep1/out.mp4"
         complaint = 'elsewhere: "../programs": no such file or folder\n'
         for change, errors in [("", ""), ("rm ../programs out.mp4", complaint * 2)]:
@@ -141,15 +110,15 @@ for shell in ["/bin/bash", "/bin/bash -eu", "/bin/sh -eu"]:
 
     # Its relaunches quit without touching the output, one at a time or several at once.
     with studio() as s:
-        set_up_script(s, shell)
+        s.write_script(ASKING_LINES + EXPORT_STEPS, shell)
         output = s.top / "ep1/out.mp4"
         first = start_script(s)
         wait_until_begun(output)
-        before = files_in(s)
+        before = s.change_times()
         for count in [1, 5]:
             for relaunch in [start_script(s) for _ in range(count)]:
                 expect(ending_of(s, relaunch), (1, f"Spare: {first.pid} is doing this work.\n"))
-        expect(files_in(s), before)
+        expect(s.change_times(), before)
         with s.open_gate():
             expect(ending_of(s, first), (0, ""))
         expect(output.read_text(), "begun\nfinished\n")
@@ -157,7 +126,7 @@ for shell in ["/bin/bash", "/bin/bash -eu", "/bin/sh -eu"]:
 # Of copies that start and ask all at once, the first never quits.
 for _ in range(10):
     with studio() as s:
-        set_up_script(s, "/bin/bash")
+        s.write_script(ASKING_LINES + EXPORT_STEPS, "/bin/bash")
         copies = [start_script(s) for _ in range(5)]
         first = earliest(copies)
         wait_until_begun(s.top / "ep1/out.mp4")
@@ -166,7 +135,7 @@ for _ in range(10):
 
 # Mistakes
 with studio() as s:
-    set_up(s)
+    s.write_subexport()
     ended = s.start("true")
     ended.wait()
     lone = s.start("exec sleep 60")
@@ -181,5 +150,5 @@ with studio() as s:
         (f"{a} {b}", "other ids"),
         (f"{a} --before xz -k reel", "--before"),
     ]:
-        code, output, errors = answer = ask(s, words)
+        code, output, errors = answer = s.ask_spare(words)
         assert (code, output, errors.count("\n")) == (2, "", 1) and reason in errors, answer
