@@ -28,13 +28,6 @@ for making in ["; out = open('out.mp4', 'wb', 0); out.write(b'film')", ""]:
         s.change("echo more >> de.srt")
         s.expect_before(BURN, "Looks the same", reason=" de.srt has changed since the job started")
 
-# An output that has been deleted, however it was opened
-for mode in ["wb", "w+b", "ab"]:
-    with studio() as s:
-        s.launch("ffmpeg -i in.srt out.mp4", act=f"out = open('out.mp4', '{mode}')")
-        s.change("rm out.mp4")
-        s.expect_before("ffmpeg -i in.srt out.mp4", "Looks the same", reason="deleted, and not to out.mp4")
-
 # An output that no argument names.
 with studio() as s:
     s.make_reel()

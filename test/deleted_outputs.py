@@ -3,8 +3,7 @@
 import sys
 
 sys.dont_write_bytecode = True
-from studio import (
-    ASKING_LINES, EXPORT_LINE, SCRIPT_LINE, spare_for, studio, take_turn, wait_until)
+from studio import ASKING_LINES, EXPORT_LINE, SCRIPT_LINE, spare_for, studio, take_turn, wait_until
 
 SCRATCH = "import tempfile; scratch = tempfile.TemporaryFile()"
 
@@ -43,3 +42,18 @@ for line, act in [
         a = s.launch(line, act=act)
         b = s.launch(EXPORT_LINE, act="pass")
         s.expect_spare(b, spare_for(a))
+
+# A relaunch has reopened one output, and the other that it opened isn't the file that exists.
+with studio() as s:
+    s.launch(EXPORT_LINE + " -o extra", act="held = [open(name, 'wb') for name in ['out.mp4', 'extra']]\n"
+                                     "os.write(held[0].fileno(), b'x')")
+    s.launch(EXPORT_LINE + " -o extra", act="held = [open(name, 'wb') for name in ['out.mp4', 'gone']]\n"
+                                     "os.remove('gone')")
+    s.expect(2, 0, 2, "it may have lost an output that another copy is still writing")
+
+# --before names the output that has been deleted, however it was opened
+for mode in ["wb", "w+b", "ab"]:
+    with studio() as s:
+        s.launch("ffmpeg -i in.srt out.mp4", act=f"out = open('out.mp4', '{mode}')")
+        s.change("rm out.mp4")
+        s.expect_before("ffmpeg -i in.srt out.mp4", "Looks the same", reason="deleted, and not to out.mp4")

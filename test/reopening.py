@@ -1,9 +1,10 @@
 #!/usr/bin/env python3
 """Tries the built program on relaunches that wipe out what the first copy has written."""
+import os
 import sys
 
 sys.dont_write_bytecode = True
-from studio import follow_advice, studio, take_turn
+from studio import EXPORT_LINE, follow_advice, studio, take_turn, writes
 
 SCRIPT = "./export.sh in.srt out"
 CHECK_IT = "A later copy may have changed the output, so check it when the job is done."
@@ -30,7 +31,7 @@ for errors in ["", "2>&1"]:
 # pwrite leaves the position at 0.
 with studio() as s:
     for size in [900, 10]:
-        b = s.launch("EXPORT -i in.srt -o out.mp4",
+        b = s.launch(EXPORT_LINE,
                      act=f"out = open(target, 'wb'); os.pwrite(out.fileno(), b'x' * {size}, 0)")
     s.expect(2, 1, 0, f"Keep {b}. It reopened the output")
 
@@ -44,3 +45,24 @@ for step, is_remade in [(1, True), (0, False)]:
         s.launch(f"PAUSE={step} {SCRIPT}")
         report = s.expect(2, 1, 0, f"keep {a} ")
         assert (CHECK_IT in report) == is_remade, report
+
+# The relaunch has emptied the output, or replaced it.
+for relaunch in [writes(10), "os.remove(target); " + writes(10)]:
+    with studio() as s:
+        s.launch(EXPORT_LINE, act=writes(900))
+        later = s.launch(EXPORT_LINE, act=relaunch)
+        s.expect(2, 1, 0, f"Keep {later}. It reopened the output")
+
+# The result is built under another name, and the relaunch has emptied that file.
+with studio() as s:
+    s.launch(EXPORT_LINE, act="target += '.part'; " + writes(900))
+    later = s.launch(EXPORT_LINE, act="target += '.part'; " + writes(10))
+    s.expect(2, 1, 0, f"Keep {later}. It reopened the output", "so check it when the job is done")
+
+# The relaunch has emptied a file that the first copy had finished, and only it can fill that again.
+with studio() as s:
+    os.mkdir(s.top / "ep1/reels")
+    for names in ["12", "1"]:
+        s.launch("EXPORT -i in.srt -o reels",
+                 act=f"for name in '{names}': target = f'reels/{{name}}.mp4'; {writes(10)}")
+    s.expect(2, 0, 1, f"it's writing {s.top}/ep1/reels/1.mp4")

@@ -1,11 +1,11 @@
 #!/usr/bin/env python3
-"""Follows the built program's advice where a stopped copy would set off a cleanup."""
+"""Follows the built program's advice, even where a stopped copy would set off a cleanup."""
 import sys
 
 sys.dont_write_bytecode = True
 from studio import (
-    NOT_SPARE, SCRIPT_LINE, child_of, follow_advice, studio, suspend_xz, take_turn, wait_until,
-    wait_until_asleep)
+    EXPORT_LINE, NOT_SPARE, SCRIPT_LINE, child_of, expect, follow_advice, running_in, studio,
+    suspend, suspend_xz, take_turn, wait_until, wait_until_asleep)
 
 LEAVE = "Leave {}. It runs under make, which may delete the output if it's stopped."
 CLEANS_UP = """
@@ -58,3 +58,34 @@ for is_under_make in [False, True]:
             a.wait()
         assert (s.top / "ep1/out.mp4").read_text() == "done\n"
         assert is_under_make or f"kill -KILL {b} {sleep}\n" in report, report
+
+# The copy that has read less is the one to stop.
+with studio() as s:
+    s.launch(EXPORT_LINE, act="held = open(source, 'rb', 0); held.read(10)")
+    ahead = s.launch(EXPORT_LINE, act="held = open(source, 'rb', 0); held.read(900)")
+    s.expect(2, 1, 0, f"Keep {ahead}. It's furthest along.")
+
+# A job's forked workers are part of it, and following the advice leaves just the kept job.
+with studio() as s:
+    fork = "if os.fork() == 0: time.sleep(100)"
+    kept, to_stop = s.launch(EXPORT_LINE, act=fork), s.launch(EXPORT_LINE, act=fork)
+    suspend(to_stop)
+    killed = follow_advice(s.expect(2, 1, 0, "isn't suspended"))
+    expect(killed[:-1], [to_stop])
+    s.launched[1].wait(timeout=30)
+    assert s.launched[0].poll() is None
+    assert s.run(kept, to_stop).stderr == f"elsewhere: process {to_stop} isn't running\n"
+
+# Following the advice ends a copy's children at every depth, and leaves every other process.
+with studio() as s:
+    chain = ("for _ in range(5):\n"
+             "    if os.fork(): time.sleep(100); os._exit(0)")
+    for line in [EXPORT_LINE, "timeout --foreground 90 " + EXPORT_LINE, "EXPORT -i terms.tbx -o other.mp4"]:
+        s.launch(line, act=chain)
+    kept, to_stop, other = [running_in(process.pid) for process in s.launched]
+    assert len(kept) == len(to_stop) - 1 == len(other) == 6
+    wrapper = s.launched[1]
+    expect(set(follow_advice(s.expect(3, 1, 0))), to_stop - {wrapper.pid})
+    wrapper.wait(timeout=30)
+    wait_until(lambda: not running_in(wrapper.pid))
+    assert running_in(s.launched[0].pid) == kept and running_in(s.launched[2].pid) == other

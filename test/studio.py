@@ -58,6 +58,11 @@ READ_AND_CLOSE = "open(source, 'rb').read()"
 NOT_SPARE = [0, "Not spare.\n", ""]
 
 
+def writes(size):
+    """Returns an act that empties the output, writes this many bytes and keeps it open."""
+    return f"held = open(target, 'wb', 0); held.write(b'x' * {size})"
+
+
 def spare_for(kept):
     return [1, f"Spare: {kept} is doing this work.\n", ""]
 
