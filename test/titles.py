@@ -1,9 +1,11 @@
 #!/usr/bin/env python3
 """Tries the built program on programs that set their own name, and so hide their arguments."""
+import os
+import signal
 import sys
 
 sys.dont_write_bytecode = True
-from studio import EXPORTER, NOT_SPARE, studio, take_turn
+from studio import EXPORTER, NOT_SPARE, expect, offsets_in, studio, suspend, take_turn, wait_until
 
 PERL = r"""#!/usr/bin/env perl
 $0 =~ s{.*/}{};
@@ -44,3 +46,19 @@ with studio() as s:
     for _ in range(2):
         s.launch_xz("xz < reel > reel.xz")
     s.expect(2, 1, 0)
+
+# A program that's run through a link of another name looks hidden, unless it has an argument.
+for argument in ["", "-T1"]:
+    with studio() as s:
+        s.make_reel()
+        s.change('ln -s "$(command -v xz)" squeeze')
+        a, b = [s.launch_xz(f"./squeeze {argument} < reel > reel.xz") for _ in range(2)]
+
+        # The first copy is ahead in the output, as it would be if it hadn't been suspended.
+        os.kill(a, signal.SIGCONT)
+        wait_until(lambda: offsets_in(a)["reel.xz"] > offsets_in(b)["reel.xz"])
+        suspend(a)
+        if argument:
+            s.expect(2, 1, 0, "2 copies of squeeze", f"Keep {b}. It reopened the output")
+        else:
+            expect(s.expect(2, 0, 1).count("its arguments are hidden"), 2)
