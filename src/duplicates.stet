@@ -1,4 +1,5 @@
 // Groups the jobs that do the same work, and picks the copy to keep.
+import ./deletions { Suspicion }
 import ./files { Descriptor }
 import ./jobs { Job, are_duplicates }
 import ./rules { started_before, writes_a_named_output }
@@ -123,19 +124,19 @@ fn group_of(copies: [Job]) -> Group? {
   }
 
   ranks = copies.map(job => rank(job, copies))
-  best = try ranks.find_max_by(rank => rank)
+  best = try ranks.find_min_by(rank => rank)
   keep = copies[best]
 
   // Nothing can have spoiled the newest copy that has an output open, so it outranks any with none.
   prove every at, job in copies {
-    ranks[at].has_output == not job.writing.is_empty()
-      and (ranks[at].is_intact or not is_newest_writer(job, copies))
+    ranks[at].lacks_output == job.writing.is_empty()
+      and not (ranks[at].is_spoiled and is_newest_writer(job, copies))
   }
 
   proof some_writer_is_newest(copies)
 
   others = copies.filter(job => job.pid() != keep.pid())
-  next_best = try others.map(job => rank(job, copies)).max()
+  next_best = try others.map(job => rank(job, copies)).min()
   Group { keep, others, reason: reason_between(ranks[best], next_best) }
 }
 
@@ -155,37 +156,35 @@ proof fn some_writer_is_newest(copies: [Job]) {
   }
 }
 
-// The greater rank is the better copy, and an earlier field outweighs the later ones.
+// The least rank is the best copy, and an earlier field outweighs the later ones.
 data Rank {
-  is_intact: Bool,
-  has_output: Bool,
-  has_lost_nothing: Bool,
-  soundness: Int,  // less by one for each deleted file that may be a named output
-  is_running: Bool,
-  progress: (Int, i128),
-  seniority: (Duration, Int),
+  is_spoiled: Bool,
+  lacks_output: Bool,
+  suspicion: Suspicion,
+  is_suspended: Bool,
+  lag: (Int, i128),
+  start: (Duration, Int),
 }
 
 Rank is Ordered
 
 fn rank(job: Job, copies: [Job]) -> Rank {
-  claim result.has_output == not job.writing.is_empty()
-  claim if is_newest_writer(job, copies) { result.is_intact }
+  claim result.lacks_output == job.writing.is_empty()
+  claim if is_newest_writer(job, copies) { not result.is_spoiled }
   claim every other in copies {
     if started_before(job.seen, other.seen) and writes_a_named_output(other.seen) {
-      not result.is_intact
+      result.is_spoiled
     }
   }
 
   Rank {
-    is_intact: not copies.any(other => has_spoiled(other, job)),
-    has_output: not job.writing.is_empty(),
-    has_lost_nothing: not job.may_have_lost_an_output(),
-    soundness: -job.seen.suspected_outputs().size,
-    is_running: not job.seen.leader.is_suspended,
+    is_spoiled: copies.any(other => has_spoiled(other, job)),
+    lacks_output: job.writing.is_empty(),
+    suspicion: job.deletions.suspicion(),
+    is_suspended: job.seen.leader.is_suspended,
     // CPU time compares copies at any stage. Less than a second of it may be only start-up.
-    progress: (job.cpu_time().seconds(), job.bytes_done()),
-    seniority: job.seniority(),
+    lag: (-job.cpu_time().seconds(), -job.bytes_done()),
+    start: (job.seen.leader.started, job.pid()),
   }
 }
 
@@ -211,14 +210,14 @@ fn leaves_a_hole(own: Descriptor, reopened: Descriptor) -> Bool {
 }
 
 fn reason_between(best: Rank, next: Rank) -> Reason {
-  if best.is_intact != next.is_intact { return :reopened_output }
-  if best.has_output != next.has_output { return :has_output }
-  if best.has_lost_nothing != next.has_lost_nothing or best.soundness != next.soundness {
-    return if best.has_lost_nothing and best.soundness == 0 { :lost_nothing } else { :lost_less }
+  if best.is_spoiled != next.is_spoiled { return :reopened_output }
+  if best.lacks_output != next.lacks_output { return :has_output }
+  if best.suspicion != next.suspicion {
+    return if best.suspicion.is_none() { :lost_nothing } else { :lost_less }
   }
 
-  if best.is_running != next.is_running { return :is_running }
-  if best.progress != next.progress { :is_ahead } else { :started_first }
+  if best.is_suspended != next.is_suspended { return :is_running }
+  if best.lag != next.lag { :is_ahead } else { :started_first }
 }
 
 // Returns true if another copy has an output of the kept one open too.

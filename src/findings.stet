@@ -155,12 +155,12 @@ fn may_strand_an_output(group: Group) -> Bool {
   }
 
   kept = group.keep.seen
-  kept.open.any(held => held.is_of_a_lost_file())
+  group.keep.deletions.may_include_an_output()
     and group.others.any(job => job.writing.any(output => not kept.is_writing_to(output.file.id)))
 }
 
 // A copy can rank first for having one output open, though it may have lost another.
 fn has_a_sounder_copy(group: Group) -> Bool {
-  not group.keep.seen.suspected_outputs().is_empty()
-    and group.others.any(job => job.seen.suspected_outputs().is_empty())
+  group.keep.deletions.may_include_a_named_output()
+    and group.others.any(job => not job.deletions.may_include_a_named_output())
 }

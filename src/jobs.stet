@@ -3,6 +3,7 @@ part job_terms
 
 import ./arguments { Form }
 import ./commands { file_name }
+import ./deletions { Deletions }
 import ./files { Descriptor, File, FileId }
 import ./invocations { Invocation, Reference, Use }
 import ./processes { Pid, Process }
@@ -77,6 +78,7 @@ pub type Job {
   pub readonly writing: List<Descriptor>,  // its open outputs, if they're files that still exist
   pub readonly working: List<Descriptor>,  // its other open files that may hold a result
   pub readonly targets: List<Target>,
+  pub readonly deletions: Deletions,
 }
   // These hold of every job, whether or not its lost outputs have been settled.
   claim lists_what_is_read(@seen, @work.reads)
@@ -87,6 +89,7 @@ pub type Job {
   claim lists_the_working_files(@seen, @working)
   claim lists_the_unnamed_outputs(@seen, @work.unnamed_outputs)
   claim lists_the_targets(@seen, @targets)
+  claim @deletions.are_true_of(@seen)
 
 // A file or folder that a job writes or is going to, so that no other job should.
 pub data Target { place: Place, name: Text }
@@ -117,7 +120,8 @@ pub fn Job.new(take seen: Sighting) -> Job {
   writing = seen.results().filter(descriptor => descriptor.is_of_a_lasting_file())
   working = seen.working_files()
   targets = seen.targets()
-  Job { seen, work, doubt, writing, working, targets }
+  deleted = Deletions.of(seen)
+  Job { seen, work, doubt, writing, working, targets, deletions: deleted }
 }
 
 // Returns the job as if it were writing the unnamed outputs of one that has replaced its own.
@@ -174,17 +178,6 @@ pub fn Job.bytes_done(self) -> i128 {
   }
 
   offsets.values().sum(offset => i128(offset))
-}
-
-pub fn Job.has_lost_an_output(self) -> Bool {
-  @seen.results().any(descriptor => descriptor.file.is_deleted)
-}
-
-// A deleted file that looks like neither a log nor a scratch file may be an output, even one that
-// no argument names.
-pub fn Job.may_have_lost_an_output(self) -> Bool {
-  @seen.open_outputs()
-    .any(output => output.is_of_a_lost_file() and not output.may_be_a_log(@seen.open))
 }
 
 pub fn Work.all_read(self) -> Set<FileId> { Set.of(@reads + @read_back) }
@@ -277,28 +270,6 @@ fn Sighting.is_named_output(self, id: FileId) -> Bool {
   @lookups.any(lookup => lookup.reference.use is :output and lookup.file?.id == id)
 }
 
-// Returns a named output that the job isn't writing, and that could have been deleted.
-pub fn Sighting.unopened_output(self) -> read Lookup? {
-  @lookups.first_where(lookup => {
-    lookup.reference.use is :output and match lookup.file {
-      some(file) =>
-        file.kind is :regular | :folder and (file.is_deleted or not @is_writing_to(file.id))
-      none => true
-    }
-  })
-}
-
-// Returns the deleted files that may be its named outputs. Once an output has lost its name, it
-// can't be told from a log or a scratch file.
-pub fn Sighting.suspected_outputs(self) -> List<FileId> {
-  claim result.is_empty() == not rules.named_output_may_be_deleted(self)
-  claim result.is_empty() or rules.writes_a_deleted_file(self)
-
-  lost = @open.filter(held => held.is_of_a_lost_file() and not held.is_own_standard_error(@open))
-  if lost.is_empty() or @unopened_output() is none { return [] }
-  id_set(lost.map(held => held.file))
-}
-
 fn Sighting.open_outputs(self) -> List<Descriptor> {
   @open.filter(descriptor => descriptor.is_output(@open))
 }
@@ -308,7 +279,7 @@ pub fn Sighting.unnamed_outputs(self) -> List<Descriptor> {
 }
 
 // Returns the open outputs that the job was started for, without its logs and working files.
-fn Sighting.results(self) -> List<Descriptor> {
+pub fn Sighting.results(self) -> List<Descriptor> {
   if not @names_outputs() { return @open_outputs() }
   @open.filter(descriptor => descriptor.writes and @is_named_output(descriptor.file.id))
 }

@@ -1,4 +1,5 @@
 // Decides whether a job is doing what a command would do if it were launched.
+import ./deletions { Loss }
 import ./files { File, FileId }
 import ./jobs { Doubt, Job, Lookup, explained_fragments }
 import ./launch_rules
@@ -8,7 +9,7 @@ import ./launches { Launch }
 pub type Shortfall =
   | doubt(Doubt)
   | other_code(running: Text, asked: Text)  // the executables or the scripts
-  | lost_output(path: Text?)
+  | deleted_output(Loss)
   | unnamed_result(path: Text)
   | unnamed_input(path: Text)
   | stream(path: Text)
@@ -73,7 +74,7 @@ pub fn shortfall(launch: Launch, job: Job) -> Shortfall? {
 
   if job.doubt is some(doubt) { return :doubt(doubt) }
   other_code(launch, job)
-    else lost_output(job)
+    else deleted_output(job)
     else unnamed_result(launch, job)
     else unnamed_input(launch, job)
     else unseen_stream(launch)
@@ -89,10 +90,8 @@ fn other_code(launch: Launch, job: Job) -> Shortfall? {
   :other_code(running_script?.name else running, asked_script?.name else asked)
 }
 
-fn lost_output(job: Job) -> Shortfall? {
-  if job.has_lost_an_output() { return :lost_output(none) }
-  if not job.may_have_lost_an_output() and job.seen.suspected_outputs().is_empty() { return none }
-  :lost_output(job.seen.unopened_output()?.name)
+fn deleted_output(job: Job) -> Shortfall? {
+  :deleted_output(try job.deletions.loss_before_a_launch())
 }
 
 fn unnamed_result(launch: Launch, job: Job) -> Shortfall? {

@@ -57,10 +57,10 @@ test shortfall_of_a_copy {
   "-o 2 --terms=3 --also=4", [reading(3), writing(4)] => none
   "-o 2", [writing(2), scratch(7)] => none
   "-o new", [lost(log(7))]         => none
-  "-o new", [scratch(7)]           => :lost_output("/900/new")
-  "-o new", [lost(log(7)), lost(Descriptor { ..log(7), number: 1 })] => :lost_output("/900/new")
-  "-o 2", [lost(writing(7))]       => :lost_output("/2")
-  "", [lost(writing(7))]           => :lost_output(none)
+  "-o new", [scratch(7)]           => :deleted_output(:in_place_of("/900/new"))
+  "-o new", [lost(log(7)), lost(Descriptor { ..log(7), number: 1 })] => :deleted_output(:in_place_of("/900/new"))
+  "-o 2", [lost(writing(7))]       => :deleted_output(:in_place_of("/2"))
+  "", [lost(writing(7))]           => :deleted_output(:nameless)
   "", [writing(7)]                 => :unnamed_result("/7")
   "-o new", [writing(7)]           => :unnamed_result("/7")
   "-o null", [log(7)]              => :unnamed_result("/7")

@@ -43,10 +43,9 @@ fn settle_one(job: Job, alike: [Job]) -> Job {
   claim loses_nothing(job, result)
   claim result == job or writes_a_deleted_file(job.seen)
 
-  lost = job.seen.open.filter(held => held.is_of_a_lost_file()).map(held => held.file.id)
-  if lost.is_empty() { return job }
+  if not job.deletions.may_include_an_output() { return job }
 
-  intact = job.work.unnamed_outputs.filter(id => not lost.has(id))
+  intact = job.work.unnamed_outputs.filter(id => not job.deletions.files.has(id))
   later = alike.first_where(other => {
     intact.all(id => other.work.unnamed_outputs.has(id)) and has_replaced(other, job)
   }) else return job

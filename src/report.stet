@@ -3,6 +3,7 @@ import printf
 import shlex
 import ./advice { stop_command }
 import ./clashes { Clash }
+import ./deletions { Loss }
 import ./duplicates { Group }
 import ./files
 import ./findings { Findings }
@@ -98,14 +99,16 @@ fn warning_lines(job: Job, now: Moment) -> List<Text> {
     warnings.push("{indent}can't be compared: {doubt_text(doubt)}")
   }
 
-  if job.has_lost_an_output() {
-    warnings.push("{indent}is writing to a file that has been deleted")
-  } else if not job.seen.suspected_outputs().is_empty()
-      and job.seen.unopened_output() is some(output) {
-    warnings.push("{indent}is writing to a file that has been deleted, and not to {output.name}")
-  }
+  if job.deletions.loss_to_report() is some(loss) { warnings.push("{indent}is {loss_text(loss)}") }
 
   if warnings.is_empty() { [] } else { job_lines("job", job, now) + warnings }
+}
+
+fn loss_text(loss: Loss) -> Text {
+  match loss {
+    :nameless => "writing to a file that has been deleted"
+    :in_place_of(path) => "writing to a file that has been deleted, and not to {path}"
+  }
 }
 
 fn doubt_text(doubt: Doubt) -> Text {
@@ -145,8 +148,7 @@ fn shortfall_text(shortfall: Shortfall) -> Text {
   match shortfall {
     :doubt(doubt) => "can't be compared: {doubt_text(doubt)}"
     :other_code(running, asked) => "it runs {running}, and the command would run {asked}"
-    :lost_output(none) => "it's writing to a file that has been deleted"
-    :lost_output(some(path)) => "it's writing to a file that has been deleted, and not to {path}"
+    :deleted_output(loss) => "it's {loss_text(loss)}"
     :unnamed_result(path) => "it's writing {path}, which the command doesn't name"
     :unnamed_input(path) => "it reads {path}, which the command doesn't name"
     :stream(path) => "{path} is a stream, and the command's redirections can't be seen"
