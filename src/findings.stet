@@ -2,7 +2,7 @@
 import ./clashes { Clash, covers, is_contested, is_real }
 import ./duplicates { Group, is_in, keeps_a_writer, keeps_the_last_writer }
 import ./files { File }
-import ./jobs { Doubt, Job, Place, Sighting, are_duplicates }
+import ./jobs { Job, Place, Risk, Sighting, are_duplicates }
 import ./replacements
 import ./rules {
   are_alike, finishes_the_files_of, named_output_may_be_deleted, share_no_process, surely_aims_at,
@@ -85,34 +85,34 @@ pub fn Findings.of(seen: [Job]) -> Findings {
     }
 
     groups = duplicates.find(jobs)
-    risks = groups.flat_map(group => risks_in(group))
-    if risks.is_empty() {
-      prove every group in groups { risks_in(group).is_empty() }
+    risky = groups.flat_map(group => risky_copies_in(group))
+    if risky.is_empty() {
+      prove every group in groups { risky_copies_in(group).is_empty() }
       return Findings { groups, clashes: clashes.find(jobs), jobs }
     }
 
-    prove every risk in risks { jobs.has(risk.job) and writes_a_stray_file(risk.job.seen) }
-    prove every risk in risks {
+    prove every found in risky { jobs.has(found.job) and writes_a_stray_file(found.job.seen) }
+    prove every found in risky {
       every job in jobs {
-        if risk.job.pid() == job.pid() { writes_a_stray_file(job.seen) }
+        if found.job.pid() == job.pid() { writes_a_stray_file(job.seen) }
       }
     }
 
     // The other copies are then grouped without these.
     for edit job in jobs {
-      if risks.first_where(risk => risk.job.pid() == job.pid()) is some(risk) {
-        job.set_aside(risk.doubt)
+      if risky.first_where(found => found.job.pid() == job.pid()) is some(found) {
+        job.set_aside(found.risk)
       }
     }
   }
 }
 
 // A copy that has to be left out of its group, or following the advice could lose a file.
-data Risk { job: Job, doubt: Doubt }
+data RiskyCopy { job: Job, risk: Risk }
 
-fn risks_in(group: Group) -> List<Risk> {
-  claim every risk in result {
-    (risk.job == group.keep or group.others.has(risk.job)) and writes_a_stray_file(risk.job.seen)
+fn risky_copies_in(group: Group) -> List<RiskyCopy> {
+  claim every found in result {
+    (found.job == group.keep or group.others.has(found.job)) and writes_a_stray_file(found.job.seen)
   }
 
   claim not result.is_empty() or every job in group.others {
@@ -122,11 +122,17 @@ fn risks_in(group: Group) -> List<Risk> {
         or not named_output_may_be_deleted(group.keep.seen))
   }
 
-  if may_strand_an_output(group) { return [Risk { job: group.keep, doubt: :lost_output }] }
-  if has_a_sounder_copy(group) { return [Risk { job: group.keep, doubt: :suspected_output }] }
+  if may_strand_an_output(group) {
+    return [RiskyCopy { job: group.keep, risk: :may_strand_an_output }]
+  }
+
+  if has_a_sounder_copy(group) {
+    return [RiskyCopy { job: group.keep, risk: :has_a_sounder_copy }]
+  }
+
   group.others.filter_map(job => {
     file = try left_unfinished(job, group.keep.seen)
-    Risk { job, doubt: :own_output(file.name else "another file") }
+    RiskyCopy { job, risk: :writes_its_own_file(file.name else "another file") }
   })
 }
 

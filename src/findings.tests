@@ -16,7 +16,7 @@ test "the only writer of one output isn't stopped for a relaunch that has lost i
   relaunch = job(5, line, [writing(2, 10), Descriptor { ..lost(7), reads: each(false, true) }])
   found = Findings.of([first, relaunch])
   expect found.groups.is_empty() and found.clashes.size == 2
-  expect found.jobs.map(job => job.doubt) == [none, some(:lost_output)]
+  expect found.jobs.map(job => job.doubt) == [none, some(:set_aside(:may_strand_an_output))]
 
   // A copy that has yet to start writing is still spare, and a third that has both outputs is kept.
   expect stopped(Findings.of([first, relaunch, job(6, line)])) == [6]
@@ -25,7 +25,7 @@ test "the only writer of one output isn't stopped for a relaunch that has lost i
 
 test "a copy that has lost one of two outputs isn't kept over one that has yet to open them" {
   found = Findings.of([job(4, line, [writing(2), lost(7)]), job(5, line), job(6, line)])
-  expect stopped(found) == [6] and found.jobs[0].doubt == :suspected_output
+  expect stopped(found) == [6] and found.jobs[0].doubt == :set_aside(:has_a_sounder_copy)
 }
 
 test "a relaunch that has yet to open its second output is kept" {
@@ -36,7 +36,7 @@ test "a relaunch that has yet to open its second output is kept" {
 test "a copy with a file of its own is set aside, and the others are still compared" {
   renamed = job(4, line, [writing(2, 900), writing(7, 900)])
   found = Findings.of([renamed, job(5, line, [writing(2), writing(3)]), job(6, line)])
-  expect stopped(found) == [6] and found.jobs[0].doubt == :own_output("/7")
+  expect stopped(found) == [6] and found.jobs[0].doubt == :set_aside(:writes_its_own_file("/7"))
 }
 
 test "a file that the kept copy writes too, a log and a temporary file don't save a copy" {
@@ -55,7 +55,7 @@ test "a copy with no real output is stopped only for one that writes its file to
   log = File { ..file(8), purpose: each(files.Purpose.all) }
   own = Descriptor { ..writing(8), file: log, number: each(0..4), appends: each(false, true) }
   found = Findings.of([job(4, discarding), job(5, discarding, [own])])
-  expect found.groups.is_empty() and found.jobs[1].doubt == :own_output("/8")
+  expect found.groups.is_empty() and found.jobs[1].doubt == :set_aside(:writes_its_own_file("/8"))
 
   both = [job(4, discarding, [writing(7), own]), job(5, discarding, [own])]
   expect stopped(Findings.of(both)) == [5]

@@ -67,9 +67,13 @@ pub type Doubt =
   | changed(path: Text)
   | swapped(path: Text)
   | stream(path: Text)
-  | lost_output
-  | suspected_output
-  | own_output(path: Text)
+  | set_aside(Risk)
+
+// Why following the advice could lose a file, if a copy were left in its group.
+pub type Risk =
+  | may_strand_an_output             // It's the best copy, but may have lost what another has open.
+  | has_a_sounder_copy               // It's the best copy, but may have lost what another can make.
+  | writes_its_own_file(path: Text)  // It would be stopped, but the best copy isn't writing this.
 
 pub type Job {
   pub readonly seen: Sighting,
@@ -140,7 +144,7 @@ pub fn Job.with_outputs_of(self, later: Job) -> Job {
   Job { ..self, work }
 }
 
-pub fn Job.set_aside(edit self, take doubt: Doubt) { @doubt = doubt }
+pub fn Job.set_aside(edit self, take risk: Risk) { @doubt = :set_aside(risk) }
 
 pub fn Job.pid(self) -> Pid { @seen.leader.pid }
 

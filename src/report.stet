@@ -119,9 +119,11 @@ fn doubt_text(doubt: Doubt) -> Text {
     :changed(path) => "{path} has changed since the job started"
     :swapped(path) => "{path} has changed since the job started, and may have been swapped"
     :stream(path) => "{path} is a stream, which no two jobs read alike"
-    :lost_output => "it may have lost an output that another copy is still writing"
-    :suspected_output => "it may have lost an output that another copy can still make"
-    :own_output(path) => "it's writing {path}, and a job that looks the same isn't"
+    :set_aside(:may_strand_an_output) =>
+      "it may have lost an output that another copy is still writing"
+    :set_aside(:has_a_sounder_copy) => "it may have lost an output that another copy can still make"
+    :set_aside(:writes_its_own_file(path)) =>
+      "it's writing {path}, and a job that looks the same isn't"
   }
 }
 
