@@ -4,6 +4,7 @@ part job_terms
 import ./arguments { Form }
 import ./commands { file_name }
 import ./deletions { Deletions }
+import ./doubts { Doubt, Risk }
 import ./files { Descriptor, File, FileId }
 import ./invocations { Invocation, Reference, Use }
 import ./processes { Pid, Process }
@@ -59,22 +60,6 @@ pub data Work {
   read_back: List<FileId>,  // the unnamed outputs that are open for reading too
 }
 
-// Why what a job looks like now may not be what it's doing. Each path is as the user knows it.
-pub type Doubt =
-  | hidden_arguments
-  | forked_copy
-  | missing(path: Text)
-  | changed(path: Text)
-  | swapped(path: Text)
-  | stream(path: Text)
-  | set_aside(Risk)
-
-// Why following the advice could lose a file, if a copy were left in its group.
-pub type Risk =
-  | may_strand_an_output             // It's the best copy, but may have lost what another has open.
-  | has_a_sounder_copy               // It's the best copy, but may have lost what another can make.
-  | writes_its_own_file(path: Text)  // It would be stopped, but the best copy isn't writing this.
-
 pub type Job {
   pub readonly seen: Sighting,
   pub readonly work: Work,
@@ -120,7 +105,7 @@ pub fn Job.new(take seen: Sighting) -> Job {
     read_back: id_set(seen.read_back()),
   }
 
-  doubt = seen.doubt()
+  doubt = doubts.about(seen)
   writing = seen.results().filter(descriptor => descriptor.is_of_a_lasting_file())
   working = seen.working_files()
   targets = seen.targets()
@@ -270,7 +255,7 @@ pub fn Sighting.names_outputs(self) -> Bool {
   @lookups.any(lookup => lookup.reference.use is :output)
 }
 
-fn Sighting.is_named_output(self, id: FileId) -> Bool {
+pub fn Sighting.is_named_output(self, id: FileId) -> Bool {
   @lookups.any(lookup => lookup.reference.use is :output and lookup.file?.id == id)
 }
 
@@ -385,35 +370,6 @@ fn Sighting.inputs(self) -> List<File> {
   named.filter_map(lookup => lookup.file) + opened.map(descriptor => descriptor.file)
 }
 
-fn Sighting.doubt(self) -> Doubt? {
-  claim if rules.is_unreliable(self) { result is not none }
-  claim if rules.is_beyond_doubt(self) { result is none }
-
-  if @hides_its_arguments() { return :hidden_arguments }
-  if @is_forked_copy { return :forked_copy }
-  for lookup in @lookups {
-    if lookup.doubt(@started) is some(doubt) { return doubt }
-  }
-
-  prove every lookup in @lookups { lookup.doubt(@started) is none }
-  files = @files_read()
-  for at, file in files {
-    invariant every done in files[..at] { @doubt_about(done) is none or @may_be_an_output(done.id) }
-
-    if @doubt_about(file) is some(doubt) and not @may_be_an_output(file.id) { return doubt }
-  }
-
-  prove every file in files { @doubt_about(file) is none or @may_be_an_output(file.id) }
-  prove every lookup in @lookups { not rules.is_unreliable_name(self, lookup) }
-  for lookup in @lookups {
-    if @swapped_folder(lookup) is some(folder) {
-      return :swapped(folder.name else "a folder on the way to {lookup.name}")
-    }
-  }
-
-  none
-}
-
 // A program that sets its own name writes over its command line, and may leave blanks after it.
 pub fn Sighting.hides_its_arguments(self) -> Bool {
   claim result == rules.hides_its_arguments(self)
@@ -424,70 +380,6 @@ pub fn Sighting.hides_its_arguments(self) -> Bool {
   }
 }
 
-// Returns the last folder on the way to a closed input that may have been swapped for another.
-fn Sighting.swapped_folder(self, lookup: Lookup) -> File? {
-  claim (result is not none) == rules.may_have_been_swapped(self, lookup)
-
-  if lookup.reference.use is :output | :folder { return none }
-  id = try lookup.file?.id
-  folder = try lookup.suspect_folders.last_where(suspect => not @has_a_hold_on(suspect))
-  if @open.any(held => held.file.id == id) { none } else { folder }
-}
-
-// What the job holds would have moved away with the old folder. A file that it writes shows
-// nothing, since it may have been made after the swap.
-fn Sighting.has_a_hold_on(self, folder: File) -> Bool {
-  @folder.is_within(folder) or @open.any(held => {
-    held.reads and held.file.is_within(folder) and not @is_writing_to(held.file.id)
-  })
-}
-
-fn Sighting.doubt_about(self, file: File) -> Doubt? {
-  // Relaunching an export after editing its input is new work, though the file is the same one.
-  if file.kind is :regular and file.changed > @started {
-    return :changed(file.name else "a deleted file")
-  }
-
-  // Two readers of a pipe each get a part of it. But one that neither the disk nor an argument
-  // names may be just inherited, and never read.
-  if file.kind is not :pipe { return none }
-  naming = @lookups.first_where(lookup => lookup.file?.id == file.id)
-  :stream(try (file.name else naming?.reference.path))
-}
-
-// Only a description can tell an input that's open for writing from an output, by naming either the
-// input or the outputs.
-fn Sighting.may_be_an_output(self, id: FileId) -> Bool {
-  @is_writing_to(id) and not @lookups.any(lookup => {
-    lookup.file?.id == id and match lookup.reference.use {
-      :script | :input => true
-      :mention => @reads_beside_its_outputs(id)
-      :output | :folder => false
-    }
-  })
-}
-
-fn Sighting.reads_beside_its_outputs(self, id: FileId) -> Bool {
-  @names_outputs()
-    and not @is_named_output(id)
-    and @open.any(held => held.file.id == id and held.is_input(@open))
-}
-
 pub fn Sighting.is_writing_to(self, id: FileId) -> Bool {
   @open.any(descriptor => descriptor.writes and descriptor.file.id == id)
-}
-
-fn Lookup.doubt(self, started: Moment) -> Doubt? {
-  if @redirected > started { return :changed(@reference.path) }
-  match @reference.use {
-    :input if @file is some(file) and file.kind is :folder and file.changed > started =>
-      :changed(@name)
-    :script | :input => match @file?.kind {
-      none => :missing(@name)
-      some(:pipe | :socket | :terminal) => :stream(@reference.path)
-      some(:regular | :folder | :device | :null | :bookkeeping) => none
-    }
-    :output | :folder => if @place is none { :missing(@name) } else { none }
-    :mention => none
-  }
 }

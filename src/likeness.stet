@@ -1,7 +1,8 @@
 // Decides whether a job is doing what a command would do if it were launched.
 import ./deletions { Loss }
+import ./doubts { Doubt }
 import ./files { File, FileId }
-import ./jobs { Doubt, Job, Lookup, explained_fragments }
+import ./jobs { Job, Lookup, explained_fragments }
 import ./launch_rules
 import ./launches { Launch }
 

@@ -4,10 +4,11 @@ import shlex
 import ./advice { stop_command }
 import ./clashes { Clash }
 import ./deletions { Loss }
+import ./doubts { Doubt }
 import ./duplicates { Group }
 import ./files
 import ./findings { Findings }
-import ./jobs { Doubt, Job }
+import ./jobs { Job }
 import ./likeness { Shortfall }
 import ./obstacles { Answer, Conflict, Obstacle }
 import ./processes { Pid }

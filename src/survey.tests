@@ -1,6 +1,7 @@
 import file_details
 import system { FakeDisk }
 import unix { FakeProcess, FileControl, FileInfo, ProcessControl }
+import ./doubts { Doubt }
 import ./procfs { path }
 
 with Fs, Disk, FileInfo, FileControl = FakeDisk.new()
@@ -100,7 +101,7 @@ test "a process that hasn't run a program since it was forked is in doubt" (
   Fs.files["/proc/11/stat"] = copy "11 (x) S 10 0 0 0 0 {flags} {"0 ".repeat(14)}\n".bytes
 
   // Linux's PF_FORKNOEXEC is the seventh bit.
-  expected: jobs.Doubt? = if flags / 64 % 2 == 1 { some(:forked_copy) } else { none }
+  expected: Doubt? = if flags / 64 % 2 == 1 { some(:forked_copy) } else { none }
   expect survey_of([11]).jobs.map(job => job.doubt) == [expected]
 }
 
