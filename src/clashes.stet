@@ -1,5 +1,6 @@
 // Finds different jobs that aim at one output.
-import ./jobs { Job, Place, Target, are_duplicates }
+import ./jobs { Job, Target, are_duplicates }
+import ./lookups { Place }
 
 // The first thing that keeps two jobs from being duplicates.
 pub table Difference | sentence: Str {

@@ -3,7 +3,8 @@ import ./clashes { Clash, covers, is_contested, is_real }
 import ./doubts { Risk }
 import ./duplicates { Group, is_in, keeps_a_writer, keeps_the_last_writer }
 import ./files { File }
-import ./jobs { Job, Place, Sighting, are_duplicates }
+import ./jobs { Job, Sighting, are_duplicates }
+import ./lookups { Place }
 import ./replacements
 import ./rules {
   are_alike, finishes_the_files_of, named_output_may_be_deleted, share_no_process, surely_aims_at,

@@ -1,8 +1,9 @@
 // The terms in which the rules for --before are claimed. Like those in rules.stet, they speak only
 // of what was seen, and call none of the code that they judge.
 import ./files { Descriptor, FileId }
-import ./jobs { Lookup, Place, Sighting }
+import ./jobs { Sighting }
 import ./launches { Launch }
+import ./lookups { Lookup, Place }
 import ./rules
 
 // The job's arguments lead where the command's do, whatever executable and script it runs.

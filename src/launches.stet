@@ -7,8 +7,7 @@ import ./commands
 import ./descriptions { Description }
 import ./files { File }
 import ./invocations { Invocation, Reference }
-import ./jobs { Lookup, Place }
-import ./lookups
+import ./lookups { Lookup, Place }
 import ./processes { Pid }
 import ./procfs { path }
 import ./refusals { Refusal }

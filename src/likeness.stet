@@ -2,9 +2,10 @@
 import ./deletions { Loss }
 import ./doubts { Doubt }
 import ./files { File, FileId }
-import ./jobs { Job, Lookup, explained_fragments }
+import ./jobs { Job }
 import ./launch_rules
 import ./launches { Launch }
+import ./lookups { Lookup, explained_fragments }
 
 // Why a job that looks like the command may not be doing its work.
 pub type Shortfall =

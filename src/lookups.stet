@@ -5,9 +5,60 @@ import system
 import unix { Metadata }
 import ./files { File, FileId, Kind }
 import ./invocations { Reference }
-import ./jobs { Lookup }
 import ./processes { Pid }
 import ./procfs { path }
+
+// Where a path leads. One that leads to nothing yet is the rest of a path below a folder.
+pub type Place = existing(FileId) | planned(folder: FileId, rest: Text)
+
+// What a reference leads to from the job's working folder. `place` is none if that can't be told.
+// `redirected` is when a link or a folder on the way was last put in place. A folder on the way is
+// suspect if it and the one that holds it have both changed since the job started. If the path
+// leads through one of the process's descriptors, `stream` is the path from its number on.
+pub data Lookup {
+  reference: Reference,
+  name: Text,
+  place: Place? = none,
+  file: File? = none,
+  redirected: Moment = Moment.epoch(),
+  suspect_folders: List<File> = [],
+  stream: Text? = none,
+}
+  where if file is some(found) {
+    place == :existing(found.id)
+  } else {
+    place is not some(:existing(_))
+  }
+
+pub fn compared_places(lookups: [Lookup]) -> List<Place?> {
+  explained = explained_fragments(lookups)
+  lookups.map(lookup => lookup.compared_place(explained))
+}
+
+pub fn explained_fragments(lookups: [Lookup]) -> Set<Text> {
+  claim every text: Text {
+    result.has(text) == any lookup in lookups {
+      lookup.reference.use is :mention
+        and lookup.file is not none
+        and invocations.fragments_of(lookup.reference.path).has(text)
+    }
+  }
+
+  found = lookups.filter(lookup => lookup.reference.use is :mention and lookup.file is not none)
+  Set.of(found.flat_map(lookup => invocations.fragments_of(lookup.reference.path)))
+}
+
+// `explained` has the fragments of the names that were found, which aren't missing files.
+pub fn Lookup.compared_place(self, explained: Set<Text>) -> Place? {
+  is_explained = @reference.is_fragment and explained.has(@reference.path.trim_chars("\\"))
+  is_only_a_word = @reference.use is :mention
+    and @file is none
+    and (is_explained or not @reference.looks_like_a_file())
+
+  // Each window has a terminal of its own.
+  is_shown = @reference.use is :output and @file?.kind == :terminal
+  if is_only_a_word or is_shown { none } else { @place }
+}
 
 const max_links = 40  // Linux gives up here too.
 

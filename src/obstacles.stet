@@ -1,9 +1,10 @@
 // Decides which jobs are in the way of a command that hasn't been launched.
 import ./files { File }
-import ./jobs { Job, Lookup, Place, Sighting }
+import ./jobs { Job, Sighting }
 import ./launch_rules
 import ./launches { Launch }
 import ./likeness { Shortfall }
+import ./lookups { Lookup, Place }
 import ./survey { Survey }
 
 // A job goes under the first of these that fits.

@@ -1,7 +1,8 @@
 // The terms in which the rules are claimed. They speak only of what was seen, and call none of the
 // code that they judge.
 import ./files { Descriptor, File, FileId }
-import ./jobs { Job, Lookup, Place, Sighting }
+import ./jobs { Job, Sighting }
+import ./lookups { Lookup, Place }
 import ./processes { Pid }
 
 // What has to be true of two jobs that are called duplicates.

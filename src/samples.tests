@@ -3,8 +3,9 @@ import ./commands
 import ./descriptions
 import ./files { Descriptor, File, FileId }
 import ./invocations { Invocation }
-import ./jobs { Job, Lookup, Sighting }
+import ./jobs { Job, Sighting }
 import ./launches { Launch }
+import ./lookups { Lookup }
 import ./processes { Pid, Process }
 
 const described = """
