@@ -1,6 +1,7 @@
 // Finds different jobs that aim at one output.
-import ./jobs { Job, Target, are_duplicates }
+import ./jobs { Job, are_duplicates }
 import ./lookups { Place }
+import ./sightings { Target }
 
 // The first thing that keeps two jobs from being duplicates.
 pub table Difference | sentence: Str {

@@ -1,6 +1,6 @@
 import ./files { Descriptor, File }
-import ./jobs { Sighting }
 import ./samples { file, job, reading, sighting, writing }
+import ./sightings { Sighting }
 
 fn summary(jobs: [Job]) -> Text {
   find(jobs)

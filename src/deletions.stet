@@ -3,9 +3,9 @@
 // A deleted file has no name, so it often can't be told from a log or a scratch file. Each answer
 // allows for as much doubt as a mistake in it would cost.
 import ./files { FileId }
-import ./jobs { Sighting }
 import ./lookups { Lookup }
 import ./rules
+import ./sightings { Sighting }
 
 // What the deleted files that a job is writing may be. Any of the last three can hold without the
 // other two.

@@ -1,8 +1,8 @@
 // The reasons why a job can't be compared, and so is nobody's duplicate.
 import ./files { File, FileId }
-import ./jobs { Sighting }
 import ./lookups { Lookup }
 import ./rules
+import ./sightings { Sighting }
 
 // Why what a job looks like now may not be what it's doing. Each path is as the user knows it.
 pub type Doubt =

@@ -3,13 +3,14 @@ import ./clashes { Clash, covers, is_contested, is_real }
 import ./doubts { Risk }
 import ./duplicates { Group, is_in, keeps_a_writer, keeps_the_last_writer }
 import ./files { File }
-import ./jobs { Job, Sighting, are_duplicates }
+import ./jobs { Job, are_duplicates }
 import ./lookups { Place }
 import ./replacements
 import ./rules {
   are_alike, finishes_the_files_of, named_output_may_be_deleted, share_no_process, surely_aims_at,
   takes_over, writes_a_deleted_file, writes_a_stray_file,
 }
+import ./sightings { Sighting }
 
 pub type Findings {
   pub readonly jobs: List<Job>,

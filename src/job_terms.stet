@@ -53,37 +53,9 @@ spec fn lists_the_unnamed_outputs(seen: Sighting, outputs: [FileId]) -> Bool {
   }) and (rules.writes_a_deleted_file(seen) or every id in outputs { rules.writes(seen, id) })
 }
 
-spec fn lists_the_targets(seen: Sighting, targets: [Target]) -> Bool {
-  opaque
-  every place: Place {
-    if rules.surely_aims_at(seen, place) {
-      any target in targets { target.place == place }
-    }
-  }
-}
-
 spec fn lists_what_is_read(seen: Sighting, reads: [FileId]) -> Bool {
   opaque
   (every id: FileId {
     if rules.surely_reads(seen, id) { reads.has(id) }
   }) and every id in reads { rules.may_read(seen, id) }
-}
-
-// A file may have changed between two looks at it, so each look counts, and not just each file.
-spec fn has_each_look(seen: Sighting, files: [File]) -> Bool {
-  (every lookup in seen.lookups {
-    if lookup.reference.use is :script | :input | :mention and lookup.file is some(file) {
-      files.has(file)
-    }
-  })
-    and (every held in seen.open {
-      if rules.is_open_to_read(seen, held) or rules.is_fed_by_a_pipe(seen, held) {
-        files.has(held.file)
-      }
-    })
-    and every file in files {
-      (any lookup in seen.lookups {
-        lookup.reference.use is :script | :input | :mention and lookup.file == file
-      }) or any held in seen.open { held.reads and held.file == file }
-    }
 }

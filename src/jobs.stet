@@ -2,29 +2,14 @@
 part job_terms
 
 import ./arguments { Form }
-import ./commands { file_name }
 import ./deletions { Deletions }
 import ./doubts { Doubt, Risk }
 import ./files { Descriptor, File, FileId }
-import ./invocations { Invocation, Reference, Use }
-import ./lookups { Lookup, Place, compared_places }
+import ./invocations { Use }
+import ./lookups { Place, compared_places }
 import ./processes { Pid, Process }
 import ./rules
-
-pub data Sighting {
-  leader: Process,
-  helpers: List<Process> = [],
-  wrappers: List<Process> = [],
-  programs_above: List<Text> = [],  // those of the leader's parent and all earlier ancestors
-  started: Moment,
-  is_forked_copy: Bool = false,
-  invocation: Invocation,
-  executable: File,
-  folder: File,
-  environment: List<Text?> = [],  // a value for each of the invocation's variables
-  lookups: List<Lookup> = [],
-  open: List<Descriptor> = [],
-}
+import ./sightings { Sighting, Target, lists_the_targets }
 
 pub data Work {
   program: Text,
@@ -58,9 +43,6 @@ pub type Job {
   claim lists_the_unnamed_outputs(@seen, @work.unnamed_outputs)
   claim lists_the_targets(@seen, @targets)
   claim @deletions.are_true_of(@seen)
-
-// A file or folder that a job writes or is going to, so that no other job should.
-pub data Target { place: Place, name: Text }
 
 pub fn Job.new(take seen: Sighting) -> Job {
   claim result.seen == old seen
@@ -198,137 +180,4 @@ fn id_set(files: [File]) -> List<FileId> {
   var ids = files.map(file => file.id).sorted()
   ids.dedup()
   ids
-}
-
-pub fn Sighting.names_outputs(self) -> Bool {
-  @lookups.any(lookup => lookup.reference.use is :output)
-}
-
-pub fn Sighting.is_named_output(self, id: FileId) -> Bool {
-  @lookups.any(lookup => lookup.reference.use is :output and lookup.file?.id == id)
-}
-
-fn Sighting.open_outputs(self) -> List<Descriptor> {
-  @open.filter(descriptor => descriptor.is_output(@open))
-}
-
-pub fn Sighting.unnamed_outputs(self) -> List<Descriptor> {
-  if @names_outputs() { [] } else { @open_outputs() }
-}
-
-// Returns the open outputs that the job was started for, without its logs and working files.
-pub fn Sighting.results(self) -> List<Descriptor> {
-  if not @names_outputs() { return @open_outputs() }
-  @open.filter(descriptor => descriptor.writes and @is_named_output(descriptor.file.id))
-}
-
-// A first pass or a measurement has none, and is run for a file that looks like a log.
-pub fn Sighting.has_a_real_output(self) -> Bool {
-  claim result == rules.has_a_real_output(self)
-
-  not @unnamed_outputs().is_empty() or @lookups.any(lookup => {
-    lookup.reference.use is :output and lookup.file?.kind is not some(:null | :terminal)
-  })
-}
-
-// Returns the existing files that it writes beside its outputs. Its logs are among them only if it
-// has no real output.
-fn Sighting.working_files(self) -> List<Descriptor> {
-  if not @has_a_real_output() {
-    return @open.filter(held => held.writes and held.is_of_a_lasting_file() and not held.is_lock())
-  }
-
-  if not @names_outputs() { return [] }
-  @open_outputs().filter(held => {
-    held.is_of_a_lasting_file()
-      and not @is_named_output(held.file.id)
-      and not held.may_be_a_log(@open)
-  })
-}
-
-// Jobs can safely share a log, a terminal or /dev/null, so those aren't targets.
-fn Sighting.targets(self) -> List<Target> {
-  claim lists_the_targets(self, result)
-
-  named = @lookups.filter_map(lookup => {
-    if lookup.reference.use is not :output { return none }
-    if lookup.file is some(file) {
-      if file.kind is not :regular | :folder and not file.is_named_pipe_or_device() { return none }
-    }
-
-    Target { place: try lookup.place, name: lookup.name }
-  })
-
-  outputs = @open_outputs().filter(held => not (@names_outputs() and held.may_be_a_log(@open)))
-  written = if @has_a_real_output() {
-    outputs.filter(held => held.is_of_a_lasting_file())
-  } else {
-    @working_files().filter(held => not held.can_be_shared(@open))
-  }
-
-  // Any other device that a job has open may be one to share, such as a graphics card.
-  printed_to = outputs.filter(held => held.number == 1 and held.file.is_named_pipe_or_device())
-  opened = (written + printed_to).map(held => {
-    Target { place: :existing(held.file.id), name: held.file.name else "an open file" }
-  })
-
-  named + opened
-}
-
-// A job that is given no input has to find one, and is taken to look in its working folder.
-fn Sighting.depends_on_folder(self) -> Bool {
-  has_input = @lookups.any(lookup => lookup.reference.use is :input)
-    or @open.any(descriptor => descriptor.number == 0 and descriptor.file.kind is :regular)
-  @invocation.uses_working_folder or not has_input
-}
-
-pub fn Sighting.files_read(self) -> List<File> {
-  claim every id: FileId {
-    if rules.surely_reads(self, id) {
-      any file in result { file.id == id }
-    }
-  }
-
-  claim every file in result { rules.may_read(self, file.id) }
-  claim has_each_look(self, result)
-
-  @inputs() + @read_back()
-}
-
-fn Sighting.read_back(self) -> List<File> {
-  @unnamed_outputs().filter(output => output.is_input(@open)).map(output => output.file)
-}
-
-// The named files count whether they're open or not, so copies at different stages still match.
-fn Sighting.inputs(self) -> List<File> {
-  claim every id: FileId {
-    if rules.surely_reads(self, id) {
-      any file in result { file.id == id }
-    }
-  }
-
-  claim every file in result { rules.may_read(self, file.id) }
-  claim has_each_look(self, result)
-
-  named = @lookups.filter(lookup => lookup.reference.use is :script | :input | :mention)
-  opened = @open.filter(descriptor => {
-    is_read_back = descriptor.is_output(@open) and not @names_outputs()
-    descriptor.is_input(@open) and not @is_named_output(descriptor.file.id) and not is_read_back
-  })
-
-  named.filter_map(lookup => lookup.file) + opened.map(descriptor => descriptor.file)
-}
-
-// A program that sets its own name writes over its command line, and may leave blanks after it.
-pub fn Sighting.hides_its_arguments(self) -> Bool {
-  claim result == rules.hides_its_arguments(self)
-
-  match @leader.words {
-    [name] => file_name(name) != file_name(@executable.name else return true)
-    words => words.find_last_where(word => not word.is_blank()) is none | some(0)
-  }
-}
-
-pub fn Sighting.is_writing_to(self, id: FileId) -> Bool {
-  @open.any(descriptor => descriptor.writes and descriptor.file.id == id)
 }

@@ -1,10 +1,10 @@
 // The terms in which the rules for --before are claimed. Like those in rules.stet, they speak only
 // of what was seen, and call none of the code that they judge.
 import ./files { Descriptor, FileId }
-import ./jobs { Sighting }
 import ./launches { Launch }
 import ./lookups { Lookup, Place }
 import ./rules
+import ./sightings { Sighting }
 
 // The job's arguments lead where the command's do, whatever executable and script it runs.
 pub spec fn runs_the_same_on_the_same_files(launch: Launch, seen: Sighting) -> Bool {

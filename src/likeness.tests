@@ -1,6 +1,6 @@
 import ./files { Descriptor }
-import ./jobs { Sighting }
 import ./samples { at_second, file, job, launch, reading, sighting, writing }
+import ./sightings { Sighting }
 
 fn look_alike_in_two_folders(asked: Str, running: Str) -> Bool {
   looks_the_same(launch(asked), job(5, running, folder: 800))

@@ -1,10 +1,11 @@
 // Decides which jobs are in the way of a command that hasn't been launched.
 import ./files { File }
-import ./jobs { Job, Sighting }
+import ./jobs { Job }
 import ./launch_rules
 import ./launches { Launch }
 import ./likeness { Shortfall }
 import ./lookups { Lookup, Place }
+import ./sightings { Sighting }
 import ./survey { Survey }
 
 // A job goes under the first of these that fits.

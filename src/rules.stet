@@ -1,9 +1,10 @@
 // The terms in which the rules are claimed. They speak only of what was seen, and call none of the
 // code that they judge.
 import ./files { Descriptor, File, FileId }
-import ./jobs { Job, Sighting }
+import ./jobs { Job }
 import ./lookups { Lookup, Place }
 import ./processes { Pid }
+import ./sightings { Sighting }
 
 // What has to be true of two jobs that are called duplicates.
 pub spec fn are_alike(a: Sighting, b: Sighting) -> Bool {

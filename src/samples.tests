@@ -3,10 +3,11 @@ import ./commands
 import ./descriptions
 import ./files { Descriptor, File, FileId }
 import ./invocations { Invocation }
-import ./jobs { Job, Sighting }
+import ./jobs { Job }
 import ./launches { Launch }
 import ./lookups { Lookup }
 import ./processes { Pid, Process }
+import ./sightings { Sighting }
 
 const described = """
   program export

@@ -4,12 +4,13 @@ import unix
 import ./descriptions { Description }
 import ./files { Descriptor, File }
 import ./invocations { Invocation }
-import ./jobs { Job, Sighting }
+import ./jobs { Job }
 import ./lookups
 import ./processes { Pid, Process, Tree, are_apart, descends_from }
 import ./procfs
 import ./refusals { Refusal }
 import ./rules { has_process, share_no_process }
+import ./sightings { Sighting }
 import ./tool_runs { ToolRun }
 
 // `problems` has a message for each job that had to be left out.
