@@ -2,6 +2,7 @@
 import ./deletions { Suspicion }
 import ./files { Descriptor }
 import ./jobs { Job, are_duplicates }
+import ./progress
 import ./rules { started_before, writes_a_named_output }
 
 // What sets the kept copy above the next best, in order of weight.
@@ -141,9 +142,8 @@ fn group_of(copies: [Job]) -> Group? {
 }
 
 spec fn is_newest_writer(job: Job, copies: [Job]) -> Bool {
-  not job.writing.is_empty() and every other in copies {
-    other.writing.is_empty() or not (other.seniority() < job.seniority())
-  }
+  not job.writing.is_empty()
+    and every other in copies { other.writing.is_empty() or not other.started_after(job) }
 }
 
 proof fn some_writer_is_newest(copies: [Job]) {
@@ -151,7 +151,7 @@ proof fn some_writer_is_newest(copies: [Job]) {
     or any job in copies { is_newest_writer(job, copies) }
 
   writers = copies.filter(job => not job.writing.is_empty())
-  if writers.min_by(job => job.seniority()) is some(newest) {
+  if writers.max_by(job => job.start_order()) is some(newest) {
     prove copies.has(newest) and is_newest_writer(newest, copies)
   }
 }
@@ -163,7 +163,7 @@ data Rank {
   suspicion: Suspicion,
   is_suspended: Bool,
   lag: (Int, i128),
-  start: (Duration, Int),
+  start_order: (Duration, Int),
 }
 
 Rank is Ordered
@@ -182,16 +182,15 @@ fn rank(job: Job, copies: [Job]) -> Rank {
     lacks_output: job.writing.is_empty(),
     suspicion: job.deletions.suspicion(),
     is_suspended: job.seen.leader.is_suspended,
-    // CPU time compares copies at any stage. Less than a second of it may be only start-up.
-    lag: (-job.cpu_time().seconds(), -job.bytes_done()),
-    start: (job.seen.leader.started, job.pid()),
+    lag: progress.lag(job),
+    start_order: job.start_order(),
   }
 }
 
 // A relaunch usually empties or replaces the output. The earlier copy carries on from where it
 // was, so if it were kept, its file would have a hole in it or would be gone.
 fn has_spoiled(later: Job, earlier: Job) -> Bool {
-  if later.seniority() >= earlier.seniority() { return false }
+  if not later.started_after(earlier) { return false }
 
   // The earlier copy has moved on from its working files to the output itself.
   if later.writing.is_empty() and not earlier.writing.is_empty() { return false }
@@ -234,7 +233,7 @@ pub fn Group.may_have_a_changed_output(self) -> Bool {
     lookup.reference.use is :output
       and lookup.file is some(file)
       and file.kind is :regular | :folder
-      and @others.any(job => job.seniority() < @keep.seniority() and job.may_have_changed(file))
+      and @others.any(job => job.started_after(@keep) and job.may_have_changed(file))
       and not @keep.seen.is_writing_to(file.id)
   })
 }

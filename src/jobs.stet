@@ -101,34 +101,15 @@ pub fn Job.is_under_make(self) -> Bool {
   @seen.programs_above.any(program => program is "make" | "gmake")
 }
 
-// It's greater for the job that started first.
-pub fn Job.seniority(self) -> (Duration, Int) { (-@seen.leader.started, -@pid()) }
+// Linux gives starts in whole ticks, so the lower id counts as the earlier in a tie.
+pub fn Job.start_order(self) -> (Duration, Int) { (@seen.leader.started, @pid()) }
+
+pub fn Job.started_after(self, other: Job) -> Bool { @start_order() > other.start_order() }
 
 // A job's start is rounded up and a file's time is rounded down, each by as much as 10 ms.
 const rounding = 20ms
 
 pub fn Job.may_have_changed(self, file: File) -> Bool { file.changed >= @seen.started - rounding }
-
-pub fn Job.cpu_time(self) -> Duration {
-  var total = @seen.leader.cpu_time
-  for helper in @seen.helpers { total += helper.cpu_time }
-  total
-}
-
-// Returns how far it has got in its open files, with each file counted once.
-pub fn Job.bytes_done(self) -> i128 {
-  inputs = @seen.open.filter(descriptor => {
-    descriptor.file.kind is :regular and descriptor.is_input(@seen.open)
-  })
-
-  var offsets = Map<FileId, Int>()
-  for descriptor in inputs + @writing {
-    edit furthest = offsets.get_or_insert(descriptor.file.id, 0)
-    furthest = max(furthest, descriptor.offset)
-  }
-
-  offsets.values().sum(offset => i128(offset))
-}
 
 pub fn Work.all_read(self) -> Set<FileId> { Set.of(@reads + @read_back) }
 

@@ -11,9 +11,7 @@ pub fn settle(jobs: [Job]) -> List<Job> {
   claim every at, job in result { job == jobs[at] or writes_a_deleted_file(job.seen) }
 
   writers = jobs.filter(job => job.doubt is none and not job.work.unnamed_outputs.is_empty())
-
-  // The newest comes first, since no other can have replaced its outputs in turn.
-  alike = writers.sorted_by(job => job.seniority()).group_by(job => without_outputs(job.work))
+  alike = writers.sorted_by(job => job.start_order()).group_by(job => without_outputs(job.work))
   jobs.map(job => {
     others = alike.get(without_outputs(job.work)) else return job
     settle_one(job, others)
@@ -39,6 +37,7 @@ spec fn loses_nothing(before: Job, after: Job) -> Bool {
 
 fn without_outputs(work: Work) -> Work { Work { ..work, unnamed_outputs: [], read_back: [] } }
 
+// `alike` is in the order in which its jobs started.
 fn settle_one(job: Job, alike: [Job]) -> Job {
   claim loses_nothing(job, result)
   claim result == job or writes_a_deleted_file(job.seen)
@@ -46,7 +45,9 @@ fn settle_one(job: Job, alike: [Job]) -> Job {
   if not job.deletions.may_include_an_output() { return job }
 
   intact = job.work.unnamed_outputs.filter(id => not job.deletions.files.has(id))
-  later = alike.first_where(other => {
+
+  // The newest is taken, since no other can have replaced its outputs in turn.
+  later = alike.last_where(other => {
     intact.all(id => other.work.unnamed_outputs.has(id)) and has_replaced(other, job)
   }) else return job
 
@@ -56,7 +57,7 @@ fn settle_one(job: Job, alike: [Job]) -> Job {
 // Returns true if the later job has outputs of its own, and the earlier one has a deleted file in
 // place of each.
 fn has_replaced(later: Job, earlier: Job) -> Bool {
-  if later.seniority() >= earlier.seniority() { return false }
+  if not later.started_after(earlier) { return false }
   own = later.seen.unnamed_outputs()
     .filter(output => not earlier.work.unnamed_outputs.has(output.file.id))
 

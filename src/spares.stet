@@ -37,7 +37,7 @@ pub fn kept_instead_of(found: Findings, pid: Pid) -> Pid? {
 
   own = try found.groups.first_where(group => {
     not group.keep.deletions.may_include_a_named_output()
-      and group.to_stop().any(job => job.pid() == pid and job.seniority() < group.keep.seniority())
+      and group.to_stop().any(job => job.pid() == pid and job.started_after(group.keep))
   })
 
   own.keep.pid()
