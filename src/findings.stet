@@ -146,13 +146,7 @@ fn left_unfinished(stopped: Job, kept: Sighting) -> File? {
     writes_a_stray_file(stopped.seen)
   }
 
-  has_a_real_output = stopped.seen.has_a_real_output()
-  own = try stopped.working.first_where(held => {
-    can_be_lost = has_a_real_output and held.file.purpose is :temporary
-    not can_be_lost and not kept.is_writing_to(held.file.id)
-  })
-
-  own.file
+  stopped.possible_results().first_where(held => not kept.is_writing_to(held.file.id))?.file
 }
 
 // A copy that hasn't got one of its outputs open may have yet to open it. But if it's writing to a

@@ -29,7 +29,7 @@ pub type Job {
   pub readonly work: Work,
   pub readonly doubt: Doubt?,
   pub readonly writing: List<Descriptor>,  // its open outputs, if they're files that still exist
-  pub readonly working: List<Descriptor>,  // its other open files that may hold a result
+  pub readonly working: List<Descriptor>,  // its possible results and its temporary files
   pub readonly targets: List<Target>,
   pub readonly deletions: Deletions,
 }
@@ -110,6 +110,19 @@ pub fn Job.started_after(self, other: Job) -> Bool { @start_order() > other.star
 const rounding = 20ms
 
 pub fn Job.may_have_changed(self, file: File) -> Bool { file.changed >= @seen.started - rounding }
+
+// Returns the working files that mustn't be lost. A temporary one may be, if the job has a real
+// output.
+pub fn Job.possible_results(self) -> List<Descriptor> {
+  claim every held in @seen.open {
+    if rules.may_be_a_result(@seen, held) { result.has(held) }
+  }
+
+  claim every held in result { @seen.open.has(held) and rules.may_be_a_result(@seen, held) }
+
+  has_a_real_output = @seen.has_a_real_output()
+  @working.filter(held => not (has_a_real_output and held.file.purpose is :temporary))
+}
 
 pub fn Work.all_read(self) -> Set<FileId> { Set.of(@reads + @read_back) }
 

@@ -97,9 +97,7 @@ fn deleted_output(job: Job) -> Shortfall? {
 }
 
 fn unnamed_result(launch: Launch, job: Job) -> Shortfall? {
-  has_a_real_output = job.seen.has_a_real_output()
-  possible = job.working.filter(held => not (has_a_real_output and held.file.purpose is :temporary))
-  file = try first_unnamed(launch, (job.writing + possible).map(held => held.file))
+  file = try first_unnamed(launch, (job.writing + job.possible_results()).map(held => held.file))
   :unnamed_result(file.name else "another file")
 }
 
