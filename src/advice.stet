@@ -18,25 +18,25 @@ pub spec fn signals(line: [u8], pid: Pid) -> Bool {
 
 // A group's line stops every process of its other copies, but for those under make, and touches
 // none of any other job.
-pub proof fn only_the_spare_copies_are_stopped(found: Findings, group: Group, job: Job, pid: Pid) {
+pub proof fn only_the_copies_to_stop_are_killed(found: Findings, group: Group, job: Job, pid: Pid) {
   require found.groups.has(group), found.jobs.has(job), has_process(job.seen, pid)
 
   claim if group.others.has(job) and not runs_under_make(job.seen) {
-    stops(stop_command(group.to_stop()), pid)
+    stops(kill_line_for_jobs(group.to_stop()), pid)
   } else {
-    not signals(stop_command(group.to_stop()), pid)
+    not signals(kill_line_for_jobs(group.to_stop()), pid)
   }
 
   claim every other in found.groups {
-    if other.keep == job { not signals(stop_command(group.to_stop()), pid) }
+    if other.keep == job { not signals(kill_line_for_jobs(group.to_stop()), pid) }
   }
 
-  claim if runs_under_make(job.seen) { not signals(stop_command(group.to_stop()), pid) }
+  claim if runs_under_make(job.seen) { not signals(kill_line_for_jobs(group.to_stop()), pid) }
 }
 
 // A process that could catch the signal, or see its child die, might clean up the kept copy's
 // output. So parents come first. The wrappers are left, since one may have other work to do.
-pub fn stop_command(jobs: [Job]) -> Text {
+pub fn kill_line_for_jobs(jobs: [Job]) -> Text {
   claim every pid: Pid {
     if any job in jobs { has_process(job.seen, pid) } {
       stops(result, pid)
@@ -51,10 +51,10 @@ pub fn stop_command(jobs: [Job]) -> Text {
       == any process in processes { process.pid == pid }
   }
 
-  kill_command(processes)
+  kill_line_for_processes(processes)
 }
 
-fn kill_command(processes: [Process]) -> Text {
+fn kill_line_for_processes(processes: [Process]) -> Text {
   claim not result.bytes.has(';')
   claim result.bytes.parts(' ').first() == "kill".bytes
   claim result.bytes.parts(' ').get(1) == "-KILL".bytes

@@ -18,7 +18,8 @@ test "the only writer of one output isn't stopped for a relaunch that has lost i
   expect found.groups.is_empty() and found.clashes.size == 2
   expect found.jobs.map(job => job.doubt) == [none, some(:set_aside(:may_strand_an_output))]
 
-  // A copy that has yet to start writing is still spare, and a third that has both outputs is kept.
+  // A copy that has yet to start writing is still stopped, and a third that has both outputs is
+  // kept.
   expect stopped(Findings.of([first, relaunch, job(6, line)])) == [6]
   expect stopped(Findings.of([first, relaunch, job(6, line, [writing(2), writing(3)])])) == [4, 5]
 }
@@ -85,10 +86,10 @@ fn job_of(at: Int, attempt: Attempt) -> Job {
 }
 
 test "each of two named outputs keeps a copy that will finish it" (attempts: Attempts) {
-  spare = stopped(Findings.of(List.filled_by(attempts.size, at => job_of(at, attempts[at]))))
+  to_stop = stopped(Findings.of(List.filled_by(attempts.size, at => job_of(at, attempts[at]))))
   var left = List<Attempt>()
   for at, attempt in attempts {
-    if not spare.has(at + 1) { left.push(attempt) }
+    if not to_stop.has(at + 1) { left.push(attempt) }
   }
 
   for index in 0..2 {

@@ -1,7 +1,7 @@
 // Words the findings for the person who launched the jobs.
 import printf
 import shlex
-import ./advice { stop_command }
+import ./advice { kill_line_for_jobs }
 import ./clashes { Clash }
 import ./deletions { Loss }
 import ./doubts { Doubt }
@@ -42,14 +42,14 @@ fn join_sections(sections: [List<Text>]) -> Text {
 
 fn summary(found: Findings) -> Text {
   checked = found.jobs.size.with_noun("job", "jobs")
-  spare = found.groups.sum(group => group.to_stop().size).with_noun("copy", "copies")
+  to_stop = found.groups.sum(group => group.to_stop().size).with_noun("copy", "copies")
   contested = found.clashes.size.with_noun("contested output", "contested outputs")
-  "Checked {checked}: {spare} to stop, {contested}."
+  "Checked {checked}: {to_stop} to stop, {contested}."
 }
 
 fn group_lines(group: Group, now: Moment) -> List<Text> {
   claim if not group.to_stop().is_empty() {
-    result.last() == "  To stop the rest: {stop_command(group.to_stop())}"
+    result.last() == "  To stop the rest: {kill_line_for_jobs(group.to_stop())}"
   }
 
   (to_stop, to_leave) = (group.to_stop(), group.to_leave())
@@ -71,7 +71,10 @@ fn group_lines(group: Group, now: Moment) -> List<Text> {
     lines.push("  A later copy may have changed the output, so check it when the job is done.")
   }
 
-  if not to_stop.is_empty() { lines.push("  To stop the rest: {stop_command(to_stop)}") }
+  if not to_stop.is_empty() {
+    lines.push("  To stop the rest: {kill_line_for_jobs(to_stop)}")
+  }
+
   lines
 }
 
