@@ -624,8 +624,9 @@ test "it isn't clear to launch if a job makes its output while the tool looks"
   }
 
   Clock.looks_left = each(1..=3)
-  answer = find_answer(descriptions.built_in(), [], ["./ffmpeg", "-i", "out.mp4", "small.mp4"])
-  expect answer.obstacles.map(obstacle => obstacle.conflict) == [:not_finished("/bin/out.mp4")]
+  clearance =
+    find_clearance(descriptions.built_in(), [], ["./ffmpeg", "-i", "out.mp4", "small.mp4"])
+  expect clearance.obstacles.map(obstacle => obstacle.conflict) == [:not_finished("/bin/out.mp4")]
   expect io.exists("/bin/out.mp4")
 }
 

@@ -18,13 +18,14 @@ pub type Conflict =
 
 pub data Obstacle { job: Job, conflict: Conflict }
 
-pub data Answer {
+// The answer to --before.
+pub data Clearance {
   job_count: Int,
   obstacles: List<Obstacle>,  // in the survey's order, which is by process id
   problems: List<Text>,       // a message for each job that had to be left out
 }
 
-pub fn Answer.of(launch: Launch, seen: Survey) -> Answer {
+pub fn Clearance.of(launch: Launch, seen: Survey) -> Clearance {
   // Every job that's in the way is listed, and each heading is true of its job.
   claim every job in seen.jobs {
     if launch_rules.is_in_the_way(launch, job.seen) {
@@ -42,7 +43,7 @@ pub fn Answer.of(launch: Launch, seen: Survey) -> Answer {
       and every job in seen.jobs { not launch_rules.is_in_the_way(launch, job.seen) }
   }
 
-  Answer {
+  Clearance {
     job_count: seen.jobs.size,
     obstacles: seen.jobs.filter_map(job => Obstacle {
       conflict: try conflict_with(launch, job),
@@ -52,7 +53,7 @@ pub fn Answer.of(launch: Launch, seen: Survey) -> Answer {
   }
 }
 
-pub fn Answer.is_clear(self) -> Bool { @problems.is_empty() and @obstacles.is_empty() }
+pub fn Clearance.is_clear(self) -> Bool { @problems.is_empty() and @obstacles.is_empty() }
 
 spec fn fits(conflict: Conflict, launch: Launch, job: Job) -> Bool {
   is_alike = launch_rules.has_the_same_command(launch, job.seen)

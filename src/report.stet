@@ -10,7 +10,7 @@ import ./files
 import ./findings { Findings }
 import ./jobs { Job }
 import ./likeness { Shortfall }
-import ./obstacles { Answer, Conflict, Obstacle }
+import ./obstacles { Clearance, Conflict, Obstacle }
 import ./processes { Pid }
 
 pub fn text(found: Findings, now: Moment) -> Text {
@@ -22,10 +22,15 @@ pub fn text(found: Findings, now: Moment) -> Text {
   join_sections(sections)
 }
 
-pub fn answer_text(answer: Answer, now: Moment) -> Text {
-  var sections = answer.obstacles.map(obstacle => obstacle_lines(obstacle, now))
-  verdict = if answer.is_clear() { "clear to launch" } else { "{answer.obstacles.size} in the way" }
-  sections.push(["Checked {answer.job_count.with_noun("job", "jobs")}: {verdict}."])
+pub fn before_text(clearance: Clearance, now: Moment) -> Text {
+  var sections = clearance.obstacles.map(obstacle => obstacle_lines(obstacle, now))
+  verdict = if clearance.is_clear() {
+    "clear to launch"
+  } else {
+    "{clearance.obstacles.size} in the way"
+  }
+
+  sections.push(["Checked {clearance.job_count.with_noun("job", "jobs")}: {verdict}."])
   join_sections(sections)
 }
 

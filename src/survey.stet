@@ -36,12 +36,14 @@ pub fn take_survey(described: [Description], given: [Pid]) -> Survey {
   Survey { ..survey, problems: absent + survey.problems }
 }
 
-// Returns the leader of the one described job that the process picks, and that job among all of the
-// user's. It fails if any has to be left out.
-pub fn survey_around(described: [Description], pid: Pid) -> (Pid, List<Job>) {
-  claim if succeeds { share_no_process(result.1) }
+// One job, which is known by its leader, among all of the user's.
+pub data Surroundings { leader: Pid, jobs: List<Job> }
+
+// Looks at the one described job that the process picks. It fails if any job has to be left out.
+pub fn survey_around(described: [Description], pid: Pid) -> Surroundings {
+  claim if succeeds { share_no_process(result.jobs) }
   claim if succeeds {
-    any inspect returned survey { survey.jobs == result.1 and survey.problems.is_empty() }
+    any inspect returned survey { survey.jobs == result.jobs and survey.problems.is_empty() }
   }
 
   running = procfs.all_processes()
@@ -55,7 +57,7 @@ pub fn survey_around(described: [Description], pid: Pid) -> (Pid, List<Job>) {
     fail Refusal { message: "process {leader} isn't running any more" }
   }
 
-  (leader, survey.jobs)
+  Surroundings { leader, jobs: survey.jobs }
 }
 
 fn only_leader(tree: Tree, described: [Description], pid: Pid) -> Pid {

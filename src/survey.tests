@@ -39,7 +39,7 @@ test "a job that ends while it's inspected is left out, which is an error if it 
 }
 
 fn pids_around(pid: Pid) -> List<Pid> {
-  survey_around(descriptions.parse("program export"), pid).1.map(job => job.pid())
+  survey_around(descriptions.parse("program export"), pid).jobs.map(job => job.pid())
 }
 
 test "any job may end during a survey around one, but for that one" {
