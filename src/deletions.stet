@@ -39,6 +39,8 @@ pub spec fn Deletions.are_true_of(self, seen: Sighting) -> Bool {
   @may_include_an_output() == rules.writes_a_deleted_file(seen)
     and @may_include_a_named_output() == rules.named_output_may_be_deleted(seen)
     and (@may_include_an_output() or not @may_include_a_named_output())
+    and (@has_a_likely_output
+      or not any held in seen.open { rules.is_a_deleted_output(seen, held) })
     and every id in @files { rules.was_seen_deleted(seen, id) }
 }
 
@@ -73,7 +75,7 @@ pub type Suspicion { has_a_likely_output: Bool, suspect_count: Int }
 
 pub Suspicion is Ordered
 
-pub fn Suspicion.is_none(self) -> Bool { not @has_a_likely_output and @suspect_count == 0 }
+pub fn Suspicion.is_clear(self) -> Bool { not @has_a_likely_output and @suspect_count == 0 }
 
 pub fn Deletions.suspicion(self) -> Suspicion {
   Suspicion { has_a_likely_output: @has_a_likely_output, suspect_count: @suspects?.count else 0 }

@@ -212,7 +212,7 @@ fn reason_between(best: Rank, next: Rank) -> Reason {
   if best.is_spoiled != next.is_spoiled { return :reopened_output }
   if best.lacks_output != next.lacks_output { return :has_output }
   if best.suspicion != next.suspicion {
-    return if best.suspicion.is_none() { :lost_nothing } else { :lost_less }
+    return if best.suspicion.is_clear() { :lost_nothing } else { :lost_less }
   }
 
   if best.is_suspended != next.is_suspended { return :is_running }

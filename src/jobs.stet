@@ -104,7 +104,11 @@ pub fn Job.is_under_make(self) -> Bool {
 // Linux gives starts in whole ticks, so the lower id counts as the earlier in a tie.
 pub fn Job.start_order(self) -> (Duration, Int) { (@seen.leader.started, @pid()) }
 
-pub fn Job.started_after(self, other: Job) -> Bool { @start_order() > other.start_order() }
+pub fn Job.started_after(self, other: Job) -> Bool {
+  claim result == rules.started_before(other.seen, @seen)
+
+  @start_order() > other.start_order()
+}
 
 // A job's start is rounded up and a file's time is rounded down, each by as much as 10 ms.
 const rounding = 20ms

@@ -70,7 +70,7 @@ pub spec fn leaves_no_doubt(launch: Launch, seen: Sighting) -> Bool {
     and reads_only_what_is_named(launch, seen)
     and has_only_named_results(launch, seen)
     and not rules.named_output_may_be_deleted(seen)
-    and not any held in seen.open { is_a_deleted_output(seen, held) }
+    and not any held in seen.open { rules.is_a_deleted_output(seen, held) }
 }
 
 pub spec fn reads_only_what_is_named(launch: Launch, seen: Sighting) -> Bool {
@@ -85,15 +85,6 @@ pub spec fn has_only_named_results(launch: Launch, seen: Sighting) -> Bool {
       names(launch, held.file.id)
     }
   }
-}
-
-// It can't be taken for a standard stream, a scratch file, a lock or a log.
-spec fn is_a_deleted_output(seen: Sighting, held: Descriptor) -> Bool {
-  held.file.kind is :regular
-    and held.file.is_deleted
-    and held.writes
-    and not (held.reads or held.is_locked or held.appends or held.file.purpose is :log)
-    and every other in seen.open { other.file.id != held.file.id or other.number > 2 }
 }
 
 spec fn names(launch: Launch, id: FileId) -> Bool {

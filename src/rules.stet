@@ -352,6 +352,15 @@ pub spec fn writes_a_deleted_file(seen: Sighting) -> Bool {
   }
 }
 
+// It can't be taken for a standard stream, a scratch file, a lock or a log.
+pub spec fn is_a_deleted_output(seen: Sighting, held: Descriptor) -> Bool {
+  held.file.kind is :regular
+    and held.file.is_deleted
+    and held.writes
+    and not (held.reads or held.is_locked or held.appends or held.file.purpose is :log)
+    and every other in seen.open { other.file.id != held.file.id or other.number > 2 }
+}
+
 // Until a job has all of its named outputs open, any deleted file that it writes may be one of
 // them, unless it's only its standard error.
 pub spec fn named_output_may_be_deleted(seen: Sighting) -> Bool {

@@ -40,6 +40,11 @@ pub fn kept_instead_of(found: Findings, pid: Pid) -> Pid? {
       and group.to_stop().any(job => job.pid() == pid and job.started_after(group.keep))
   })
 
+  prove found.jobs.has(own.keep) and not named_output_may_be_deleted(own.keep.seen)
+  prove every job in own.to_stop() {
+    found.jobs.has(job) and (can_give_way(job, own.keep) or not job.started_after(own.keep))
+  }
+
   own.keep.pid()
 }
 
