@@ -1,5 +1,5 @@
 import ./files { File }
-import ./samples { file, job, reading, sighting, writing }
+import ./samples { file, job, lost, reading, scratch, sighting, writing }
 
 const line = "export -i 1 -o 2"
 
@@ -79,30 +79,27 @@ test "a relaunch has reopened a named output, however it writes and wherever it 
   expect choice([first, job(5, line, open)]) == (5, :reopened_output)
 }
 
-fn lost(inode: Int) -> Descriptor {
-  Descriptor { ..writing(inode, 900), file: File { ..file(inode), is_deleted: true } }
-}
-
 test "a copy that has lost the output isn't kept over one that has yet to open it" {
+  deleted = lost(writing(3, 900))
   output = each(
-    lost(3),
-    Descriptor { ..lost(3), number: 1 },
-    Descriptor { ..lost(3), appends: true },
-    Descriptor { ..lost(3), reads: true },
-    Descriptor { ..lost(3), number: 2, is_in_a_helper: true },
+    deleted,
+    Descriptor { ..deleted, number: 1 },
+    Descriptor { ..deleted, appends: true },
+    Descriptor { ..deleted, reads: true },
+    Descriptor { ..deleted, number: 2, is_in_a_helper: true },
   )
   expect choice([job(4, line, [reading(1, 99), output]), job(5, line)]) == (5, :lost_nothing)
 
-  scratch = Descriptor { ..lost(7), reads: true }
-  first = job(4, line, [reading(1, 99), output, scratch])
-  expect choice([first, job(5, line, [scratch])]) == (5, :lost_less)
+  first = job(4, line, [reading(1, 99), output, scratch(7)])
+  expect choice([first, job(5, line, [scratch(7)])]) == (5, :lost_less)
 }
 
 test "a deleted log doesn't count against a copy if it can't be a named output" {
+  deleted = lost(writing(3, 900))
   (command, log) = each(
-    ("export -i 1 -o null", Descriptor { ..lost(3), number: 1 }),
-    ("export -i 1 -o null", Descriptor { ..lost(3), appends: true }),
-    (line, Descriptor { ..lost(3), number: 2 }),
+    ("export -i 1 -o null", Descriptor { ..deleted, number: 1 }),
+    ("export -i 1 -o null", Descriptor { ..deleted, appends: true }),
+    (line, Descriptor { ..deleted, number: 2 }),
   )
   expect choice([job(4, command, [reading(1, 99), log]), job(5, command)]) == (4, :is_ahead)
 }
@@ -116,7 +113,7 @@ test "no copy that's stopped has a sounder output than the one that's kept" (cop
   jobs = range(copies.size).map(at => {
     Attempt { output, progress, is_suspended } = copies[at]
     var open: List<Descriptor> = [reading(1, progress)]
-    if output is :deleted { open.push(lost(100 + at)) }
+    if output is :deleted { open.push(lost(writing(100 + at, 900))) }
     if output is :open { open.push(writing(2, progress)) }
     var seen = sighting(at + 1, line, open)
     seen.leader.is_suspended = is_suspended

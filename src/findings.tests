@@ -1,11 +1,7 @@
 import ./files { Descriptor, File }
-import ./samples { file, job, writing }
+import ./samples { file, job, log, lost, temporary, writing }
 
 const line = "export -i 1 -o 2 -o 3"
-
-fn lost(inode: Int) -> Descriptor {
-  Descriptor { ..writing(inode), file: File { ..file(inode), is_deleted: true } }
-}
 
 fn stopped(found: Findings) -> List<Int> {
   found.groups.flat_map(group => group.to_stop().map(job => Int(job.pid())))
@@ -13,7 +9,8 @@ fn stopped(found: Findings) -> List<Int> {
 
 test "the only writer of one output isn't stopped for a relaunch that has lost it" {
   first = job(4, line, [writing(2, 900), writing(3, 900)])
-  relaunch = job(5, line, [writing(2, 10), Descriptor { ..lost(7), reads: each(false, true) }])
+  relaunch =
+    job(5, line, [writing(2, 10), Descriptor { ..lost(writing(7)), reads: each(false, true) }])
   found = Findings.of([first, relaunch])
   expect found.groups.is_empty() and found.clashes.size == 2
   expect found.jobs.map(job => job.doubt) == [none, some(:set_aside(:may_strand_an_output))]
@@ -25,7 +22,7 @@ test "the only writer of one output isn't stopped for a relaunch that has lost i
 }
 
 test "a copy that has lost one of two outputs isn't kept over one that has yet to open them" {
-  found = Findings.of([job(4, line, [writing(2), lost(7)]), job(5, line), job(6, line)])
+  found = Findings.of([job(4, line, [writing(2), lost(writing(7))]), job(5, line), job(6, line)])
   expect stopped(found) == [6] and found.jobs[0].doubt == :set_aside(:has_a_sounder_copy)
 }
 
@@ -46,15 +43,15 @@ test "a file that the kept copy writes too, a log and a temporary file don't sav
     Descriptor { ..writing(8), number: 1 },
     Descriptor { ..writing(8), appends: true },
     Descriptor { ..writing(8), file: File { ..file(8), purpose: :log } },
-    Descriptor { ..writing(8), file: File { ..file(8), purpose: :temporary } },
+    temporary(8),
   )
   expect stopped(Findings.of([job(4, line, [writing(7)]), job(5, line, [own])])) == [5]
 }
 
 test "a copy with no real output is stopped only for one that writes its file too" {
   discarding = each("export -i 1 -o null", "export -i 1 -o tty -o null")
-  log = File { ..file(8), purpose: each(files.Purpose.all) }
-  own = Descriptor { ..writing(8), file: log, number: each(0..4), appends: each(false, true) }
+  written = File { ..file(8), purpose: each(files.Purpose.all) }
+  own = Descriptor { ..writing(8), file: written, number: each(0..4), appends: each(false, true) }
   found = Findings.of([job(4, discarding), job(5, discarding, [own])])
   expect found.groups.is_empty() and found.jobs[1].doubt == :set_aside(:writes_its_own_file("/8"))
 
@@ -64,8 +61,7 @@ test "a copy with no real output is stopped only for one that writes its file to
 
 test "a copy may lose its log if any of its outputs is real, even one that's yet to be made" {
   exporting = each("export -i 1 -o null -o 2", "export -i 1 -o new -o tty")
-  log = Descriptor { ..writing(8), number: 2 }
-  expect stopped(Findings.of([job(4, exporting), job(5, exporting, [log])])) == [5]
+  expect stopped(Findings.of([job(4, exporting), job(5, exporting, [log(8)])])) == [5]
 }
 
 type Output = deleted | unopened | open
@@ -76,7 +72,7 @@ fn job_of(at: Int, attempt: Attempt) -> Job {
   var open = List<Descriptor>()
   for index, output in attempt.outputs {
     if output is :open { open.push(writing(2 + index, attempt.progress)) }
-    if output is :deleted { open.push(lost(100 + 2 * at + index)) }
+    if output is :deleted { open.push(lost(writing(100 + 2 * at + index))) }
   }
 
   for edit held in open { held.reads = attempt.reads_outputs }

@@ -1,5 +1,7 @@
 import ./files { Descriptor }
-import ./samples { at_second, file, job, launch, reading, sighting, writing }
+import ./samples {
+  at_second, file, job, launch, log, lost, reading, scratch, sighting, temporary, writing,
+}
 import ./sightings { Sighting }
 
 fn look_alike_in_two_folders(asked: Str, running: Str) -> Bool {
@@ -38,18 +40,6 @@ test "two paths that can't be followed are the same only if they're spelled alik
 fn shortfall_of_a_copy(line: Str, open: List<Descriptor>) -> Shortfall? {
   shortfall(launch("export -i 1 {line}"), job(5, "export -i 1 {line}", open))
 }
-
-fn log(inode: Int) -> Descriptor { Descriptor { ..writing(inode), number: 2 } }
-
-fn temporary(inode: Int) -> Descriptor {
-  Descriptor { ..writing(inode), file: File { ..file(inode), purpose: :temporary } }
-}
-
-fn lost(held: Descriptor) -> Descriptor {
-  Descriptor { ..held, file: File { ..held.file, is_deleted: true, name: none } }
-}
-
-fn scratch(inode: Int) -> Descriptor { lost(Descriptor { ..writing(inode), reads: true }) }
 
 test shortfall_of_a_copy {
   "-o new", []                     => none

@@ -1,11 +1,9 @@
 import ./files { Descriptor }
-import ./samples { file, job, launch, reading, writing }
+import ./samples { file, job, launch, log, reading, writing }
 
 fn conflict(asked: Str, running: Str, open: List<Descriptor>) -> Conflict? {
   conflict_with(launch(asked), job(5, running, open))
 }
-
-fn log(inode: Int) -> Descriptor { Descriptor { ..writing(inode), number: 2 } }
 
 test conflict {
   "export -i 1 -o 2", "export -i 1 -o 2", [writing(2)]              => :already_running

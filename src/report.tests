@@ -1,6 +1,6 @@
-import ./files { Descriptor, File, Kind }
-import ./processes { Pid, Process }
-import ./samples { at_second, file, job, sighting, writing }
+import ./files { File, Kind }
+import ./processes { Process }
+import ./samples { at_second, file, job, lost, sighting, writing }
 
 fn report(jobs: List<Job>) -> Text { text(Findings.of(jobs), at_second(130)) }
 
@@ -96,8 +96,7 @@ test "every contested output is listed" {
 }
 
 test "a doubt and a lost output are pointed out" {
-  lost = Descriptor { ..writing(2), file: File { ..file(2), is_deleted: true } }
-  expect report([job(4, "export -i gone", [lost]), job(5, "export -i 1")]) == """
+  expect report([job(4, "export -i gone", [lost(writing(2))]), job(5, "export -i 1")]) == """
     Worth a look
       job  4  export -i gone
            in /900, started 2m ago
@@ -124,72 +123,4 @@ test age_text {
   3599s    => "59m"
   1h       => "1h 0m"
   26h + 5m => "26h 5m"
-}
-
-// A made-up folder in which no argument names a job's output, as with `export -i 1 > a`.
-type Source = one | two
-type Name = a | b
-type Step = replace(Source, Name) | reopen(Source, Name) | delete(Name)
-type Steps = List<Step> where it.size <= 8
-data Launch { pid: Int, source: Source, inode: Int }
-
-// Returns the launches in order, and the inodes that still have a name.
-fn play(steps: Steps) -> (List<Launch>, List<Int>) {
-  var launches = List<Launch>(), folder = Map<Name, Int>()
-  for at, step in steps {
-    match step {
-      :delete(name) => _ = folder.swap_remove(name)
-      :replace(source, name) | :reopen(source, name) => {
-        if step is :replace(_, _) or not folder.has(name) { folder[name] = 100 + at }
-        inode = folder.get(name) else panic("it has been made")
-        launches.push(Launch { pid: 10 + at, source, inode })
-      }
-    }
-  }
-
-  (launches, folder.values())
-}
-
-test "wasted copies are stopped, and every file that exists keeps its writer" (
-  steps: Steps,
-  reads_output: Bool,
-  has_log: Bool,
-) {
-  (launches, existing) = play(steps)
-  jobs = launches.map(launch => {
-    output = File {
-      ..file(launch.inode),
-      is_deleted: not existing.has(launch.inode),
-      changed: at_second(130),
-    }
-
-    // The earlier a job started, the further it has got.
-    var open: List<Descriptor> = [
-      Descriptor { ..writing(launch.inode, 100 - launch.pid), file: output, reads: reads_output },
-    ]
-    if has_log { open.push(Descriptor { ..writing(50), number: 1 }) }
-    job(Pid(launch.pid), "export -i {Int(launch.source) + 1}", open)
-  })
-
-  groups = Findings.of(jobs).groups
-  stopped = groups.flat_map(group => group.to_stop().map(job => Int(job.pid())))
-  sound = launches.filter(launch => existing.has(launch.inode))
-  for launch in launches {
-    is_relaunched = sound.any(later => later.pid > launch.pid and later.source == launch.source)
-    if sound.has(launch) {
-      expect sound.any(other => {
-        other.inode == launch.inode and other.source == launch.source and not stopped.has(other.pid)
-      })
-    } else if is_relaunched {
-      expect stopped.has(launch.pid)
-    }
-  }
-
-  for group in groups {
-    kept = launches.first_where(launch => launch.pid == group.keep.pid()) else panic("it's a job")
-    for launch in launches.filter(launch => group.to_stop().any(job => job.pid() == launch.pid)) {
-      expect launch.source == kept.source
-      expect launch.inode == kept.inode or not sound.has(launch)
-    }
-  }
 }

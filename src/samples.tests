@@ -29,6 +29,18 @@ pub fn writing(inode: Int, offset: Int = 0) -> Descriptor {
   Descriptor { number: 4, file: file(inode), writes: true, offset }
 }
 
+pub fn log(inode: Int) -> Descriptor { Descriptor { ..writing(inode), number: 2 } }
+
+pub fn temporary(inode: Int) -> Descriptor {
+  Descriptor { ..writing(inode), file: File { ..file(inode), purpose: :temporary } }
+}
+
+pub fn lost(held: Descriptor) -> Descriptor {
+  Descriptor { ..held, file: File { ..held.file, is_deleted: true, name: none } }
+}
+
+pub fn scratch(inode: Int) -> Descriptor { lost(Descriptor { ..writing(inode), reads: true }) }
+
 // Any path but a number, `null` or `tty` is missing.
 fn file_named(path: Str) -> File? {
   match path {

@@ -1,5 +1,5 @@
-import ./files { Descriptor, File }
-import ./samples { job, reading, writing }
+import ./files { Descriptor }
+import ./samples { job, reading, scratch, writing }
 
 const line = "export -i 1 -o 2"
 
@@ -30,11 +30,9 @@ test "a copy isn't spare for a later one, which may be told to quit a moment aft
 }
 
 test "no copy is spare for one that may have lost its output, even if it looks no better itself" {
-  deleted = File { ..samples.file(7), is_deleted: true }
-  scratch = Descriptor { ..writing(7), file: deleted, reads: true }
-  later = job(5, line, if each(false, true) { [scratch] } else { [] })
-  expect answers([job(4, line, [scratch]), later]) == [none, none]
-  expect answers([job(4, line, [scratch, writing(2)]), later]) == [none, some(4)]
+  later = job(5, line, if each(false, true) { [scratch(7)] } else { [] })
+  expect answers([job(4, line, [scratch(7)]), later]) == [none, none]
+  expect answers([job(4, line, [scratch(7), writing(2)]), later]) == [none, some(4)]
 }
 
 data Stage { read_to: u8?, written_to: u8?, is_suspended: Bool }
