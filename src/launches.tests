@@ -1,5 +1,6 @@
 import system { FakeDisk }
 import unix { FakeProcess, FileControl, ProcessControl }
+import ./fake_proc { add_context, hold_open, link }
 
 with Fs, Disk, FileInfo, FileControl = FakeDisk.new()
 with unix.Process, ProcessControl = FakeProcess.new()
@@ -11,8 +12,6 @@ const programs = """
     environment VOICE
   """
 
-fn link(at: Str, target: Str) { file_details.make_symlink(path(target), path(at)) }
-
 fn install(name: Str, text: Str = "code") {
   io.save(path(name), text)
   file_details.chmod(path(name), 0o755)
@@ -20,13 +19,10 @@ fn install(name: Str, text: Str = "code") {
 
 // The tool works in /studio, with in.srt as its standard input.
 fn set_up(environment: Str = "PATH=/opt:/bin\0VOICE=a\0") {
-  own = "/proc/{unix.Process.pid()}"
-  for folder in ["{own}/fd", "/studio", "/opt", "/bin", "/dev"] { io.make_folders(path(folder)) }
+  for folder in ["/studio", "/opt", "/bin", "/dev"] { io.make_folders(path(folder)) }
   for name in ["/bin/export", "/bin/python3", "/studio/in.srt"] { install(name) }
-  io.save(path("{own}/environ"), environment)
-  link("{own}/root", "/")
-  link("{own}/cwd", "/studio")
-  link("{own}/fd/0", "/studio/in.srt")
+  add_context(unix.Process.pid(), "/studio", environment)
+  hold_open(unix.Process.pid(), "/studio/in.srt", number: 0)
   link("/dev/fd", "/proc/self/fd")
   link("/dev/stdin", "fd/0")
 }

@@ -1,17 +1,15 @@
 import system { FakeDisk }
 import unix { FileControl, FileInfo }
+import ./fake_proc { add_context, hold_open, link }
 
 with Fs, Disk, FileInfo, FileControl = FakeDisk.new()
 
-fn link(at: Str, target: Str) { file_details.make_symlink(path(target), path(at)) }
-
 // Process 7 works in /studio/ep1, with ep1/in.srt as its standard input.
 fn set_up() {
-  for folder in ["/proc/7/fd", "/studio/ep1", "/studio/ep2"] { io.make_folders(path(folder)) }
+  for folder in ["/studio/ep1", "/studio/ep2"] { io.make_folders(path(folder)) }
   for name in ["/studio/ep1/in.srt", "/studio/ep2/in.srt"] { io.save(path(name), "text") }
-  link("/proc/7/root", "/")
-  link("/proc/7/cwd", "/studio/ep1")
-  link("/proc/7/fd/0", "/studio/ep1/in.srt")
+  add_context(7, "/studio/ep1")
+  hold_open(7, "/studio/ep1/in.srt", number: 0)
   link("/studio/stdin", "/proc/self/fd/0")
   link("/studio/ep1/next", "../ep2")
   link("/studio/ep1/dangling", "/studio/ep2/out.mp4")

@@ -3,6 +3,7 @@ import file_details
 import tasks
 import unix
 import server/scenarios { CommandResult, main_host, run_command, write_file }
+import ./fake_proc { OpenMode, add_context, add_process, hold_open, link }
 import ./procfs { path }
 
 const programs = """
@@ -27,25 +28,11 @@ fn with_studio(scene: fn()) {
   })
 }
 
-fn link(at: Str, target: Str) { file_details.make_symlink(path(target), path(at)) }
-
 // Starts a job in a folder of /studio, and lets just over a minute pass.
-// A ~ in the line is a space inside a word.
 fn launch(pid: Int, folder: Str, line: Str, parent: Int = 1, environment: Str = "") {
   ticks = unix.Process.read_clock(:since_boot) / 10_000_000
-  write_file("/proc/{pid}/stat", "{pid} (x) S {parent} {"0 ".repeat(17)}{ticks} 0\n")
-  write_file("/proc/{pid}/cmdline", line.replace(" ", "\0").replace("~", " ") + "\0")
-  write_file("/proc/{pid}/environ", environment)
-  io.make_folders("/proc/{pid}/fd")
-  link("/proc/{pid}/root", "/")
-  link("/proc/{pid}/exe", "/bin/tool")
-  link("/proc/{pid}/cwd", "/studio/{folder}")
+  add_process(pid, line, parent, "/studio/{folder}", environment, start_tick: ticks)
   _ = tasks.sleep(70s)
-}
-
-fn hold_open(pid: Int, file: Str, offset: Int) {
-  link("/proc/{pid}/fd/3", "/studio/{file}")
-  write_file("/proc/{pid}/fdinfo/3", "pos:\t{offset}\nflags:\t0100000\n")
 }
 
 fn summary(arguments: Str) -> Text { run_command(arguments).stdout.lines().last() else "" }
@@ -55,7 +42,7 @@ test "a relaunch is found through its wrapper, its spelling and its folder" with
     launch(10, "ep1", "timeout 60 export -i in.srt -o out.mp4 -l de")
     launch(11, "ep1", "export -i in.srt -o out.mp4 -l de", parent: 10)
     launch(20, "ep2", "/bin/export -vlde --output=../ep1/out.mp4 --input /studio/ep1/in.srt")
-    hold_open(11, "ep1/in.srt", 2)
+    hold_open(11, "/studio/ep1/in.srt", offset: 2)
     report = """
       Duplicates: 2 copies of export
         keep 11  export -i in.srt -o out.mp4 -l de
@@ -96,7 +83,7 @@ test "a child's open file and a described variable each set a job apart" with sc
 
     expect summary("-p programs") == "Checked 3 jobs: 1 copy to stop, 0 contested outputs."
     launch(21, "ep1", "helper", parent: 20)
-    hold_open(21, "ep2/in.srt", 0)
+    hold_open(21, "/studio/ep2/in.srt")
     expect summary("-p programs") == "Checked 3 jobs: 0 copies to stop, 0 contested outputs."
   })
 }
@@ -300,6 +287,7 @@ table Stream  | arguments: Str             | number: Int {
 
 test "a descriptor stands for its file, however it's spelled" with scenarios {
   (stream, second) = (each(Stream.all), each("a", "b"))
+  mode: OpenMode = if stream.number % 2 == 1 { :write_only } else { :read_only }
   with_studio(() => {
     io.make_folders("/dev")
     for (name, entry) in [("fd", "fd"), ("stdin", "fd/0"), ("stdout", "fd/1")] {
@@ -309,10 +297,7 @@ test "a descriptor stands for its file, however it's spelled" with scenarios {
     for name in ["a", "b"] { write_file("/studio/{name}", "") }
     for (pid, name) in [(10, "a"), (20, second)] {
       launch(pid, "ep1", "ffmpeg {stream.arguments}")
-      link("/proc/{pid}/fd/{stream.number}", "/studio/{name}")
-
-      // The odd ones are open for writing.
-      write_file("/proc/{pid}/fdinfo/{stream.number}", "pos:\t0\nflags:\t0{stream.number % 2}\n")
+      hold_open(pid, "/studio/{name}", mode, stream.number)
     }
 
     expect (summary("") == one_to_stop) == (second == "a")
@@ -427,11 +412,11 @@ test "a relaunch after a swap is new work, at any depth and by any route" with s
   })
 }
 
-table Mode | flags: List<Int> {
-  reading  | [0]
-  writing  | [1]
-  both     | [2]
-  each_way | [0, 1]
+table Mode | openings: List<OpenMode> {
+  reading  | [:read_only]
+  writing  | [:write_only]
+  both     | [:read_write]
+  each_way | [:read_only, :write_only]
 }
 
 type Held = nothing | the_named_file | logo(Depth, Mode) | folder(Depth)
@@ -444,10 +429,7 @@ fn hold(pid: Int, held: Held) {
     :folder(depth) => (nest[depth], :reading)
   }
 
-  for at, flags in mode.flags {
-    link("/proc/{pid}/fd/{3 + at}", name)
-    write_file("/proc/{pid}/fdinfo/{3 + at}", "pos:\t0\nflags:\t0{flags}\n")
-  }
+  for at, opening in mode.openings { hold_open(pid, name, opening, 3 + at) }
 }
 
 test "a job is refused for just the folders that may have been swapped" (
@@ -488,9 +470,7 @@ fn ask_from(folder: Str, environment: Str = "") {
   for name in ["export", "ffmpeg", "pandoc", "xz"] { link("/bin/{name}", "tool") }
   file_details.chmod("/bin/tool", 0o755)
   for pid in 4_000_000..4_000_005 {
-    write_file("/proc/{pid}/environ", "PATH=/bin\0{environment}")
-    link("/proc/{pid}/root", "/")
-    link("/proc/{pid}/cwd", "/studio/{folder}")
+    add_context(pid, "/studio/{folder}", "PATH=/bin\0{environment}")
   }
 }
 
@@ -541,8 +521,7 @@ test "inputs in another order are other work, though one follows an unknown opti
     _ = tasks.sleep(1s)
     for (pid, line) in [(10, first), (20, second)] {
       launch(pid, "ep1", "xz {line}")
-      link("/proc/{pid}/fd/1", "/studio/ep1/all.xz")
-      write_file("/proc/{pid}/fdinfo/1", "pos:\t0\nflags:\t01\n")
+      hold_open(pid, "/studio/ep1/all.xz", :write_only, 1)
     }
 
     expect summary("") == expected
@@ -612,16 +591,9 @@ test "it isn't clear to launch if a job makes its output while the tool looks"
     with Fs, Disk, unix.FileInfo, unix.FileControl = system.FakeDisk.new(),
       Clock = OutputMaker { looks_left: 0 },
       unix.Process, unix.ProcessControl = unix.FakeProcess.new() {
-  Fs.files["/bin/ffmpeg"] = []
+  add_process(10, "ffmpeg out.mp4", program: "/bin/ffmpeg")
   file_details.chmod("/bin/ffmpeg", 0o755)
-  Fs.files["/proc/10/stat"] = copy "10 (x) S 1 {"0 ".repeat(19)}\n".bytes
-  Fs.files["/proc/10/cmdline"] = copy "ffmpeg\0out.mp4\0".bytes
-  for pid in [10, unix.Process.pid()] {
-    io.make_folders("/proc/{pid}/fd")
-    for (name, target) in [("root", "/"), ("cwd", "/bin"), ("exe", "/bin/ffmpeg")] {
-      link("/proc/{pid}/{name}", target)
-    }
-  }
+  add_context(unix.Process.pid(), "/bin")
 
   Clock.looks_left = each(1..=3)
   clearance =

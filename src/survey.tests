@@ -2,20 +2,10 @@ import file_details
 import system { FakeDisk }
 import unix { FakeProcess, FileControl, FileInfo, ProcessControl }
 import ./doubts { Doubt }
-import ./procfs { path }
+import ./fake_proc { add_process }
 
 with Fs, Disk, FileInfo, FileControl = FakeDisk.new()
 with unix.Process, ProcessControl = FakeProcess.new()
-
-fn add_process(pid: Int, line: Str, parent: Int = 1, program: Str = "/bin/tool") {
-  Fs.files["/proc/{pid}/stat"] = copy "{pid} (x) S {parent} {"0 ".repeat(19)}\n".bytes
-  Fs.files["/proc/{pid}/cmdline"] = copy "{line.replace(" ", "\0")}\0".bytes
-  Fs.files[program] = []
-  io.make_folders("/proc/{pid}/fd")
-  for (name, target) in [("root", "/"), ("cwd", "/bin"), ("exe", program)] {
-    file_details.make_symlink(path(target), "/proc/{pid}/{name}")
-  }
-}
 
 fn survey_of(given: [Pid]) -> Survey { take_survey(descriptions.parse("program export"), given) }
 
@@ -97,8 +87,7 @@ test "a process that hasn't run a program since it was forked is in doubt" (
   has_parent: Bool,
 ) {
   if has_parent { add_process(10, "systemd --user") }
-  add_process(11, each("dub a", "export a"))
-  Fs.files["/proc/11/stat"] = copy "11 (x) S 10 0 0 0 0 {flags} {"0 ".repeat(14)}\n".bytes
+  add_process(11, each("dub a", "export a"), flags: flags)
 
   // Linux's PF_FORKNOEXEC is the seventh bit.
   expected: Doubt? = if flags / 64 % 2 == 1 { some(:forked_copy) } else { none }
