@@ -15,7 +15,7 @@ const programs = """
     environment VOICE
   """
 
-fn with_studio(scene: fn()) {
+pub fn with_studio(scene: fn()) {
   files: List<(Str, [u8])> = [
     ("programs", programs),
     ("/bin/tool", "code"),
@@ -29,78 +29,16 @@ fn with_studio(scene: fn()) {
 }
 
 // Starts a job in a folder of /studio, and lets just over a minute pass.
-fn launch(pid: Int, folder: Str, line: Str, parent: Int = 1, environment: Str = "") {
+pub fn launch(pid: Int, folder: Str, line: Str, parent: Int = 1, environment: Str = "") {
   ticks = unix.Process.read_clock(:since_boot) / 10_000_000
   add_process(pid, line, parent, "/studio/{folder}", environment, start_tick: ticks)
   _ = tasks.sleep(70s)
 }
 
-fn summary(arguments: Str) -> Text { run_command(arguments).stdout.lines().last() else "" }
+pub const one_to_stop = "Checked 2 jobs: 1 copy to stop, 0 contested outputs."
+pub const one_contested = "Checked 2 jobs: 0 copies to stop, 1 contested output."
 
-test "a relaunch is found through its wrapper, its spelling and its folder" with scenarios {
-  with_studio(() => {
-    launch(10, "ep1", "timeout 60 export -i in.srt -o out.mp4 -l de")
-    launch(11, "ep1", "export -i in.srt -o out.mp4 -l de", parent: 10)
-    launch(20, "ep2", "/bin/export -vlde --output=../ep1/out.mp4 --input /studio/ep1/in.srt")
-    hold_open(11, "/studio/ep1/in.srt", offset: 2)
-    report = """
-      Duplicates: 2 copies of export
-        keep 11  export -i in.srt -o out.mp4 -l de
-             in /studio/ep1, started 2m ago, under timeout 10
-        stop 20  /bin/export -vlde '--output=../ep1/out.mp4' --input /studio/ep1/in.srt
-             in /studio/ep2, started 1m ago
-        Keep 11. It's furthest along.
-        To stop the rest: kill -KILL 20
-
-      Checked 2 jobs: 1 copy to stop, 0 contested outputs.
-
-      """
-    for pids in ["", "10 20", "20 11 10 20"] {
-      expect run_command("-p programs {pids}") == CommandResult { exit_code: 1, stdout: report }
-    }
-
-    expect run_command("-p programs 10 11")
-      == CommandResult { stdout: "Checked 1 job: 0 copies to stop, 0 contested outputs.\n" }
-  })
-}
-
-test "one command in two folders is two jobs, which may aim at one output" with scenarios {
-  with_studio(() => {
-    launch(10, "ep1", "export -i in.srt -o ../out.mp4")
-    launch(20, "ep2", "export -i in.srt -o ../out.mp4")
-    result = run_command("-p programs")
-    expect result.exit_code == 1
-    expect result.stdout.starts_with("Different jobs aiming at one output: /studio/out.mp4\n")
-    expect result.stdout.ends_with("0 copies to stop, 1 contested output.\n")
-  })
-}
-
-test "a child's open file and a described variable each set a job apart" with scenarios {
-  with_studio(() => {
-    for pid in [10, 20, 30] {
-      launch(pid, "ep1", "export -i in.srt", environment: if pid == 30 { "VOICE=b" } else { "" })
-    }
-
-    expect summary("-p programs") == "Checked 3 jobs: 1 copy to stop, 0 contested outputs."
-    launch(21, "ep1", "helper", parent: 20)
-    hold_open(21, "/studio/ep2/in.srt")
-    expect summary("-p programs") == "Checked 3 jobs: 0 copies to stop, 0 contested outputs."
-  })
-}
-
-test "a job that can't be seen is reported, and the rest are still compared" with scenarios {
-  with_studio(() => {
-    for pid in [10, 20, 30] { launch(pid, "ep1", "export -i in.srt") }
-    main_host().edit_disk(disk => { disk.denied = ["/proc/10/fd"] })
-    result = run_command("-p programs 10 20 30 40")
-    expect result.exit_code == 2 and result.stdout.contains("To stop the rest: kill -KILL 30\n")
-    expect result.stderr == """
-      elsewhere: process 40 isn't running
-      elsewhere: can't inspect process 10: "/proc/10/fd": access is denied
-
-      """
-  })
-}
+pub fn summary(arguments: Str) -> Text { run_command(arguments).stdout.lines().last() else "" }
 
 test "mistakes in the command line and the descriptions" with scenarios {
   with_studio(() => {
@@ -113,194 +51,6 @@ test "mistakes in the command line and the descriptions" with scenarios {
       == CommandResult { exit_code: 2, stderr: "elsewhere: \"/proc\": no such file or folder\n" }
     for pid in ["0", "x", "99999999999999999999"] { expect run_command(pid).exit_code == 2 }
     expect run_command("--help").stdout.contains("usage")
-  })
-}
-
-const one_to_stop = "Checked 2 jobs: 1 copy to stop, 0 contested outputs."
-const one_contested = "Checked 2 jobs: 0 copies to stop, 1 contested output."
-
-// Two launches of the command are duplicates, until the file is edited between them.
-fn expect_an_edit_to_count(name: Str, option: Str) {
-  with_studio(() => {
-    line = "ffmpeg -y -i in.srt {option} out.mp4"
-    write_file("/studio/ep1/{name}", "a line\n")
-    launch(10, "ep1", line)
-    launch(20, "ep1", line)
-    expect summary("10 20") == one_to_stop
-
-    write_file("/studio/ep1/{name}", "a line\nand another\n")
-    launch(30, "ep1", line)
-    result = run_command("10 30")
-    expect result.exit_code == 1
-    expect result.stdout.ends_with(
-      "/studio/ep1/{name} has changed since the job started\n\n{one_contested}\n"
-    )
-    expect result.stdout.contains("Worth a look\n  job  10 ")
-  })
-}
-
-test "corrected subtitles are new work, though their name has spaces" with scenarios {
-  (name, filter) = each(
-    ("Episode 1.srt", "subtitles='Episode~1.srt'"),
-    ("Episode 1.srt", "subtitles=Episode~1.srt:charenc=UTF-8"),
-    ("Episode 1.srt", `subtitles=Episode\~1.srt`),
-    ("Episode 1 [de].srt", "scale=1280:-2,subtitles=filename='Episode~1~[de].srt'"),
-  )
-  expect_an_edit_to_count(name, "{each("-vf", "-af", "-filter_complex", "-filter:v")} {filter}")
-}
-
-fn summary_from_two_folders(filter: Str) -> Text {
-  for (pid, folder) in [(10, "ep1"), (20, "ep2")] {
-    launch(pid, folder, "ffmpeg -i ../ep1/in.srt -vf {filter} ../out.mp4")
-  }
-
-  summary("")
-}
-
-test "a name with spaces is one file, from whichever folder it's named" with scenarios {
-  with_studio(() => {
-    for folder in ["", "/ep1", "/ep2"] { write_file("/studio{folder}/Ep v1.5 [de].srt", "a") }
-    _ = tasks.sleep(1s)
-    (filter, expected) = each(
-      ("subtitles='../Ep~v1.5~[de].srt'", one_to_stop),
-      (`subtitles=/studio/Ep\~v1.5\~\[de\].srt`, one_to_stop),
-      ("subtitles='Ep~v1.5~[de].srt'", one_contested),
-      ("subtitles='Ep~gone.srt'", one_contested),
-      ("subtitles='../Ep~v1.5~[de].srt',subtitles=v1.5", one_contested),
-    )
-    expect summary_from_two_folders(filter) == expected
-  })
-}
-
-table Phrase | text: Str   | needs_quotes: Bool {
-  word       | "Episode"   | false
-  number     | "1.5"       | false
-  accented   | "Grüße"     | false
-  aside      | "(final)"   | false
-  language   | "[de]"      | true
-  listed     | "one, two"  | true
-  subtitle   | "Part: a=b" | true
-}
-
-type Phrases = List<Phrase> where it.size <= 3
-type Spelling = bare | quoted | escaped
-
-table Context | before: Str                       | after: Str {
-  alone       | "subtitles="                      | ""
-  settings    | "subtitles=si=0:filename="        | ":charenc=UTF-8"
-  chain       | "scale=1280:-2, subtitles="       | " , hflip"
-  graph       | "[0:v]hflip[a];[a]subtitles="     | "[b];[b]null"
-  quotes      | "drawtext=text='a, b',subtitles=" | ":force_style='Bold=1,Outline=2'"
-  escapes     | `drawtext=text=It\'s,subtitles=`  | `,select=gt(n\,1)`
-  apostrophes | "title=Bob's,terms="              | ",by=Ann"
-  at_sign     | "@"                               | ""
-}
-
-fn spell(phrases: Phrases, spelling: Spelling) -> (Text, Text) {
-  usable = phrases.filter(phrase => spelling is not :bare or not phrase.needs_quotes)
-  name = "{usable.map(phrase => "{phrase.text} ").join("")}x.srt"
-  written = match spelling {
-    :bare => name
-    :quoted => "'{name}'"
-    :escaped =>
-      name.char_list().map(c => if " [],:=".contains("{c}") { "\\{c}" } else { "{c}" }).join("")
-  }
-
-  (name, written)
-}
-
-test "an edit counts, however the file is named in a value" (
-  phrases: Phrases,
-  spelling: Spelling,
-  context: Context,
-  is_filter: Bool,
-) with scenarios {
-  (name, written) = spell(phrases, spelling)
-  value = "{context.before}{written}{context.after}".replace(" ", "~")
-  expect_an_edit_to_count(name, if is_filter { "-vf {value}" } else { "--unknown={value}" })
-}
-
-fn report_on(first: Str, second: Str, second_folder: Str = "ep1") -> Text {
-  for name in ["in.mp4", "ep1/in.mp4", "ep1/de.srt", "ep2/de.srt"] {
-    write_file("/studio/{name}", "a")
-  }
-
-  _ = tasks.sleep(1s)
-  launch(10, "ep1", "ffmpeg {first}")
-  launch(20, second_folder, "ffmpeg {second}")
-  result = run_command("")
-  expect result.exit_code == 1
-  result.stdout
-}
-
-test "a filter may stand anywhere among the options for its file" with scenarios {
-  (first, second, expected) = each(
-    (
-      "-y -i in.mp4 -vf subtitles=de.srt -c:v libx264 -crf 20 out.mp4",
-      "-i in.mp4 -vcodec libx264 -crf 20 -vf subtitles=de.srt -y out.mp4",
-      one_to_stop,
-    ),
-    (
-      "-i in.mp4 -af loudnorm -b:a 192k -movflags +faststart out.mp4",
-      "-i in.mp4 -movflags +faststart -b:a 192k -af loudnorm out.mp4",
-      one_to_stop,
-    ),
-    (
-      "-i in.mp4 -vf hflip -crf 20 a.mp4 b.mp4",
-      "-i in.mp4 -crf 20 a.mp4 -vf hflip b.mp4",
-      "Checked 2 jobs: 0 copies to stop, 2 contested outputs.",
-    ),
-    (
-      "-i in.mp4 -c copy -c:v libx264 out.mp4",
-      "-i in.mp4 -c:v libx264 -c copy out.mp4",
-      one_contested,
-    ),
-  )
-  with_studio(() => { expect report_on(first, second).ends_with("{expected}\n") })
-}
-
-test "a filter that has been moved still names its own folder's file" with scenarios {
-  with_studio(() => {
-    report = report_on(
-      "-i ../in.mp4 -vf subtitles=de.srt -crf 20 ../out.mp4",
-      "-i ../in.mp4 -crf 20 -vf subtitles=de.srt ../out.mp4",
-      second_folder: "ep2",
-    )
-    expect report.ends_with("  They read different files.\n\n{one_contested}\n")
-  })
-}
-
-table Stream  | arguments: Str             | number: Int {
-  dash_in     | "-i - out.mp4"             | 0
-  pipe_in     | "-i pipe: out.mp4"         | 0
-  fd_in       | "-i fd: out.mp4"           | 0
-  numbered_in | "-i pipe:0 out.mp4"        | 0
-  other_in    | "-i pipe:4 out.mp4"        | 4
-  dash        | "-i in.srt -"              | 1
-  device      | "-i in.srt /dev/stdout"    | 1
-  pipe        | "-i in.srt pipe:"          | 1
-  fd          | "-i in.srt fd:"            | 1
-  numbered    | "-i in.srt out.mp4 pipe:1" | 1
-  other       | "-i in.srt pipe:13"        | 13
-  with_format | "-i in.srt -f mp4 pipe:7"  | 7
-}
-
-test "a descriptor stands for its file, however it's spelled" with scenarios {
-  (stream, second) = (each(Stream.all), each("a", "b"))
-  mode: OpenMode = if stream.number % 2 == 1 { :write_only } else { :read_only }
-  with_studio(() => {
-    io.make_folders("/dev")
-    for (name, entry) in [("fd", "fd"), ("stdin", "fd/0"), ("stdout", "fd/1")] {
-      link("/dev/{name}", "/proc/self/{entry}")
-    }
-
-    for name in ["a", "b"] { write_file("/studio/{name}", "") }
-    for (pid, name) in [(10, "a"), (20, second)] {
-      launch(pid, "ep1", "ffmpeg {stream.arguments}")
-      hold_open(pid, "/studio/{name}", mode, stream.number)
-    }
-
-    expect (summary("") == one_to_stop) == (second == "a")
   })
 }
 
@@ -510,21 +260,6 @@ test "each job that's in the way is listed once, in order, under the first headi
     expect run_command("-p programs {command}") == CommandResult { exit_code: 1, stdout: report }
     expect run_command("40 -p programs {command}")
       == CommandResult { stdout: "Checked 1 job: clear to launch.\n" }
-  })
-}
-
-test "inputs in another order are other work, though one follows an unknown option" with scenarios {
-  (first, second, expected) =
-    each(("-T1 -c a -9 b", "-T1 -c -9 b a", one_contested), ("-kf -9 a", "-kf a -9", one_to_stop))
-  with_studio(() => {
-    for name in ["a", "b", "all.xz"] { write_file("/studio/ep1/{name}", name) }
-    _ = tasks.sleep(1s)
-    for (pid, line) in [(10, first), (20, second)] {
-      launch(pid, "ep1", "xz {line}")
-      hold_open(pid, "/studio/ep1/all.xz", :write_only, 1)
-    }
-
-    expect summary("") == expected
   })
 }
 
