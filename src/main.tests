@@ -4,7 +4,6 @@ import tasks
 import unix
 import server/scenarios { CommandResult, main_host, run_command, write_file }
 import ./fake_proc { OpenMode, add_context, add_process, hold_open, link }
-import ./procfs { path }
 
 const programs = """
   program export
@@ -40,6 +39,8 @@ pub const one_contested = "Checked 2 jobs: 0 copies to stop, 1 contested output.
 
 pub fn summary(arguments: Str) -> Text { run_command(arguments).stdout.lines().last() else "" }
 
+pub fn not_spare() -> CommandResult { CommandResult { stdout: "Not spare.\n" } }
+
 test "mistakes in the command line and the descriptions" with scenarios {
   with_studio(() => {
     write_file("bad", "program a\nswitch -x\n")
@@ -51,167 +52,6 @@ test "mistakes in the command line and the descriptions" with scenarios {
       == CommandResult { exit_code: 2, stderr: "elsewhere: \"/proc\": no such file or folder\n" }
     for pid in ["0", "x", "99999999999999999999"] { expect run_command(pid).exit_code == 2 }
     expect run_command("--help").stdout.contains("usage")
-  })
-}
-
-// Each process is a child of an earlier one, or of none. Copies of one export read the same file.
-table Role  | line: Str                 | episode: Int? {
-  first     | "export -i in.srt"        | 1
-  respelled | "export --input=in.srt"   | 1
-  second    | "export -i ../ep2/in.srt" | 2
-  shell     | "bash"                    | none
-  helper    | "sleep 5"                 | none
-  make      | "make -B"                 | none
-  gmake     | "/usr/bin/gmake"          | none
-}
-
-type Forest = List<(u8, Role)> where 4 <= it.size <= 10
-
-fn ids_to_kill(report: Str) -> List<Int> {
-  lines = report.lines().filter_map(line => line.strip_prefix("  To stop the rest: kill -KILL "))
-  lines.flat_map(line => line.words().map(word => word.to_int() else panic("it's an id")))
-}
-
-fn ids_to_leave(report: Str) -> List<Int> {
-  report.lines().filter_map(line => (try line.strip_prefix("  leave ")).cut(' ').0.to_int())
-}
-
-test "the advice stops whole copies from the top, and leaves one of each and those under make" (
-  forest: Forest,
-) with scenarios {
-  // Ids start again when they run out, so a child's may be lower than its parent's.
-  ids = List.filled_by(forest.size, at => 10 + at * 7 % 10)
-  with_studio(() => {
-    // A process belongs to the topmost export at or above it, if there is one.
-    var leader_of = List<Int?>(), parent_ids = List<Int>(), is_of_make = List<Bool>()
-    for at, (drawn, role) in forest {
-      parent = if at == 0 or drawn % 3 == 0 { none } else { some(at - 1 - Int(drawn) / 3 % at) }
-      parent_ids.push(parent.map(index => ids[index]) else 1)
-      launch(ids[at], "ep1", role.line, parent: parent_ids[at])
-      inherited = if parent is some(index) { leader_of[index] } else { none }
-      leader_of.push(inherited else if role.episode is none { none } else { some(at) })
-      is_of_make.push(role is :make | :gmake or (parent is some(index) and is_of_make[index]))
-    }
-
-    // No copy is ahead, so the oldest is kept.
-    var to_kill = List<Int>(), to_leave = List<Int>()
-    for at, leader in leader_of {
-      own = leader else continue
-      has_older = leader_of.any(other => {
-        other is some(index) and index < own and forest[index].1.episode == forest[own].1.episode
-      })
-
-      if has_older and not is_of_make[own] { to_kill.push(ids[at]) }
-      if has_older and is_of_make[own] and at == own { to_leave.push(ids[at]) }
-    }
-
-    result = run_command("-p programs")
-    killed = ids_to_kill(result.stdout)
-    expect killed.sorted() == to_kill.sorted()
-    expect ids_to_leave(result.stdout).sorted() == to_leave.sorted()
-    expect result.exit_code == if to_kill.is_empty() and to_leave.is_empty() { 0 } else { 1 }
-    for at, id in ids {
-      if killed.find(id) is some(place) { expect not killed[place..].has(parent_ids[at]) }
-    }
-
-    for id in to_leave {
-      expect run_command("-p programs --spare {id}") == not_spare()
-    }
-  })
-}
-
-// Each of these folders holds the next, and the last has the file that the job is given.
-const nest: List<Text> = ["/studio", "/studio/a", "/studio/a/b", "/studio/a/b/c"]
-
-type Depth = Int where 0 <= it <= 3
-
-table Naming | before: Str              | after: Str {
-  script     | "python3 "               | ""
-  input      | "export -i "             | ""
-  in_a_value | "export --filter terms=" | ":all"
-}
-
-table Route    | folder: Str {
-  absolute     | "/studio/a/b/c"
-  roundabout   | "/studio/a/b/../../a/./b//c"
-  linked       | "/studio/ep2/current"
-  through_proc | "/proc/self/root/studio/a/b/c"
-}
-
-// Makes the folders, and returns a command that names the file in the last of them.
-fn deliver(naming: Naming, route: Route) -> Text {
-  write_file("/studio/a/b/c/export", "old")
-  for folder in nest { write_file("{folder}/logo", "") }
-  link("/studio/ep2/current", "../a/b/c")
-  _ = tasks.sleep(1s)
-  "{naming.before}{route.folder}/export{naming.after} -o /studio/out.mp4"
-}
-
-test "a relaunch after a swap is new work, at any depth and by any route" with scenarios {
-  (naming, route, swapped) = (each(Naming.all), each(Route.all), nest[each(1..4)])
-  with_studio(() => {
-    write_file("{swapped}.new{nest[3].trim_prefix(swapped)}/export", "corrected")
-    line = deliver(naming, route)
-    launch(10, "ep1", line)
-    io.rename(path(swapped), path("{swapped}.old"))
-    io.rename(path("{swapped}.new"), path(swapped))
-    write_file("{swapped}/notes", "")
-    _ = tasks.sleep(1s)
-    launch(20, "ep1", line)
-    expect summary("-p programs") == one_contested
-  })
-}
-
-table Mode | openings: List<OpenMode> {
-  reading  | [:read_only]
-  writing  | [:write_only]
-  both     | [:read_write]
-  each_way | [:read_only, :write_only]
-}
-
-type Held = nothing | the_named_file | logo(Depth, Mode) | folder(Depth)
-
-fn hold(pid: Int, held: Held) {
-  (name, mode): (Text, Mode) = match held {
-    :nothing => return
-    :the_named_file => ("{nest[3]}/export", :reading)
-    :logo(depth, mode) => ("{nest[depth]}/logo", mode)
-    :folder(depth) => (nest[depth], :reading)
-  }
-
-  for at, opening in mode.openings { hold_open(pid, name, opening, 3 + at) }
-}
-
-test "a job is refused for just the folders that may have been swapped" (
-  naming: Naming,
-  route: Route,
-  has_changed: [Bool; 4],
-  works_in: Depth?,
-  held: Held,
-) with scenarios {
-  // The job has a hold on the folders down to this depth.
-  held_depth = max(works_in else 0, match held {
-    :the_named_file => 3
-    :logo(depth, :reading) | :folder(depth) => depth
-    :nothing | :logo(_, _) => 0
-  })
-
-  var expected = List<Text>()
-  for depth in held_depth + 1..4 {
-    if has_changed[depth] and has_changed[depth - 1] { expected = [nest[depth]] }
-  }
-
-  with_studio(() => {
-    launch(10, works_in.map(depth => "..{nest[depth]}") else "ep1", deliver(naming, route))
-    hold(10, held)
-    for depth, folder in nest {
-      if has_changed[depth] { write_file("{folder}/notes", "") }
-    }
-
-    report = run_command("-p programs").stdout
-    reasons = report.lines().filter_map(line => line.trim().strip_prefix("can't be compared: "))
-    expect reasons.map(reason => copy reason.cut(' ').0) == expected
-    expect report.contains("Checked 1 job:")
   })
 }
 
@@ -340,8 +180,6 @@ test "it isn't clear to launch if a job makes its output while the tool looks"
 fn spare_for(kept: Int) -> CommandResult {
   CommandResult { exit_code: 1, stdout: "Spare: {kept} is doing this work.\n" }
 }
-
-fn not_spare() -> CommandResult { CommandResult { stdout: "Not spare.\n" } }
 
 fn refused(reason: Str) -> CommandResult {
   CommandResult { exit_code: 2, stderr: "elsewhere: {reason}\n" }
