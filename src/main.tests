@@ -2,8 +2,8 @@
 import file_details
 import tasks
 import unix
-import server/scenarios { CommandResult, main_host, run_command, write_file }
-import ./fake_proc { OpenMode, add_context, add_process, hold_open, link }
+import server/scenarios { CommandResult, run_command, write_file }
+import ./fake_proc { add_context, add_process, link }
 
 const programs = """
   program export
@@ -66,20 +66,6 @@ OutputMaker is Clock {
   }
 }
 
-test "mistakes in the command line and the descriptions" with scenarios {
-  with_studio(() => {
-    write_file("bad", "program a\nswitch -x\n")
-    expect run_command("-p bad")
-      == CommandResult { exit_code: 2, stderr: "elsewhere: bad:2: unknown word switch\n" }
-    expect run_command("-p gone")
-      == CommandResult { exit_code: 2, stderr: "elsewhere: \"gone\": no such file or folder\n" }
-    expect run_command("")
-      == CommandResult { exit_code: 2, stderr: "elsewhere: \"/proc\": no such file or folder\n" }
-    for pid in ["0", "x", "99999999999999999999"] { expect run_command(pid).exit_code == 2 }
-    expect run_command("--help").stdout.contains("usage")
-  })
-}
-
 test "it isn't clear to launch if a job makes its output while the tool looks"
     with Fs, Disk, unix.FileInfo, unix.FileControl = system.FakeDisk.new(),
       Clock = OutputMaker { looks_left: 0 },
@@ -93,4 +79,18 @@ test "it isn't clear to launch if a job makes its output while the tool looks"
     find_clearance(descriptions.built_in(), [], ["./ffmpeg", "-i", "out.mp4", "small.mp4"])
   expect clearance.obstacles.map(obstacle => obstacle.conflict) == [:not_finished("/bin/out.mp4")]
   expect io.exists("/bin/out.mp4")
+}
+
+test "mistakes in the command line and the descriptions" with scenarios {
+  with_studio(() => {
+    write_file("bad", "program a\nswitch -x\n")
+    expect run_command("-p bad")
+      == CommandResult { exit_code: 2, stderr: "elsewhere: bad:2: unknown word switch\n" }
+    expect run_command("-p gone")
+      == CommandResult { exit_code: 2, stderr: "elsewhere: \"gone\": no such file or folder\n" }
+    expect run_command("")
+      == CommandResult { exit_code: 2, stderr: "elsewhere: \"/proc\": no such file or folder\n" }
+    for pid in ["0", "x", "99999999999999999999"] { expect run_command(pid).exit_code == 2 }
+    expect run_command("--help").stdout.contains("usage")
+  })
 }

@@ -2,7 +2,7 @@
 import io
 import unix
 import ./descriptions { Description }
-import ./files { Descriptor, File }
+import ./files { Descriptor }
 import ./invocations { Invocation }
 import ./jobs { Job }
 import ./lookups

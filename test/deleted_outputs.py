@@ -50,7 +50,7 @@ for mode in ["wb", "w+b", "ab"]:
             a = s.launch(EXPORT_LINE, act=f"{start}; out = open(target, '{mode}')")
             s.change("rm out.mp4")
             b = s.launch(EXPORT_LINE, act=start)
-            s.expect(2, 1, 0, f"keep {b} ", f"stop {a} ", f"deleted, and not to {s.top}/ep1/out.mp4")
+            s.expect(2, 1, 0, f"keep {b} ", f"stop {a} ", f"{DELETED} {s.top}/ep1/out.mp4")
 
 # Deleted files that can't be the output
 for line, act in [
@@ -64,10 +64,11 @@ for line, act in [
 
 # A relaunch has reopened one output, and the other that it opened isn't the file that exists.
 with studio() as s:
-    s.launch(EXPORT_LINE + " -o extra", act="held = [open(name, 'wb') for name in ['out.mp4', 'extra']]\n"
-                                     "os.write(held[0].fileno(), b'x')")
-    s.launch(EXPORT_LINE + " -o extra", act="held = [open(name, 'wb') for name in ['out.mp4', 'gone']]\n"
-                                     "os.remove('gone')")
+    line = EXPORT_LINE + " -o extra"
+    s.launch(line, act="held = [open(name, 'wb') for name in ['out.mp4', 'extra']]\n"
+                       "os.write(held[0].fileno(), b'x')")
+    s.launch(line, act="held = [open(name, 'wb') for name in ['out.mp4', 'gone']]\n"
+                       "os.remove('gone')")
     s.expect(2, 0, 2, "it may have lost an output that another copy is still writing")
 
 # --before names the output that has been deleted, however it was opened
@@ -75,7 +76,8 @@ for mode in ["wb", "w+b", "ab"]:
     with studio() as s:
         s.launch("ffmpeg -i in.srt out.mp4", act=f"out = open('out.mp4', '{mode}')")
         s.change("rm out.mp4")
-        s.expect_before("ffmpeg -i in.srt out.mp4", "Looks the same", reason="deleted, and not to out.mp4")
+        s.expect_before(
+            "ffmpeg -i in.srt out.mp4", "Looks the same", reason="deleted, and not to out.mp4")
 
 # If both copies have lost the output, the report keeps one and warns of each, and none is spare.
 for appends, kept, reason in [

@@ -80,7 +80,8 @@ with studio() as s:
 with studio() as s:
     chain = ("for _ in range(5):\n"
              "    if os.fork(): time.sleep(100); os._exit(0)")
-    for line in [EXPORT_LINE, "timeout --foreground 90 " + EXPORT_LINE, "EXPORT -i terms.tbx -o other.mp4"]:
+    wrapped = "timeout --foreground 90 " + EXPORT_LINE
+    for line in [EXPORT_LINE, wrapped, "EXPORT -i terms.tbx -o other.mp4"]:
         s.launch(line, act=chain)
     kept, to_stop, other = [running_in(process.pid) for process in s.launched]
     assert len(kept) == len(to_stop) - 1 == len(other) == 6
