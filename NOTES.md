@@ -18,12 +18,9 @@ These hold of the jobs as the tool sees them. README.md's limits give the cases 
 
 ## Other rules
 - When what was seen leaves a doubt whether two jobs do the same work, they aren't duplicates.
-- Two exports of one input to different outputs aren't duplicates, since stopping one would lose a file. An output that no argument names only counts once it's open.
-- A job is the topmost described program above or below a given process, with all of its descendants. So a shell that has started two exports has two jobs.
 - Above an undescribed program, a wrapper is a shell with no script, a forked copy of its parent, or a command that ends with its child's, word by word or in a line after `-c`. A line that ends with a redirection or uses a variable isn't recognized. Any other script is a job of its own.
 - A process that shows its parent's command line, and is given without that parent, is nobody's duplicate. That holds once the parent has ended too, and so for a program that forks to put itself in the background.
 - A job with no arguments counts as hiding them if its executable has been deleted, as by an upgrade.
-- The advised `kill` names a job's descendants but not its wrappers, which may have other work.
 - make is known by the file name in its command, in any folder.
 - A script is recognized after python, perl, ruby, node, php, `java -jar` and the common shells, with no options but harmless ones such as `-u`.
 - The word after an unknown option is compared literally as its value, unless it's a described option or the command needs it as an operand. If the operands' roles would take a guess, they're all compared literally, and so is the working folder.
@@ -34,7 +31,6 @@ These hold of the jobs as the tool sees them. README.md's limits give the cases 
 - A file that's open for both reading and writing counts as read, unless it's a named output, a deleted scratch file or has replaced a lost output. So copies with differently named temporary files of that kind aren't duplicates.
 - An unnamed output can only have replaced a deleted file that was opened the same way. If that's for both reading and writing, it has to have changed since its job started, or it may be just a different input.
 - For the rule on deleted outputs, an output folder never counts as open, and /dev/null, a terminal, a pipe or a device needn't be. A child's standard error is only excepted if it's the job's own too.
-- Any deleted file that the best copy is writing, even a log or a scratch file, may be a lost output when it comes to setting that copy aside.
 - Copies that are set aside aren't compared with each other. So if a first pass in de/ is the best copy, two in fr/ are both set aside, and listed as contesting their log.
 - Terminals, /dev/null, /proc, /sys, empty files whose lock the job holds, pipes of which it has both ends, and sockets other than its standard input and output aren't compared.
 - Standard error is a log, and so is a file that both streams are appended to, but not a copy of either on another descriptor. In a job that names a real output, so are its standard output, a `.log` file and any file that's appended to, but not a file that only a child has as its standard output. In a job that names no output, whatever else is open for writing is a real output, even a `.log` file, a pipe or a device. There, a deleted file that's open both ways is only a scratch file.
@@ -46,7 +42,7 @@ These hold of the jobs as the tool sees them. README.md's limits give the cases 
 - An output that no argument names has been reopened if the later copy doesn't append to it, and is behind the earlier one in it. Reopening another file that both copies write in that way, such as `out.mp4.part`, counts as reopening the output. It doesn't if that's the log of a job with a real output, or if only the earlier copy has a named output open.
 - Linux rounds its times, so the report may also say to check an output that changed up to 20 ms before a later copy started.
 - Progress is whole seconds of CPU time, and then the offsets in the open files. The last tie goes to the lower process id.
-- A process that has ended, or ends while it's inspected, is left out. That's an error only if ids were given.
+- A process that has ended, or ends while it's inspected, is left out. That's an error only if ids were given, or it's the job that `--spare` asks about.
 
 ## Other rules for `--before`
 - A wrapper is known by its file name, in any folder. `nice -n` needs an integer, and `timeout` a number with an optional `s`, `m`, `h` or `d`.
@@ -56,13 +52,12 @@ These hold of the jobs as the tool sees them. README.md's limits give the cases 
 - An absent name inside a value fits `Would overwrite` and `Not finished` if it has a dot or a slash. So `subtitles=de.srt` has to wait for a job that has yet to make de.srt.
 - A stream or /dev/null in an output's place counts as naming an output, so two different measurements of one film don't fit `May share an output`.
 - A folder that's described as safe to share still fits where it's also named as an input or an output.
-- A result is a regular file, as in README.md. So a job that prints to a pipe may be `Already running`, but one that has a pipe as its standard input only looks the same.
+- A job that prints to a pipe may be `Already running`, but one that has a pipe as its standard input only looks the same.
 - A job with all of its named outputs open still only looks the same if it writes a deleted file that's neither a log nor a scratch file. A deleted output that no argument names has no name to give.
 
 ## Other rules for `--spare`
 - Of two copies that started in the same 10 ms, the one with the lower process id counts as the earlier.
-- A job can be spare in favor of a suspended copy, if the report would keep that one.
-- A pipe only carries the tool's words back if it has no name, the job has its reading end, and it's the standard output or error of a run of the tool below that job. So a pipe that the job prints to still counts when the tool inherits it, and so does a named pipe.
+- Only a run's standard output and error can carry the tool's words back. A pipe that the job prints to still counts when the tool inherits it.
 - Another job may be asking at the same time. Its pipes are left out in the same way, and so is whatever its run of the tool has open. A run of the tool is known by its executable and by `--spare`.
-- A second `--spare` is an error, like any other id. A job that ends while it's inspected is an error only if it's the one that was asked about.
+- A second `--spare` is an error, like any other id.
 - Another user's job can be asked about, and is compared with the jobs of the user who asks.
