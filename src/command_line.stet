@@ -33,15 +33,16 @@ OwnArguments is Env {
 pub type CommandLine { options: Options, own_words: List<Text>, command: List<Text> }
 
 pub fn read() -> CommandLine {
-  words: List<Text> = Env.args().map(word => "{word}")
+  var words: List<Text> = Env.args().map(word => "{word}")
   count = words.find("--before").map(at => at + 1) else words.size
   options = with Env = OwnArguments { count } { cli.read<Options>("elsewhere") }
-  CommandLine { options, own_words: copy words[..count], command: copy words[count..] }
+  command = words.split_off(count)
+  CommandLine { options, own_words: words, command }
 }
 
 pub fn CommandLine.programs_file(self) -> cli.File? { @options.programs }
 
-pub fn CommandLine.question(self) -> Question {
+pub fn CommandLine.question(take self) -> Question {
   if @options.spare is some(pid) {
     // cli keeps just the last value of an option that's repeated.
     is_repeated = @own_words.count(word => word.cut('=').0 == "--spare") > 1
